@@ -1,0 +1,73 @@
+// One language's side of a paragraph: its revisions, and which of them is current. The paragraph
+// decides which change to make to it.
+
+pub type Wording = Text where not it.is_blank(), "can't be blank"
+
+// Each side numbers its revisions from 1, in the order that they were logged. 0 stands for the
+// blank page before the first.
+pub type Number = Size
+
+pub type Mark = cosmetic | meaning
+
+// How a revision came about.
+pub type Origin = drafted | edited(mark: Mark, base: Number)
+
+// The changes of meaning that a revision has in it. A translation or a cosmetic edit carries
+// changes along, but isn't one itself.
+pub data Stamp {
+  own: Number = 0,       // the last one that was made on this side
+  reflects: Number = 0,  // the last one that was made on the other side
+}
+
+pub data Revision {
+  text: Wording,
+  origin: Origin,
+  // A revision that was set aside never became current. It still takes a number, so that the
+  // numbers in the rest of the log don't depend on what was set aside.
+  is_set_aside: Bool = false,
+  stamp: Stamp = Stamp {},
+}
+
+pub type Side {
+  pub readonly history: List<Revision> = [],
+  pub readonly current: Number = 0,
+  // Every edit since this revision has been cosmetic.
+  pub readonly meaning_since: Number = 0,
+}
+  claim @meaning_since <= @current <= @history.size
+  claim (@meaning_since == 0) == (@current == 0)
+
+pub fn Side.blank() -> Side { Side {} }
+
+pub fn Side.revision(self, number: Number) -> read Revision? { @history.get(number - 1) }
+
+pub fn Side.text(self) -> Str? { @revision(@current)?.text }
+
+pub fn Side.stamp_at(self, number: Number) -> Stamp { @revision(number)?.stamp else Stamp {} }
+
+pub fn Side.stamp(self) -> Stamp { @stamp_at(@current) }
+
+pub fn Side.next_number(self) -> Number { @history.size + 1 }
+
+// Whether this revision differs from the current one only by cosmetic edits.
+pub fn Side.has_current_meaning(self, number: Number) -> Bool {
+  revision = @revision(number) else return false
+  number >= @meaning_since and not revision.is_set_aside
+}
+
+pub fn Side.rewrite(edit self, take text: Wording, origin: Origin, stamp: Stamp) {
+  @history.push(Revision { text, origin, stamp })
+  @current = @history.size
+  @meaning_since = @current
+}
+
+pub fn Side.touch_up(edit self, take text: Wording, base: Number) {
+  require @current > 0
+
+  @history.push(Revision { text, origin: :edited(:cosmetic, base), stamp: @stamp() })
+  @current = @history.size
+}
+
+pub fn Side.set_aside(edit self, take text: Wording, origin: Origin) {
+  @history.push(Revision { text, origin, is_set_aside: true })
+}
