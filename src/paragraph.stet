@@ -12,8 +12,11 @@ pub type Outcome =
   | overwrote(Number)  // applied, over this change of meaning that the editor hadn't seen
   | set_aside(Reason)
 
-pub table Reason | message: Str {
-  outdated       | "it was made from an outdated revision"
+pub table Reason  | message: Str {
+  outdated        | "it was made from an outdated revision"
+  in_conflict     | "both sides have changed, and have to be reconciled"
+  would_overwrite | "it would overwrite a newer change"
+  not_in_conflict | "there's no conflict to reconcile"
 }
 
 pub data NoSuchRevision { language: Language, number: Number }
@@ -75,6 +78,69 @@ fn change_meaning(edit changed: Side, base: Number, take text: Wording, origin: 
   reflects = min(seen.reflects, now.reflects)
   changed.rewrite(text, origin, Stamp { own: changed.next_number(), reflects })
   if seen.own < now.own { :overwrote(now.own) } else { :applied }
+}
+
+// Records a translation of revision `source` of the language `from`. One of an outdated revision is
+// still progress if it's newer than the last, but it leaves its side behind.
+pub fn Paragraph.translate(
+  edit self,
+  from: Language,
+  source: Number,
+  take text: Wording,
+) -> Outcome {
+  @check_exists(from, source)
+
+  if @objection_to_translation(from, source) is some(reason) {
+    @sides.at(other(from)).set_aside(text, :translated(source))
+    return :set_aside(reason)
+  }
+
+  carried = @side(from).stamp_at(source)
+  stamp = Stamp { own: carried.reflects, reflects: carried.own }
+  @sides.at(other(from)).rewrite(text, :translated(source), stamp)
+  :applied
+}
+
+fn Paragraph.objection_to_translation(self, from: Language, source: Number) -> Reason? {
+  carried = @side(from).stamp_at(source)
+  target = @side(other(from)).stamp()
+
+  if @standing() == :in_conflict { return :in_conflict }
+  if carried.reflects < target.own { return :would_overwrite }
+  if carried.own <= target.reflects and not @side(from).has_current_meaning(source) {
+    return :outdated
+  }
+
+  none
+}
+
+// Records that someone compared these two revisions, and agreed a text for each language. Where
+// there's no text, the current one stays. Either way, each side gets a new revision.
+pub fn Paragraph.reconcile(edit self, compared: Both<Number>, texts: Both<Wording?>) -> Outcome {
+  @check_exists(:cy, compared.cy)
+  @check_exists(:en, compared.en)
+
+  welsh = texts.cy else @sides.cy.text() else panic("a side with a revision has a text")
+  english = texts.en else @sides.en.text() else panic("a side with a revision has a text")
+  if @objection_to_reconciliation(compared) is some(reason) {
+    @sides.cy.set_aside(welsh, :reconciled(compared.en))
+    @sides.en.set_aside(english, :reconciled(compared.cy))
+    return :set_aside(reason)
+  }
+
+  // The agreed meaning is a change on both sides, so work that began before it can't undo it.
+  cy = @sides.cy.next_number()
+  en = @sides.en.next_number()
+  @sides.cy.rewrite(welsh, :reconciled(compared.en), Stamp { own: cy, reflects: en })
+  @sides.en.rewrite(english, :reconciled(compared.cy), Stamp { own: en, reflects: cy })
+  :applied
+}
+
+fn Paragraph.objection_to_reconciliation(self, compared: Both<Number>) -> Reason? {
+  if @standing() != :in_conflict { return :not_in_conflict }
+  if not @sides.cy.has_current_meaning(compared.cy) { return :outdated }
+  if not @sides.en.has_current_meaning(compared.en) { return :outdated }
+  none
 }
 
 fn Paragraph.check_exists(self, language: Language, number: Number) {

@@ -33,3 +33,101 @@ test "an edit needs a revision that exists" (first: Language, mark: Mark) {
   expect paragraph.revise(other(first), 0, :cosmetic, "x") fails NoSuchRevision { number: 0, .. }
   expect paragraph == Paragraph.draft(first, "Monday")
 }
+
+fn translated(first: Language) -> Paragraph {
+  var paragraph = Paragraph.draft(first, "Monday")
+  expect paragraph.translate(first, 1, "Llun") == :applied
+  paragraph
+}
+
+// Both sides are at revision 2.
+fn conflicted(first: Language) -> Paragraph {
+  var paragraph = translated(first)
+  expect paragraph.revise(first, 1, :meaning, "Tuesday") == :applied
+  expect paragraph.revise(other(first), 1, :meaning, "Gwener") == :applied
+  paragraph
+}
+
+test "a translation can become the original" (first: Language) {
+  var paragraph = translated(first)
+  expect paragraph.standing() == :in_step
+  expect paragraph.revise(other(first), 1, :meaning, "Mawrth") == :applied
+  expect paragraph.standing() == :behind(first)
+  expect paragraph.translate(other(first), 2, "Tuesday") == :applied
+  expect paragraph.standing() == :in_step
+}
+
+test "a cosmetic edit doesn't outdate a translation that's under way" (first: Language) {
+  var paragraph = Paragraph.draft(first, "monday")
+  expect paragraph.revise(first, 1, :cosmetic, "Monday") == :applied
+  expect paragraph.translate(first, 1, "Llun") == :applied
+  expect paragraph.standing() == :in_step
+}
+
+test "a translation of an outdated revision leaves its side behind" (first: Language) {
+  var paragraph = Paragraph.draft(first, "Monday")
+  expect paragraph.revise(first, 1, :meaning, "Tuesday") == :applied
+  expect paragraph.translate(first, 1, "Llun") == :applied
+  expect paragraph.standing() == :behind(other(first))
+}
+
+test "a late translation doesn't replace a newer one" (first: Language) {
+  var paragraph = Paragraph.draft(first, "Monday")
+  expect paragraph.revise(first, 1, :meaning, "Tuesday") == :applied
+  expect paragraph.translate(first, 2, "Mawrth") == :applied
+  expect paragraph.translate(first, 1, "Llun") == :set_aside(:outdated)
+  expect paragraph.side(other(first)).text() == "Mawrth" and paragraph.standing() == :in_step
+
+  // Nor does what was set aside come back by being translated.
+  expect paragraph.translate(other(first), 2, "Monday") == :set_aside(:would_overwrite)
+}
+
+test "a translation doesn't overwrite a change on its own side" (first: Language) {
+  var paragraph = translated(first)
+  expect paragraph.revise(other(first), 1, :meaning, "Mawrth") == :applied
+  expect paragraph.translate(first, 1, "Dydd Llun") == :set_aside(:would_overwrite)
+  expect paragraph.side(other(first)).text() == "Mawrth" and paragraph.standing() == :behind(first)
+}
+
+test "a translation can be done again" (first: Language) {
+  var paragraph = translated(first)
+  expect paragraph.translate(first, 1, "Dydd Llun") == :applied
+  expect paragraph.side(other(first)).text() == "Dydd Llun" and paragraph.standing() == :in_step
+}
+
+test "an edit that missed a translation is an independent change" (first: Language) {
+  var paragraph = translated(first)
+  expect paragraph.revise(first, 1, :meaning, "Tuesday") == :applied
+  expect paragraph.translate(first, 2, "Mawrth") == :applied
+  expect paragraph.revise(other(first), 1, :meaning, "Llun, 9am") == :applied
+  expect paragraph.standing() == :in_conflict
+
+  // Going back to the translation doesn't settle it.
+  expect paragraph.revise(other(first), 2, :meaning, "Mawrth, 9am") == :overwrote(3)
+  expect paragraph.standing() == :in_conflict
+}
+
+test "no translation settles a conflict" (first: Language, from: Language) {
+  var paragraph = conflicted(first)
+  expect paragraph.translate(from, each(1, 2), "x") == :set_aside(:in_conflict)
+  expect paragraph.standing() == :in_conflict
+}
+
+test "a reconciliation settles a conflict, once" (first: Language) {
+  var paragraph = conflicted(first), texts = Both<Wording?> { cy: none, en: none }
+  texts.at(first) = "Friday"
+  expect paragraph.reconcile(Both { cy: 2, en: 2 }, texts) == :applied
+  expect paragraph.standing() == :in_step
+  expect paragraph.side(first).text() == "Friday"
+  expect paragraph.side(other(first)).text() == "Gwener"
+  expect paragraph.reconcile(Both { cy: 3, en: 3 }, texts) == :set_aside(:not_in_conflict)
+  expect paragraph.translate(first, 2, "Mawrth") == :set_aside(:would_overwrite)
+}
+
+test "a reconciliation that missed a change settles nothing" (first: Language, changed: Language) {
+  var paragraph = conflicted(first)
+  expect paragraph.revise(changed, 2, :meaning, "Sunday") == :applied
+  outcome = paragraph.reconcile(Both { cy: 2, en: 2 }, Both { cy: "Gwener", en: "Friday" })
+  expect outcome == :set_aside(:outdated)
+  expect paragraph.standing() == :in_conflict and paragraph.side(changed).text() == "Sunday"
+}

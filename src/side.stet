@@ -10,7 +10,11 @@ pub type Number = Size
 pub type Mark = cosmetic | meaning
 
 // How a revision came about.
-pub type Origin = drafted | edited(mark: Mark, base: Number)
+pub type Origin =
+  | drafted
+  | edited(mark: Mark, base: Number)
+  | translated(source: Number)       // a revision of the other side
+  | reconciled(counterpart: Number)  // likewise
 
 // The changes of meaning that a revision has in it. A translation or a cosmetic edit carries
 // changes along, but isn't one itself.
@@ -41,7 +45,7 @@ pub fn Side.blank() -> Side { Side {} }
 
 pub fn Side.revision(self, number: Number) -> read Revision? { @history.get(number - 1) }
 
-pub fn Side.text(self) -> Str? { @revision(@current)?.text }
+pub fn Side.text(self) -> read Wording? { @revision(@current)?.text }
 
 pub fn Side.stamp_at(self, number: Number) -> Stamp { @revision(number)?.stamp else Stamp {} }
 
