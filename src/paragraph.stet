@@ -19,6 +19,12 @@ pub table Reason  | message: Str {
   not_in_conflict | "there's no conflict to reconcile"
 }
 
+// Something that's left to do, with the revisions to do it on.
+pub type Job =
+  | translate(from: Language, source: Number)
+  | proofread(Language, Number)
+  | reconcile(Both<Number>)
+
 pub data NoSuchRevision { language: Language, number: Number }
 
 pub type Paragraph { pub readonly sides: Both<Side> }
@@ -43,6 +49,32 @@ pub fn Paragraph.standing(self) -> Standing {
     (false, true) => :behind(:cy)
     (true, true) => :in_conflict
   }
+}
+
+// The text in both languages, if it's fit to publish.
+pub fn Paragraph.fit_texts(self) -> Both<Wording>? {
+  if not @is_fit() { return none }
+  Both { cy: try @sides.cy.text(), en: try @sides.en.text() }
+}
+
+pub fn Paragraph.is_fit(self) -> Bool {
+  @standing() == :in_step and @sides.cy.is_proofread and @sides.en.is_proofread
+}
+
+// What can be done now. A text that's about to be replaced isn't worth proofreading.
+pub fn Paragraph.jobs(self) -> List<Job> {
+  match @standing() {
+    :in_step => @proofreading(:cy) + @proofreading(:en)
+    :behind(language) => {
+      from = other(language)
+      @proofreading(from) + [Job.translate(from, @side(from).current)]
+    }
+    :in_conflict => [:reconcile(Both { cy: @sides.cy.current, en: @sides.en.current })]
+  }
+}
+
+fn Paragraph.proofreading(self, language: Language) -> List<Job> {
+  if @side(language).is_proofread { [] } else { [:proofread(language, @side(language).current)] }
 }
 
 // Records an edit of revision `base`. A change of meaning may start from 0, the blank page.
@@ -112,6 +144,15 @@ fn Paragraph.objection_to_translation(self, from: Language, source: Number) -> R
   }
 
   none
+}
+
+// Records that a revision passed proofreading, which lasts through cosmetic edits.
+pub fn Paragraph.proofread(edit self, language: Language, number: Number) -> Outcome {
+  @check_exists(language, number)
+
+  if not @side(language).has_current_meaning(number) { return :set_aside(:outdated) }
+  @sides.at(language).pass_proofreading()
+  :applied
 }
 
 // Records that someone compared these two revisions, and agreed a text for each language. Where

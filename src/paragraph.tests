@@ -131,3 +131,45 @@ test "a reconciliation that missed a change settles nothing" (first: Language, c
   expect outcome == :set_aside(:outdated)
   expect paragraph.standing() == :in_conflict and paragraph.side(changed).text() == "Sunday"
 }
+
+fn fit(first: Language) -> Paragraph {
+  var paragraph = translated(first)
+  for language in Language.all { expect paragraph.proofread(language, 1) == :applied }
+  paragraph
+}
+
+test "the original and the translation both need proofreading" (first: Language, done: Language) {
+  var paragraph = translated(first)
+  expect paragraph.proofread(done, 1) == :applied
+  expect paragraph.fit_texts() is none and paragraph.jobs() == [:proofread(other(done), 1)]
+  expect paragraph.proofread(other(done), 1) == :applied
+  expect paragraph.fit_texts()?.at(first) == "Monday" and paragraph.jobs() == []
+}
+
+test "proofreading lasts through a cosmetic edit" (first: Language, edited: Language) {
+  var paragraph = fit(first)
+  expect paragraph.revise(edited, 1, :cosmetic, "Tidied") == :applied
+  expect paragraph.fit_texts()?.at(edited) == "Tidied"
+}
+
+test "proofreading an old meaning doesn't pass the new one" (first: Language, edited: Language) {
+  var paragraph = fit(first)
+  expect paragraph.revise(edited, 1, :meaning, "Changed") == :applied
+  expect paragraph.proofread(edited, 1) == :set_aside(:outdated)
+  expect paragraph.jobs() == [:proofread(edited, 2), :translate(edited, 2)]
+}
+
+test "a translation that's done again is proofread again" (first: Language) {
+  var paragraph = fit(first)
+  expect paragraph.translate(first, 1, "Dydd Llun") == :applied
+  expect paragraph.proofread(other(first), 1) == :set_aside(:outdated)
+  expect paragraph.jobs() == [:proofread(other(first), 2)]
+}
+
+test "proofreading settles no conflict, and follows the reconciliation" (first: Language) {
+  var paragraph = conflicted(first)
+  for language in Language.all { expect paragraph.proofread(language, 2) == :applied }
+  expect paragraph.fit_texts() is none and paragraph.jobs() == [:reconcile(Both { cy: 2, en: 2 })]
+  expect paragraph.reconcile(Both { cy: 2, en: 2 }, Both { cy: none, en: none }) == :applied
+  expect paragraph.jobs() == [:proofread(:cy, 3), :proofread(:en, 3)]
+}

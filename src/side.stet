@@ -37,6 +37,7 @@ pub type Side {
   pub readonly current: Number = 0,
   // Every edit since this revision has been cosmetic.
   pub readonly meaning_since: Number = 0,
+  pub readonly is_proofread: Bool = false,
 }
   claim @meaning_since <= @current <= @history.size
   claim (@meaning_since == 0) == (@current == 0)
@@ -63,6 +64,7 @@ pub fn Side.rewrite(edit self, take text: Wording, origin: Origin, stamp: Stamp)
   @history.push(Revision { text, origin, stamp })
   @current = @history.size
   @meaning_since = @current
+  @is_proofread = false
 }
 
 pub fn Side.touch_up(edit self, take text: Wording, base: Number) {
@@ -75,3 +77,5 @@ pub fn Side.touch_up(edit self, take text: Wording, base: Number) {
 pub fn Side.set_aside(edit self, take text: Wording, origin: Origin) {
   @history.push(Revision { text, origin, is_set_aside: true })
 }
+
+pub fn Side.pass_proofreading(edit self) { @is_proofread = true }
