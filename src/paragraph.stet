@@ -102,6 +102,31 @@ pub fn Paragraph.revise(
   }
 }
 
+// Records that revision `base` was split in two. This paragraph keeps the first half, and the one
+// that's returned has the second. Each says less than the other language's text, so both are
+// changes of meaning.
+pub fn Paragraph.split(
+  edit self,
+  language: Language,
+  base: Number,
+  take first: Wording,
+  take second: Wording,
+) -> (Outcome, Paragraph) {
+  @check_exists(language, base)
+
+  outcome = change_meaning(edit @sides.at(language), base, first, :first_half(base))
+  var sides = Both { cy: Side.blank(), en: Side.blank() }
+  sides.at(language).rewrite(second, :second_half, Stamp { own: 1 })
+
+  // The other side's change may belong to either half, so both have to be reconciled with it.
+  if @is_ahead(other(language)) {
+    whole = @side(other(language)).text() else panic("a side that's ahead has a text")
+    sides.at(other(language)).rewrite(whole, :unsplit, Stamp { own: 1 })
+  }
+
+  (outcome, Paragraph { sides })
+}
+
 fn change_meaning(edit changed: Side, base: Number, take text: Wording, origin: Origin) -> Outcome {
   seen = changed.stamp_at(base)
   now = changed.stamp()

@@ -173,3 +173,25 @@ test "proofreading settles no conflict, and follows the reconciliation" (first: 
   expect paragraph.reconcile(Both { cy: 2, en: 2 }, Both { cy: none, en: none }) == :applied
   expect paragraph.jobs() == [:proofread(:cy, 3), :proofread(:en, 3)]
 }
+
+test "both halves of a split need translating" (first: Language, cut: Language) {
+  var paragraph = fit(first)
+  (outcome, rest) = paragraph.split(cut, 1, "One.", "Two.")
+  expect outcome == :applied
+  expect paragraph.side(cut).text() == "One." and rest.side(cut).text() == "Two."
+  expect paragraph.standing() == :behind(other(cut)) and rest.standing() == :behind(other(cut))
+
+  // A translation of the whole was still on its way.
+  expect paragraph.translate(cut, 1, "Un. Dau.") is :set_aside(_)
+  expect paragraph.standing() == :behind(other(cut))
+}
+
+test "a split doesn't shake off the other side's change" (first: Language) {
+  var paragraph = translated(first)
+  expect paragraph.revise(other(first), 1, :meaning, "Gwener") == :applied
+  if each(false, true) { paragraph = conflicted(first) }
+
+  (_, rest) = paragraph.split(first, paragraph.side(first).current, "One.", "Two.")
+  expect paragraph.standing() == :in_conflict and rest.standing() == :in_conflict
+  expect rest.side(other(first)).text() == "Gwener"
+}

@@ -13,6 +13,9 @@ pub type Mark = cosmetic | meaning
 pub type Origin =
   | drafted
   | edited(mark: Mark, base: Number)
+  | first_half(base: Number)
+  | second_half
+  | unsplit                          // copied whole, to stand beside the other side's second half
   | translated(source: Number)       // a revision of the other side
   | reconciled(counterpart: Number)  // likewise
 
