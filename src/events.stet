@@ -1,0 +1,31 @@
+// What the translation unit logs about a paragraph. Each `revision` is the one that the work
+// started from, in the event's language.
+import ./language { Both, Language }
+import ./side { Mark, Number, Wording }
+
+// The name of a notice, or of a paragraph within its notice.
+pub type Name = Text where not it.is_blank(), "can't be blank"
+
+pub type Event =
+  | added(Added)
+  | edited(Edited)
+  | split(Split)
+  | moved(Moved)
+  | translated(Translated)
+  | proofread(Proofread)
+  | reconciled(Reconciled)
+
+// With no `before`, the paragraph goes at the end.
+pub data Added { language: Language, text: Wording, before: Name? = none }
+pub data Moved { before: Name? = none }
+
+pub data Edited { language: Language, revision: Number, change: Mark, text: Wording }
+
+// The second half becomes the paragraph `into`, which follows the first.
+pub data Split { language: Language, revision: Number, first: Wording, second: Wording, into: Name }
+
+pub data Translated { from: Language, revision: Number, text: Wording }
+pub data Proofread { language: Language, revision: Number }
+
+// A side with no text keeps the one that it has.
+pub data Reconciled { revisions: Both<Number>, cy: Wording? = none, en: Wording? = none }

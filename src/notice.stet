@@ -1,0 +1,76 @@
+// A notice: its paragraphs, in the one order that both languages share. This is the library's main
+// entry point. Pass each event to `apply`, and then ask what's outstanding.
+import ./events { Added, Event, Name, Split }
+import ./language { Both }
+import ./paragraph { Job, Outcome, Paragraph }
+
+pub type BadName = unknown(Name) | taken(Name) | before_itself(Name)
+
+pub data Task { paragraph: Name, job: Job }
+
+pub type Notice {
+  pub readonly order: List<Name> = [],
+  pub readonly paragraphs: Map<Name, Paragraph> = Map(),
+}
+
+pub fn Notice.new() -> Notice { Notice {} }
+
+// Applies an event to the paragraph with this name. It fails if the event names a paragraph or a
+// revision that doesn't exist, or gives a new paragraph a name that's taken.
+pub fn Notice.apply(edit self, name: Name, event: Event) -> Outcome {
+  match event {
+    :added(added) => @add(name, added)
+    :split(split) => @split(name, split)
+    :moved(moved) => @move(name, moved.before)
+    :edited(edited) =>
+      @paragraph(name).revise(edited.language, edited.revision, edited.change, edited.text)
+    :translated(done) => @paragraph(name).translate(done.from, done.revision, done.text)
+    :proofread(done) => @paragraph(name).proofread(done.language, done.revision)
+    :reconciled(done) =>
+      @paragraph(name).reconcile(done.revisions, Both { cy: done.cy, en: done.en })
+  }
+}
+
+// The work that's outstanding, in the order of the paragraphs.
+pub fn Notice.tasks(self) -> List<Task> {
+  @order.flat_map(name => @paragraphs[name].jobs().map(job => Task { paragraph: name, job }))
+}
+
+fn Notice.paragraph(self, name: Name) -> edit Paragraph fails BadName {
+  @paragraphs.get(name) else fail BadName.unknown(name)
+}
+
+fn Notice.position(self, name: Name) -> Size { @order.find(name) else fail BadName.unknown(name) }
+
+fn Notice.position_before(self, next: Name?) -> Size {
+  if next is some(name) { @position(name) } else { @order.size }
+}
+
+fn Notice.add(edit self, name: Name, added: Added) -> Outcome {
+  if @paragraphs.has(name) { fail BadName.taken(name) }
+
+  @order.insert(@position_before(added.before), name)
+  @paragraphs[name] = Paragraph.draft(added.language, added.text)
+  :applied
+}
+
+fn Notice.split(edit self, name: Name, split: Split) -> Outcome {
+  at = @position(name)
+  if @paragraphs.has(split.into) { fail BadName.taken(split.into) }
+
+  (outcome, rest) =
+    @paragraph(name).split(split.language, split.revision, split.first, split.second)
+  @order.insert(at + 1, split.into)
+  @paragraphs[split.into] = rest
+  outcome
+}
+
+fn Notice.move(edit self, name: Name, next: Name?) -> Outcome {
+  from = @position(name)
+  to = @position_before(next)
+  if from == to { fail BadName.before_itself(name) }
+
+  _ = @order.remove(from)
+  @order.insert(if to > from { to - 1 } else { to }, name)
+  :applied
+}
