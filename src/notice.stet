@@ -3,14 +3,22 @@
 import ./events { Added, Event, Name, Split }
 import ./language { Both }
 import ./paragraph { Job, Outcome, Paragraph }
+import ./side { Wording }
 
 pub type BadName = unknown(Name) | taken(Name) | before_itself(Name)
 
 pub data Task { paragraph: Name, job: Job }
 
+pub data Passage { paragraph: Name, texts: Both<Wording> }
+
+// The whole notice in both languages, as it stood at one time.
+pub type Pair = List<Passage>
+
 pub type Notice {
   pub readonly order: List<Name> = [],
   pub readonly paragraphs: Map<Name, Paragraph> = Map(),
+  // The latest pair that was fit to publish. Unless `is_fit`, the notice has changed since.
+  pub readonly publishable: Pair? = none,
 }
 
 pub fn Notice.new() -> Notice { Notice {} }
@@ -18,6 +26,27 @@ pub fn Notice.new() -> Notice { Notice {} }
 // Applies an event to the paragraph with this name. It fails if the event names a paragraph or a
 // revision that doesn't exist, or gives a new paragraph a name that's taken.
 pub fn Notice.apply(edit self, name: Name, event: Event) -> Outcome {
+  outcome = @change(name, event)
+  if @is_fit() { @publishable = @order.map(each_name => @passage(each_name)) }
+  outcome
+}
+
+// Whether the notice is fit to publish as it stands.
+pub fn Notice.is_fit(self) -> Bool {
+  not @paragraphs.is_empty() and @paragraphs.all((_, paragraph) => paragraph.is_fit())
+}
+
+// The work that's outstanding, in the order of the paragraphs.
+pub fn Notice.tasks(self) -> List<Task> {
+  @order.flat_map(name => @paragraphs[name].jobs().map(job => Task { paragraph: name, job }))
+}
+
+fn Notice.passage(self, name: Name) -> Passage {
+  texts = @paragraphs[name].fit_texts() else panic("every paragraph of a fit notice is fit")
+  Passage { paragraph: name, texts }
+}
+
+fn Notice.change(edit self, name: Name, event: Event) -> Outcome {
   match event {
     :added(added) => @add(name, added)
     :split(split) => @split(name, split)
@@ -29,11 +58,6 @@ pub fn Notice.apply(edit self, name: Name, event: Event) -> Outcome {
     :reconciled(done) =>
       @paragraph(name).reconcile(done.revisions, Both { cy: done.cy, en: done.en })
   }
-}
-
-// The work that's outstanding, in the order of the paragraphs.
-pub fn Notice.tasks(self) -> List<Task> {
-  @order.flat_map(name => @paragraphs[name].jobs().map(job => Task { paragraph: name, job }))
 }
 
 fn Notice.paragraph(self, name: Name) -> edit Paragraph fails BadName {

@@ -65,3 +65,53 @@ test "a refused event changes nothing" {
 
   expect notice == drafted(["a", "b"])
 }
+
+fn Notice.finish(edit self, name: Name, revision: Size, welsh: Wording) {
+  @record(name, :translated(Translated { from: :en, revision, text: welsh }))
+  for language in Language.all {
+    @record(name, :proofread(Proofread {
+      language,
+      revision: @paragraphs[name].side(language).current,
+    }))
+  }
+}
+
+fn Notice.welsh(self) -> Text? {
+  @publishable.map(pair => pair.map(passage => passage.texts.cy).join(" "))
+}
+
+fn edit_english(revision: Size, text: Wording) -> Event {
+  :edited(Edited { language: :en, revision, change: :meaning, text })
+}
+
+test "there's no pair until every paragraph is fit" {
+  expect not Notice.new().is_fit()
+  var notice = drafted(["a", "b"])
+  notice.finish("a", 1, "un")
+  expect notice.publishable is none
+  notice.finish("b", 1, "dau")
+  expect notice.welsh() == "un dau" and notice.is_fit() and notice.tasks() == []
+}
+
+test "the latest pair stays whole while the notice changes" {
+  var notice = drafted(["a", "b"])
+  notice.finish("a", 1, "un")
+  notice.finish("b", 1, "dau")
+  notice.record("a", edit_english(1, "three"))
+  notice.record("b", edit_english(1, "four"))
+  notice.record("a", :moved(Moved {}))
+  notice.finish("a", 2, "tri")
+  expect notice.welsh() == "un dau" and not notice.is_fit()
+  notice.finish("b", 2, "pedwar")
+  expect notice.welsh() == "pedwar tri"
+}
+
+test "a move or a cosmetic edit goes straight into the pair" {
+  var notice = drafted(["a", "b"])
+  notice.finish("a", 1, "un")
+  notice.finish("b", 1, "dau")
+  notice.record("a", :moved(Moved {}))
+  expect notice.welsh() == "dau un"
+  notice.record("b", :edited(Edited { language: :cy, revision: 1, change: :cosmetic, text: "Dau" }))
+  expect notice.welsh() == "Dau un"
+}
