@@ -1,5 +1,6 @@
 // What the translation unit logs about a paragraph. Each `revision` is the one that the work
 // started from, in the event's language.
+import json { Json }
 import ./language { Both, Language }
 import ./side { Mark, Number, Wording }
 
@@ -14,6 +15,8 @@ pub type Event =
   | translated(Translated)
   | proofread(Proofread)
   | reconciled(Reconciled)
+
+pub Event is Json { tag = :member("event") }
 
 // With no `before`, the paragraph goes at the end.
 pub data Added { language: Language, text: Wording, before: Name? = none }
