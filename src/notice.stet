@@ -7,6 +7,16 @@ import ./side { Wording }
 
 pub type BadName = unknown(Name) | taken(Name) | before_itself(Name)
 
+pub BadName is Shown {
+  fn text(self) -> Text {
+    match self {
+      :unknown(name) => "there's no paragraph \"{name}\""
+      :taken(name) => "there's already a paragraph \"{name}\""
+      :before_itself(name) => "\"{name}\" can't go before itself"
+    }
+  }
+}
+
 pub data Task { paragraph: Name, job: Job }
 
 pub data Passage { paragraph: Name, texts: Both<Wording> }

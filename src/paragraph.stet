@@ -27,6 +27,10 @@ pub type Job =
 
 pub data NoSuchRevision { language: Language, number: Number }
 
+pub NoSuchRevision is Shown {
+  fn text(self) -> Text { "the paragraph has no {@language.title} revision {@number}" }
+}
+
 pub type Paragraph { pub readonly sides: Both<Side> }
 
 pub fn Paragraph.draft(language: Language, take text: Wording) -> Paragraph {
