@@ -1,34 +1,47 @@
 // The command, which replays a log and prints a report.
 import cli
 import io
-import json
+import json { Json }
 import system
-import ./notice { BadName }
+import ./events { Name }
+import ./notice { BadName, Notice, Pair }
 import ./paragraph { NoSuchRevision, Outcome }
 import ./register { Register, parse_entry }
 import ./report
 
 // Replays a log of work on Welsh and English notices. With no LOG, it reads standard input.
 type Command =
-  | work(Source)  // list the work that's outstanding
+  | work(Source)                    // list the work that's outstanding
+  | publish(notice: Name, Publish)  // print a notice's latest pair that's fit to publish
+  | history(notice: Name, Source)   // list a notice's revisions, and where each came from
 
 data Source { log: cli.File? }
 
+data Publish {
+  log: cli.File?,
+  json: Bool,  // print the exact texts, as JSON
+}
+
 Command is cli.Cli
 Source is cli.Cli { log as "LOG" }
+Publish is cli.Cli { log as "LOG" }
 
-table Trouble | exit_code: u8 {
-  bad_entry   | 1
-  unreadable  | 2
-  output_lost | 3
+data Published is Json { is_current: Bool, paragraphs: Pair }
+
+table Trouble    | exit_code: u8 {
+  bad_entry      | 1
+  unreadable     | 2
+  output_lost    | 3
+  no_such_notice | 2
+  nothing_fit    | 4
 }
 
 data Failure { trouble: Trouble, message: Text }
 
 // Stops at the first mistake. Skipping it could hide a change, and offer a pair that isn't fit.
-fn replay(source: Source) -> Register {
+fn replay(log: cli.File?) -> Register {
   var register = Register.new(), line_number = 0
-  io.reader_or_stdin(source.log?.path()).each_line(line => {
+  io.reader_or_stdin(log?.path()).each_line(line => {
     line_number += 1
     if line.trim().is_empty() { return }
     if warning(register.apply(parse_entry(line))) is some(text) {
@@ -58,9 +71,32 @@ fn warning(outcome: Outcome) -> Text? {
 
 fn warn(message: Str) { _ = io.report(0, "instep: {system.unquoted_line(message)}") }
 
+fn find(register: Register, name: Name) -> Notice {
+  register.notices.get(name)
+    else fail Failure { trouble: :no_such_notice, message: "there's no notice \"{name}\"" }
+}
+
+fn publish(chosen: Notice, as_json: Bool) -> Text {
+  pair = chosen.publishable
+    else fail Failure { trouble: :nothing_fit, message: "no pair has been fit to publish yet" }
+
+  is_current = chosen.is_fit()
+  if not is_current {
+    warn("the notice has changed since this pair, and has work outstanding")
+  }
+
+  if as_json {
+    json.encode(Published { is_current, paragraphs: pair }) + "\n"
+  } else {
+    report.pair(pair)
+  }
+}
+
 fn run(command: Command) {
   output = match command {
-    :work(source) => report.work(replay(source))
+    :work(source) => report.work(replay(source.log))
+    :publish(name, options) => publish(find(replay(options.log), name), options.json)
+    :history(name, source) => report.history(find(replay(source.log), name))
   }
 
   io.with_stdout(add => add(output)) catch e {

@@ -35,6 +35,66 @@ test "work lists what's outstanding in each direction" with scenarios {
   })
 }
 
+test "publish prints the latest fit pair, and says if it's been overtaken" with scenarios {
+  pair = """
+    [Welsh]
+    Cesglir biniau ddydd Llun.
+
+    Rhowch nhw allan erbyn 7am.
+
+    [English]
+    Bins are collected on Monday.
+
+    Put them out by 7am.
+
+    """
+  overtaken = "instep: the notice has changed since this pair, and has work outstanding\n"
+  with_tool(() => {
+    expect run_command("publish bins", input: example_lines(9)) == CommandResult { stdout: pair }
+    expect run_command("publish bins log")
+      == CommandResult { stdout: pair, stderr: example_warning + overtaken }
+    expect run_command("publish bins", input: example_lines(7))
+      == CommandResult { exit_code: 4, stderr: "instep: no pair has been fit to publish yet\n" }
+    expect run_command("publish bins")
+      == CommandResult { exit_code: 2, stderr: "instep: there's no notice \"bins\"\n" }
+  })
+}
+
+test "JSON has the exact text, and the plain report is safe for a terminal" with scenarios {
+  log = example_lines(10).replace("Put them out", `Put\nthem\u001bout`)
+  with_tool(() => {
+    expect run_command("publish bins", input: log).stdout
+      .ends_with("Put\nthem\u{fffd}out by 7am.\n")
+    expect run_command("publish bins --json", input: log).stdout
+      == `{"is_current":false,"paragraphs":[{"paragraph":"day","texts":`
+        + `{"cy":"Cesglir biniau ddydd Llun.","en":"Bins are collected on Monday."}},`
+        + `{"paragraph":"time","texts":`
+        + `{"cy":"Rhowch nhw allan erbyn 7am.","en":"Put\nthem\u001bout by 7am."}}]}`
+        + "\n"
+  })
+}
+
+test "history says which revision each translation reflects" with scenarios {
+  listed = """
+    day
+      Welsh 1 (translation of English 1): Cesglir biniau ddydd Llun.
+      Welsh 2 (change of meaning to 1, current): Cesglir biniau ddydd Mawrth.
+      English 1 (drafted, current, proofread): Bins are collected on Monday.
+    time
+      Welsh 1 (drafted): Rhowch nhw allan erbyn 7am.
+      Welsh 2 (change of meaning to 1, current): Rhowch nhw allan erbyn 8am.
+      Welsh 3 (translation of English 3, set aside): Rhowch nhw allan erbyn 6am.
+      English 1 (translation of Welsh 1): put them out by 7am.
+      English 2 (cosmetic edit of 1): Put them out by 7am.
+      English 3 (change of meaning to 2, current): Put them out by 6am.
+
+    """
+  with_tool(() => {
+    expect run_command("history bins log")
+      == CommandResult { stdout: listed, stderr: example_warning }
+  })
+}
+
 test "an edit that overwrites another is reported" with scenarios {
   again = example.lines()[9]
   with_tool(() => {

@@ -1,9 +1,10 @@
 // The command's reports. Where both languages appear, they're in the order of their codes.
 import printf { replace_control_chars }
 import ./language { Language, other }
+import ./notice { Notice, Pair }
 import ./paragraph { Job }
 import ./register { Register }
-import ./side { Number }
+import ./side { Number, Origin, Side }
 
 // The work that's outstanding in every notice, under a heading for each kind.
 pub fn work(register: Register) -> Text {
@@ -36,6 +37,61 @@ fn describe(job: Job) -> (Text, Text) {
     :translate(from, source) => (direction(from), label(from, source))
     :reconcile(numbers) => (reconciling, "{label(:cy, numbers.cy)} and {label(:en, numbers.en)}")
     :proofread(language, number) => (proofreading, label(language, number))
+  }
+}
+
+// The whole notice in one language, and then in the other.
+pub fn pair(passages: Pair) -> Text {
+  Language.all
+    .map(language => {
+      texts = passages.map(passage => printable_lines(passage.texts.at(language)))
+      "[{language.title}]\n{texts.join("\n\n")}\n"
+    })
+    .join("\n")
+}
+
+fn printable_lines(text: Str) -> Text {
+  text.lines().map(line => replace_control_chars(line)).join("\n")
+}
+
+// Every revision of each paragraph, with its number and where it came from.
+pub fn history(notice: Notice) -> Text {
+  var report = ""
+  for name in notice.order {
+    report.add("{replace_control_chars(name)}\n")
+    for language in Language.all {
+      report.add(side_history(language, notice.paragraphs[name].side(language)))
+    }
+  }
+
+  report
+}
+
+fn side_history(language: Language, side: Side) -> Text {
+  var lines = ""
+  for index, revision in side.history {
+    number = index + 1
+    var facts: List<Text> = [origin(language, revision.origin)]
+    if revision.is_set_aside { facts.push("set aside") }
+    if number == side.current { facts.push("current") }
+    if number == side.current and side.is_proofread { facts.push("proofread") }
+    text = replace_control_chars(revision.text.lines().join(" "))
+    lines.add("  {label(language, number)} ({facts.join(", ")}): {text}\n")
+  }
+
+  lines
+}
+
+fn origin(language: Language, how: Origin) -> Text {
+  match how {
+    :drafted | :edited(_, 0) => "drafted"
+    :edited(:cosmetic, base) => "cosmetic edit of {base}"
+    :edited(:meaning, base) => "change of meaning to {base}"
+    :first_half(base) => "first half of {base}"
+    :second_half => "second half of a split"
+    :unsplit => "copied whole from before a split"
+    :translated(source) => "translation of {label(other(language), source)}"
+    :reconciled(counterpart) => "reconciled with {label(other(language), counterpart)}"
   }
 }
 
