@@ -190,8 +190,8 @@ pub fn Paragraph.reconcile(edit self, compared: Both<Number>, texts: Both<Wordin
   @check_exists(:cy, compared.cy)
   @check_exists(:en, compared.en)
 
-  welsh = texts.cy else @sides.cy.text() else panic("a side with a revision has a text")
-  english = texts.en else @sides.en.text() else panic("a side with a revision has a text")
+  welsh = texts.cy else kept_text(@sides.cy, compared.cy)
+  english = texts.en else kept_text(@sides.en, compared.en)
   if @objection_to_reconciliation(compared) is some(reason) {
     @sides.cy.set_aside(welsh, :reconciled(compared.en))
     @sides.en.set_aside(english, :reconciled(compared.cy))
@@ -204,6 +204,12 @@ pub fn Paragraph.reconcile(edit self, compared: Both<Number>, texts: Both<Wordin
   @sides.cy.rewrite(welsh, :reconciled(compared.en), Stamp { own: cy, reflects: en })
   @sides.en.rewrite(english, :reconciled(compared.cy), Stamp { own: en, reflects: cy })
   :applied
+}
+
+// The text that was compared, with any cosmetic edits that it has had since.
+fn kept_text(kept: Side, compared: Number) -> Wording {
+  number = if kept.has_current_meaning(compared) { kept.current } else { compared }
+  kept.history[number - 1].text
 }
 
 fn Paragraph.objection_to_reconciliation(self, compared: Both<Number>) -> Reason? {

@@ -195,3 +195,12 @@ test "a split doesn't shake off the other side's change" (first: Language) {
   expect paragraph.standing() == :in_conflict and rest.standing() == :in_conflict
   expect rest.side(other(first)).text() == "Gwener"
 }
+
+test "a reconciliation may name a side whose only revision was set aside" (first: Language) {
+  var paragraph = Paragraph.draft(first, "monday")
+  expect paragraph.revise(first, 1, :meaning, "Tuesday") == :applied
+  expect paragraph.revise(first, 1, :cosmetic, "Monday") == :set_aside(:outdated)
+  expect paragraph.translate(first, 3, "Llun") == :set_aside(:outdated)
+  outcome = paragraph.reconcile(Both { cy: 1, en: 1 }, Both { cy: none, en: none })
+  expect outcome == :set_aside(:not_in_conflict)
+}
