@@ -1,0 +1,314 @@
+// Compares a Notice with a slow model, on generated logs. The model has no stamps. Each revision
+// holds the set of changes that its text has in it, and two texts match if their sets are equal.
+import ./events { Added, Edited, Event, Moved, Proofread, Reconciled, Split, Translated }
+import ./language { Both, Language, other }
+import ./notice { Notice, Passage, Task }
+import ./paragraph { Job }
+import ./side { Mark }
+
+// Each text in a generated log is unique, so it also names the change that it makes.
+data Version { text: Text, changes: Set<Text> = Set(), family: Text = "" }
+
+// Cosmetic edits stay in one family, and it's a family that's proofread.
+data Column { versions: List<Version> = [], current: Size = 0, made_here: Set<Text> = Set() }
+
+data Row { name: Text, columns: Both<Column> = Both { cy: Column {}, en: Column {} } }
+data Model { rows: List<Row> = [], proofread: Set<Text> = Set(), pair: List<Passage>? = none }
+
+fn Column.version(self, number: Size) -> Version {
+  if number == 0 { Version { text: "" } } else { @versions[number - 1] }
+}
+
+fn Column.now(self) -> Version { @version(@current) }
+
+fn Column.is_live(self, number: Size) -> Bool {
+  @current > 0 and @version(number).family == @now().family
+}
+
+fn Column.put(edit self, take version: Version) {
+  @versions.push(version)
+  @current = @versions.size
+}
+
+fn Column.change(edit self, base: Size, text: Str) {
+  @made_here.add(text)
+  kept = @version(base).changes.intersection(@now().changes)
+  @put(Version { text, changes: kept.union(@made_here), family: text })
+}
+
+fn Row.lacks(self, language: Language) -> Bool {
+  not @columns.at(language).now().changes.has_all(@columns.at(other(language)).now().changes)
+}
+
+fn Row.is_in_conflict(self) -> Bool { @lacks(:cy) and @lacks(:en) }
+
+fn Row.translate(edit self, done: Translated) {
+  source = @columns.at(done.from).version(done.revision).changes
+  target = @columns.at(other(done.from)).now().changes
+  is_useful = source != target or @columns.at(done.from).is_live(done.revision)
+  if source.has_all(target) and is_useful and not @is_in_conflict() {
+    @columns.at(other(done.from))
+      .put(Version { text: done.text, changes: source, family: done.text })
+  } else {
+    @columns.at(other(done.from)).versions.push(Version { text: done.text })
+  }
+}
+
+fn Row.reconcile(edit self, done: Reconciled, id: Str) {
+  settles = @is_in_conflict()
+    and Language.all.all(language => @columns.at(language).is_live(done.revisions.at(language)))
+
+  var changes = @columns.cy.made_here.union(@columns.en.made_here)
+  changes.extend(["{id} cy", "{id} en"])
+  for language in Language.all {
+    edit column = @columns.at(language)
+    kept = if settles { column.now() } else { column.version(done.revisions.at(language)) }
+    text = Both { cy: done.cy, en: done.en }.at(language) else kept.text
+    if settles {
+      column.made_here.add("{id} {language}")
+      column.put(Version { text, changes, family: "{id} {language}" })
+    } else {
+      column.versions.push(Version { text })
+    }
+  }
+}
+
+fn Model.at(self, name: Str?) -> Size { @rows.find_where(row => row.name == name) else @rows.size }
+
+fn Model.apply(edit self, name: Str, event: Event, id: Str) {
+  at = @at(name)
+  match event {
+    :added(added) => {
+      var row = Row { name }
+      row.columns.at(added.language).change(0, added.text)
+      @rows.insert(@at(added.before), row)
+    }
+    :moved(moved) => {
+      row = @rows.remove(at)
+      @rows.insert(@at(moved.before), row)
+    }
+    :edited(edited) => {
+      edit column = @rows[at].columns.at(edited.language)
+      if edited.change == :meaning {
+        column.change(edited.revision, edited.text)
+      } else if column.is_live(edited.revision) {
+        column.put(Version { ..column.now(), text: edited.text })
+      } else {
+        column.versions.push(Version { text: edited.text })
+      }
+    }
+    :split(split) => {
+      @rows[at].columns.at(split.language).change(split.revision, split.first)
+      var row = Row { name: split.into }
+      row.columns.at(split.language).change(0, split.second)
+      if @rows[at].lacks(split.language) {
+        edit column = row.columns.at(other(split.language))
+        column.change(0, "{id} copy")
+        column.versions[0].text = @rows[at].columns.at(other(split.language)).now().text
+      }
+
+      @rows.insert(at + 1, row)
+    }
+    :translated(done) => @rows[at].translate(done)
+    :proofread(done) => {
+      column = @rows[at].columns.at(done.language)
+      if column.is_live(done.revision) { @proofread.add(column.now().family) }
+    }
+    :reconciled(done) => @rows[at].reconcile(done, id)
+  }
+
+  if @tasks().is_empty() {
+    @pair = @rows.map(row => Passage {
+      paragraph: row.name,
+      texts: Both { cy: row.columns.cy.now().text, en: row.columns.en.now().text },
+    })
+  }
+}
+
+fn Model.tasks(self) -> List<Task> {
+  @rows.flat_map(row => {
+    var jobs = List<Job>()
+    for language in Language.all {
+      column = row.columns.at(language)
+      if row.lacks(language) { continue }
+      if not @proofread.has(column.now().family) { jobs.push(:proofread(language, column.current)) }
+      if row.lacks(other(language)) { jobs.push(:translate(language, column.current)) }
+    }
+
+    if row.is_in_conflict() {
+      jobs.push(:reconcile(Both { cy: row.columns.cy.current, en: row.columns.en.current }))
+    }
+
+    jobs.map(job => Task { paragraph: row.name, job })
+  })
+}
+
+// How many revisions before the newest.
+type Age = Int where 0 <= it <= 3
+
+type Action =
+  | add(Language, before: u8)
+  | move(before: u8)
+  | revise(Language, Age, Mark)
+  | split(Language, Age)
+  | translate(Language, Age)
+  | proofread(Language, Age)
+  | reconcile(Both<Age>, keeps: Both<Bool>)
+  | do_a_task
+  | catch_up  // Random work alone would seldom make a notice fit.
+
+data Step { paragraph: u8, action: Action }
+
+// A notice and its model, beside a notice that gets the same log with the languages swapped.
+type Trial {
+  notice: Notice = Notice.new(),
+  mirror: Notice = Notice.new(),
+  model: Model = Model {},
+  count: Int = 0,
+}
+
+fn swapped<T: Copy>(both: Both<T>) -> Both<T> { Both { cy: both.en, en: both.cy } }
+
+fn mirrored(event: Event) -> Event {
+  match event {
+    :added(e) => :added(Added { ..e, language: other(e.language) })
+    :edited(e) => :edited(Edited { ..e, language: other(e.language) })
+    :split(e) => :split(Split { ..e, language: other(e.language) })
+    :moved(e) => :moved(e)
+    :translated(e) => :translated(Translated { ..e, from: other(e.from) })
+    :proofread(e) => :proofread(Proofread { ..e, language: other(e.language) })
+    :reconciled(e) =>
+      :reconciled(Reconciled { revisions: swapped(e.revisions), cy: e.en, en: e.cy })
+  }
+}
+
+fn Trial.log(edit self, name: Str, event: Event) {
+  expect @notice.apply(name, event) == @mirror.apply(name, mirrored(event))
+  @model.apply(name, event, "#{@count}")
+  @count += 1
+
+  expect @notice.order == @model.rows.map(row => row.name)
+  expect @notice.tasks() == @model.tasks()
+  expect @notice.publishable == @model.pair
+  expect @mirror.order == @notice.order
+  expect @mirror.publishable == @model.pair.map(pair => pair.map(passage => Passage {
+    ..passage,
+    texts: swapped(passage.texts),
+  }))
+
+  for each_name, paragraph in @notice.paragraphs {
+    expect @mirror.paragraphs[each_name].sides == swapped(paragraph.sides)
+  }
+}
+
+fn Trial.do_task(edit self, task: Task) {
+  @log(task.paragraph, match task.job {
+    :translate(from, revision) => :translated(Translated { from, revision, text: "t{@count}" })
+    :proofread(language, revision) => :proofread(Proofread { language, revision })
+    :reconcile(revisions) => :reconciled(Reconciled { revisions })
+  })
+}
+
+// No paragraph takes more than three jobs.
+fn Trial.catch_up(edit self) {
+  for _ in 0..3 * @model.rows.size { @do_task(@notice.tasks().first() else break) }
+  expect @notice.is_fit()
+}
+
+fn Trial.take_step(edit self, step: Step) {
+  row = copy @model.rows[Int(step.paragraph) % @model.rows.size]
+  text = "t{@count}"
+  event: Event = match step.action {
+    :add(language, before) =>
+      return @log("p{@count}", :added(Added { language, text, before: @name_or_end(before) }))
+    :move(before) => {
+      if @name_or_end(before) == row.name { return }
+      :moved(Moved { before: @name_or_end(before) })
+    }
+    :revise(language, age, change) => {
+      revision = if change == :meaning {
+        row.aged(language, age)
+      } else {
+        row.written(language, age) else return
+      }
+
+      :edited(Edited { language, revision, change, text })
+    }
+    :split(language, age) => {
+      revision = row.written(language, age) else return
+      :split(Split { language, revision, first: text, second: "{text}b", into: "p{@count}" })
+    }
+    :translate(from, age) =>
+      :translated(Translated { from, revision: row.written(from, age) else return, text })
+    :proofread(language, age) =>
+      :proofread(Proofread { language, revision: row.written(language, age) else return })
+    :reconcile(ages, keeps) => :reconciled(Reconciled {
+      revisions: Both {
+        cy: row.written(:cy, ages.cy) else return,
+        en: row.written(:en, ages.en) else return,
+      },
+      cy: if keeps.cy { none } else { "{text}cy" },
+      en: if keeps.en { none } else { "{text}en" },
+    })
+    :do_a_task => return @do_task(@notice.tasks().last() else return)
+    :catch_up => return @catch_up()
+  }
+
+  @log(row.name, event)
+}
+
+fn Trial.name_or_end(self, choice: u8) -> Text? {
+  @model.rows.get(Int(choice) % (@model.rows.size + 1))?.name
+}
+
+fn Row.aged(self, language: Language, age: Age) -> Size {
+  max(@columns.at(language).versions.size - age, 0)
+}
+
+// None if the side has no revisions yet.
+fn Row.written(self, language: Language, age: Age) -> Size? {
+  if @columns.at(language).versions.is_empty() { none } else { max(@aged(language, age), 1) }
+}
+
+fn run_trial(first: Language, steps: [Step]) {
+  var trial = Trial {}
+  trial.log("start", :added(Added { language: first, text: "draft" }))
+  for step in steps { trial.take_step(step) }
+  trial.catch_up()
+}
+
+test "a notice agrees with the model and its mirror, and the listed work makes it fit" (
+  first: Language,
+  steps: List<Step>,
+) {
+  run_trial(first, steps)
+}
+
+test "so does one paragraph, with all of the work on it" (first: Language, actions: List<Action>) {
+  run_trial(first, actions.map(action => Step { paragraph: 0, action }))
+}
+
+// Generated logs seldom build on work that was set aside, so this tries all the short ones.
+test "so does every log of four edits, translations and reconciliations" {
+  set_time_limit(120s)
+  var actions: List<Action> = [:reconcile(Both { cy: 0, en: 0 }, Both { cy: true, en: true })]
+  for language in Language.all {
+    for age in 0..=1 {
+      actions.push(:translate(language, age))
+      for mark in Mark.all { actions.push(:revise(language, age, mark)) }
+    }
+  }
+
+  var trial = Trial {}
+  trial.log("start", :added(Added { language: :en, text: "draft" }))
+  explore(trial, actions, 4)
+}
+
+fn explore(trial: Trial, actions: [Action], depth: Int) {
+  if depth == 0 { return }
+  for action in actions {
+    var next = copy trial
+    next.take_step(Step { paragraph: 0, action })
+    explore(next, actions, depth - 1)
+  }
+}
