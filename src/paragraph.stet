@@ -32,8 +32,40 @@ pub NoSuchRevision is Shown {
 }
 
 pub type Paragraph { pub readonly sides: Both<Side> }
+  claim is_coherent(@sides.cy, @sides.en) and is_coherent(@sides.en, @sides.cy)
+  claim @sides.cy.stamp().own > 0 or @sides.en.stamp().own > 0
+
+  // Only a reconciliation ends a conflict.
+  claim every method except [reconcile] {
+    if (old self).standing() == :in_conflict { @standing() == :in_conflict }
+  }
+
+  // Only proofreading passes a meaning as proofread.
+  claim every method except [proofread] {
+    every language: Language {
+      if @side(language).is_proofread {
+        (old self).side(language).is_proofread
+          and @side(language).meaning_since == (old self).side(language).meaning_since
+      }
+    }
+  }
+
+// What the stamps on one side can be, given those on the other.
+spec fn is_coherent(this: Side, that: Side) -> Bool {
+  own = this.stamp().own
+  is_alone_ahead = own > that.stamp().reflects and that.stamp().own <= this.stamp().reflects
+
+  (every index, revision in this.history { revision.stamp.own <= min(own, index + 1) })
+    and (every revision in that.history { revision.stamp.reflects <= own })
+    and if is_alone_ahead {
+      this.meaning_since == own and every revision in that.history { revision.stamp.reflects < own }
+    }
+}
 
 pub fn Paragraph.draft(language: Language, take text: Wording) -> Paragraph {
+  claim result.standing() == :behind(other(language))
+  claim not result.sides.cy.is_proofread and not result.sides.en.is_proofread
+
   var sides = Both { cy: Side.blank(), en: Side.blank() }
   sides.at(language).rewrite(text, :drafted, Stamp { own: 1 })
   Paragraph { sides }
@@ -57,16 +89,29 @@ pub fn Paragraph.standing(self) -> Standing {
 
 // The text in both languages, if it's fit to publish.
 pub fn Paragraph.fit_texts(self) -> Both<Wording>? {
+  claim (result is not none) == @is_fit()
+  claim if result is some(texts) {
+    @sides.cy.text() == texts.cy and @sides.en.text() == texts.en
+  }
+
   if not @is_fit() { return none }
   Both { cy: try @sides.cy.text(), en: try @sides.en.text() }
 }
 
 pub fn Paragraph.is_fit(self) -> Bool {
+  // Each side has just the changes that the other has, and has been proofread.
+  claim result == every language: Language {
+    @side(language).is_proofread
+      and @side(language).stamp().own == @side(other(language)).stamp().reflects
+  }
+
   @standing() == :in_step and @sides.cy.is_proofread and @sides.en.is_proofread
 }
 
 // What can be done now. A text that's about to be replaced isn't worth proofreading.
 pub fn Paragraph.jobs(self) -> List<Job> {
+  claim result.is_empty() == @is_fit()
+
   match @standing() {
     :in_step => @proofreading(:cy) + @proofreading(:en)
     :behind(language) => {
@@ -89,6 +134,25 @@ pub fn Paragraph.revise(
   mark: Mark,
   take text: Wording,
 ) -> Outcome {
+  claim if fails { self == old self }
+  claim @side(other(language)) == (old self).side(other(language))
+  claim if mark == :cosmetic { @standing() == (old self).standing() }
+  claim if mark == :cosmetic {
+    @side(language).is_proofread == (old self).side(language).is_proofread
+  }
+
+  claim if succeeds and mark == :meaning {
+    @is_ahead(language) and not @side(language).is_proofread and @side(language).text() == old text
+  }
+
+  // It's a conflict if the other side has a change that the editor didn't have.
+  claim if succeeds and mark == :meaning {
+    if (old self).is_ahead(other(language))
+        or (old self).side(language).stamp_at(base).reflects < @side(other(language)).stamp().own {
+      @standing() == :in_conflict
+    }
+  }
+
   if mark == :cosmetic or base != 0 { @check_exists(language, base) }
 
   edit edited = @sides.at(language)
@@ -116,6 +180,10 @@ pub fn Paragraph.split(
   take first: Wording,
   take second: Wording,
 ) -> (Outcome, Paragraph) {
+  claim if fails { self == old self }
+  claim if succeeds { @is_ahead(language) and result.1.standing() == @standing() }
+  claim if succeeds and (old self).is_ahead(other(language)) { @standing() == :in_conflict }
+
   @check_exists(language, base)
 
   outcome = change_meaning(edit @sides.at(language), base, first, :first_half(base))
@@ -149,6 +217,28 @@ pub fn Paragraph.translate(
   source: Number,
   take text: Wording,
 ) -> Outcome {
+  claim if fails { self == old self }
+  claim @side(from) == (old self).side(from)
+
+  // Translating an outdated revision never clears a newer change.
+  claim if (old self).is_ahead(from) and not @side(from).has_current_meaning(source) {
+    @is_ahead(from)
+  }
+
+  // No translation overwrites an untranslated change, or takes its side back to an older meaning.
+  claim if (old self).is_ahead(other(from)) {
+    @is_ahead(other(from)) and @side(other(from)).text() == (old self).side(other(from)).text()
+  }
+
+  claim @side(other(from)).stamp().own == (old self).side(other(from)).stamp().own
+  claim @side(other(from)).stamp().reflects >= (old self).side(other(from)).stamp().reflects
+
+  // An up-to-date translation does clear the work.
+  claim if (old self).standing() == :behind(other(from))
+      and @side(from).has_current_meaning(source) {
+    succeeds and @standing() == :in_step and @side(other(from)).text() == old text
+  }
+
   @check_exists(from, source)
 
   if @objection_to_translation(from, source) is some(reason) {
@@ -177,6 +267,12 @@ fn Paragraph.objection_to_translation(self, from: Language, source: Number) -> R
 
 // Records that a revision passed proofreading, which lasts through cosmetic edits.
 pub fn Paragraph.proofread(edit self, language: Language, number: Number) -> Outcome {
+  claim if fails { self == old self }
+  claim @standing() == (old self).standing()
+  claim @side(other(language)) == (old self).side(other(language))
+  claim @side(language).is_proofread
+    == ((old self).side(language).is_proofread or @side(language).has_current_meaning(number))
+
   @check_exists(language, number)
 
   if not @side(language).has_current_meaning(number) { return :set_aside(:outdated) }
@@ -187,6 +283,18 @@ pub fn Paragraph.proofread(edit self, language: Language, number: Number) -> Out
 // Records that someone compared these two revisions, and agreed a text for each language. Where
 // there's no text, the current one stays. Either way, each side gets a new revision.
 pub fn Paragraph.reconcile(edit self, compared: Both<Number>, texts: Both<Wording?>) -> Outcome {
+  claim if fails { self == old self }
+
+  // It settles a conflict if, and only if, it has seen the latest meaning on both sides.
+  spec has_seen_both = (old @sides).cy.has_current_meaning(compared.cy)
+    and (old @sides).en.has_current_meaning(compared.en)
+  claim @standing()
+    == if (old self).standing() == :in_conflict and has_seen_both {
+      :in_step
+    } else {
+      (old self).standing()
+    }
+
   @check_exists(:cy, compared.cy)
   @check_exists(:en, compared.en)
 

@@ -44,6 +44,16 @@ pub type Side {
 }
   claim @meaning_since <= @current <= @history.size
   claim (@meaning_since == 0) == (@current == 0)
+  claim @current == 0 or not @history[@current - 1].is_set_aside
+  claim every index, revision in @history {
+    if revision.is_set_aside {
+      revision.stamp == Stamp {}
+    } else if index + 1 >= @meaning_since {
+      @current > 0 and revision.stamp == @history[@current - 1].stamp
+    } else {
+      true
+    }
+  }
 
 pub fn Side.blank() -> Side { Side {} }
 
@@ -71,7 +81,7 @@ pub fn Side.rewrite(edit self, take text: Wording, origin: Origin, stamp: Stamp)
 }
 
 pub fn Side.touch_up(edit self, take text: Wording, base: Number) {
-  require @current > 0
+  proved require @current > 0
 
   @history.push(Revision { text, origin: :edited(:cosmetic, base), stamp: @stamp() })
   @current = @history.size
