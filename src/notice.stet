@@ -30,12 +30,43 @@ pub type Notice {
   // The latest pair that was fit to publish. Unless `is_fit`, the notice has changed since.
   pub readonly publishable: Pair? = none,
 }
+  // The order has each paragraph once.
+  claim every name in @order { @paragraphs.has(name) }
+  claim every name, _ in @paragraphs { @order.count(listed => listed == name) == 1 }
+
+// Whether the pair has the current texts of these paragraphs, in this order.
+spec fn shows(pair: [Passage], order: [Name], paragraphs: Map<Name, Paragraph>) -> Bool {
+  pair.size == order.size and every at, name in order {
+    pair[at].paragraph == name
+      and paragraphs.get(name) is some(shown)
+      and shown.sides.cy.text() == pair[at].texts.cy
+      and shown.sides.en.text() == pair[at].texts.en
+  }
+}
 
 pub fn Notice.new() -> Notice { Notice {} }
 
 // Applies an event to the paragraph with this name. It fails if the event names a paragraph or a
 // revision that doesn't exist, or gives a new paragraph a name that's taken.
 pub fn Notice.apply(edit self, name: Name, event: Event) -> Outcome {
+  claim if fails { identical(self, old self) }
+
+  // The pair on offer is replaced just when every paragraph is fit, and by the whole notice.
+  claim if succeeds and @is_fit() {
+    @publishable is some(pair) and shows(pair, @order, @paragraphs)
+  }
+
+  claim if not @is_fit() { @publishable == old @publishable }
+
+  // No paragraph is lost, and only one that the event names can change.
+  claim every kept, was in old @paragraphs {
+    @paragraphs.get(kept) is some(now) and (now == was or kept == name and event is not :moved(_))
+  }
+
+  claim if (old @paragraphs).get(name) is some(was) and was.standing() == :in_conflict {
+    event is :reconciled(_) or @paragraphs[name].standing() == :in_conflict
+  }
+
   outcome = @change(name, event)
   if @is_fit() { @publishable = @order.map(each_name => @passage(each_name)) }
   outcome
@@ -43,11 +74,15 @@ pub fn Notice.apply(edit self, name: Name, event: Event) -> Outcome {
 
 // Whether the notice is fit to publish as it stands.
 pub fn Notice.is_fit(self) -> Bool {
+  claim result == (@order.size > 0 and every name in @order { @paragraphs[name].is_fit() })
+
   not @paragraphs.is_empty() and @paragraphs.all((_, paragraph) => paragraph.is_fit())
 }
 
 // The work that's outstanding, in the order of the paragraphs.
 pub fn Notice.tasks(self) -> List<Task> {
+  claim result.is_empty() == (@is_fit() or @order.is_empty())
+
   @order.flat_map(name => @paragraphs[name].jobs().map(job => Task { paragraph: name, job }))
 }
 
