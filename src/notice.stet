@@ -49,6 +49,7 @@ pub fn Notice.new() -> Notice { Notice {} }
 // Applies an event to the paragraph with this name. It fails if the event names a paragraph or a
 // revision that doesn't exist, or gives a new paragraph a name that's taken.
 pub fn Notice.apply(edit self, name: Name, event: Event) -> Outcome {
+  claim never panics
   claim if fails { identical(self, old self) }
 
   // The pair on offer is replaced just when every paragraph is fit, and by the whole notice.

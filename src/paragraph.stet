@@ -145,6 +145,13 @@ pub fn Paragraph.revise(
     @is_ahead(language) and not @side(language).is_proofread and @side(language).text() == old text
   }
 
+  // A change of meaning outdates every revision before it.
+  claim if succeeds and mark == :meaning {
+    every number: Number {
+      @side(language).has_current_meaning(number) == (number == @side(language).history.size)
+    }
+  }
+
   // It's a conflict if the other side has a change that the editor didn't have.
   claim if succeeds and mark == :meaning {
     if (old self).is_ahead(other(language))
@@ -182,6 +189,14 @@ pub fn Paragraph.split(
 ) -> (Outcome, Paragraph) {
   claim if fails { self == old self }
   claim if succeeds { @is_ahead(language) and result.1.standing() == @standing() }
+  claim if succeeds {
+    not result.1.sides.cy.is_proofread and not result.1.sides.en.is_proofread
+  }
+
+  claim if succeeds {
+    not @side(language).is_proofread and not @side(language).has_current_meaning(base)
+  }
+
   claim if succeeds and (old self).is_ahead(other(language)) { @standing() == :in_conflict }
 
   @check_exists(language, base)
@@ -219,6 +234,9 @@ pub fn Paragraph.translate(
 ) -> Outcome {
   claim if fails { self == old self }
   claim @side(from) == (old self).side(from)
+  claim if @side(other(from)).current != (old self).side(other(from)).current {
+    not @side(other(from)).is_proofread
+  }
 
   // Translating an outdated revision never clears a newer change.
   claim if (old self).is_ahead(from) and not @side(from).has_current_meaning(source) {
@@ -284,6 +302,10 @@ pub fn Paragraph.proofread(edit self, language: Language, number: Number) -> Out
 // there's no text, the current one stays. Either way, each side gets a new revision.
 pub fn Paragraph.reconcile(edit self, compared: Both<Number>, texts: Both<Wording?>) -> Outcome {
   claim if fails { self == old self }
+
+  claim if @standing() != (old self).standing() {
+    not @sides.cy.is_proofread and not @sides.en.is_proofread
+  }
 
   // It settles a conflict if, and only if, it has seen the latest meaning on both sides.
   spec has_seen_both = (old @sides).cy.has_current_meaning(compared.cy)
