@@ -40,6 +40,17 @@ pub type Paragraph { pub readonly sides: Both<Side> }
     if (old self).standing() == :in_conflict { @standing() == :in_conflict }
   }
 
+  // A revision that's outdated, or was set aside, never counts as current again.
+  claim every method {
+    every language: Language {
+      every number in 1..=(old self).side(language).history.size {
+        if @side(language).has_current_meaning(number) {
+          (old self).side(language).has_current_meaning(number)
+        }
+      }
+    }
+  }
+
   // Only proofreading passes a meaning as proofread.
   claim every method except [proofread] {
     every language: Language {
