@@ -16,3 +16,16 @@
 5. A cosmetic edit or a move makes no work and clears none.
 6. Whatever keeps a notice from being published is on the list of work.
 7. An entry that's refused changes nothing.
+
+## Other rules that a user would notice
+- A translation of an outdated revision is used if it's newer than the last translation, though its side stays behind. Otherwise it's set aside.
+- Every translation is set aside while its paragraph is in conflict.
+- A cosmetic edit, proofreading or a reconciliation is set aside if it names a revision that has since had more than cosmetic edits, or one that was itself set aside. So is a reconciliation where there's no conflict.
+- A change of meaning is never set aside. If it was made to a revision from before the other side's last change was translated, that's a conflict. One that's made to a revision that was set aside counts as written from scratch.
+- If two changes of meaning start from the same revision on the same side, the later wins, with a warning.
+- If a split side lacks a change that the other side has, both halves are in conflict. The new half then gets the other language's whole text as its revision 1. Otherwise it starts with no text in the other language.
+- After a split, the other language's whole text stays with the first half. A later change to it conflicts with that half alone, so whoever reconciles it has to carry any of it into the second.
+- A side that's behind or in conflict isn't listed for proofreading, since its text is about to be replaced.
+- If the notice has changed since its latest fit pair, `publish` still prints that pair and exits with 0. It warns on standard error, and its JSON has `"is_current":false`.
+- Names are compared exactly as they're spelled. Blank names, blank texts and unknown fields are mistakes, and blank lines are skipped.
+- The plain reports show control characters as U+FFFD, apart from line breaks in a text. Where both languages are listed, Welsh comes first, since `cy` sorts before `en`.
