@@ -103,6 +103,38 @@ test "an edit that overwrites another is reported" with scenarios {
   })
 }
 
+test "so is a split that does, and each reason for setting work aside" with scenarios {
+  // By line 10, the Welsh of "day" has a change, revision 2, that the English lacks.
+  (fields, message) = each(
+    (
+      `"split","language":"cy","revision":1,"first":"Un.","second":"Dau.","into":"rest"`,
+      "this overwrites revision 2, which it didn't start from",
+    ),
+    (
+      `"edited","language":"cy","revision":1,"change":"cosmetic","text":"Dydd Llun."`,
+      "set aside, since it was made from an outdated revision",
+    ),
+    (
+      `"proofread","language":"cy","revision":1`,
+      "set aside, since it was made from an outdated revision",
+    ),
+    (
+      `"translated","from":"en","revision":1,"text":"Dydd Llun."`,
+      "set aside, since it would overwrite a newer change",
+    ),
+    (
+      `"reconciled","revisions":{"cy":2,"en":1}`,
+      "set aside, since there's no conflict to reconcile",
+    ),
+  )
+
+  log = example_lines(10) + `{"notice":"bins","paragraph":"day","event":` + fields + "}"
+  with_tool(() => {
+    ended = run_command("work", input: log)
+    expect ended.exit_code == 0 and ended.stderr == "instep: line 11: {message}\n"
+  })
+}
+
 test "a mistake stops the replay, and names its line" with scenarios {
   (fields, message) = each(
     (`"paragraph":"x","event":"moved"`, `there's no paragraph "x"`),

@@ -3,14 +3,18 @@
 import ./events { Added, Edited, Event, Moved, Proofread, Reconciled, Split, Translated }
 import ./language { Both, Language, other }
 import ./notice { Notice, Passage, Task }
-import ./paragraph { Job }
+import ./paragraph { Job, Outcome, Reason }
 import ./side { Mark }
 
 // Each text in a generated log is unique, so it also names the change that it makes.
 data Version { text: Text, changes: Set<Text> = Set(), family: Text = "" }
 
 // Cosmetic edits stay in one family, and it's a family that's proofread.
-data Column { versions: List<Version> = [], current: Size = 0, made_here: Set<Text> = Set() }
+data Column {
+  versions: List<Version> = [],
+  current: Size = 0,
+  made_here: Map<Text, Size> = Map(),  // each change, and the revision that made it
+}
 
 data Row { name: Text, columns: Both<Column> = Both { cy: Column {}, en: Column {} } }
 data Model { rows: List<Row> = [], proofread: Set<Text> = Set(), pair: List<Passage>? = none }
@@ -30,10 +34,20 @@ fn Column.put(edit self, take version: Version) {
   @current = @versions.size
 }
 
-fn Column.change(edit self, base: Size, text: Str) {
-  @made_here.add(text)
-  kept = @version(base).changes.intersection(@now().changes)
-  @put(Version { text, changes: kept.union(@made_here), family: text })
+fn Column.shelve(edit self, text: Str, reason: Reason) -> Outcome {
+  @versions.push(Version { text })
+  :set_aside(reason)
+}
+
+fn Column.own_changes(self) -> Set<Text> { Set.of(@made_here.keys()) }
+
+fn Column.change(edit self, base: Size, text: Str) -> Outcome {
+  seen = copy @version(base).changes
+  lost = @made_here.filter_map((change, number) => if seen.has(change) { none } else { number })
+  @made_here[text] = @versions.size + 1
+  kept = seen.intersection(@now().changes)
+  @put(Version { text, changes: kept.union(@own_changes()), family: text })
+  if lost.max() is some(number) { :overwrote(number) } else { :applied }
 }
 
 fn Row.lacks(self, language: Language) -> Bool {
@@ -42,50 +56,63 @@ fn Row.lacks(self, language: Language) -> Bool {
 
 fn Row.is_in_conflict(self) -> Bool { @lacks(:cy) and @lacks(:en) }
 
-fn Row.translate(edit self, done: Translated) {
+fn Row.translate(edit self, done: Translated) -> Outcome {
   source = @columns.at(done.from).version(done.revision).changes
-  target = @columns.at(other(done.from)).now().changes
-  is_useful = source != target or @columns.at(done.from).is_live(done.revision)
-  if source.has_all(target) and is_useful and not @is_in_conflict() {
-    @columns.at(other(done.from))
-      .put(Version { text: done.text, changes: source, family: done.text })
-  } else {
-    @columns.at(other(done.from)).versions.push(Version { text: done.text })
-  }
+  is_live = @columns.at(done.from).is_live(done.revision)
+  is_in_conflict = @is_in_conflict()
+
+  edit target = @columns.at(other(done.from))
+  if is_in_conflict { return target.shelve(done.text, :in_conflict) }
+  if not source.has_all(target.own_changes()) { return target.shelve(done.text, :would_overwrite) }
+
+  is_useful = source.has_all(target.now().changes) and (source != target.now().changes or is_live)
+  if not is_useful { return target.shelve(done.text, :outdated) }
+
+  target.put(Version { text: done.text, changes: source, family: done.text })
+  :applied
 }
 
-fn Row.reconcile(edit self, done: Reconciled, id: Str) {
-  settles = @is_in_conflict()
+fn Row.reconcile(edit self, done: Reconciled, id: Str) -> Outcome {
+  was_in_conflict = @is_in_conflict()
+  settles = was_in_conflict
     and Language.all.all(language => @columns.at(language).is_live(done.revisions.at(language)))
 
-  var changes = @columns.cy.made_here.union(@columns.en.made_here)
+  var changes = @columns.cy.own_changes().union(@columns.en.own_changes())
   changes.extend(["{id} cy", "{id} en"])
   for language in Language.all {
     edit column = @columns.at(language)
     kept = if settles { column.now() } else { column.version(done.revisions.at(language)) }
     text = Both { cy: done.cy, en: done.en }.at(language) else kept.text
     if settles {
-      column.made_here.add("{id} {language}")
+      column.made_here["{id} {language}"] = column.versions.size + 1
       column.put(Version { text, changes, family: "{id} {language}" })
     } else {
       column.versions.push(Version { text })
     }
   }
+
+  if settles {
+    :applied
+  } else {
+    :set_aside(if was_in_conflict { :outdated } else { :not_in_conflict })
+  }
 }
 
 fn Model.at(self, name: Str?) -> Size { @rows.find_where(row => row.name == name) else @rows.size }
 
-fn Model.apply(edit self, name: Str, event: Event, id: Str) {
+fn Model.apply(edit self, name: Str, event: Event, id: Str) -> Outcome {
   at = @at(name)
-  match event {
+  outcome: Outcome = match event {
     :added(added) => {
       var row = Row { name }
-      row.columns.at(added.language).change(0, added.text)
+      _ = row.columns.at(added.language).change(0, added.text)
       @rows.insert(@at(added.before), row)
+      :applied
     }
     :moved(moved) => {
       row = @rows.remove(at)
       @rows.insert(@at(moved.before), row)
+      :applied
     }
     :edited(edited) => {
       edit column = @rows[at].columns.at(edited.language)
@@ -93,26 +120,33 @@ fn Model.apply(edit self, name: Str, event: Event, id: Str) {
         column.change(edited.revision, edited.text)
       } else if column.is_live(edited.revision) {
         column.put(Version { ..column.now(), text: edited.text })
+        :applied
       } else {
-        column.versions.push(Version { text: edited.text })
+        column.shelve(edited.text, :outdated)
       }
     }
     :split(split) => {
-      @rows[at].columns.at(split.language).change(split.revision, split.first)
+      of_first_half = @rows[at].columns.at(split.language).change(split.revision, split.first)
       var row = Row { name: split.into }
-      row.columns.at(split.language).change(0, split.second)
+      _ = row.columns.at(split.language).change(0, split.second)
       if @rows[at].lacks(split.language) {
         edit column = row.columns.at(other(split.language))
-        column.change(0, "{id} copy")
+        _ = column.change(0, "{id} copy")
         column.versions[0].text = @rows[at].columns.at(other(split.language)).now().text
       }
 
       @rows.insert(at + 1, row)
+      of_first_half
     }
     :translated(done) => @rows[at].translate(done)
     :proofread(done) => {
       column = @rows[at].columns.at(done.language)
-      if column.is_live(done.revision) { @proofread.add(column.now().family) }
+      if column.is_live(done.revision) {
+        @proofread.add(column.now().family)
+        :applied
+      } else {
+        :set_aside(:outdated)
+      }
     }
     :reconciled(done) => @rows[at].reconcile(done, id)
   }
@@ -123,6 +157,8 @@ fn Model.apply(edit self, name: Str, event: Event, id: Str) {
       texts: Both { cy: row.columns.cy.now().text, en: row.columns.en.now().text },
     })
   }
+
+  outcome
 }
 
 fn Model.tasks(self) -> List<Task> {
@@ -183,8 +219,9 @@ fn mirrored(event: Event) -> Event {
 }
 
 fn Trial.log(edit self, name: Str, event: Event) {
-  expect @notice.apply(name, event) == @mirror.apply(name, mirrored(event))
-  @model.apply(name, event, "#{@count}")
+  outcome = @model.apply(name, event, "#{@count}")
+  expect @notice.apply(name, event) == outcome
+  expect @mirror.apply(name, mirrored(event)) == outcome
   @count += 1
 
   expect @notice.order == @model.rows.map(row => row.name)

@@ -186,6 +186,14 @@ test "both halves of a split need translating" (first: Language, cut: Language) 
   expect paragraph.standing() == :behind(other(cut))
 }
 
+test "a split that overwrites a change says so" (first: Language) {
+  var paragraph = Paragraph.draft(first, "Monday. At 7am.")
+  expect paragraph.revise(first, 1, :meaning, "Tuesday. At 7am.") == :applied
+  expect paragraph.revise(first, 2, :cosmetic, "Tuesday. At 7 am.") == :applied
+  expect paragraph.split(first, 1, "Monday.", "At 7am.").0 == :overwrote(2)
+  expect paragraph.side(first).text() == "Monday."
+}
+
 test "a split doesn't shake off the other side's change" (first: Language) {
   var paragraph = translated(first)
   expect paragraph.revise(other(first), 1, :meaning, "Gwener") == :applied
