@@ -25,6 +25,8 @@
 - If two changes of meaning start from the same revision on the same side, the later wins, with a warning.
 - If a split side lacks a change that the other side has, both halves are in conflict. The new half then gets the other language's whole text as its revision 1. Otherwise it starts with no text in the other language.
 - After a split, the other language's whole text stays with the first half. A later change to it conflicts with that half alone, so whoever reconciles it has to carry any of it into the second.
+- A reconciliation with no text for a side records the one that it compared, with any cosmetic edits that it has had since. If that revision is outdated, the history shows its text as it was.
+- `history` marks only a side's current revision as proofread, even if the proofreader named an earlier one with the same meaning.
 - A side that's behind or in conflict isn't listed for proofreading, since its text is about to be replaced.
 - If the notice has changed since its latest fit pair, `publish` still prints that pair and exits with 0. It warns on standard error, and its JSON has `"is_current":false`.
 - Names are compared exactly as they're spelled. Blank names, blank texts and unknown fields are mistakes, and blank lines are skipped.

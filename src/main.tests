@@ -95,6 +95,70 @@ test "history says which revision each translation reflects" with scenarios {
   })
 }
 
+// Entries about the paragraph "p" of the notice "n". Each starts with the value of its `event`.
+fn entries(events: [Str]) -> Text {
+  events.map(event => `{"notice":"n","paragraph":"p","event":` + event + "}\n").join("")
+}
+
+test "history names the revision that a late translation was made from" with scenarios {
+  log = entries([
+    `"added","language":"en","text":"Monday"`,
+    `"edited","language":"en","revision":1,"change":"meaning","text":"Tuesday"`,
+    `"translated","from":"en","revision":1,"text":"Llun"`,
+    `"edited","language":"en","revision":2,"change":"cosmetic","text":"Tuesday."`,
+    `"translated","from":"en","revision":2,"text":"Mawrth"`,
+    `"proofread","language":"en","revision":2`,
+  ])
+
+  listed = """
+    p
+      Welsh 1 (translation of English 1): Llun
+      Welsh 2 (translation of English 2, current): Mawrth
+      English 1 (drafted): Monday
+      English 2 (change of meaning to 1): Tuesday
+      English 3 (cosmetic edit of 2, current, proofread): Tuesday.
+
+    """
+  with_tool(() => {
+    expect run_command("history n", input: log) == CommandResult { stdout: listed }
+  })
+}
+
+test "history follows a split, and the reconciliations after it" with scenarios {
+  log = entries([
+    `"added","language":"en","text":"one. two."`,
+    `"edited","language":"cy","revision":0,"change":"meaning","text":"un.\ntri."`,
+    `"edited","language":"en","revision":1,"change":"cosmetic","text":"One. Two."`,
+    `"split","language":"en","revision":1,"first":"One.","second":"Two.","into":"q"`,
+    `"edited","language":"cy","revision":1,"change":"cosmetic","text":"Un.\u001bTri."`,
+    `"reconciled","revisions":{"cy":1,"en":1}`,
+    `"reconciled","revisions":{"cy":1,"en":3},"cy":"Un."`,
+  ])
+
+  listed = """
+    p
+      Welsh 1 (drafted): un. tri.
+      Welsh 2 (cosmetic edit of 1): Un.\u{fffd}Tri.
+      Welsh 3 (reconciled with English 1, set aside): Un.\u{fffd}Tri.
+      Welsh 4 (reconciled with English 3, current): Un.
+      English 1 (drafted): one. two.
+      English 2 (cosmetic edit of 1): One. Two.
+      English 3 (first half of 1): One.
+      English 4 (reconciled with Welsh 1, set aside): one. two.
+      English 5 (reconciled with Welsh 1, current): One.
+    q
+      Welsh 1 (copied whole from before a split, current): un. tri.
+      English 1 (second half of a split, current): Two.
+
+    """
+  with_tool(() => {
+    expect run_command("history n", input: log) == CommandResult {
+      stdout: listed,
+      stderr: "instep: line 6: set aside, since it was made from an outdated revision\n",
+    }
+  })
+}
+
 test "an edit that overwrites another is reported" with scenarios {
   again = example.lines()[9]
   with_tool(() => {

@@ -4,10 +4,16 @@ import ./events { Added, Edited, Event, Moved, Proofread, Reconciled, Split, Tra
 import ./language { Both, Language, other }
 import ./notice { Notice, Passage, Task }
 import ./paragraph { Job, Outcome, Reason }
+import ./report
 import ./side { Mark }
 
 // Each text in a generated log is unique, so it also names the change that it makes.
-data Version { text: Text, changes: Set<Text> = Set(), family: Text = "" }
+data Version {
+  text: Text,
+  story: Text,  // how the history describes it
+  changes: Set<Text> = Set(),
+  family: Text = "",
+}
 
 // Cosmetic edits stay in one family, and it's a family that's proofread.
 data Column {
@@ -20,7 +26,7 @@ data Row { name: Text, columns: Both<Column> = Both { cy: Column {}, en: Column 
 data Model { rows: List<Row> = [], proofread: Set<Text> = Set(), pair: List<Passage>? = none }
 
 fn Column.version(self, number: Size) -> Version {
-  if number == 0 { Version { text: "" } } else { @versions[number - 1] }
+  if number == 0 { Version { text: "", story: "" } } else { @versions[number - 1] }
 }
 
 fn Column.now(self) -> Version { @version(@current) }
@@ -34,20 +40,32 @@ fn Column.put(edit self, take version: Version) {
   @current = @versions.size
 }
 
-fn Column.shelve(edit self, text: Str, reason: Reason) -> Outcome {
-  @versions.push(Version { text })
+fn Column.shelve(edit self, text: Str, story: Str, reason: Reason) -> Outcome {
+  @versions.push(Version { text, story: "{story}, set aside" })
   :set_aside(reason)
 }
 
 fn Column.own_changes(self) -> Set<Text> { Set.of(@made_here.keys()) }
 
-fn Column.change(edit self, base: Size, text: Str) -> Outcome {
+fn Column.change(edit self, base: Size, text: Str, story: Str) -> Outcome {
   seen = copy @version(base).changes
   lost = @made_here.filter_map((change, number) => if seen.has(change) { none } else { number })
   @made_here[text] = @versions.size + 1
   kept = seen.intersection(@now().changes)
-  @put(Version { text, changes: kept.union(@own_changes()), family: text })
+  @put(Version { text, story, changes: kept.union(@own_changes()), family: text })
   if lost.max() is some(number) { :overwrote(number) } else { :applied }
+}
+
+fn Column.revise(edit self, done: Edited) -> Outcome {
+  if done.change == :meaning {
+    story = if done.revision == 0 { "drafted" } else { "change of meaning to {done.revision}" }
+    return @change(done.revision, done.text, story)
+  }
+
+  story = "cosmetic edit of {done.revision}"
+  if not @is_live(done.revision) { return @shelve(done.text, story, :outdated) }
+  @put(Version { ..@now(), text: done.text, story })
+  :applied
 }
 
 fn Row.lacks(self, language: Language) -> Bool {
@@ -60,15 +78,18 @@ fn Row.translate(edit self, done: Translated) -> Outcome {
   source = @columns.at(done.from).version(done.revision).changes
   is_live = @columns.at(done.from).is_live(done.revision)
   is_in_conflict = @is_in_conflict()
+  story = "translation of {done.from.title} {done.revision}"
 
   edit target = @columns.at(other(done.from))
-  if is_in_conflict { return target.shelve(done.text, :in_conflict) }
-  if not source.has_all(target.own_changes()) { return target.shelve(done.text, :would_overwrite) }
+  if is_in_conflict { return target.shelve(done.text, story, :in_conflict) }
+  if not source.has_all(target.own_changes()) {
+    return target.shelve(done.text, story, :would_overwrite)
+  }
 
   is_useful = source.has_all(target.now().changes) and (source != target.now().changes or is_live)
-  if not is_useful { return target.shelve(done.text, :outdated) }
+  if not is_useful { return target.shelve(done.text, story, :outdated) }
 
-  target.put(Version { text: done.text, changes: source, family: done.text })
+  target.put(Version { text: done.text, story, changes: source, family: done.text })
   :applied
 }
 
@@ -81,13 +102,15 @@ fn Row.reconcile(edit self, done: Reconciled, id: Str) -> Outcome {
   changes.extend(["{id} cy", "{id} en"])
   for language in Language.all {
     edit column = @columns.at(language)
-    kept = if settles { column.now() } else { column.version(done.revisions.at(language)) }
+    compared = done.revisions.at(language)
+    kept = if column.is_live(compared) { column.now() } else { column.version(compared) }
+    story = "reconciled with {other(language).title} {done.revisions.at(other(language))}"
     text = Both { cy: done.cy, en: done.en }.at(language) else kept.text
     if settles {
       column.made_here["{id} {language}"] = column.versions.size + 1
-      column.put(Version { text, changes, family: "{id} {language}" })
+      column.put(Version { text, story, changes, family: "{id} {language}" })
     } else {
-      column.versions.push(Version { text })
+      column.versions.push(Version { text, story: "{story}, set aside" })
     }
   }
 
@@ -105,7 +128,7 @@ fn Model.apply(edit self, name: Str, event: Event, id: Str) -> Outcome {
   outcome: Outcome = match event {
     :added(added) => {
       var row = Row { name }
-      _ = row.columns.at(added.language).change(0, added.text)
+      _ = row.columns.at(added.language).change(0, added.text, "drafted")
       @rows.insert(@at(added.before), row)
       :applied
     }
@@ -114,24 +137,15 @@ fn Model.apply(edit self, name: Str, event: Event, id: Str) -> Outcome {
       @rows.insert(@at(moved.before), row)
       :applied
     }
-    :edited(edited) => {
-      edit column = @rows[at].columns.at(edited.language)
-      if edited.change == :meaning {
-        column.change(edited.revision, edited.text)
-      } else if column.is_live(edited.revision) {
-        column.put(Version { ..column.now(), text: edited.text })
-        :applied
-      } else {
-        column.shelve(edited.text, :outdated)
-      }
-    }
+    :edited(edited) => @rows[at].columns.at(edited.language).revise(edited)
     :split(split) => {
-      of_first_half = @rows[at].columns.at(split.language).change(split.revision, split.first)
+      of_first_half = @rows[at].columns.at(split.language)
+        .change(split.revision, split.first, "first half of {split.revision}")
       var row = Row { name: split.into }
-      _ = row.columns.at(split.language).change(0, split.second)
+      _ = row.columns.at(split.language).change(0, split.second, "second half of a split")
       if @rows[at].lacks(split.language) {
         edit column = row.columns.at(other(split.language))
-        _ = column.change(0, "{id} copy")
+        _ = column.change(0, "{id} copy", "copied whole from before a split")
         column.versions[0].text = @rows[at].columns.at(other(split.language)).now().text
       }
 
@@ -177,6 +191,23 @@ fn Model.tasks(self) -> List<Task> {
 
     jobs.map(job => Task { paragraph: row.name, job })
   })
+}
+
+fn Model.history(self) -> Text {
+  var lines = ""
+  for row in @rows {
+    lines.add("{row.name}\n")
+    for language in Language.all {
+      column = row.columns.at(language)
+      state = if @proofread.has(column.now().family) { ", current, proofread" } else { ", current" }
+      for index, version in column.versions {
+        facts = version.story + if index + 1 == column.current { state } else { "" }
+        lines.add("  {language.title} {index + 1} ({facts}): {version.text}\n")
+      }
+    }
+  }
+
+  lines
 }
 
 // How many revisions before the newest.
@@ -227,6 +258,7 @@ fn Trial.log(edit self, name: Str, event: Event) {
   expect @notice.order == @model.rows.map(row => row.name)
   expect @notice.tasks() == @model.tasks()
   expect @notice.publishable == @model.pair
+  expect report.history(@notice) == @model.history()
   expect @mirror.order == @notice.order
   expect @mirror.publishable == @model.pair.map(pair => pair.map(passage => Passage {
     ..passage,
