@@ -11,6 +11,8 @@ pub table other(language: Language) -> Language {
   :en => :cy
 }
 
+claim every language: Language { other(language) != language }
+
 // One value for each language.
 pub data Both<T> { cy: T, en: T }
 

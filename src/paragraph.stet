@@ -152,6 +152,15 @@ pub fn Paragraph.revise(
     @side(language).is_proofread == (old self).side(language).is_proofread
   }
 
+  // A cosmetic edit of an outdated revision leaves the text alone. Any other is used.
+  claim if succeeds and mark == :cosmetic {
+    if (old self).side(language).has_current_meaning(base) {
+      result == :applied and @side(language).text() == old text
+    } else {
+      result == :set_aside(:outdated) and @side(language).text() == (old self).side(language).text()
+    }
+  }
+
   claim if succeeds and mark == :meaning {
     @is_ahead(language) and not @side(language).is_proofread and @side(language).text() == old text
   }
@@ -226,6 +235,8 @@ pub fn Paragraph.split(
 }
 
 fn change_meaning(edit changed: Side, base: Number, take text: Wording, origin: Origin) -> Outcome {
+  proved require origin is not :edited(:cosmetic, _)
+
   seen = changed.stamp_at(base)
   now = changed.stamp()
 

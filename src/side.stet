@@ -55,11 +55,26 @@ pub type Side {
     }
   }
 
+  // The current revision is the last one that took effect, and its meaning dates from the last
+  // one that wasn't cosmetic.
+  claim @current == 0 or not @history[@meaning_since - 1].is_set_aside
+  claim every index, revision in @history {
+    if not revision.is_set_aside and index + 1 >= @meaning_since {
+      index < @current and revision.is_cosmetic() == (index + 1 > @meaning_since)
+    }
+  }
+
+pub spec fn Revision.is_cosmetic(self) -> Bool { @origin is :edited(:cosmetic, _) }
+
 pub fn Side.blank() -> Side { Side {} }
 
 pub fn Side.revision(self, number: Number) -> read Revision? { @history.get(number - 1) }
 
-pub fn Side.text(self) -> read Wording? { @revision(@current)?.text }
+pub fn Side.text(self) -> read Wording? {
+  claim if @current == 0 { result is none } else { result == @history[@current - 1].text }
+
+  @revision(@current)?.text
+}
 
 pub fn Side.stamp_at(self, number: Number) -> Stamp { @revision(number)?.stamp else Stamp {} }
 
@@ -69,11 +84,21 @@ pub fn Side.next_number(self) -> Number { @history.size + 1 }
 
 // Whether this revision differs from the current one only by cosmetic edits.
 pub fn Side.has_current_meaning(self, number: Number) -> Bool {
+  // The history alone says so: it took effect, and all that has since was cosmetic.
+  claim result
+    == (1 <= number <= @history.size
+      and not @history[number - 1].is_set_aside
+      and every later in number..@history.size {
+        @history[later].is_set_aside or @history[later].is_cosmetic()
+      })
+
   revision = @revision(number) else return false
   number >= @meaning_since and not revision.is_set_aside
 }
 
 pub fn Side.rewrite(edit self, take text: Wording, origin: Origin, stamp: Stamp) {
+  proved require origin is not :edited(:cosmetic, _)
+
   @history.push(Revision { text, origin, stamp })
   @current = @history.size
   @meaning_since = @current
