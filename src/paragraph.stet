@@ -35,6 +35,8 @@ pub type Paragraph { pub readonly sides: Both<Side> }
   claim is_coherent(@sides.cy, @sides.en) and is_coherent(@sides.en, @sides.cy)
   claim @sides.cy.stamp().own > 0 or @sides.en.stamp().own > 0
 
+  claim has_true_sources(@sides.cy, @sides.en) and has_true_sources(@sides.en, @sides.cy)
+
   // Only a reconciliation ends a conflict.
   claim every method except [reconcile] {
     if (old self).standing() == :in_conflict { @standing() == :in_conflict }
@@ -73,9 +75,25 @@ spec fn is_coherent(this: Side, that: Side) -> Bool {
     }
 }
 
+// Whether each translation that took effect has just the changes of the revision that it names.
+spec fn has_true_sources(this: Side, that: Side) -> Bool {
+  every revision in this.history {
+    if not revision.is_set_aside and revision.origin is :translated(number) {
+      that.revision(number) is some(source)
+        and not source.is_set_aside
+        and revision.stamp.reflects == source.stamp.own
+        and revision.stamp.own == source.stamp.reflects
+    }
+  }
+}
+
 pub fn Paragraph.draft(language: Language, take text: Wording) -> Paragraph {
   claim result.standing() == :behind(other(language))
   claim not result.sides.cy.is_proofread and not result.sides.en.is_proofread
+  claim result.side(language).history is [only]
+    and only.text == old text
+    and only.origin == :drafted
+  claim result.side(other(language)).history.is_empty()
 
   var sides = Both { cy: Side.blank(), en: Side.blank() }
   sides.at(language).rewrite(text, :drafted, Stamp { own: 1 })
@@ -147,6 +165,11 @@ pub fn Paragraph.revise(
 ) -> Outcome {
   claim if fails { self == old self }
   claim @side(other(language)) == (old self).side(other(language))
+  claim if succeeds {
+    @side(language)
+      .has_added((old self).side(language), old text, :edited(mark, base), result is :set_aside(_))
+  }
+
   claim if mark == :cosmetic { @standing() == (old self).standing() }
   claim if mark == :cosmetic {
     @side(language).is_proofread == (old self).side(language).is_proofread
@@ -219,6 +242,25 @@ pub fn Paragraph.split(
 
   claim if succeeds and (old self).is_ahead(other(language)) { @standing() == :in_conflict }
 
+  // Each half is recorded as what it is, and the other language's text stays with the first.
+  claim @side(other(language)) == (old self).side(other(language))
+  claim if succeeds {
+    @side(language).has_added((old self).side(language), old first, :first_half(base), false)
+      and result.1.side(language).history is [only]
+      and only.text == old second
+      and only.origin == :second_half
+  }
+
+  claim if succeeds and @standing() == :in_conflict {
+    result.1.side(other(language)).history is [only]
+      and only.text == @side(other(language)).text()
+      and only.origin == :unsplit
+  }
+
+  claim if succeeds and @standing() != :in_conflict {
+    result.1.side(other(language)).history.is_empty()
+  }
+
   @check_exists(language, base)
 
   outcome = change_meaning(edit @sides.at(language), base, first, :first_half(base))
@@ -258,6 +300,12 @@ pub fn Paragraph.translate(
   claim @side(from) == (old self).side(from)
   claim if @side(other(from)).current != (old self).side(other(from)).current {
     not @side(other(from)).is_proofread
+  }
+
+  // It's recorded as a translation of the revision that it was made from.
+  claim if succeeds {
+    @side(other(from))
+      .has_added((old self).side(other(from)), old text, :translated(source), result != :applied)
   }
 
   // Translating an outdated revision never clears a newer change.
@@ -310,6 +358,7 @@ pub fn Paragraph.proofread(edit self, language: Language, number: Number) -> Out
   claim if fails { self == old self }
   claim @standing() == (old self).standing()
   claim @side(other(language)) == (old self).side(other(language))
+  claim @side(language).history == (old self).side(language).history
   claim @side(language).is_proofread
     == ((old self).side(language).is_proofread or @side(language).has_current_meaning(number))
 
@@ -338,6 +387,18 @@ pub fn Paragraph.reconcile(edit self, compared: Both<Number>, texts: Both<Wordin
     } else {
       (old self).standing()
     }
+
+  // Each side records the revision of the other that it was compared with.
+  claim if succeeds {
+    every language: Language {
+      was = (old self).side(language)
+      named = compared.at(language)
+      kept = if was.has_current_meaning(named) { was.current } else { named }
+      text = texts.at(language) else was.history[kept - 1].text
+      origin = Origin.reconciled(compared.at(other(language)))
+      @side(language).has_added(was, text, origin, result != :applied)
+    }
+  }
 
   @check_exists(:cy, compared.cy)
   @check_exists(:en, compared.en)

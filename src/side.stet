@@ -96,6 +96,16 @@ pub fn Side.has_current_meaning(self, number: Number) -> Bool {
   number >= @meaning_since and not revision.is_set_aside
 }
 
+// Whether the history has gained one revision since `was`, with this text and origin.
+pub spec fn Side.has_added(self, was: Side, text: Str, origin: Origin, is_set_aside: Bool) -> Bool {
+  @history.size == was.history.size + 1
+    and was.history.is_prefix_of(@history)
+    and @history.last() is some(added)
+    and added.text == text
+    and added.origin == origin
+    and added.is_set_aside == is_set_aside
+}
+
 pub fn Side.rewrite(edit self, take text: Wording, origin: Origin, stamp: Stamp) {
   proved require origin is not :edited(:cosmetic, _)
 
