@@ -62,6 +62,8 @@ fn replay(log: cli.File?) -> Register {
 }
 
 fn warning(outcome: Outcome) -> Text? {
+  claim (result is none) == (outcome == :applied)
+
   match outcome {
     :applied => none
     :overwrote(number) => "this overwrites revision {number}, which it didn't start from"

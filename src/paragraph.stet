@@ -87,6 +87,32 @@ spec fn has_true_sources(this: Side, that: Side) -> Bool {
   }
 }
 
+// Whether the outcome of a change to revision `base` names the last change that it overwrote, if
+// there was one. The blank page and a revision that was set aside have none of the changes in them.
+spec fn reports_loss(outcome: Outcome, was: Side, base: Number) -> Bool {
+  seen = if was.revision(base) is some(start) and not start.is_set_aside { base } else { 0 }
+  match outcome {
+    :applied => is_unchanged_since(was, seen)
+    :overwrote(lost) => seen < lost <= was.history.size
+      and was.history[lost - 1].is_change()
+      and is_unchanged_since(was, lost)
+    :set_aside(_) => false
+  }
+}
+
+spec fn is_unchanged_since(this: Side, number: Number) -> Bool {
+  every later in number..this.history.size { not this.history[later].is_change() }
+}
+
+// Whether all that has changed since `was` is the history.
+spec fn Paragraph.stands_as(self, was: Paragraph) -> Bool {
+  @standing() == was.standing() and every language: Language {
+    @side(language).current == was.side(language).current
+      and @side(language).text() == was.side(language).text()
+      and @side(language).is_proofread == was.side(language).is_proofread
+  }
+}
+
 pub fn Paragraph.draft(language: Language, take text: Wording) -> Paragraph {
   claim result.standing() == :behind(other(language))
   claim not result.sides.cy.is_proofread and not result.sides.en.is_proofread
@@ -163,7 +189,10 @@ pub fn Paragraph.revise(
   mark: Mark,
   take text: Wording,
 ) -> Outcome {
+  claim fails == (base > (old self).side(language).history.size or base == 0 and mark == :cosmetic)
   claim if fails { self == old self }
+  claim if succeeds and result is :set_aside(_) { @stands_as(old self) }
+  claim if succeeds and mark == :meaning { reports_loss(result, (old self).side(language), base) }
   claim @side(other(language)) == (old self).side(other(language))
   claim if succeeds {
     @side(language)
@@ -230,7 +259,9 @@ pub fn Paragraph.split(
   take first: Wording,
   take second: Wording,
 ) -> (Outcome, Paragraph) {
+  claim succeeds == (1 <= base <= (old self).side(language).history.size)
   claim if fails { self == old self }
+  claim if succeeds { reports_loss(result.0, (old self).side(language), base) }
   claim if succeeds { @is_ahead(language) and result.1.standing() == @standing() }
   claim if succeeds {
     not result.1.sides.cy.is_proofread and not result.1.sides.en.is_proofread
@@ -277,7 +308,7 @@ pub fn Paragraph.split(
 }
 
 fn change_meaning(edit changed: Side, base: Number, take text: Wording, origin: Origin) -> Outcome {
-  proved require origin is not :edited(:cosmetic, _)
+  proved require origin is :edited(:meaning, _) | :first_half(_)
 
   seen = changed.stamp_at(base)
   now = changed.stamp()
@@ -296,7 +327,10 @@ pub fn Paragraph.translate(
   source: Number,
   take text: Wording,
 ) -> Outcome {
+  claim succeeds == (1 <= source <= @side(from).history.size)
   claim if fails { self == old self }
+  claim if succeeds and result != :applied { result is :set_aside(_) and @stands_as(old self) }
+  claim if succeeds and (old self).standing() == :in_conflict { result == :set_aside(:in_conflict) }
   claim @side(from) == (old self).side(from)
   claim if @side(other(from)).current != (old self).side(other(from)).current {
     not @side(other(from)).is_proofread
@@ -355,7 +389,16 @@ fn Paragraph.objection_to_translation(self, from: Language, source: Number) -> R
 
 // Records that a revision passed proofreading, which lasts through cosmetic edits.
 pub fn Paragraph.proofread(edit self, language: Language, number: Number) -> Outcome {
+  claim succeeds == (1 <= number <= @side(language).history.size)
   claim if fails { self == old self }
+  claim if succeeds {
+    if @side(language).has_current_meaning(number) {
+      result == :applied
+    } else {
+      result == :set_aside(:outdated) and self == old self
+    }
+  }
+
   claim @standing() == (old self).standing()
   claim @side(other(language)) == (old self).side(other(language))
   claim @side(language).history == (old self).side(language).history
@@ -372,7 +415,16 @@ pub fn Paragraph.proofread(edit self, language: Language, number: Number) -> Out
 // Records that someone compared these two revisions, and agreed a text for each language. Where
 // there's no text, the current one stays. Either way, each side gets a new revision.
 pub fn Paragraph.reconcile(edit self, compared: Both<Number>, texts: Both<Wording?>) -> Outcome {
+  claim succeeds == every language: Language {
+    1 <= compared.at(language) <= (old self).side(language).history.size
+  }
+
   claim if fails { self == old self }
+  claim if succeeds {
+    (result == :applied) == (@standing() != (old self).standing())
+  }
+
+  claim if succeeds and result != :applied { result is :set_aside(_) and @stands_as(old self) }
 
   claim if @standing() != (old self).standing() {
     not @sides.cy.is_proofread and not @sides.en.is_proofread

@@ -64,7 +64,23 @@ pub type Side {
     }
   }
 
+  // A stamp names the last change of meaning that was made here, up to and including its revision.
+  claim every index, revision in @history {
+    own = revision.stamp.own
+    own <= index + 1 and (own == 0 or @history[own - 1].is_change())
+  }
+
+  claim every index, revision in @history {
+    revision.is_set_aside
+      or every later in revision.stamp.own..index + 1 { not @history[later].is_change() }
+  }
+
 pub spec fn Revision.is_cosmetic(self) -> Bool { @origin is :edited(:cosmetic, _) }
+
+// Whether it changed the meaning. A translation only carries the other side's changes over.
+pub spec fn Revision.is_change(self) -> Bool {
+  not @is_set_aside and not @is_cosmetic() and @origin is not :translated(_)
+}
 
 pub fn Side.blank() -> Side { Side {} }
 
@@ -108,6 +124,8 @@ pub spec fn Side.has_added(self, was: Side, text: Str, origin: Origin, is_set_as
 
 pub fn Side.rewrite(edit self, take text: Wording, origin: Origin, stamp: Stamp) {
   proved require origin is not :edited(:cosmetic, _)
+  proved require stamp.own
+    == if origin is :translated(_) { @stamp().own } else { @history.size + 1 }
 
   @history.push(Revision { text, origin, stamp })
   @current = @history.size
