@@ -37,6 +37,11 @@ pub type Paragraph { pub readonly sides: Both<Side> }
 
   claim has_true_sources(@sides.cy, @sides.en) and has_true_sources(@sides.en, @sides.cy)
 
+  // The stamps say that neither side is ahead just when the history shows that they match.
+  claim are_matched(@sides.cy, @sides.en)
+    == (@sides.cy.stamp().own <= @sides.en.stamp().reflects
+      and @sides.en.stamp().own <= @sides.cy.stamp().reflects)
+
   // Only a reconciliation ends a conflict.
   claim every method except [reconcile] {
     if (old self).standing() == :in_conflict { @standing() == :in_conflict }
@@ -87,6 +92,20 @@ spec fn has_true_sources(this: Side, that: Side) -> Bool {
   }
 }
 
+// What it takes for two sides to mean the same, without looking at a stamp. Apart from cosmetic
+// edits, one is a translation of the other as it stands, or both are as they were reconciled.
+spec fn are_matched(this: Side, that: Side) -> Bool {
+  is_translation_of(this, that)
+    or is_translation_of(that, this)
+    or meaning_origin(this) is some(:reconciled(_)) and meaning_origin(that) is some(:reconciled(_))
+}
+
+spec fn is_translation_of(this: Side, that: Side) -> Bool {
+  meaning_origin(this) is some(:translated(source)) and that.has_current_meaning(source)
+}
+
+spec fn meaning_origin(this: Side) -> Origin? { this.revision(this.meaning_since)?.origin }
+
 // Whether the outcome of a change to revision `base` names the last change that it overwrote, if
 // there was one. The blank page and a revision that was set aside have none of the changes in them.
 spec fn reports_loss(outcome: Outcome, was: Side, base: Number) -> Bool {
@@ -134,6 +153,8 @@ pub fn Paragraph.is_ahead(self, language: Language) -> Bool {
 }
 
 pub fn Paragraph.standing(self) -> Standing {
+  claim (result == :in_step) == are_matched(@sides.cy, @sides.en)
+
   match (@is_ahead(:cy), @is_ahead(:en)) {
     (false, false) => :in_step
     (true, false) => :behind(:en)
@@ -160,12 +181,29 @@ pub fn Paragraph.is_fit(self) -> Bool {
       and @side(language).stamp().own == @side(other(language)).stamp().reflects
   }
 
+  // Nothing is published unless a translator or a reconciler has seen its latest meaning.
+  claim if result { are_matched(@sides.cy, @sides.en) }
+
   @standing() == :in_step and @sides.cy.is_proofread and @sides.en.is_proofread
 }
 
 // What can be done now. A text that's about to be replaced isn't worth proofreading.
 pub fn Paragraph.jobs(self) -> List<Job> {
   claim result.is_empty() == @is_fit()
+
+  // Each job is listed just when it's needed, and names the current revisions.
+  claim every job: Job {
+    result.has(job) == match job {
+      :translate(from, number) =>
+        @standing() == :behind(other(from)) and number == @side(from).current
+      :proofread(language, number) => not @is_ahead(other(language))
+        and not @side(language).is_proofread
+        and number == @side(language).current
+      :reconcile(numbers) => @standing() == :in_conflict
+        and numbers.cy == @sides.cy.current
+        and numbers.en == @sides.en.current
+    }
+  }
 
   match @standing() {
     :in_step => @proofreading(:cy) + @proofreading(:en)
