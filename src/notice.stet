@@ -3,6 +3,7 @@
 import ./events { Added, Event, Name, Split }
 import ./language { Both }
 import ./paragraph { Job, Outcome, Paragraph }
+import ./rules
 import ./side { Wording }
 
 pub type BadName = unknown(Name) | taken(Name) | before_itself(Name)
@@ -67,6 +68,11 @@ pub fn Notice.apply(edit self, name: Name, event: Event) -> Outcome {
   claim if (old @paragraphs).get(name) is some(was) and was.standing() == :in_conflict {
     event is :reconciled(_) or @paragraphs[name].standing() == :in_conflict
   }
+
+  claim if succeeds { rules.keeps_newer_changes(old self, self, name, event) }
+  claim if succeeds { rules.holds_back_both_halves(old self, self, name, event) }
+  claim if succeeds { rules.keeps_old_meanings_out(old self, self, name, event) }
+  claim if succeeds { rules.keeps_conflicts(old self, self, name, event) }
 
   outcome = @change(name, event)
   if @is_fit() { @publishable = @order.map(each_name => @passage(each_name)) }
