@@ -4,6 +4,7 @@ import json { Json }
 import ./events { Event, Name }
 import ./notice { Notice }
 import ./paragraph { Outcome }
+import ./rules
 
 pub data Entry { notice: Name, paragraph: Name, event: Flat<Event> }
 
@@ -18,6 +19,32 @@ pub fn Register.new() -> Register { Register {} }
 
 // A notice begins with its first paragraph. This fails when `Notice.apply` does.
 pub fn Register.apply(edit self, entry: Entry) -> Outcome {
+  spec was = (old @notices).get(entry.notice) else Notice.new()
+  spec event = entry.event.value
+
+  claim never panics
+  claim if fails { identical(self, old self) }
+
+  // Notices are kept apart.
+  claim every name: Name {
+    name == entry.notice or identical(@notices.get(name), (old @notices).get(name))
+  }
+
+  // The one that's named is treated just as `Notice.apply` would, so all of its claims hold here.
+  claim if applied_alone(was, entry) is some((now, outcome)) {
+    succeeds and result == outcome and identical(@notices.get(entry.notice), now)
+  } else {
+    fails
+  }
+
+  claim if succeeds {
+    @notices.get(entry.notice) is some(now)
+      and rules.keeps_newer_changes(was, now, entry.paragraph, event)
+      and rules.holds_back_both_halves(was, now, entry.paragraph, event)
+      and rules.keeps_old_meanings_out(was, now, entry.paragraph, event)
+      and rules.keeps_conflicts(was, now, entry.paragraph, event)
+  }
+
   if edit @notices.get(entry.notice) is some(known) {
     return known.apply(entry.paragraph, entry.event.value)
   }
@@ -26,4 +53,11 @@ pub fn Register.apply(edit self, entry: Entry) -> Outcome {
   outcome = begun.apply(entry.paragraph, entry.event.value)
   @notices[entry.notice] = begun
   outcome
+}
+
+// What the entry does to a notice outside any register, or none if it's refused.
+spec fn applied_alone(was: Notice, entry: Entry) -> (Notice, Outcome)? {
+  var now = copy was
+  outcome = now.apply(entry.paragraph, entry.event.value) catch _ { return none }
+  (now, outcome)
 }
