@@ -51,6 +51,7 @@ pub fn Notice.new() -> Notice { Notice {} }
 // revision that doesn't exist, or gives a new paragraph a name that's taken.
 pub fn Notice.apply(edit self, name: Name, event: Event) -> Outcome {
   claim never panics
+  claim succeeds == rules.is_valid(old self, name, event)
   claim if fails { identical(self, old self) }
 
   // The pair on offer is replaced just when every paragraph is fit, and by the whole notice.
@@ -69,6 +70,8 @@ pub fn Notice.apply(edit self, name: Name, event: Event) -> Outcome {
     event is :reconciled(_) or @paragraphs[name].standing() == :in_conflict
   }
 
+  claim if succeeds { rules.is_handed_on(old self, self, name, event, result) }
+  claim if succeeds { rules.is_in_place(old @order, @order, name, event) }
   claim if succeeds { rules.keeps_newer_changes(old self, self, name, event) }
   claim if succeeds { rules.holds_back_both_halves(old self, self, name, event) }
   claim if succeeds { rules.keeps_old_meanings_out(old self, self, name, event) }
@@ -89,6 +92,13 @@ pub fn Notice.is_fit(self) -> Bool {
 // The work that's outstanding, in the order of the paragraphs.
 pub fn Notice.tasks(self) -> List<Task> {
   claim result.is_empty() == (@is_fit() or @order.is_empty())
+  claim every task in result {
+    @paragraphs.get(task.paragraph) is some(named) and named.jobs().has(task.job)
+  }
+
+  claim every name in @order {
+    every job in @paragraphs[name].jobs() { result.has(Task { paragraph: name, job }) }
+  }
 
   @order.flat_map(name => @paragraphs[name].jobs().map(job => Task { paragraph: name, job }))
 }

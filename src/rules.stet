@@ -2,8 +2,10 @@
 // Each rule compares the notice as it `was` with how it is `now`, after an event that it accepted.
 // None of this is built into the program.
 import ./events { Event, Name }
-import ./language { Language, other }
+import ./language { Both, Language, other }
 import ./notice { Notice }
+import ./paragraph { Outcome, Paragraph }
+import ./side { Number }
 
 // Translating an outdated revision never clears a newer change, on either side.
 pub spec fn keeps_newer_changes(was: Notice, now: Notice, name: Name, event: Event) -> Bool {
@@ -69,5 +71,89 @@ pub spec fn keeps_conflicts(was: Notice, now: Notice, name: Name, event: Event) 
       and if before.standing() == :in_conflict {
         after.standing() == if is_settled { :in_step } else { :in_conflict }
       }
+  }
+}
+
+// An event is accepted if all that it refers to exists, and a new paragraph's name is free.
+pub spec fn is_valid(was: Notice, name: Name, event: Event) -> Bool {
+  named =
+    was.paragraphs.get(name) else return event is :added(added) and is_place(was, added.before)
+
+  match event {
+    :added(_) => false
+    :moved(moved) => is_place(was, moved.before) and moved.before != name
+    :split(split) =>
+      has_revision(named, split.language, split.revision) and not was.paragraphs.has(split.into)
+    :edited(done) => has_revision(named, done.language, done.revision)
+      or done.change == :meaning and done.revision == 0
+    :translated(done) => has_revision(named, done.from, done.revision)
+    :proofread(done) => has_revision(named, done.language, done.revision)
+    :reconciled(done) => every language: Language {
+      has_revision(named, language, done.revisions.at(language))
+    }
+  }
+}
+
+spec fn is_place(was: Notice, before: Name?) -> Bool {
+  if before is some(name) { was.paragraphs.has(name) } else { true }
+}
+
+spec fn has_revision(named: Paragraph, language: Language, number: Number) -> Bool {
+  1 <= number <= named.side(language).history.size
+}
+
+// The paragraphs and the outcome are just what the paragraph's own method gives, so all of that
+// method's claims hold of a notice too.
+pub spec fn is_handed_on(
+  was: Notice,
+  now: Notice,
+  name: Name,
+  event: Event,
+  outcome: Outcome,
+) -> Bool {
+  after = now.paragraphs.get(name) else return false
+  if event is :added(added) {
+    return outcome == :applied and after == Paragraph.draft(added.language, added.text)
+  }
+
+  before = was.paragraphs.get(name) else return false
+  alone = applied_alone(before, event) catch _ { return false }
+  outcome == alone.outcome
+    and after == alone.paragraph
+    and if event is :split(split) { now.paragraphs.get(split.into) == alone.second_half }
+}
+
+data Applied { outcome: Outcome, paragraph: Paragraph, second_half: Paragraph? }
+
+// What the event does to a paragraph outside any notice. Keep this apart from `Notice.change`,
+// which it checks.
+fn applied_alone(was: Paragraph, event: Event) -> Applied {
+  var paragraph = copy was, second_half: Paragraph? = none
+  outcome: Outcome = match event {
+    :added(_) | :moved(_) => :applied
+    :split(split) => {
+      halves = paragraph.split(split.language, split.revision, split.first, split.second)
+      second_half = halves.1
+      halves.0
+    }
+    :edited(done) => paragraph.revise(done.language, done.revision, done.change, done.text)
+    :translated(done) => paragraph.translate(done.from, done.revision, done.text)
+    :proofread(done) => paragraph.proofread(done.language, done.revision)
+    :reconciled(done) => paragraph.reconcile(done.revisions, Both { cy: done.cy, en: done.en })
+  }
+
+  Applied { outcome, paragraph, second_half }
+}
+
+// A paragraph goes where the event says, and the others keep their order.
+pub spec fn is_in_place(was: [Name], now: [Name], name: Name, event: Event) -> Bool {
+  at = now.find(name) else return false
+  match event {
+    :added(added) => now.get(at + 1) == added.before and now.without(at) == was
+    :moved(moved) => now.get(at + 1) == moved.before
+      and was.find(name) is some(from)
+      and now.without(at) == was.without(from)
+    :split(split) => now.get(at + 1) == split.into and now.without(at + 1) == was
+    :edited(_) | :translated(_) | :proofread(_) | :reconciled(_) => now == was
   }
 }
