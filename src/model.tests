@@ -6,6 +6,7 @@ import ./notice { Notice, Passage, Task }
 import ./paragraph { Job, Outcome, Reason }
 import ./report
 import ./side { Mark }
+import ./symmetry { mirrored, swapped }
 
 // Each text in a generated log is unique, so it also names the change that it makes.
 data Version {
@@ -232,21 +233,6 @@ type Trial {
   mirror: Notice = Notice.new(),
   model: Model = Model {},
   count: Int = 0,
-}
-
-fn swapped<T: Copy>(both: Both<T>) -> Both<T> { Both { cy: both.en, en: both.cy } }
-
-fn mirrored(event: Event) -> Event {
-  match event {
-    :added(e) => :added(Added { ..e, language: other(e.language) })
-    :edited(e) => :edited(Edited { ..e, language: other(e.language) })
-    :split(e) => :split(Split { ..e, language: other(e.language) })
-    :moved(e) => :moved(e)
-    :translated(e) => :translated(Translated { ..e, from: other(e.from) })
-    :proofread(e) => :proofread(Proofread { ..e, language: other(e.language) })
-    :reconciled(e) =>
-      :reconciled(Reconciled { revisions: swapped(e.revisions), cy: e.en, en: e.cy })
-  }
 }
 
 fn Trial.log(edit self, name: Str, event: Event) {

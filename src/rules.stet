@@ -123,11 +123,11 @@ pub spec fn is_handed_on(
     and if event is :split(split) { now.paragraphs.get(split.into) == alone.second_half }
 }
 
-data Applied { outcome: Outcome, paragraph: Paragraph, second_half: Paragraph? }
+pub data Applied { outcome: Outcome, paragraph: Paragraph, second_half: Paragraph? }
 
 // What the event does to a paragraph outside any notice. Keep this apart from `Notice.change`,
 // which it checks.
-fn applied_alone(was: Paragraph, event: Event) -> Applied {
+pub fn applied_alone(was: Paragraph, event: Event) -> Applied {
   var paragraph = copy was, second_half: Paragraph? = none
   outcome: Outcome = match event {
     :added(_) | :moved(_) => :applied
