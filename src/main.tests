@@ -74,6 +74,39 @@ test "JSON has the exact text, and the plain report is safe for a terminal" with
   })
 }
 
+test "JSON says when the pair is current" with scenarios {
+  with_tool(() => {
+    ended = run_command("publish bins --json", input: example_lines(9))
+    expect ended.stdout.starts_with(`{"is_current":true,`) and ended.stderr == ""
+  })
+}
+
+test "a notice that isn't fit doesn't get another's pair" with scenarios {
+  with_tool(() => {
+    expect run_command(each("publish library log", "publish library log --json")) == CommandResult {
+      exit_code: 4,
+      stderr: example_warning + "instep: no pair has been fit to publish yet\n",
+    }
+  })
+}
+
+test "names are exact, and safe for a terminal" with scenarios {
+  log = [
+    `{"notice":"n\u001b","paragraph":"p","event":"added","language":"en","text":"Closed"}`,
+    `{"notice":"n","paragraph":"p\nq","event":"added","language":"en","text":"Closed"}`,
+    `{"notice":"N","paragraph":"p\nq","event":"added","language":"en","text":"Open"}`,
+  ].join("\n")
+  listed = "  n\u{fffd}/p: English 1\n  n/p\u{fffd}q: English 1\n  N/p\u{fffd}q: English 1\n"
+  with_tool(() => {
+    expect run_command("work", input: log)
+      == CommandResult { stdout: "Translate English into Welsh\n{listed}Proofread\n{listed}" }
+    expect run_command("history n", input: log)
+      == CommandResult { stdout: "p\u{fffd}q\n  English 1 (drafted, current): Closed\n" }
+    expect run_command("work", input: `{"notice":"n","paragraph":"\u001b","event":"moved"}`).stderr
+      == `instep: line 1: there's no paragraph "\x1b"` + "\n"
+  })
+}
+
 test "history says which revision each translation reflects" with scenarios {
   listed = """
     day
@@ -217,6 +250,23 @@ test "a mistake stops the replay, and names its line" with scenarios {
   with_tool(() => {
     expect run_command("work", input: example_lines(1) + "\r\n\{\"notice\":\"bins\",{fields}}")
       == CommandResult { exit_code: 1, stderr: "instep: line 3: {message}\n" }
+  })
+}
+
+// The entry may have been a change of meaning, so the pair from before it can't be trusted.
+test "nothing is published from a log with a mistake in it" with scenarios {
+  change = example.lines()[9]
+  mistake = each(
+    change.replace(`"revision":1`, `"revision":2`),
+    change.replace(`"day"`, `"Day"`),
+    change.replace(`"bins"`, `"bin"`),
+    change.first_bytes(change.size - 1),
+  )
+
+  with_tool(() => {
+    ended = run_command("publish bins", input: example_lines(9) + mistake)
+    expect ended.exit_code == 1 and ended.stdout == ""
+    expect ended.stderr.starts_with("instep: line 10: ")
   })
 }
 

@@ -19,6 +19,12 @@ test "an entry that leaves room for doubt is refused" {
     `"event":"added","language":"fr","text":"Eau"`,
     `"event":"added","language":"en","text":" "`,
     `"event":"edited","language":"en","revision":1,"text":"No mark"`,
+    `"event":"edited","language":"en","revision":1,"change":"meaning","text":"x","text":"Twice"`,
+    `"event":"edited","language":"en","change":"meaning","text":"No revision"`,
+    `"event":"translated","from":"en","text":"No revision"`,
+    `"event":"translated","revision":1,"text":"No language"`,
+    `"event":"split","language":"en","first":"No","second":"revision","into":"q"`,
+    `"event":"reconciled","revisions":{"cy":2}`,
     `"event":"proofread","language":"en"`,
     `"event":"proofread","language":"en","revision":-1`,
     `"event":"reconciled","revisions":{"cy":2,"en":3},"english":"Water"`,
