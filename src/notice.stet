@@ -45,7 +45,11 @@ spec fn shows(pair: [Passage], order: [Name], paragraphs: Map<Name, Paragraph>) 
   }
 }
 
-pub fn Notice.new() -> Notice { Notice {} }
+pub fn Notice.new() -> Notice {
+  claim result.order.is_empty() and result.publishable is none
+
+  Notice {}
+}
 
 // Applies an event to the paragraph with this name. It fails if the event names a paragraph or a
 // revision that doesn't exist, or gives a new paragraph a name that's taken.

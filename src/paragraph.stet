@@ -123,6 +123,12 @@ spec fn is_unchanged_since(this: Side, number: Number) -> Bool {
   every later in number..this.history.size { not this.history[later].is_change() }
 }
 
+// Whether the other side has a change that an editor of revision `base` didn't have.
+spec fn Paragraph.misses_other_side(self, language: Language, base: Number) -> Bool {
+  @is_ahead(other(language))
+    or @side(language).stamp_at(base).reflects < @side(other(language)).stamp().own
+}
+
 // Whether all that has changed since `was` is the history.
 spec fn Paragraph.stands_as(self, was: Paragraph) -> Bool {
   @standing() == was.standing() and every language: Language {
@@ -262,12 +268,8 @@ pub fn Paragraph.revise(
     }
   }
 
-  // It's a conflict if the other side has a change that the editor didn't have.
   claim if succeeds and mark == :meaning {
-    if (old self).is_ahead(other(language))
-        or (old self).side(language).stamp_at(base).reflects < @side(other(language)).stamp().own {
-      @standing() == :in_conflict
-    }
+    (@standing() == :in_conflict) == (old self).misses_other_side(language, base)
   }
 
   if mark == :cosmetic or base != 0 { @check_exists(language, base) }
@@ -309,7 +311,9 @@ pub fn Paragraph.split(
     not @side(language).is_proofread and not @side(language).has_current_meaning(base)
   }
 
-  claim if succeeds and (old self).is_ahead(other(language)) { @standing() == :in_conflict }
+  claim if succeeds {
+    (@standing() == :in_conflict) == (old self).misses_other_side(language, base)
+  }
 
   // Each half is recorded as what it is, and the other language's text stays with the first.
   claim @side(other(language)) == (old self).side(other(language))

@@ -13,13 +13,14 @@ pub spec fn keeps_newer_changes(was: Notice, now: Notice, name: Name, event: Eve
   before = was.paragraphs.get(name) else return false
   after = now.paragraphs.get(name) else return false
   to = other(done.from)
+  misses_a_change =
+    before.is_ahead(done.from) and not before.side(done.from).has_current_meaning(done.revision)
 
   after.side(done.from) == before.side(done.from)
     and after.side(to).stamp().reflects >= before.side(to).stamp().reflects
-    and (if before.is_ahead(done.from)
-        and not before.side(done.from).has_current_meaning(done.revision) {
-          after.is_ahead(done.from) and now.publishable == was.publishable
-        })
+    and (if misses_a_change {
+      after.is_ahead(done.from) and now.publishable == was.publishable
+    })
     and if before.is_ahead(to) {
       after.is_ahead(to) and after.side(to).text() == before.side(to).text()
     }
