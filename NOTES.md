@@ -1,6 +1,7 @@
 # Notes
 
 ## Open questions about the spec
+- **Should an edit that misses a corrected translation be warned of?** It isn't, since only overwriting a change of meaning counts. If Welsh 2 corrects the translation in Welsh 1, a change of meaning to Welsh 1 drops the correction silently. It still has to be proofread and translated back. An edit that misses a cosmetic one drops it silently too.
 - **Does a cosmetic edit need proofreading again?** The spec asks for proofread *meaning*, so it doesn't. The mark is trusted: a change of meaning that's logged as cosmetic gets published.
 - **Is the original proofread too?** Yes, since neither language is the default. Each side is proofread on its own.
 - **Which pair is "the latest"?** The whole notice, as it stood the last time that every paragraph was fit. Paragraphs from different times are never mixed, since one may depend on another. So revisions that were never current and proofread at the same time don't make a pair.
@@ -16,6 +17,8 @@
 5. A cosmetic edit or a move makes no work and clears none.
 6. Whatever keeps a notice from being published is on the list of work.
 7. An entry that's refused changes nothing.
+8. The history says which revision each piece of work was made from, and is never rewritten.
+9. Work that's set aside, and a change of meaning that's overwritten, are always reported.
 
 ## Other rules that a user would notice
 - A translation of an outdated revision is used if it's newer than the last translation, though its side stays behind. Otherwise it's set aside.
@@ -30,4 +33,4 @@
 - A side that's behind or in conflict isn't listed for proofreading, since its text is about to be replaced.
 - If the notice has changed since its latest fit pair, `publish` still prints that pair and exits with 0. It warns on standard error, and its JSON has `"is_current":false`.
 - Names are compared exactly as they're spelled. Blank names, blank texts and unknown fields are mistakes, and blank lines are skipped.
-- The plain reports show control characters as U+FFFD, apart from line breaks in a text. Where both languages are listed, Welsh comes first, since `cy` sorts before `en`.
+- The plain reports show control characters as U+FFFD, apart from line breaks in a text. Where both languages are listed, Welsh comes first, since `cy` sorts before `en`. So if neither of a reconciliation's revisions exists, the mistake names the Welsh one.

@@ -95,6 +95,14 @@ test "a translation can be done again" (first: Language) {
   expect paragraph.side(other(first)).text() == "Dydd Llun" and paragraph.standing() == :in_step
 }
 
+// This is an open question in NOTES.md.
+test "an edit that misses a corrected translation gets no warning" (first: Language) {
+  var paragraph = translated(first)
+  expect paragraph.translate(first, 1, "Dydd Llun") == :applied
+  expect paragraph.revise(other(first), 1, :meaning, "Llun, 9am") == :applied
+  expect paragraph.jobs() == [:proofread(other(first), 3), :translate(other(first), 3)]
+}
+
 test "an edit that missed a translation is an independent change" (first: Language) {
   var paragraph = translated(first)
   expect paragraph.revise(first, 1, :meaning, "Tuesday") == :applied
