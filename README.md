@@ -64,14 +64,43 @@ A million entries about notices of 20 paragraphs replay in about 2 seconds. Each
 
 The program can't read either language. "Meaning" is what the log says: it trusts each mark, translation and reconciliation.
 
-- A notice's pair is replaced just when, in every paragraph, each side reflects the other's last change and is proofread. It then has the current texts of all the paragraphs, in order.
+These hold for every event, from `Register.apply`, which the command calls, down to the paragraph. The register is proved to do just what the named notice would, and the notice just what the named paragraph would. src/rules.stet states the main rules for a whole notice.
+
+**Publishing**
+- A notice's pair is replaced just when every paragraph matches and is proofread on both sides. It then has the current texts of all the paragraphs, in order.
+- Two sides match just when, apart from cosmetic edits, one is a translation of the other as it stands, or both are as they were reconciled.
 - A change of meaning, a split, a translation or a reconciliation that takes effect leaves what it wrote unproofread, and only proofreading that meaning passes it.
+- A notice lists just the jobs that its paragraphs need, each with the current revisions. The list is empty just when the notice is fit to publish, or has no paragraphs.
+
+**Late work**
+- A revision is outdated just when it was set aside, or something other than a cosmetic edit has since taken effect on its side.
 - Translating an outdated revision never clears a newer change. No translation overwrites an untranslated change, or takes its side back to an older meaning. An up-to-date translation does bring a side that's behind into step.
-- A change of meaning that didn't have the other side's last change makes a conflict. Only a reconciliation that has seen the latest meaning on both sides ends it. Splitting a paragraph that's in conflict leaves both halves in conflict.
-- A cosmetic edit doesn't change which side is behind or what's proofread, and a move changes no paragraph.
-- A notice's list of work is empty just when it's fit to publish, or has no paragraphs.
-- An event that a notice refuses leaves it as it was, and no event makes it panic.
+- A cosmetic edit of an outdated revision leaves the text alone. No cosmetic edit changes which side is behind or what's proofread.
+- The outcome of a change of meaning or a split names the last change that it overwrote, and is `applied` only if it overwrote none. Work whose outcome is `set_aside` changes no current text, conflict or proofreading.
+
+**Conflicts and splits**
+- A change of meaning or a split leaves a conflict just when it didn't have the other side's last change, or there was one already. Only a reconciliation that has seen the latest meaning on both sides ends it.
+- After a split, both halves need translating, or else both need reconciling, and the pair stays as it was.
+
+**The history**
+- Each text that's logged becomes the next revision, and earlier ones never change. It records the revision that an edit or a first half started from, that a translation was made from, or that a reconciliation compared it with.
+- A translation that takes effect has just the changes of the revision that it names.
+
+**Everything else**
+- A new, split or moved paragraph goes where the event says, and the rest keep their order. A move changes no paragraph, and no event changes another notice, or a paragraph that it doesn't name.
+- An event is refused just when it names a paragraph or a revision that doesn't exist, takes a name that's in use, or moves a paragraph before itself. It then changes nothing. No event makes the register panic, as long as memory lasts.
+- Swap Welsh and English in a paragraph's events, and its outcomes, revisions, jobs and fit texts swap too (src/symmetry.stet).
+
+The proofs start at an entry that has been read, and stop at the values that the library returns. They don't cover the JSON that comes in, or the text that's printed.
 
 ## What's only tested
 
-Generated logs are compared with a slow model, and with the same log with its languages swapped. That covers treating the languages alike, which jobs are listed, where a paragraph goes, and that a notice hands each event to the right rule. Reading the log, keeping notices apart and the printed reports have example tests.
+Generated logs are compared with a slow model after every event, and with the same log with its languages swapped. That covers:
+- whether a translation that's outdated or done again is used, and which reason is given for setting aside a translation or a reconciliation
+- the order of the jobs, and that doing them makes a notice fit
+- that a whole notice treats the languages alike
+- every line that `history` prints
+
+Example tests cover reading the log, stopping at a mistake, printing the warnings, the reports of `work` and `publish`, and the exit codes.
+
+That names and texts aren't blank, and that revisions aren't negative, is checked at run time, as each entry is read.
