@@ -95,11 +95,18 @@ test "a translation can be done again" (first: Language) {
   expect paragraph.side(other(first)).text() == "Dydd Llun" and paragraph.standing() == :in_step
 }
 
-// This is an open question in NOTES.md.
-test "an edit that misses a corrected translation gets no warning" (first: Language) {
-  var paragraph = translated(first)
-  expect paragraph.translate(first, 1, "Dydd Llun") == :applied
-  expect paragraph.revise(other(first), 1, :meaning, "Llun, 9am") == :applied
+test "an edit or a split that overwrites a corrected translation says so" (first: Language) {
+  var paragraph = Paragraph.draft(first, "Monday")
+  expect paragraph.translate(first, 1, "Mawrth") == :applied
+  expect paragraph.translate(first, 1, "Llun") == :applied
+
+  outcome = if each(true, false) {
+    paragraph.revise(other(first), 1, :meaning, "Mawrth, 9am")
+  } else {
+    paragraph.split(other(first), 1, "Mawrth.", "9am.").0
+  }
+
+  expect outcome == :overwrote(2)
   expect paragraph.jobs() == [:proofread(other(first), 3), :translate(other(first), 3)]
 }
 
