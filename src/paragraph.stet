@@ -106,21 +106,22 @@ spec fn is_translation_of(this: Side, that: Side) -> Bool {
 
 spec fn meaning_origin(this: Side) -> Origin? { this.revision(this.meaning_since)?.origin }
 
-// Whether the outcome of a change to revision `base` names the last change that it overwrote, if
-// there was one. The blank page and a revision that was set aside have none of the changes in them.
+// Whether the outcome of a change to revision `base` names the last work that it overwrote, of any
+// kind but a cosmetic edit. The blank page and a revision that was set aside were never current, so
+// a change to one overwrites whatever is.
 spec fn reports_loss(outcome: Outcome, was: Side, base: Number) -> Bool {
   seen = if was.revision(base) is some(start) and not start.is_set_aside { base } else { 0 }
   match outcome {
     :applied => is_unchanged_since(was, seen)
     :overwrote(lost) => seen < lost <= was.history.size
-      and was.history[lost - 1].is_change()
+      and was.history[lost - 1].is_rewrite()
       and is_unchanged_since(was, lost)
     :set_aside(_) => false
   }
 }
 
 spec fn is_unchanged_since(this: Side, number: Number) -> Bool {
-  every later in number..this.history.size { not this.history[later].is_change() }
+  every later in number..this.history.size { not this.history[later].is_rewrite() }
 }
 
 // Whether the other side has a change that an editor of revision `base` didn't have.

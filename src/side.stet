@@ -77,10 +77,11 @@ pub type Side {
 
 pub spec fn Revision.is_cosmetic(self) -> Bool { @origin is :edited(:cosmetic, _) }
 
+// Whether it replaced its side's text with more than a cosmetic edit.
+pub spec fn Revision.is_rewrite(self) -> Bool { not @is_set_aside and not @is_cosmetic() }
+
 // Whether it changed the meaning. A translation only carries the other side's changes over.
-pub spec fn Revision.is_change(self) -> Bool {
-  not @is_set_aside and not @is_cosmetic() and @origin is not :translated(_)
-}
+pub spec fn Revision.is_change(self) -> Bool { @is_rewrite() and @origin is not :translated(_) }
 
 pub fn Side.blank() -> Side { Side {} }
 
