@@ -1,7 +1,7 @@
 # Notes
 
 ## Open questions about the spec
-- **Should an edit that misses a corrected translation be warned of?** It isn't, since only overwriting a change of meaning counts. If Welsh 2 corrects the translation in Welsh 1, a change of meaning to Welsh 1 drops the correction silently. It still has to be proofread and translated back. An edit that misses a cosmetic one drops it silently too.
+- **Should work that drops a cosmetic edit be warned of?** It isn't, since no meaning is lost. If Welsh 2 mends a typo in Welsh 1, a later edit of Welsh 1 brings the typo back silently. If that edit is cosmetic too, the typo goes straight into the pair.
 - **Does a cosmetic edit need proofreading again?** The spec asks for proofread *meaning*, so it doesn't. The mark is trusted: a change of meaning that's logged as cosmetic gets published.
 - **Is the original proofread too?** Yes, since neither language is the default. Each side is proofread on its own.
 - **Which pair is "the latest"?** The whole notice, as it stood the last time that every paragraph was fit. Paragraphs from different times are never mixed, since one may depend on another. So revisions that were never current and proofread at the same time don't make a pair.
@@ -18,14 +18,14 @@
 6. Whatever keeps a notice from being published is on the list of work.
 7. An entry that's refused changes nothing.
 8. The history says which revision each piece of work was made from, and is never rewritten.
-9. Work that's set aside, and a change of meaning that's overwritten, are always reported.
+9. Work that's set aside is always reported. So is an edit or a split that overwrites work that it didn't start from, unless that work was cosmetic.
 
 ## Other rules that a user would notice
 - A translation of an outdated revision is used if it's newer than the last translation, though its side stays behind. Otherwise it's set aside.
 - Every translation is set aside while its paragraph is in conflict.
 - A cosmetic edit, proofreading or a reconciliation is set aside if it names a revision that has since had more than cosmetic edits, or one that was itself set aside. So is a reconciliation where there's no conflict.
 - A change of meaning is never set aside. If it was made to a revision from before the other side's last change was translated, that's a conflict. One that's made to a revision that was set aside counts as written from scratch.
-- If two changes of meaning start from the same revision on the same side, the later wins, with a warning.
+- A change of meaning or a split that starts from an outdated revision wins, with a warning that names the change, translation or reconciliation that it overwrote.
 - If a split side lacks a change that the other side has, both halves are in conflict. The new half then gets the other language's whole text as its revision 1. Otherwise it starts with no text in the other language.
 - After a split, the other language's whole text stays with the first half. A later change to it conflicts with that half alone, so whoever reconciles it has to carry any of it into the second.
 - A reconciliation with no text for a side records the one that it compared, with any cosmetic edits that it has had since. If that revision is outdated, the history shows its text as it was.

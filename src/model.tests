@@ -17,11 +17,7 @@ data Version {
 }
 
 // Cosmetic edits stay in one family, and it's a family that's proofread.
-data Column {
-  versions: List<Version> = [],
-  current: Size = 0,
-  made_here: Map<Text, Size> = Map(),  // each change, and the revision that made it
-}
+data Column { versions: List<Version> = [], current: Size = 0, own_changes: Set<Text> = Set() }
 
 data Row { name: Text, columns: Both<Column> = Both { cy: Column {}, en: Column {} } }
 data Model { rows: List<Row> = [], proofread: Set<Text> = Set(), pair: List<Passage>? = none }
@@ -46,15 +42,19 @@ fn Column.shelve(edit self, text: Str, story: Str, reason: Reason) -> Outcome {
   :set_aside(reason)
 }
 
-fn Column.own_changes(self) -> Set<Text> { Set.of(@made_here.keys()) }
+// The first revision of the current family.
+fn Column.family_start(self) -> Size? {
+  if @current == 0 { return none }
+  @versions.find_where(version => version.family == @now().family).map(index => index + 1)
+}
 
 fn Column.change(edit self, base: Size, text: Str, story: Str) -> Outcome {
   seen = copy @version(base).changes
-  lost = @made_here.filter_map((change, number) => if seen.has(change) { none } else { number })
-  @made_here[text] = @versions.size + 1
+  lost = if @is_live(base) { none } else { @family_start() }
+  @own_changes.add(text)
   kept = seen.intersection(@now().changes)
-  @put(Version { text, story, changes: kept.union(@own_changes()), family: text })
-  if lost.max() is some(number) { :overwrote(number) } else { :applied }
+  @put(Version { text, story, changes: kept.union(@own_changes), family: text })
+  if lost is some(number) { :overwrote(number) } else { :applied }
 }
 
 fn Column.revise(edit self, done: Edited) -> Outcome {
@@ -83,7 +83,7 @@ fn Row.translate(edit self, done: Translated) -> Outcome {
 
   edit target = @columns.at(other(done.from))
   if is_in_conflict { return target.shelve(done.text, story, :in_conflict) }
-  if not source.has_all(target.own_changes()) {
+  if not source.has_all(target.own_changes) {
     return target.shelve(done.text, story, :would_overwrite)
   }
 
@@ -99,7 +99,7 @@ fn Row.reconcile(edit self, done: Reconciled, id: Str) -> Outcome {
   settles = was_in_conflict
     and Language.all.all(language => @columns.at(language).is_live(done.revisions.at(language)))
 
-  var changes = @columns.cy.own_changes().union(@columns.en.own_changes())
+  var changes = @columns.cy.own_changes.union(@columns.en.own_changes)
   changes.extend(["{id} cy", "{id} en"])
   for language in Language.all {
     edit column = @columns.at(language)
@@ -108,7 +108,7 @@ fn Row.reconcile(edit self, done: Reconciled, id: Str) -> Outcome {
     story = "reconciled with {other(language).title} {done.revisions.at(other(language))}"
     text = Both { cy: done.cy, en: done.en }.at(language) else kept.text
     if settles {
-      column.made_here["{id} {language}"] = column.versions.size + 1
+      column.own_changes.add("{id} {language}")
       column.put(Version { text, story, changes, family: "{id} {language}" })
     } else {
       column.versions.push(Version { text, story: "{story}, set aside" })

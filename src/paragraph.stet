@@ -9,7 +9,7 @@ pub type Standing = in_step | behind(Language) | in_conflict
 
 pub type Outcome =
   | applied
-  | overwrote(Number)  // applied, over this change of meaning that the editor hadn't seen
+  | overwrote(Number)  // applied, over this revision that the editor didn't start from
   | set_aside(Reason)
 
 pub table Reason  | message: Str {
@@ -353,13 +353,13 @@ pub fn Paragraph.split(
 fn change_meaning(edit changed: Side, base: Number, take text: Wording, origin: Origin) -> Outcome {
   proved require origin is :edited(:meaning, _) | :first_half(_)
 
-  seen = changed.stamp_at(base)
-  now = changed.stamp()
+  overwrites = changed.current > 0 and not changed.has_current_meaning(base)
+  outcome: Outcome = if overwrites { :overwrote(changed.meaning_since) } else { :applied }
 
   // An edit of an old revision lacks whatever has been translated into this side since.
-  reflects = min(seen.reflects, now.reflects)
+  reflects = min(changed.stamp_at(base).reflects, changed.stamp().reflects)
   changed.rewrite(text, origin, Stamp { own: changed.next_number(), reflects })
-  if seen.own < now.own { :overwrote(now.own) } else { :applied }
+  outcome
 }
 
 // Records a translation of revision `source` of the language `from`. One of an outdated revision is

@@ -114,7 +114,7 @@ test "an edit that missed a translation is an independent change" (first: Langua
   var paragraph = translated(first)
   expect paragraph.revise(first, 1, :meaning, "Tuesday") == :applied
   expect paragraph.translate(first, 2, "Mawrth") == :applied
-  expect paragraph.revise(other(first), 1, :meaning, "Llun, 9am") == :applied
+  expect paragraph.revise(other(first), 1, :meaning, "Llun, 9am") == :overwrote(2)
   expect paragraph.standing() == :in_conflict
 
   // Going back to the translation doesn't settle it.
