@@ -122,6 +122,31 @@ test "an edit that missed a translation is an independent change" (first: Langua
   expect paragraph.standing() == :in_conflict
 }
 
+test "changes to one side alone are no conflict, whatever was set aside" (first: Language) {
+  var paragraph = translated(first)
+  second = other(first)
+  expect paragraph.revise(second, 1, :meaning, "Mawrth") == :applied
+
+  // Each of these makes revision 3, which has all that the draft says.
+  late = match each(Origin.edited(:cosmetic, 1), :translated(1), :reconciled(1)) {
+    :translated(source) => paragraph.translate(first, source, "Dydd Llun")
+    :reconciled(_) => paragraph.reconcile(Both { cy: 1, en: 1 }, Both { cy: none, en: none })
+    else => paragraph.revise(second, 1, :cosmetic, "Llun.")
+  }
+
+  expect late is :set_aside(_)
+  expect paragraph.revise(second, 3, :meaning, "Llun, 9am") == :overwrote(2)
+  expect paragraph.standing() == :behind(first)
+  expect paragraph.translate(second, 4, "Monday, 9am") == :applied
+}
+
+test "translating what was set aside doesn't blame the other side" (first: Language) {
+  var paragraph = translated(first)
+  expect paragraph.revise(other(first), 1, :meaning, "Mawrth") == :applied
+  expect paragraph.revise(other(first), 1, :cosmetic, "Llun.") == :set_aside(:outdated)
+  expect paragraph.translate(other(first), 3, "Monday.") == :set_aside(:outdated)
+}
+
 test "no translation settles a conflict" (first: Language, from: Language) {
   var paragraph = conflicted(first)
   expect paragraph.translate(from, each(1, 2), "x") == :set_aside(:in_conflict)
