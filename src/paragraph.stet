@@ -80,14 +80,17 @@ spec fn is_coherent(this: Side, that: Side) -> Bool {
     }
 }
 
-// Whether each translation that took effect has just the changes of the revision that it names.
+// Whether each translation and cosmetic edit has just the changes of the revision that it names,
+// even if it was set aside. Only a revision that took effect has a translation that does.
 spec fn has_true_sources(this: Side, that: Side) -> Bool {
   every revision in this.history {
-    if not revision.is_set_aside and revision.origin is :translated(number) {
-      that.revision(number) is some(source)
-        and not source.is_set_aside
+    match revision.origin {
+      :translated(number) => that.revision(number) is some(source)
+        and (revision.is_set_aside or not source.is_set_aside)
         and revision.stamp.reflects == source.stamp.own
         and revision.stamp.own == source.stamp.reflects
+      :edited(:cosmetic, base) => this.revision(base)?.stamp == revision.stamp
+      else => true
     }
   }
 }
@@ -492,6 +495,14 @@ pub fn Paragraph.reconcile(edit self, compared: Both<Number>, texts: Both<Wordin
       text = texts.at(language) else was.history[kept - 1].text
       origin = Origin.reconciled(compared.at(other(language)))
       @side(language).has_added(was, text, origin, result != :applied)
+    }
+  }
+
+  // One that's set aside agrees nothing, so each side has just the changes that it had before.
+  claim if succeeds and result != :applied {
+    every language: Language {
+      was = (old self).side(language)
+      @side(language).stamp_at(was.history.size + 1) == was.stamp_at(compared.at(language))
     }
   }
 
