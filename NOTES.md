@@ -22,9 +22,9 @@
 
 ## Other rules that a user would notice
 - A translation of an outdated revision is used if it's newer than the last translation, though its side stays behind. Otherwise it's set aside.
-- Every translation is set aside while its paragraph is in conflict.
+- Every translation is set aside while its paragraph is in conflict. So is any translation of a revision that was set aside.
 - A cosmetic edit, proofreading or a reconciliation is set aside if it names a revision that has since had more than cosmetic edits, or one that was itself set aside. So is a reconciliation where there's no conflict.
-- A change of meaning is never set aside. If it was made to a revision from before the other side's last change was translated, that's a conflict. One that's made to a revision that was set aside counts as written from scratch.
+- A change of meaning is never set aside. If it was made to a revision from before the other side's last change was translated, that's a conflict. A revision that was set aside has the changes of the one that it was made from, and a reconciliation that was set aside has only those of its own side.
 - A change of meaning or a split that starts from an outdated revision wins, with a warning that names the change, translation or reconciliation that it overwrote.
 - If a split side lacks a change that the other side has, both halves are in conflict. The new half then gets the other language's whole text as its revision 1. Otherwise it starts with no text in the other language.
 - After a split, the other language's whole text stays with the first half. A later change to it conflicts with that half alone, so whoever reconciles it has to carry any of it into the second.

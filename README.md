@@ -84,7 +84,7 @@ These hold for every event, from `Register.apply`, which the command calls, down
 
 **The history**
 - Each text that's logged becomes the next revision, and earlier ones never change. It records the revision that an edit or a first half started from, that a translation was made from, or that a reconciliation compared it with.
-- A translation that takes effect has just the changes of the revision that it names.
+- A translation or a cosmetic edit has just the changes of the revision that it names, even if it's set aside.
 
 **Everything else**
 - A new, split or moved paragraph goes where the event says, and the rest keep their order. A move changes no paragraph, and no event changes another notice, or a paragraph that it doesn't name.

@@ -37,8 +37,9 @@ fn Column.put(edit self, take version: Version) {
   @current = @versions.size
 }
 
-fn Column.shelve(edit self, text: Str, story: Str, reason: Reason) -> Outcome {
-  @versions.push(Version { text, story: "{story}, set aside" })
+// What's set aside has no family.
+fn Column.shelve(edit self, version: Version, reason: Reason) -> Outcome {
+  @versions.push(Version { ..version, story: "{version.story}, set aside", family: "" })
   :set_aside(reason)
 }
 
@@ -64,8 +65,9 @@ fn Column.revise(edit self, done: Edited) -> Outcome {
   }
 
   story = "cosmetic edit of {done.revision}"
-  if not @is_live(done.revision) { return @shelve(done.text, story, :outdated) }
-  @put(Version { ..@now(), text: done.text, story })
+  version = Version { ..@version(done.revision), text: done.text, story }
+  if not @is_live(done.revision) { return @shelve(version, :outdated) }
+  @put(version)
   :applied
 }
 
@@ -78,19 +80,19 @@ fn Row.is_in_conflict(self) -> Bool { @lacks(:cy) and @lacks(:en) }
 fn Row.translate(edit self, done: Translated) -> Outcome {
   source = @columns.at(done.from).version(done.revision).changes
   is_live = @columns.at(done.from).is_live(done.revision)
+  is_shelved = @columns.at(done.from).version(done.revision).family == ""
   is_in_conflict = @is_in_conflict()
   story = "translation of {done.from.title} {done.revision}"
+  version = Version { text: done.text, story, changes: source, family: done.text }
 
   edit target = @columns.at(other(done.from))
-  if is_in_conflict { return target.shelve(done.text, story, :in_conflict) }
-  if not source.has_all(target.own_changes) {
-    return target.shelve(done.text, story, :would_overwrite)
-  }
+  if is_in_conflict { return target.shelve(version, :in_conflict) }
+  if not source.has_all(target.own_changes) { return target.shelve(version, :would_overwrite) }
 
   is_useful = source.has_all(target.now().changes) and (source != target.now().changes or is_live)
-  if not is_useful { return target.shelve(done.text, story, :outdated) }
+  if is_shelved or not is_useful { return target.shelve(version, :outdated) }
 
-  target.put(Version { text: done.text, story, changes: source, family: done.text })
+  target.put(version)
   :applied
 }
 
@@ -111,7 +113,7 @@ fn Row.reconcile(edit self, done: Reconciled, id: Str) -> Outcome {
       column.own_changes.add("{id} {language}")
       column.put(Version { text, story, changes, family: "{id} {language}" })
     } else {
-      column.versions.push(Version { text, story: "{story}, set aside" })
+      column.versions.push(Version { text, story: "{story}, set aside", changes: kept.changes })
     }
   }
 

@@ -76,7 +76,9 @@ spec fn is_coherent(this: Side, that: Side) -> Bool {
   (every index, revision in this.history { revision.stamp.own <= min(own, index + 1) })
     and (every revision in that.history { revision.stamp.reflects <= own })
     and if is_alone_ahead {
-      this.meaning_since == own and every revision in that.history { revision.stamp.reflects < own }
+      this.meaning_since == own and every revision in that.history {
+        revision.is_set_aside or revision.stamp.reflects < own
+      }
     }
 }
 
@@ -287,7 +289,7 @@ pub fn Paragraph.revise(
     }
     // Otherwise, mending a typo in an old text would bring back its meaning unnoticed.
     :cosmetic => {
-      edited.set_aside(text, :edited(mark, base))
+      edited.set_aside(text, :edited(mark, base), edited.stamp_at(base))
       :set_aside(:outdated)
     }
   }
@@ -409,13 +411,13 @@ pub fn Paragraph.translate(
 
   @check_exists(from, source)
 
+  carried = @side(from).stamp_at(source)
+  stamp = Stamp { own: carried.reflects, reflects: carried.own }
   if @objection_to_translation(from, source) is some(reason) {
-    @sides.at(other(from)).set_aside(text, :translated(source))
+    @sides.at(other(from)).set_aside(text, :translated(source), stamp)
     return :set_aside(reason)
   }
 
-  carried = @side(from).stamp_at(source)
-  stamp = Stamp { own: carried.reflects, reflects: carried.own }
   @sides.at(other(from)).rewrite(text, :translated(source), stamp)
   :applied
 }
@@ -426,6 +428,7 @@ fn Paragraph.objection_to_translation(self, from: Language, source: Number) -> R
 
   if @standing() == :in_conflict { return :in_conflict }
   if carried.reflects < target.own { return :would_overwrite }
+  if @side(from).history[source - 1].is_set_aside { return :outdated }
   if carried.own <= target.reflects and not @side(from).has_current_meaning(source) {
     return :outdated
   }
@@ -512,8 +515,8 @@ pub fn Paragraph.reconcile(edit self, compared: Both<Number>, texts: Both<Wordin
   welsh = texts.cy else kept_text(@sides.cy, compared.cy)
   english = texts.en else kept_text(@sides.en, compared.en)
   if @objection_to_reconciliation(compared) is some(reason) {
-    @sides.cy.set_aside(welsh, :reconciled(compared.en))
-    @sides.en.set_aside(english, :reconciled(compared.cy))
+    @sides.cy.set_aside(welsh, :reconciled(compared.en), @sides.cy.stamp_at(compared.cy))
+    @sides.en.set_aside(english, :reconciled(compared.cy), @sides.en.stamp_at(compared.en))
     return :set_aside(reason)
   }
 

@@ -30,9 +30,10 @@ pub data Revision {
   text: Wording,
   origin: Origin,
   // A revision that was set aside never became current. It still takes a number, so that the
-  // numbers in the rest of the log don't depend on what was set aside.
+  // numbers in the rest of the log don't depend on what was set aside, and has a stamp, since later
+  // work may start from it.
   is_set_aside: Bool = false,
-  stamp: Stamp = Stamp {},
+  stamp: Stamp,
 }
 
 pub type Side {
@@ -46,12 +47,8 @@ pub type Side {
   claim (@meaning_since == 0) == (@current == 0)
   claim @current == 0 or not @history[@current - 1].is_set_aside
   claim every index, revision in @history {
-    if revision.is_set_aside {
-      revision.stamp == Stamp {}
-    } else if index + 1 >= @meaning_since {
+    if not revision.is_set_aside and index + 1 >= @meaning_since {
       @current > 0 and revision.stamp == @history[@current - 1].stamp
-    } else {
-      true
     }
   }
 
@@ -64,10 +61,11 @@ pub type Side {
     }
   }
 
-  // A stamp names the last change of meaning that was made here, up to and including its revision.
+  // The stamp of a revision that took effect names the last change of meaning that was made here,
+  // up to and including that revision.
   claim every index, revision in @history {
     own = revision.stamp.own
-    own <= index + 1 and (own == 0 or @history[own - 1].is_change())
+    revision.is_set_aside or own <= index + 1 and (own == 0 or @history[own - 1].is_change())
   }
 
   claim every index, revision in @history {
@@ -141,8 +139,8 @@ pub fn Side.touch_up(edit self, take text: Wording, base: Number) {
   @current = @history.size
 }
 
-pub fn Side.set_aside(edit self, take text: Wording, origin: Origin) {
-  @history.push(Revision { text, origin, is_set_aside: true })
+pub fn Side.set_aside(edit self, take text: Wording, origin: Origin, stamp: Stamp) {
+  @history.push(Revision { text, origin, stamp, is_set_aside: true })
 }
 
 pub fn Side.pass_proofreading(edit self) { @is_proofread = true }
