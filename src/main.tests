@@ -245,6 +245,10 @@ test "a mistake stops the replay, and names its line" with scenarios {
       "the paragraph has no Welsh revision 1",
     ),
     (`"paragraph":"day","event":"added","language":"cy","text":""`, `"text": can't be blank`),
+    (
+      `"paragraph":"day","event":"moved","after":"time"`,
+      `"after": the name at column 52 isn't allowed here`,
+    ),
   )
 
   with_tool(() => {
