@@ -50,7 +50,8 @@ fn replay(log: cli.File?) -> Register {
   }) catch e {
     mistake = match e {
       io.Error(reason) => fail Failure { trouble: :unreadable, message: "{reason}" }
-      json.Error(reason) => "{reason}"
+      // Each entry is decoded alone, so the decoder takes every one for line 1.
+      json.Error(reason) => reason.public_message().replace("line 1: ", "")
       BadName(bad) => "{bad}"
       NoSuchRevision(missing) => "{missing}"
     }
