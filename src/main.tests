@@ -74,6 +74,14 @@ test "JSON has the exact text, and the plain report is safe for a terminal" with
   })
 }
 
+test "a tab in a text is printed as a tab" with scenarios {
+  log = example_lines(9).replace("out by", `out\tby`)
+  with_tool(() => {
+    expect run_command(each("publish bins", "history bins"), input: log).stdout
+      .ends_with("Put them out\tby 7am.\n")
+  })
+}
+
 test "JSON says when the pair is current" with scenarios {
   with_tool(() => {
     ended = run_command("publish bins --json", input: example_lines(9))
