@@ -33,4 +33,4 @@
 - A side that's behind or in conflict isn't listed for proofreading, since its text is about to be replaced.
 - If the notice has changed since its latest fit pair, `publish` still prints that pair and exits with 0. It warns on standard error, and its JSON has `"is_current":false`.
 - Names are compared exactly as they're spelled. Blank names, blank texts and unknown fields are mistakes, and blank lines are skipped.
-- The plain reports show control characters as U+FFFD, apart from line breaks in a text. Where both languages are listed, Welsh comes first, since `cy` sorts before `en`. So if neither of a reconciliation's revisions exists, the mistake names the Welsh one.
+- The plain reports show control characters as U+FFFD, apart from tabs and line breaks in a text. Where both languages are listed, Welsh comes first, since `cy` sorts before `en`. So if neither of a reconciliation's revisions exists, the mistake names the Welsh one.

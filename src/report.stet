@@ -50,8 +50,10 @@ pub fn pair(passages: Pair) -> Text {
     .join("\n")
 }
 
-fn printable_lines(text: Str) -> Text {
-  text.lines().map(line => replace_control_chars(line)).join("\n")
+fn printable_lines(text: Str) -> Text { text.lines().map(line => printable_line(line)).join("\n") }
+
+fn printable_line(line: Str) -> Text {
+  line.split('\t').map(piece => replace_control_chars(piece)).join("\t")
 }
 
 // Every revision of each paragraph, with its number and where it came from.
@@ -75,7 +77,7 @@ fn side_history(language: Language, side: Side) -> Text {
     if revision.is_set_aside { facts.push("set aside") }
     if number == side.current { facts.push("current") }
     if number == side.current and side.is_proofread { facts.push("proofread") }
-    text = replace_control_chars(revision.text.lines().join(" "))
+    text = printable_line(revision.text.lines().join(" "))
     lines.add("  {label(language, number)} ({facts.join(", ")}): {text}\n")
   }
 
