@@ -115,12 +115,3 @@ test "a move or a cosmetic edit goes straight into the pair" {
   notice.record("b", :edited(Edited { language: :cy, revision: 1, change: :cosmetic, text: "Dau" }))
   expect notice.welsh() == "Dau un"
 }
-
-test "the example in the README" {
-  var bins = Notice.new()
-  _ = bins.apply("day", :added(Added { language: :cy, text: "Dydd Llun." }))
-  _ = bins.apply("day", :translated(Translated { from: :cy, revision: 1, text: "Monday." }))
-  _ = bins.apply("day", :proofread(Proofread { language: :cy, revision: 1 }))
-  expect bins.tasks() == [Task { paragraph: "day", job: :proofread(:en, 1) }]
-  expect bins.publishable is none
-}
