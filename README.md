@@ -47,7 +47,9 @@ Work that has been overtaken, such as a translation that would overwrite a newer
 
 ## The library
 
-Start with src/notice.stet, and the events in src/events.stet. src/register.stet reads entries and keeps many notices, and src/paragraph.stet has the rules. None of them does any input or output.
+Another Stet project adds this folder with `stet add DIR council/instep`, and can use the names in instep.stet. To read the code, start with src/notice.stet, and the events in src/events.stet. src/register.stet reads entries and keeps many notices, and src/paragraph.stet has the rules. None of them does any input or output.
+
+    import council/instep { Added, Notice, Proofread, Task, Translated }
 
     var bins = Notice.new()
     _ = bins.apply("day", :added(Added { language: :cy, text: "Dydd Llun." }))

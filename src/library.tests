@@ -1,6 +1,6 @@
 // Uses the library by its name, and so sees only what another project would.
-import json
 import instep { Added, BadName, Notice, Proofread, Register, Task, Translated, parse_entry }
+import json
 
 test "the example in the README" {
   var bins = Notice.new()

@@ -2,7 +2,7 @@
 // entry point. Pass each event to `apply`, and then ask what's outstanding.
 import ./events { Added, Event, Name, Split }
 import ./language { Both }
-import ./paragraph { Job, Outcome, Paragraph }
+import ./paragraph { Job, NoSuchRevision, Outcome, Paragraph }
 import ./rules
 import ./side { Wording }
 
@@ -53,7 +53,7 @@ pub fn Notice.new() -> Notice {
 
 // Applies an event to the paragraph with this name. It fails if the event names a paragraph or a
 // revision that doesn't exist, or gives a new paragraph a name that's taken.
-pub fn Notice.apply(edit self, name: Name, event: Event) -> Outcome {
+pub fn Notice.apply(edit self, name: Name, event: Event) -> Outcome fails BadName | NoSuchRevision {
   claim never panics
   claim succeeds == rules.is_valid(old self, name, event)
   claim if fails { identical(self, old self) }

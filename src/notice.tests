@@ -1,6 +1,5 @@
 import ./events { Edited, Moved, Proofread, Translated }
 import ./language { Language }
-import ./paragraph { NoSuchRevision }
 
 fn Notice.record(edit self, name: Name, event: Event) { expect @apply(name, event) == :applied }
 

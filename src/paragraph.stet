@@ -238,7 +238,7 @@ pub fn Paragraph.revise(
   base: Number,
   mark: Mark,
   take text: Wording,
-) -> Outcome {
+) -> Outcome fails NoSuchRevision {
   claim fails == (base > (old self).side(language).history.size or base == 0 and mark == :cosmetic)
   claim if fails { self == old self }
   claim if succeeds and result is :set_aside(_) { @stands_as(old self) }
@@ -304,7 +304,7 @@ pub fn Paragraph.split(
   base: Number,
   take first: Wording,
   take second: Wording,
-) -> (Outcome, Paragraph) {
+) -> (Outcome, Paragraph) fails NoSuchRevision {
   claim succeeds == (1 <= base <= (old self).side(language).history.size)
   claim if fails { self == old self }
   claim if succeeds { reports_loss(result.0, (old self).side(language), base) }
@@ -369,12 +369,8 @@ fn change_meaning(edit changed: Side, base: Number, take text: Wording, origin: 
 
 // Records a translation of revision `source` of the language `from`. One of an outdated revision is
 // still progress if it's newer than the last, but it leaves its side behind.
-pub fn Paragraph.translate(
-  edit self,
-  from: Language,
-  source: Number,
-  take text: Wording,
-) -> Outcome {
+pub fn Paragraph.translate(edit self, from: Language, source: Number, take text: Wording) -> Outcome
+    fails NoSuchRevision {
   claim succeeds == (1 <= source <= @side(from).history.size)
   claim if fails { self == old self }
   claim if succeeds and result != :applied { result is :set_aside(_) and @stands_as(old self) }
@@ -437,7 +433,8 @@ fn Paragraph.objection_to_translation(self, from: Language, source: Number) -> R
 }
 
 // Records that a revision passed proofreading, which lasts through cosmetic edits.
-pub fn Paragraph.proofread(edit self, language: Language, number: Number) -> Outcome {
+pub fn Paragraph.proofread(edit self, language: Language, number: Number) -> Outcome
+    fails NoSuchRevision {
   claim succeeds == (1 <= number <= @side(language).history.size)
   claim if fails { self == old self }
   claim if succeeds {
@@ -463,7 +460,8 @@ pub fn Paragraph.proofread(edit self, language: Language, number: Number) -> Out
 
 // Records that someone compared these two revisions, and agreed a text for each language. Where
 // there's no text, the current one stays. Either way, each side gets a new revision.
-pub fn Paragraph.reconcile(edit self, compared: Both<Number>, texts: Both<Wording?>) -> Outcome {
+pub fn Paragraph.reconcile(edit self, compared: Both<Number>, texts: Both<Wording?>) -> Outcome
+    fails NoSuchRevision {
   claim succeeds == every language: Language {
     1 <= compared.at(language) <= (old self).side(language).history.size
   }
