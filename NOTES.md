@@ -1,13 +1,17 @@
 # Notes
 
 ## Open questions about the spec
+- **What should happen when both languages of a paragraph are split?** Each split makes a paragraph of its own, so the second half appears twice, and nothing can remove one. If both name the same `into`, the second is a mistake, which stops the replay. So split one language, and log the other's halves as translations. The alternative is to join two such splits into one pair of halves.
+- **Should a late change to a paragraph that has been split hold back both halves?** It conflicts with the first half alone, since the other language's whole text stays there. Whoever reconciles that has to carry any of the change into the second half, or the notice is published without it. Logged before the split, the same change puts both halves in conflict.
 - **Should work that drops a cosmetic edit be warned of?** It isn't, since no meaning is lost. If Welsh 2 mends a typo in Welsh 1, a later edit of Welsh 1 brings the typo back silently. If that edit is cosmetic too, the typo goes straight into the pair.
 - **Does a cosmetic edit need proofreading again?** The spec asks for proofread *meaning*, so it doesn't. The mark is trusted: a change of meaning that's logged as cosmetic gets published.
 - **Is the original proofread too?** Yes, since neither language is the default. Each side is proofread on its own.
-- **Which pair is "the latest"?** The whole notice, as it stood the last time that every paragraph was fit. Paragraphs from different times are never mixed, since one may depend on another. So revisions that were never current and proofread at the same time don't make a pair.
+- **Which pair is "the latest"?** The whole notice, as it stood the last time that every paragraph was fit. Paragraphs from different times are never mixed, since one may depend on another. So revisions that were never current and proofread at the same time don't make a pair: if the English changes just before its Welsh passes proofreading, the two that matched are never offered. The alternative is to let late proofreading complete an older pair.
 - **What becomes of a translation that would overwrite a newer change?** It's set aside: it stays in the history, and the text stays as it was.
 - **Do splits and moves happen in one language or both?** A split happens in one, and changes the meaning of both halves. A move takes both languages along, and changes no meaning.
 - **Can a paragraph be removed or merged?** The spec's list of what's logged has neither, so no.
+- **Should `publish` succeed when its pair has been overtaken?** It prints that pair and exits with 0. It warns on standard error, and its JSON has `"is_current":false`. A script that only checks the exit code would publish the old meaning. The alternative is an exit code of its own.
+- **How long can a notice be?** The spec gives no size, so the code is kept plain, and a notice's replay takes time in proportion to the square of its length. README.md has the figures. Notices of many thousands of paragraphs would need the pair to be updated a paragraph at a time.
 
 ## Rules that must always hold
 1. A pair is offered for publishing only if every paragraph means the same in both languages, and that meaning has been proofread in both.
@@ -27,10 +31,10 @@
 - A change of meaning is never set aside. If it was made to a revision from before the other side's last change was translated, that's a conflict. A revision that was set aside has the changes of the one that it was made from, and a reconciliation that was set aside has only those of its own side.
 - A change of meaning or a split that starts from an outdated revision wins, with a warning that names the change, translation or reconciliation that it overwrote.
 - If a split side lacks a change that the other side has, both halves are in conflict. The new half then gets the other language's whole text as its revision 1. Otherwise it starts with no text in the other language.
-- After a split, the other language's whole text stays with the first half. A later change to it conflicts with that half alone, so whoever reconciles it has to carry any of it into the second.
 - A reconciliation with no text for a side records the one that it compared, with any cosmetic edits that it has had since. If that revision is outdated, the history shows its text as it was.
 - `history` marks only a side's current revision as proofread, even if the proofreader named an earlier one with the same meaning.
 - A side that's behind or in conflict isn't listed for proofreading, since its text is about to be replaced.
-- If the notice has changed since its latest fit pair, `publish` still prints that pair and exits with 0. It warns on standard error, and its JSON has `"is_current":false`.
+- A warning that can't be written to standard error is lost, and doesn't change the exit code.
+- `work` joins the names of a notice and a paragraph with `/`, and doesn't escape one that's in a name.
 - Names are compared exactly as they're spelled. Blank names, blank texts and unknown fields are mistakes, and blank lines are skipped.
 - The plain reports show control characters as U+FFFD, apart from tabs and line breaks in a text. Where both languages are listed, Welsh comes first, since `cy` sorts before `en`. So if neither of a reconciliation's revisions exists, the mistake names the Welsh one.

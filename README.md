@@ -23,7 +23,7 @@ With no file, it reads standard input. The first of those prints this, where the
       library/closed: English 2
       library/reopens: English 1
 
-It exits with 1 for a mistake in the log, 2 for a wrong argument or a log that can't be read, 3 if output was lost, and 4 if no pair has been fit to publish yet.
+It exits with 1 for a mistake in the log, 2 for a wrong argument, an unknown notice or a log that can't be read, 3 if output was lost, and 4 if no pair has been fit to publish yet. A closed pipe ends it with 141.
 
 ## The log
 
@@ -41,7 +41,7 @@ Each line is a JSON object with a `notice`, a `paragraph` and an `event`. You ch
 | `proofread` | `language`, `revision` | That revision passed. |
 | `reconciled` | `revisions`, `cy`?, `en`? | `revisions` are the two that were compared, as in `{"cy":2,"en":3}`. A side with no new text keeps its own. |
 
-Each side of a paragraph numbers its revisions from 1. Every text that's logged for it takes the next number, and a reconciliation takes one on both sides. `revision` is the one that the work started from, which is how late work is noticed.
+Each side of a paragraph numbers its revisions from 1. Every text that's logged for it takes the next number, and a reconciliation takes one on both sides. If a split leaves a conflict, the new half starts with a revision 1 on both sides. `revision` is the one that the work started from, which is how late work is noticed.
 
 Work that has been overtaken, such as a translation that would overwrite a newer change, is *set aside*. It's reported on standard error and keeps its number in the history, and the replay goes on. A mistake, such as a paragraph that doesn't exist, stops the replay.
 
@@ -60,7 +60,7 @@ Another Stet project adds this folder with `stet add DIR council/instep`, and ca
 
 `apply` returns whether the event was applied or set aside, and fails for a mistake.
 
-A million entries about notices of 20 paragraphs replay in about 2 seconds. Each entry takes time in proportion to its notice's length, so 80,000 entries on one notice of 10,000 paragraphs take over 20.
+A million entries about notices of 20 paragraphs replay in about 2 seconds. Each entry takes time in proportion to its notice's length, so 8,000 entries on one notice of 1,000 paragraphs take under a second, but 80,000 on one of 10,000 take one to three minutes.
 
 ## What's proved
 
@@ -99,10 +99,10 @@ The proofs start at an entry that has been read, and stop at the values that the
 
 Generated logs are compared with a slow model after every event, and with the same log with its languages swapped. That covers:
 - whether a translation that's outdated or done again is used, and which reason is given for setting aside a translation or a reconciliation
-- the order of the jobs, and that doing them makes a notice fit
+- the order of the jobs, that none is listed twice, and that doing them makes a notice fit
 - that a whole notice treats the languages alike
 - every line that `history` prints
 
-Example tests cover reading the log, stopping at a mistake, printing the warnings, the reports of `work` and `publish`, and the exit codes.
+Example tests cover reading the log, stopping at a mistake, printing the warnings, the reports of `work` and `publish`, the exit codes, and importing the library by its name. Generated characters test that a published text loses only what could harm a terminal.
 
 That names and texts aren't blank, and that revisions aren't negative, is checked at run time, as each entry is read.
