@@ -313,3 +313,46 @@ test "a reader that goes away ends the tool with 141" with scenarios {
     expect process.wait_for_exit(1m) == 141
   })
 }
+
+// An entry about the notice "bins". The fields start with the value of its `event`.
+fn bins(paragraph: Str, fields: Str) -> Text {
+  "\{\"notice\":\"bins\",\"paragraph\":\"{paragraph}\",\"event\":{fields}}\n"
+}
+
+fn proofread_both(paragraph: Str, number: Size) -> Text {
+  bins(paragraph, `"proofread","language":"cy","revision":` + "{number}")
+    + bins(paragraph, `"proofread","language":"en","revision":` + "{number}")
+}
+
+// Four lines, after which "day" is fit to publish.
+fn fit_day() -> Text {
+  bins("day", `"added","language":"en","text":"Bins go on Monday. Put them out by 7am."`)
+    + bins(
+      "day",
+      `"translated","from":"en","revision":1,`
+        + `"text":"Cesglir biniau ddydd Llun. Rhowch nhw allan erbyn 7am."`,
+    )
+    + proofread_both("day", 1)
+}
+
+test "a cosmetic edit that drops another wins, and is reported" with scenarios {
+  mend = `"edited","language":"en","revision":1,"change":"cosmetic",`
+  log = fit_day()
+    + bins("day", mend + `"text":"Bins go on Monday. Put them out by 7 am."`)
+    + bins("day", mend + `"text":"Bins go on Monday; put them out by 7am."`)
+
+  pair = """
+    [Welsh]
+    Cesglir biniau ddydd Llun. Rhowch nhw allan erbyn 7am.
+
+    [English]
+    Bins go on Monday; put them out by 7am.
+
+    """
+  with_tool(() => {
+    expect run_command("publish bins", input: log) == CommandResult {
+      stdout: pair,
+      stderr: "instep: line 6: this overwrites revision 2, which it didn't start from\n",
+    }
+  })
+}

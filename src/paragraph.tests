@@ -27,6 +27,20 @@ test "of two changes to one revision, the later wins and says so" (first: Langua
   expect paragraph.side(first).text() == "Friday"
 }
 
+test "work that drops only cosmetic edits names the last of them" (first: Language) {
+  var paragraph = Paragraph.draft(first, "monday at 7am")
+  expect paragraph.revise(first, 1, :cosmetic, "Monday at 7am") == :applied
+  expect paragraph.revise(first, 2, :cosmetic, "Monday at 7am.") == :applied
+
+  base = each(1, 2)
+  outcome = match each(Origin.edited(:cosmetic, base), :edited(:meaning, base), :first_half(base)) {
+    :edited(mark, _) => paragraph.revise(first, base, mark, "monday")
+    else => paragraph.split(first, base, "monday", "at 7am").0
+  }
+
+  expect outcome == :overwrote(3) and paragraph.side(first).text() == "monday"
+}
+
 test "an edit needs a revision that exists" (first: Language, mark: Mark) {
   var paragraph = Paragraph.draft(first, "Monday")
   expect paragraph.revise(first, 2, mark, "x") fails NoSuchRevision { number: 2, .. }
