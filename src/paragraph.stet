@@ -111,22 +111,29 @@ spec fn is_translation_of(this: Side, that: Side) -> Bool {
 
 spec fn meaning_origin(this: Side) -> Origin? { this.revision(this.meaning_since)?.origin }
 
-// Whether the outcome of a change to revision `base` names the last work that it overwrote, of any
-// kind but a cosmetic edit. The blank page and a revision that was set aside were never current, so
-// a change to one overwrites whatever is.
+// Whether the outcome of work on revision `base` names the last work that it overwrote. It names a
+// cosmetic edit only if nothing more was lost. The blank page and a revision that was set aside
+// were never current, so a change to one overwrites whatever is.
 spec fn reports_loss(outcome: Outcome, was: Side, base: Number) -> Bool {
   seen = if was.revision(base) is some(start) and not start.is_set_aside { base } else { 0 }
   match outcome {
-    :applied => is_unchanged_since(was, seen)
+    :applied => is_untouched_since(was, seen)
     :overwrote(lost) => seen < lost <= was.history.size
-      and was.history[lost - 1].is_rewrite()
-      and is_unchanged_since(was, lost)
+      and if is_unchanged_since(was, seen) {
+        not was.history[lost - 1].is_set_aside and is_untouched_since(was, lost)
+      } else {
+        was.history[lost - 1].is_rewrite() and is_unchanged_since(was, lost)
+      }
     :set_aside(_) => false
   }
 }
 
 spec fn is_unchanged_since(this: Side, number: Number) -> Bool {
   every later in number..this.history.size { not this.history[later].is_rewrite() }
+}
+
+spec fn is_untouched_since(this: Side, number: Number) -> Bool {
+  every later in number..this.history.size { this.history[later].is_set_aside }
 }
 
 // Whether the other side has a change that an editor of revision `base` didn't have.
@@ -242,7 +249,10 @@ pub fn Paragraph.revise(
   claim fails == (base > (old self).side(language).history.size or base == 0 and mark == :cosmetic)
   claim if fails { self == old self }
   claim if succeeds and result is :set_aside(_) { @stands_as(old self) }
-  claim if succeeds and mark == :meaning { reports_loss(result, (old self).side(language), base) }
+  claim if succeeds and (mark == :meaning or result is not :set_aside(_)) {
+    reports_loss(result, (old self).side(language), base)
+  }
+
   claim @side(other(language)) == (old self).side(other(language))
   claim if succeeds {
     @side(language)
@@ -257,7 +267,7 @@ pub fn Paragraph.revise(
   // A cosmetic edit of an outdated revision leaves the text alone. Any other is used.
   claim if succeeds and mark == :cosmetic {
     if (old self).side(language).has_current_meaning(base) {
-      result == :applied and @side(language).text() == old text
+      result is not :set_aside(_) and @side(language).text() == old text
     } else {
       result == :set_aside(:outdated) and @side(language).text() == (old self).side(language).text()
     }
