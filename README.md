@@ -78,7 +78,7 @@ These hold for every event, from `Register.apply`, which the command calls, down
 - A revision is outdated just when it was set aside, or something other than a cosmetic edit has since taken effect on its side.
 - Translating an outdated revision never clears a newer change. No translation overwrites an untranslated change, or takes its side back to an older meaning. An up-to-date translation does bring a side that's behind into step.
 - A cosmetic edit of an outdated revision leaves the text alone. No cosmetic edit changes which side is behind or what's proofread.
-- The outcome of a change of meaning or a split names the last work that it overwrote, even a translation, and is `applied` only if it overwrote nothing but cosmetic edits. Work whose outcome is `set_aside` changes no current text, conflict or proofreading.
+- The outcome of an edit or a split that takes effect is `applied` only if it overwrote nothing. Otherwise it names the last work that it overwrote, and that's a cosmetic edit only if nothing more was lost. Work whose outcome is `set_aside` changes no current text, conflict or proofreading.
 
 **Conflicts and splits**
 - A change of meaning or a split leaves a conflict just when it didn't have the other side's last change, or there was one already. Only a reconciliation that has seen the latest meaning on both sides ends it.

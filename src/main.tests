@@ -195,7 +195,8 @@ test "history follows a split, and the reconciliations after it" with scenarios 
   with_tool(() => {
     expect run_command("history n", input: log) == CommandResult {
       stdout: listed,
-      stderr: "instep: line 6: set aside, since it was made from an outdated revision\n",
+      stderr: "instep: line 4: this overwrites revision 2, which it didn't start from\n"
+        + "instep: line 6: set aside, since it was made from an outdated revision\n",
     }
   })
 }

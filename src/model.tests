@@ -49,13 +49,19 @@ fn Column.family_start(self) -> Size? {
   @versions.find_where(version => version.family == @now().family).map(index => index + 1)
 }
 
+fn Column.warning(self, base: Size) -> Outcome {
+  if base == @current { return :applied }
+  if @is_live(base) { return :overwrote(@current) }
+  if @family_start() is some(number) { :overwrote(number) } else { :applied }
+}
+
 fn Column.change(edit self, base: Size, text: Str, story: Str) -> Outcome {
   seen = copy @version(base).changes
-  lost = if @is_live(base) { none } else { @family_start() }
+  outcome = @warning(base)
   @own_changes.add(text)
   kept = seen.intersection(@now().changes)
   @put(Version { text, story, changes: kept.union(@own_changes), family: text })
-  if lost is some(number) { :overwrote(number) } else { :applied }
+  outcome
 }
 
 fn Column.revise(edit self, done: Edited) -> Outcome {
@@ -67,8 +73,9 @@ fn Column.revise(edit self, done: Edited) -> Outcome {
   story = "cosmetic edit of {done.revision}"
   version = Version { ..@version(done.revision), text: done.text, story }
   if not @is_live(done.revision) { return @shelve(version, :outdated) }
+  outcome = @warning(done.revision)
   @put(version)
-  :applied
+  outcome
 }
 
 fn Row.lacks(self, language: Language) -> Bool {

@@ -294,8 +294,9 @@ pub fn Paragraph.revise(
   match mark {
     :meaning => change_meaning(edit edited, base, text, :edited(mark, base))
     :cosmetic if edited.has_current_meaning(base) => {
+      outcome = outcome_of_editing(edited, base)
       edited.touch_up(text, base)
-      :applied
+      outcome
     }
     // Otherwise, mending a typo in an old text would bring back its meaning unnoticed.
     :cosmetic => {
@@ -368,13 +369,18 @@ pub fn Paragraph.split(
 fn change_meaning(edit changed: Side, base: Number, take text: Wording, origin: Origin) -> Outcome {
   proved require origin is :edited(:meaning, _) | :first_half(_)
 
-  overwrites = changed.current > 0 and not changed.has_current_meaning(base)
-  outcome: Outcome = if overwrites { :overwrote(changed.meaning_since) } else { :applied }
+  outcome = outcome_of_editing(changed, base)
 
   // An edit of an old revision lacks whatever has been translated into this side since.
   reflects = min(changed.stamp_at(base).reflects, changed.stamp().reflects)
   changed.rewrite(text, origin, Stamp { own: changed.next_number(), reflects })
   outcome
+}
+
+// What's lost if work that started from revision `base` becomes current.
+fn outcome_of_editing(edited: Side, base: Number) -> Outcome {
+  if edited.current == 0 or edited.current == base { return :applied }
+  :overwrote(if edited.has_current_meaning(base) { edited.current } else { edited.meaning_since })
 }
 
 // Records a translation of revision `source` of the language `from`. One of an outdated revision is
