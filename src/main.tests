@@ -357,3 +357,114 @@ test "a cosmetic edit that drops another wins, and is reported" with scenarios {
     }
   })
 }
+
+fn split(paragraph: Str, language: Str, revision: Size, halves: (Str, Str), into: Str) -> Text {
+  bins(
+    paragraph,
+    "\"split\",\"language\":\"{language}\",\"revision\":{revision},"
+      + "\"first\":\"{halves.0}\",\"second\":\"{halves.1}\",\"into\":\"{into}\"",
+  )
+}
+
+fn change_day(language: Str, revision: Size, text: Str) -> Text {
+  bins(
+    "day",
+    "\"edited\",\"language\":\"{language}\",\"revision\":{revision},"
+      + "\"change\":\"meaning\",\"text\":\"{text}\"",
+  )
+}
+
+// Five lines, after which the second half of the English is "time".
+fn split_day() -> Text {
+  fit_day() + split("day", "en", 1, ("Bins go on Monday.", "Put them out by 7am."), "time")
+}
+
+const at_six = "Cesglir biniau ddydd Llun. Rhowch nhw allan erbyn 6am."
+
+fn piece_warning(line: Size, piece: Str) -> Text {
+  "instep: line {line}: this also goes into \"{piece}\", "
+    + "which was split off, and has to be reconciled\n"
+}
+
+test "a late change holds back both halves of a split" with scenarios {
+  with_tool(() => {
+    expect run_command("work", input: split_day() + change_day("cy", 1, at_six)) == CommandResult {
+      stdout: "Reconcile\n  bins/day: Welsh 2 and English 2\n  bins/time: Welsh 1 and English 1\n",
+      stderr: piece_warning(6, "time"),
+    }
+  })
+}
+
+test "a piece that was finished needs a reconciliation of its own" with scenarios {
+  log = split_day()
+    + bins("time", `"translated","from":"en","revision":1,"text":"Rhowch nhw allan erbyn 7am."`)
+    + proofread_both("time", 1)
+    + change_day("cy", 1, at_six)
+    + bins("day", `"reconciled","revisions":{"cy":2,"en":2},"cy":"Cesglir biniau ddydd Llun."`)
+    + proofread_both("day", 3)
+
+  with_tool(() => {
+    expect run_command("work", input: log) == CommandResult {
+      stdout: "Reconcile\n  bins/time: Welsh 2 and English 1\n",
+      stderr: "instep: line 9: this also replaces revision 1 of \"time\", "
+        + "which was split off, and has to be reconciled\n",
+    }
+  })
+}
+
+test "a late change reaches a piece of a piece, wherever it has moved" with scenarios {
+  (day, time, lid) =
+    ("Cesglir biniau ddydd Llun.", "Rhowch nhw allan erbyn 7am.", "Caewch y caead.")
+  english = "Bins go on Monday. Put them out by 7am."
+  log = bins("day", `"added","language":"cy","text":` + "\"{day} {time} {lid}\"")
+    + bins("day", `"translated","from":"cy","revision":1,"text":` + "\"{english} Shut the lid.\"")
+    + split("day", "cy", 1, (day, "{time} {lid}"), "time")
+    + split("time", "cy", 1, (time, lid), "lid")
+    + bins("lid", `"moved","before":"day"`)
+    + change_day("en", 1, "{english} Lock the lid.")
+
+  listed = """
+    lid
+      Welsh 1 (second half of a split, current): {lid}
+      English 1 (copied whole from before a split, current): {english} Lock the lid.
+    day
+      Welsh 1 (drafted): {day} {time} {lid}
+      Welsh 2 (first half of 1, current): {day}
+      English 1 (translation of Welsh 1): {english} Shut the lid.
+      English 2 (change of meaning to 1, current): {english} Lock the lid.
+    time
+      Welsh 1 (second half of a split): {time} {lid}
+      Welsh 2 (first half of 1, current): {time}
+      English 1 (copied whole from before a split, current): {english} Lock the lid.
+
+    """
+  with_tool(() => {
+    expect run_command("history bins", input: log) == CommandResult {
+      stdout: listed,
+      stderr: piece_warning(6, "time") + piece_warning(6, "lid"),
+    }
+  })
+}
+
+const first_half_translated =
+  `"translated","from":"en","revision":2,"text":"Cesglir biniau ddydd Llun."`
+
+test "a change to a translation of the first half stays there" with scenarios {
+  log = split_day()
+    + bins("day", first_half_translated)
+    + change_day("cy", 2, "Cesglir biniau ddydd Mawrth.")
+
+  listed = """
+    Translate Welsh into English
+      bins/day: Welsh 3
+    Translate English into Welsh
+      bins/time: English 1
+    Proofread
+      bins/day: Welsh 3
+      bins/time: English 1
+
+    """
+  with_tool(() => {
+    expect run_command("work", input: log) == CommandResult { stdout: listed }
+  })
+}
