@@ -20,7 +20,22 @@ data Version {
 data Column { versions: List<Version> = [], current: Size = 0, own_changes: Set<Text> = Set() }
 
 data Row { name: Text, columns: Both<Column> = Both { cy: Column {}, en: Column {} } }
-data Model { rows: List<Row> = [], proofread: Set<Text> = Set(), pair: List<Passage>? = none }
+
+// A split, whose pieces and whole revisions are added to as each one is logged.
+data Parting {
+  row: Text,
+  language: Language,
+  earlier: Size,  // how many revisions that language had
+  whole: Set<Int>,
+  pieces: List<Text>,
+}
+
+data Model {
+  rows: List<Row> = [],
+  partings: List<Parting> = [],
+  proofread: Set<Text> = Set(),
+  pair: List<Passage>? = none,
+}
 
 fn Column.version(self, number: Size) -> Version {
   if number == 0 { Version { text: "", story: "" } } else { @versions[number - 1] }
@@ -133,8 +148,71 @@ fn Row.reconcile(edit self, done: Reconciled, id: Str) -> Outcome {
 
 fn Model.at(self, name: Str?) -> Size { @rows.find_where(row => row.name == name) else @rows.size }
 
+fn Model.newest(self, name: Str, language: Language) -> Size {
+  @rows[@at(name)].columns.at(language).versions.size
+}
+
+fn Parting.is_whole(self, name: Str, language: Language, number: Size) -> Bool {
+  @row == name and @language != language and @whole.has(number)
+}
+
+// The pieces of each split for which this revision is whole, in the order that they were made.
+fn Model.pieces(self, name: Str, language: Language, number: Size) -> List<Text> {
+  reached = @partings
+    .filter(parting => parting.is_whole(name, language, number))
+    .flat_map(parting => parting.pieces)
+  @partings.map(parting => parting.pieces[0]).filter(piece => reached.has(piece))
+}
+
+// Notes what an event that's about to be applied does to the splits.
+fn Model.follow_splits(edit self, name: Str, event: Event) {
+  match event {
+    :edited(done) => {
+      number = @newest(name, done.language) + 1
+      for edit parting in @partings {
+        if parting.is_whole(name, done.language, done.revision) { parting.whole.add(number) }
+      }
+    }
+    :translated(done) => {
+      number = @newest(name, other(done.from)) + 1
+      for edit parting in @partings {
+        if parting.row == name
+            and parting.language == done.from
+            and done.revision <= parting.earlier {
+          parting.whole.add(number)
+        }
+      }
+    }
+    :split(split) => {
+      for edit parting in @partings {
+        if parting.language == split.language and parting.pieces.has(name) {
+          parting.pieces.push(split.into)
+        }
+      }
+
+      @partings.push(Parting {
+        row: name,
+        language: split.language,
+        earlier: @newest(name, split.language),
+        whole: Set.of(List.filled_by(@newest(name, other(split.language)), index => index + 1)),
+        pieces: [split.into],
+      })
+    }
+    :added(_) | :moved(_) | :proofread(_) | :reconciled(_) => {}
+  }
+}
+
+// A text from another row is a change of its own, which has seen nothing here.
+fn Column.copy_in(edit self, text: Str, story: Str, id: Str) {
+  _ = @change(0, id, story)
+  @versions[@current - 1].text = text
+}
+
+const copied_whole = "copied whole from before a split"
+
 fn Model.apply(edit self, name: Str, event: Event, id: Str) -> Outcome {
   at = @at(name)
+  @follow_splits(name, event)
   outcome: Outcome = match event {
     :added(added) => {
       var row = Row { name }
@@ -147,16 +225,24 @@ fn Model.apply(edit self, name: Str, event: Event, id: Str) -> Outcome {
       @rows.insert(@at(moved.before), row)
       :applied
     }
-    :edited(edited) => @rows[at].columns.at(edited.language).revise(edited)
+    :edited(edited) => {
+      if edited.change == :meaning {
+        for piece in @pieces(name, edited.language, edited.revision) {
+          @rows[@at(piece)].columns.at(edited.language)
+            .copy_in(edited.text, copied_whole, "{id} {piece}")
+        }
+      }
+
+      @rows[at].columns.at(edited.language).revise(edited)
+    }
     :split(split) => {
       of_first_half = @rows[at].columns.at(split.language)
         .change(split.revision, split.first, "first half of {split.revision}")
       var row = Row { name: split.into }
       _ = row.columns.at(split.language).change(0, split.second, "second half of a split")
       if @rows[at].lacks(split.language) {
-        edit column = row.columns.at(other(split.language))
-        _ = column.change(0, "{id} copy", "copied whole from before a split")
-        column.versions[0].text = @rows[at].columns.at(other(split.language)).now().text
+        whole = @rows[at].columns.at(other(split.language)).now().text
+        row.columns.at(other(split.language)).copy_in(whole, copied_whole, "{id} copy")
       }
 
       @rows.insert(at + 1, row)

@@ -1,0 +1,117 @@
+// Checks late work on a split paragraph by what the texts say, without the rule for what's whole or
+// a piece. Each word stands for a sentence, and is spelled alike in both languages.
+import ./events { Added, Edited, Moved, Proofread, Reconciled, Split, Translated }
+import ./language { Language, other }
+import ./notice { Notice }
+import ./paragraph { Job }
+
+type Action =
+  | split(words: u8)
+  | translate(revision: u8)
+  | mend(revision: u8)  // a cosmetic edit of a translation
+  | move
+  | catch_up
+
+data Step { paragraph: u8, action: Action }
+
+// Only the language `original` is split, and nothing changes what a sentence means.
+fn worked_on(original: Language, steps: [Step]) -> Notice {
+  var notice = Notice.new()
+  _ = notice.apply("a", :added(Added { language: original, text: "a b c d e f g h" }))
+  _ = notice.apply("a", :translated(Translated {
+    from: original,
+    revision: 1,
+    text: "a b c d e f g h",
+  }))
+
+  for step in steps { notice.take_step(original, step) }
+  notice
+}
+
+fn Notice.take_step(edit self, original: Language, step: Step) {
+  name = copy @order[Int(step.paragraph) % @order.size]
+  source = copy @paragraphs[name].side(original)
+  match step.action {
+    :split(choice) => {
+      words = source.history[source.current - 1].text.words().list()
+      if words.size < 2 { return }
+      at = 1 + Int(choice) % (words.size - 1)
+      _ = @apply(name, :split(Split {
+        language: original,
+        revision: source.current,
+        first: words[..at].join(" "),
+        second: words[at..].join(" "),
+        into: words[at],
+      }))
+    }
+    :translate(choice) => {
+      (revision, text) = @pick(name, original, choice) else return
+      _ = @apply(name, :translated(Translated { from: original, revision, text }))
+    }
+    :mend(choice) => {
+      language = other(original)
+      (revision, text) = @pick(name, language, choice) else return
+      _ = @apply(name, :edited(Edited { language, revision, change: :cosmetic, text }))
+    }
+    :move => _ = @apply(name, :moved(Moved {}))
+    :catch_up => while @tasks().first() is some(task) { @do_job(task.paragraph, task.job) }
+  }
+}
+
+// One of a side's revisions, with its text.
+fn Notice.pick(self, name: Str, language: Language, choice: u8) -> (Size, Text)? {
+  history = @paragraphs[name].side(language).history
+  if history.is_empty() { return none }
+  index = Int(choice) % history.size
+  (index + 1, history[index].text)
+}
+
+fn Notice.do_job(edit self, name: Str, job: Job) {
+  outcome = @apply(name, match job {
+    :translate(from, revision) => :translated(Translated {
+      from,
+      revision,
+      text: @paragraphs[name].side(from).history[revision - 1].text,
+    })
+    :proofread(language, revision) => :proofread(Proofread { language, revision })
+    :reconcile(revisions) => :reconciled(Reconciled { revisions })
+  })
+
+  expect outcome == :applied
+}
+
+// After work on the paragraph `named`, any other that has one of these sentences has to be
+// reconciled, and the rest are untouched.
+fn expect_held_back(was: Notice, now: Notice, named: Str, original: Language, sentences: Str) {
+  expect now.order == was.order and now.publishable == was.publishable
+  for name, before in was.paragraphs {
+    if name == named { continue }
+    text = before.side(original).text() else panic("the original has a text")
+    if text.words().any(word => sentences.contains(word)) {
+      expect now.paragraphs[name].standing() == :in_conflict
+    } else {
+      expect now.paragraphs[name] == before
+    }
+  }
+}
+
+test "a change holds back every paragraph that has one of its sentences" (
+  original: Language,
+  steps: List<Step>,
+) {
+  was = worked_on(original, steps)
+  language = other(original)
+  for name in was.order {
+    for index, start in was.paragraphs[name].side(language).history {
+      var now = copy was
+      _ = now.apply(name, :edited(Edited {
+        language,
+        revision: index + 1,
+        change: :meaning,
+        text: "changed",
+      }))
+
+      expect_held_back(was, now, name, original, start.text)
+    }
+  }
+}
