@@ -2,7 +2,6 @@
 
 ## Open questions about the spec
 - **What should happen when both languages of a paragraph are split?** Each split makes a paragraph of its own, so the second half appears twice, and nothing can remove one. If both name the same `into`, the second is a mistake, which stops the replay. So split one language, and log the other's halves as translations. The alternative is to join two such splits into one pair of halves.
-- **Should a late change to a paragraph that has been split hold back both halves?** It conflicts with the first half alone, since the other language's whole text stays there. Whoever reconciles that has to carry any of the change into the second half, or the notice is published without it. Logged before the split, the same change puts both halves in conflict.
 - **Does a cosmetic edit need proofreading again?** The spec asks for proofread *meaning*, so it doesn't. The mark is trusted: a change of meaning that's logged as cosmetic gets published.
 - **Is the original proofread too?** Yes, since neither language is the default. Each side is proofread on its own.
 - **Which pair is "the latest"?** The whole notice, as it stood the last time that every paragraph was fit. Paragraphs from different times are never mixed, since one may depend on another. So revisions that were never current and proofread at the same time don't make a pair: if the English changes just before its Welsh passes proofreading, the two that matched are never offered. The alternative is to let late proofreading complete an older pair.
@@ -19,9 +18,10 @@
 4. Neither language is the default: swap Welsh and English in the log, and every answer swaps.
 5. A cosmetic edit or a move makes no work and clears none.
 6. Whatever keeps a notice from being published is on the list of work.
-7. An entry that's refused changes nothing.
+7. Apart from the pieces in rule 10, no entry changes a paragraph that it doesn't name. An entry that's refused changes nothing.
 8. The history says which revision each piece of work was made from, and is never rewritten.
 9. Work that's set aside is always reported. No edit or split overwrites work that it didn't start from without a warning.
+10. A change to a text that the other language has split holds back every piece, until each has been reconciled.
 
 ## Other rules that a user would notice
 - A translation of an outdated revision is used if it's newer than the last translation, though its side stays behind. Otherwise it's set aside.
@@ -30,6 +30,7 @@
 - A change of meaning is never set aside. If it was made to a revision from before the other side's last change was translated, that's a conflict. A revision that was set aside has the changes of the one that it was made from, and a reconciliation that was set aside has only those of its own side.
 - An edit or a split that takes effect, and didn't start from its side's current revision, wins with a warning. That names the change, translation or reconciliation that it overwrote, or the revision that was current if only cosmetic edits were lost. A side with no current text has nothing to overwrite.
 - If a split side lacks a change that the other side has, both halves are in conflict. The new half then gets the other language's whole text as its revision 1. Otherwise it starts with no text in the other language.
+- Each piece that a late change reaches gets a warning of its own, in the order that they were cut, and after any about the paragraph that the entry names. A revision that was set aside can be whole.
 - A reconciliation with no text for a side records the one that it compared, with any cosmetic edits that it has had since. If that revision is outdated, the history shows its text as it was.
 - `history` marks only a side's current revision as proofread, even if the proofreader named an earlier one with the same meaning.
 - A side that's behind or in conflict isn't listed for proofreading, since its text is about to be replaced.

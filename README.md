@@ -45,9 +45,22 @@ Each side of a paragraph numbers its revisions from 1. Every text that's logged 
 
 Work that has been overtaken, such as a translation that would overwrite a newer change, is *set aside*. It's reported on standard error and keeps its number in the history, and the replay goes on. A mistake, such as a paragraph that doesn't exist, stops the replay.
 
+### Late work on a paragraph that has been split
+
+A split is made in one language, and the other language's text stays in the first paragraph. A revision of that text is *whole* if it was logged before the split, translates one that was, or comes from such a revision by edits alone. The split's *pieces* are the paragraph that it made, and any that were later cut from a piece by splits in the same language.
+
+A change of meaning to a whole revision also gives its text to every piece, as that language's next revision there. Each piece is then in conflict until it has a reconciliation of its own, even if it had been moved, translated, proofread or reconciled. Standard error names each piece, and any revision that was replaced there.
+
+A late change is followed no further than that. These touch only the paragraph that they name, so whoever reconciles or translates it has to carry anything more across:
+- a cosmetic edit, or text written from scratch
+- a late change in the split's own language, or a change to a translation of that
+- a change to a revision that isn't whole, such as a translation of the first half, or a reconciliation since the split
+
+Nor does a change reach a paragraph that was cut from a piece in the change's own language.
+
 ## The library
 
-Another Stet project adds this folder with `stet add DIR council/instep`, and can use the names in instep.stet. To read the code, start with src/notice.stet, and the events in src/events.stet. src/register.stet reads entries and keeps many notices, and src/paragraph.stet has the rules. None of them does any input or output.
+Another Stet project adds this folder with `stet add DIR council/instep`, and can use the names in instep.stet. To read the code, start with src/notice.stet, and the events in src/events.stet. src/register.stet reads entries and keeps many notices, src/paragraph.stet has the rules, and src/cuts.stet finds a split's pieces. None of them does any input or output.
 
     import council/instep { Added, Notice, Proofread, Task, Translated }
 
@@ -58,7 +71,7 @@ Another Stet project adds this folder with `stet add DIR council/instep`, and ca
     expect bins.tasks() == [Task { paragraph: "day", job: :proofread(:en, 1) }]
     expect bins.publishable is none
 
-`apply` returns whether the event was applied or set aside, and fails for a mistake.
+`apply` returns whether the event was applied or set aside, what it overwrote and which pieces it reached. It fails for a mistake.
 
 A million entries about notices of 20 paragraphs replay in about 2 seconds. Each entry takes time in proportion to its notice's length, so 8,000 entries on one notice of 1,000 paragraphs take under a second, but 80,000 on one of 10,000 take one to three minutes.
 

@@ -4,6 +4,7 @@
 pub module
 
 import json
+import ./src/cuts
 import ./src/events
 import ./src/language
 import ./src/notice
@@ -22,6 +23,7 @@ pub type Task = notice.Task
 pub type Job = paragraph.Job
 pub type Pair = notice.Pair
 pub type Passage = notice.Passage
+pub type Cut = cuts.Cut
 
 pub type Event = events.Event
 pub type Added = events.Added
@@ -33,6 +35,7 @@ pub type Proofread = events.Proofread
 pub type Reconciled = events.Reconciled
 
 pub type Outcome = paragraph.Outcome
+pub type Piece = paragraph.Piece
 pub type Reason = paragraph.Reason
 pub type BadName = notice.BadName
 pub type NoSuchRevision = paragraph.NoSuchRevision

@@ -5,9 +5,10 @@ import json { Json }
 import system
 import ./events { Name }
 import ./notice { BadName, Notice, Pair }
-import ./paragraph { NoSuchRevision, Outcome }
+import ./paragraph { NoSuchRevision, Outcome, Piece }
 import ./register { Register, parse_entry }
 import ./report
+import ./side { Number }
 
 // Replays a log of work on Welsh and English notices. With no LOG, it reads standard input.
 type Command =
@@ -44,9 +45,7 @@ fn replay(log: cli.File?) -> Register {
   io.reader_or_stdin(log?.path()).each_line(line => {
     line_number += 1
     if line.trim().is_empty() { return }
-    if warning(register.apply(parse_entry(line))) is some(text) {
-      warn("line {line_number}: {text}")
-    }
+    for text in warnings(register.apply(parse_entry(line))) { warn("line {line_number}: {text}") }
   }) catch e {
     mistake = match e {
       io.Error(reason) => fail Failure { trouble: :unreadable, message: "{reason}" }
@@ -62,14 +61,36 @@ fn replay(log: cli.File?) -> Register {
   register
 }
 
-fn warning(outcome: Outcome) -> Text? {
-  claim (result is none) == (outcome == :applied)
+fn warnings(outcome: Outcome) -> List<Text> {
+  claim result.size == match outcome {
+    :applied => 0
+    :overwrote(_) | :set_aside(_) => 1
+    :reached(pieces, lost) => pieces.size + if lost is none { 0 } else { 1 }
+  }
 
   match outcome {
-    :applied => none
-    :overwrote(number) => "this overwrites revision {number}, which it didn't start from"
-    :set_aside(reason) => "set aside, since {reason.message}"
+    :applied => []
+    :overwrote(number) => [overwrite_warning(number)]
+    :set_aside(reason) => ["set aside, since {reason.message}"]
+    :reached(pieces, lost) => {
+      own: List<Text> = if lost is some(number) { [overwrite_warning(number)] } else { [] }
+      own + pieces.map(piece => piece_warning(piece))
+    }
   }
+}
+
+fn overwrite_warning(number: Number) -> Text {
+  "this overwrites revision {number}, which it didn't start from"
+}
+
+fn piece_warning(piece: Piece) -> Text {
+  effect = if piece.replaced is some(number) {
+    "replaces revision {number} of"
+  } else {
+    "goes into"
+  }
+
+  "this also {effect} \"{piece.paragraph}\", which was split off, and has to be reconciled"
 }
 
 fn warn(message: Str) { _ = io.report(0, "instep: {system.unquoted_line(message)}") }

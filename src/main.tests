@@ -381,7 +381,7 @@ fn split_day() -> Text {
 
 const at_six = "Cesglir biniau ddydd Llun. Rhowch nhw allan erbyn 6am."
 
-fn piece_warning(line: Size, piece: Str) -> Text {
+fn held_back(line: Size, piece: Str) -> Text {
   "instep: line {line}: this also goes into \"{piece}\", "
     + "which was split off, and has to be reconciled\n"
 }
@@ -390,7 +390,7 @@ test "a late change holds back both halves of a split" with scenarios {
   with_tool(() => {
     expect run_command("work", input: split_day() + change_day("cy", 1, at_six)) == CommandResult {
       stdout: "Reconcile\n  bins/day: Welsh 2 and English 2\n  bins/time: Welsh 1 and English 1\n",
-      stderr: piece_warning(6, "time"),
+      stderr: held_back(6, "time"),
     }
   })
 }
@@ -439,10 +439,8 @@ test "a late change reaches a piece of a piece, wherever it has moved" with scen
 
     """
   with_tool(() => {
-    expect run_command("history bins", input: log) == CommandResult {
-      stdout: listed,
-      stderr: piece_warning(6, "time") + piece_warning(6, "lid"),
-    }
+    expect run_command("history bins", input: log)
+      == CommandResult { stdout: listed, stderr: held_back(6, "time") + held_back(6, "lid") }
   })
 }
 

@@ -3,7 +3,7 @@
 import ./events { Added, Edited, Event, Moved, Proofread, Reconciled, Split, Translated }
 import ./language { Both, Language, other }
 import ./notice { Notice, Passage, Task }
-import ./paragraph { Job, Outcome, Reason }
+import ./paragraph { Job, Outcome, Piece, Reason }
 import ./report
 import ./side { Mark }
 import ./symmetry { mirrored, swapped }
@@ -208,11 +208,32 @@ fn Column.copy_in(edit self, text: Str, story: Str, id: Str) {
   @versions[@current - 1].text = text
 }
 
+fn Model.copy_to(
+  edit self,
+  names: [Text],
+  language: Language,
+  text: Str,
+  story: Str,
+  id: Str,
+) -> List<Piece> {
+  names.map(name => {
+    edit column = @rows[@at(name)].columns.at(language)
+    piece = Piece {
+      paragraph: name,
+      replaced: if column.current > 0 { column.current } else { none },
+    }
+
+    column.copy_in(text, story, "{id} {name}")
+    piece
+  })
+}
+
 const copied_whole = "copied whole from before a split"
 
 fn Model.apply(edit self, name: Str, event: Event, id: Str) -> Outcome {
   at = @at(name)
   @follow_splits(name, event)
+  var reached = List<Piece>()
   outcome: Outcome = match event {
     :added(added) => {
       var row = Row { name }
@@ -227,10 +248,8 @@ fn Model.apply(edit self, name: Str, event: Event, id: Str) -> Outcome {
     }
     :edited(edited) => {
       if edited.change == :meaning {
-        for piece in @pieces(name, edited.language, edited.revision) {
-          @rows[@at(piece)].columns.at(edited.language)
-            .copy_in(edited.text, copied_whole, "{id} {piece}")
-        }
+        pieces = @pieces(name, edited.language, edited.revision)
+        reached = @copy_to(pieces, edited.language, edited.text, copied_whole, id)
       }
 
       @rows[at].columns.at(edited.language).revise(edited)
@@ -268,7 +287,8 @@ fn Model.apply(edit self, name: Str, event: Event, id: Str) -> Outcome {
     })
   }
 
-  outcome
+  if reached.is_empty() { return outcome }
+  :reached(reached, if outcome is :overwrote(number) { number } else { none })
 }
 
 fn Model.tasks(self) -> List<Task> {

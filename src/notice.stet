@@ -1,10 +1,11 @@
 // A notice: its paragraphs, in the one order that both languages share. This is the library's main
 // entry point. Pass each event to `apply`, and then ask what's outstanding.
-import ./events { Added, Event, Name, Split }
-import ./language { Both }
-import ./paragraph { Job, NoSuchRevision, Outcome, Paragraph }
+import ./cuts { Cut }
+import ./events { Added, Edited, Event, Name, Split }
+import ./language { Both, Language }
+import ./paragraph { Job, NoSuchRevision, Outcome, Paragraph, Piece }
 import ./rules
-import ./side { Wording }
+import ./side { Number, Origin, Wording }
 
 pub type BadName = unknown(Name) | taken(Name) | before_itself(Name)
 
@@ -28,6 +29,7 @@ pub type Pair = List<Passage>
 pub type Notice {
   pub readonly order: List<Name> = [],
   pub readonly paragraphs: Map<Name, Paragraph> = Map(),
+  pub readonly cuts: List<Cut> = [],
   // The latest pair that was fit to publish. Unless `is_fit`, the notice has changed since.
   pub readonly publishable: Pair? = none,
 }
@@ -117,8 +119,7 @@ fn Notice.change(edit self, name: Name, event: Event) -> Outcome {
     :added(added) => @add(name, added)
     :split(split) => @split(name, split)
     :moved(moved) => @move(name, moved.before)
-    :edited(edited) =>
-      @paragraph(name).revise(edited.language, edited.revision, edited.change, edited.text)
+    :edited(edited) => @revise(name, edited)
     :translated(done) => @paragraph(name).translate(done.from, done.revision, done.text)
     :proofread(done) => @paragraph(name).proofread(done.language, done.revision)
     :reconciled(done) =>
@@ -144,14 +145,53 @@ fn Notice.add(edit self, name: Name, added: Added) -> Outcome {
   :applied
 }
 
+fn Notice.revise(edit self, name: Name, edited: Edited) -> Outcome {
+  pieces = if edited.change == :meaning {
+    @pieces(name, edited.language, edited.revision)
+  } else {
+    Set()
+  }
+
+  outcome = @paragraph(name).revise(edited.language, edited.revision, edited.change, edited.text)
+  @hold_back(pieces, edited.language, edited.text, :unsplit, outcome)
+}
+
+// The other paragraphs that a change of meaning to this revision reaches.
+pub fn Notice.pieces(self, name: Name, language: Language, number: Number) -> Set<Name> {
+  named = @paragraphs.get(name) else return Set()
+  cuts.pieces(@cuts, name, language, named.side(language), number)
+}
+
+// Gives each piece the text of a change, and adds them to its outcome.
+fn Notice.hold_back(
+  edit self,
+  pieces: Set<Name>,
+  language: Language,
+  text: Wording,
+  origin: Origin,
+  outcome: Outcome,
+) -> Outcome {
+  if pieces.is_empty() { return outcome }
+
+  var reached = List<Piece>()
+  for name in pieces {
+    replaced = @paragraphs[name].receive(language, text, origin)
+    reached.push(Piece { paragraph: name, replaced })
+  }
+
+  :reached(reached, if outcome is :overwrote(number) { number } else { none })
+}
+
 fn Notice.split(edit self, name: Name, split: Split) -> Outcome {
   at = @position(name)
   if @paragraphs.has(split.into) { fail BadName.taken(split.into) }
 
+  earlier = @paragraph(name).revision_counts()
   (outcome, rest) =
     @paragraph(name).split(split.language, split.revision, split.first, split.second)
   @order.insert(at + 1, split.into)
   @paragraphs[split.into] = rest
+  @cuts.push(Cut { from: name, into: split.into, language: split.language, earlier })
   outcome
 }
 

@@ -1,5 +1,5 @@
-import ./events { Edited, Moved, Proofread, Translated }
-import ./language { Language }
+import ./events { Edited, Moved, Proofread, Reconciled, Translated }
+import ./side { Mark }
 
 fn Notice.record(edit self, name: Name, event: Event) { expect @apply(name, event) == :applied }
 
@@ -113,4 +113,54 @@ test "a move or a cosmetic edit goes straight into the pair" {
   expect notice.welsh() == "dau un"
   notice.record("b", :edited(Edited { language: :cy, revision: 1, change: :cosmetic, text: "Dau" }))
   expect notice.welsh() == "Dau un"
+}
+
+fn edit_welsh(revision: Size, change: Mark = :meaning) -> Event {
+  :edited(Edited { language: :cy, revision, change, text: "hwyr" })
+}
+
+fn translate_english(revision: Size) -> Event {
+  :translated(Translated { from: :en, revision, text: "un dau" })
+}
+
+// Welsh 1 of "a" translates English 1, whose second half is then "b".
+fn parted() -> Notice {
+  var notice = drafted(["a"])
+  notice.record("a", translate_english(1))
+  notice.record("a", split_into("b"))
+  notice
+}
+
+test "a cosmetic edit, a new text or a change in the split's language stays in its paragraph" {
+  var notice = parted()
+  _ = notice.apply("a", each(edit_welsh(1, :cosmetic), edit_welsh(0), edit_english(1, "late")))
+  expect notice.paragraphs["b"] == parted().paragraphs["b"]
+}
+
+test "a revision is whole if it translates or edits one from before the split" {
+  var notice = parted()
+  _ = notice.apply("a", each(translate_english(1), edit_welsh(1, :cosmetic), edit_welsh(1)))
+  _ = notice.apply("a", edit_welsh(2, :cosmetic))
+  expect notice.apply("a", edit_welsh(3)) is :reached([Piece { paragraph: "b", .. }], _)
+  expect notice.paragraphs["b"].standing() == :in_conflict
+}
+
+test "a change reaches the pieces of just those splits that its revision predates" {
+  var notice = parted()
+  notice.record("a", translate_english(2))
+  notice.record("a", split_into("c", revision: 2))
+  expect notice.apply("a", edit_welsh(2))
+    == :reached([Piece { paragraph: "c", replaced: none }], none)
+  expect notice.apply("a", edit_welsh(1)) == :reached(
+    [Piece { paragraph: "b", replaced: none }, Piece { paragraph: "c", replaced: 1 }],
+    3,
+  )
+}
+
+test "a piece that was reconciled is held back by the next late change" {
+  var notice = parted()
+  _ = notice.apply("a", edit_welsh(1))
+  notice.record("b", :reconciled(Reconciled { revisions: Both { cy: 1, en: 1 } }))
+  _ = notice.apply("a", edit_welsh(2))
+  expect notice.paragraphs["b"].jobs() == [:reconcile(Both { cy: 3, en: 2 })]
 }

@@ -2,6 +2,7 @@
 //
 // Each piece of work names the revision that it started from. Work that has been overtaken since is
 // set aside, and only a mistake in the log is a failure.
+import ./events { Name }
 import ./language { Both, Language, other }
 import ./side { Mark, Number, Origin, Side, Stamp, Wording }
 
@@ -11,6 +12,11 @@ pub type Outcome =
   | applied
   | overwrote(Number)  // applied, over this revision that the editor didn't start from
   | set_aside(Reason)
+  // Applied, perhaps over such a revision, and also given to paragraphs that had been split off.
+  | reached(pieces: List<Piece>, overwrote: Number?)
+
+// A paragraph that a late change has put in conflict, and the revision that it replaced there.
+pub data Piece { paragraph: Name, replaced: Number? }
 
 pub table Reason  | message: Str {
   outdated        | "it was made from an outdated revision"
@@ -124,7 +130,7 @@ spec fn reports_loss(outcome: Outcome, was: Side, base: Number) -> Bool {
       } else {
         was.history[lost - 1].is_rewrite() and is_unchanged_since(was, lost)
       }
-    :set_aside(_) => false
+    :set_aside(_) | :reached(_, _) => false
   }
 }
 
@@ -165,6 +171,10 @@ pub fn Paragraph.draft(language: Language, take text: Wording) -> Paragraph {
 }
 
 pub fn Paragraph.side(self, language: Language) -> read Side { @sides.at(language) }
+
+pub fn Paragraph.revision_counts(self) -> Both<Number> {
+  Both { cy: @sides.cy.history.size, en: @sides.en.history.size }
+}
 
 // Whether this side has a change of meaning that the other doesn't reflect.
 pub fn Paragraph.is_ahead(self, language: Language) -> Bool {
@@ -364,6 +374,22 @@ pub fn Paragraph.split(
   }
 
   (outcome, Paragraph { sides })
+}
+
+// Records a late change to a paragraph that this one was split from. Whoever made it saw neither
+// side of this one, so it's a conflict. Returns the revision that it replaces.
+pub fn Paragraph.receive(
+  edit self,
+  language: Language,
+  take text: Wording,
+  origin: Origin,
+) -> Number? {
+  proved require origin is :unsplit | :second_half
+
+  edit changed = @sides.at(language)
+  replaced = changed.current
+  changed.rewrite(text, origin, Stamp { own: changed.next_number() })
+  if replaced == 0 { none } else { replaced }
 }
 
 fn change_meaning(edit changed: Side, base: Number, take text: Wording, origin: Origin) -> Outcome {

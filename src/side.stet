@@ -29,6 +29,8 @@ pub data Stamp {
 pub data Revision {
   text: Wording,
   origin: Origin,
+  // The earliest revision that this one comes from by edits alone, which may be itself.
+  root: Number,
   // A revision that was set aside never became current. It still takes a number, so that the
   // numbers in the rest of the log don't depend on what was set aside, and has a stamp, since later
   // work may start from it.
@@ -97,6 +99,15 @@ pub fn Side.stamp(self) -> Stamp { @stamp_at(@current) }
 
 pub fn Side.next_number(self) -> Number { @history.size + 1 }
 
+// The root of the next revision, if it has this origin.
+fn Side.next_root(self, origin: Origin) -> Number {
+  if origin is :edited(_, base) and @revision(base) is some(start) {
+    start.root
+  } else {
+    @next_number()
+  }
+}
+
 // Whether this revision differs from the current one only by cosmetic edits.
 pub fn Side.has_current_meaning(self, number: Number) -> Bool {
   // The history alone says so: it took effect, and all that has since was cosmetic.
@@ -126,7 +137,7 @@ pub fn Side.rewrite(edit self, take text: Wording, origin: Origin, stamp: Stamp)
   proved require stamp.own
     == if origin is :translated(_) { @stamp().own } else { @history.size + 1 }
 
-  @history.push(Revision { text, origin, stamp })
+  @history.push(Revision { text, origin, root: @next_root(origin), stamp })
   @current = @history.size
   @meaning_since = @current
   @is_proofread = false
@@ -135,12 +146,13 @@ pub fn Side.rewrite(edit self, take text: Wording, origin: Origin, stamp: Stamp)
 pub fn Side.touch_up(edit self, take text: Wording, base: Number) {
   proved require @current > 0
 
-  @history.push(Revision { text, origin: :edited(:cosmetic, base), stamp: @stamp() })
+  origin = Origin.edited(:cosmetic, base)
+  @history.push(Revision { text, origin, root: @next_root(origin), stamp: @stamp() })
   @current = @history.size
 }
 
 pub fn Side.set_aside(edit self, take text: Wording, origin: Origin, stamp: Stamp) {
-  @history.push(Revision { text, origin, stamp, is_set_aside: true })
+  @history.push(Revision { text, origin, root: @next_root(origin), stamp, is_set_aside: true })
 }
 
 pub fn Side.pass_proofreading(edit self) { @is_proofread = true }
