@@ -466,3 +466,67 @@ test "a change to a translation of the first half stays there" with scenarios {
     expect run_command("work", input: log) == CommandResult { stdout: listed }
   })
 }
+
+// Six lines, after which both languages have been split into "time".
+fn split_both() -> Text {
+  halves = ("Cesglir biniau ddydd Llun.", "Rhowch nhw allan erbyn 7am.")
+  split_day() + split("day", "cy", 1, halves, "time")
+}
+
+test "splitting both languages gives two paragraphs to reconcile and publish" with scenarios {
+  log = split_both()
+    + bins("day", `"reconciled","revisions":{"cy":2,"en":2}`)
+    + bins("time", `"reconciled","revisions":{"cy":1,"en":1}`)
+    + proofread_both("day", 3)
+    + proofread_both("time", 2)
+
+  pair = """
+    [Welsh]
+    Cesglir biniau ddydd Llun.
+
+    Rhowch nhw allan erbyn 7am.
+
+    [English]
+    Bins go on Monday.
+
+    Put them out by 7am.
+
+    """
+  with_tool(() => {
+    expect run_command("publish bins", input: log)
+      == CommandResult { stdout: pair, stderr: held_back(6, "time") }
+  })
+}
+
+test "after both languages are split, a change to a first half stays there" with scenarios {
+  log = split_both() + change_day("cy", 2, "Cesglir biniau ddydd Mawrth.")
+  listed = """
+    day
+      Welsh 1 (translation of English 1): Cesglir biniau ddydd Llun. Rhowch nhw allan erbyn 7am.
+      Welsh 2 (first half of 1): Cesglir biniau ddydd Llun.
+      Welsh 3 (change of meaning to 2, current): Cesglir biniau ddydd Mawrth.
+      English 1 (drafted): Bins go on Monday. Put them out by 7am.
+      English 2 (first half of 1, current): Bins go on Monday.
+    time
+      Welsh 1 (second half of a split, current): Rhowch nhw allan erbyn 7am.
+      English 1 (second half of a split, current): Put them out by 7am.
+
+    """
+  with_tool(() => {
+    expect run_command("history bins", input: log)
+      == CommandResult { stdout: listed, stderr: held_back(6, "time") }
+  })
+}
+
+test "a split of a revision that isn't whole can't name a piece" with scenarios {
+  log = split_day()
+    + bins("day", first_half_translated)
+    + split("day", "cy", 2, ("Cesglir biniau.", "Dydd Llun yw'r diwrnod."), "time")
+
+  with_tool(() => {
+    expect run_command("work", input: log) == CommandResult {
+      exit_code: 1,
+      stderr: "instep: line 7: there's already a paragraph \"time\"\n",
+    }
+  })
+}
