@@ -2,7 +2,7 @@
 // holds the set of changes that its text has in it, and two texts match if their sets are equal.
 import ./events { Added, Edited, Event, Moved, Proofread, Reconciled, Split, Translated }
 import ./language { Both, Language, other }
-import ./notice { Notice, Passage, Task }
+import ./notice { BadName, Notice, Passage, Task }
 import ./paragraph { Job, Outcome, Piece, Reason }
 import ./report
 import ./side { Mark }
@@ -148,6 +148,8 @@ fn Row.reconcile(edit self, done: Reconciled, id: Str) -> Outcome {
 
 fn Model.at(self, name: Str?) -> Size { @rows.find_where(row => row.name == name) else @rows.size }
 
+fn Model.has_row(self, name: Str) -> Bool { @at(name) < @rows.size }
+
 fn Model.newest(self, name: Str, language: Language) -> Size {
   @rows[@at(name)].columns.at(language).versions.size
 }
@@ -184,6 +186,7 @@ fn Model.follow_splits(edit self, name: Str, event: Event) {
       }
     }
     :split(split) => {
+      if @has_row(split.into) { return }
       for edit parting in @partings {
         if parting.language == split.language and parting.pieces.has(name) {
           parting.pieces.push(split.into)
@@ -229,6 +232,7 @@ fn Model.copy_to(
 }
 
 const copied_whole = "copied whole from before a split"
+const second_half = "second half of a split"
 
 fn Model.apply(edit self, name: Str, event: Event, id: Str) -> Outcome {
   at = @at(name)
@@ -257,14 +261,17 @@ fn Model.apply(edit self, name: Str, event: Event, id: Str) -> Outcome {
     :split(split) => {
       of_first_half = @rows[at].columns.at(split.language)
         .change(split.revision, split.first, "first half of {split.revision}")
+      pieces = @pieces(name, split.language, split.revision)
+      reached = @copy_to(pieces, split.language, split.second, second_half, id)
+
       var row = Row { name: split.into }
-      _ = row.columns.at(split.language).change(0, split.second, "second half of a split")
+      _ = row.columns.at(split.language).change(0, split.second, second_half)
       if @rows[at].lacks(split.language) {
         whole = @rows[at].columns.at(other(split.language)).now().text
         row.columns.at(other(split.language)).copy_in(whole, copied_whole, "{id} copy")
       }
 
-      @rows.insert(at + 1, row)
+      if not pieces.has(split.into) { @rows.insert(at + 1, row) }
       of_first_half
     }
     :translated(done) => @rows[at].translate(done)
@@ -334,6 +341,7 @@ type Action =
   | move(before: u8)
   | revise(Language, Age, Mark)
   | split(Language, Age)
+  | split_into(Language, Age, existing: u8)
   | translate(Language, Age)
   | proofread(Language, Age)
   | reconcile(Both<Age>, keeps: Both<Bool>)
@@ -408,6 +416,19 @@ fn Trial.take_step(edit self, step: Step) {
       revision = row.written(language, age) else return
       :split(Split { language, revision, first: text, second: "{text}b", into: "p{@count}" })
     }
+    :split_into(language, age, existing) => {
+      revision = row.written(language, age) else return
+      into = copy @model.rows[Int(existing) % @model.rows.size].name
+      split = Event.split(Split { language, revision, first: text, second: "{text}b", into })
+      if not @model.pieces(row.name, language, revision).has(into) {
+        was = copy @notice
+        expect @notice.apply(row.name, split) fails BadName.taken(into)
+        expect @notice == was
+        return
+      }
+
+      split
+    }
     :translate(from, age) =>
       :translated(Translated { from, revision: row.written(from, age) else return, text })
     :proofread(language, age) =>
@@ -471,14 +492,35 @@ test "so does every log of four edits, translations and reconciliations" {
 
   var trial = Trial {}
   trial.log("start", :added(Added { language: :en, text: "draft" }))
-  explore(trial, actions, 4)
+  explore(trial, actions.map(action => Step { paragraph: 0, action }), 4)
 }
 
-fn explore(trial: Trial, actions: [Action], depth: Int) {
-  if depth == 0 { return }
+// Nor do they often split the same text in both languages.
+test "so does every log of three steps on the two halves of a split" {
+  set_time_limit(120s)
+  var actions = List<Action>()
+  for language in Language.all {
+    actions.extend([:split(language, 0), :split_into(language, 0, 1), :split_into(language, 1, 2)])
+    actions.extend([:revise(language, 0, :meaning), :revise(language, 1, :meaning)])
+    actions.push(:translate(language, 1))
+  }
+
+  var trial = Trial {}, steps = List<Step>()
+  trial.log("start", :added(Added { language: :en, text: "draft" }))
+  trial.take_step(Step { paragraph: 0, action: :translate(:en, 0) })
+  trial.take_step(Step { paragraph: 0, action: :split(:en, 0) })
   for action in actions {
+    steps.extend([Step { paragraph: 0, action }, Step { paragraph: 1, action }])
+  }
+
+  explore(trial, steps, 3)
+}
+
+fn explore(trial: Trial, steps: [Step], depth: Int) {
+  if depth == 0 { return }
+  for step in steps {
     var next = copy trial
-    next.take_step(Step { paragraph: 0, action })
-    explore(next, actions, depth - 1)
+    next.take_step(step)
+    explore(next, steps, depth - 1)
   }
 }

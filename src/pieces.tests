@@ -1,8 +1,8 @@
 // Checks late work on a split paragraph by what the texts say, without the rule for what's whole or
 // a piece. Each word stands for a sentence, and is spelled alike in both languages.
-import ./events { Added, Edited, Moved, Proofread, Reconciled, Split, Translated }
+import ./events { Added, Edited, Event, Moved, Proofread, Reconciled, Split, Translated }
 import ./language { Language, other }
-import ./notice { Notice }
+import ./notice { BadName, Notice }
 import ./paragraph { Job }
 
 type Action =
@@ -112,6 +112,32 @@ test "a change holds back every paragraph that has one of its sentences" (
       }))
 
       expect_held_back(was, now, name, original, start.text)
+    }
+  }
+}
+
+test "so does a split into any of those, which makes no paragraph" (
+  original: Language,
+  steps: List<Step>,
+) {
+  was = worked_on(original, steps)
+  language = other(original)
+  for name in was.order {
+    for index, start in was.paragraphs[name].side(language).history {
+      // A paragraph is named after its first sentence.
+      for into in was.order.filter(each_name => each_name != name) {
+        var now = copy was
+        event = Event.split(Split { language, revision: index + 1, first: "1", second: "2", into })
+        if not start.text.contains(into) {
+          expect now.apply(name, event) fails BadName.taken(into)
+          continue
+        }
+
+        _ = now.apply(name, event)
+        expect_held_back(was, now, name, original, start.text)
+        expect now.paragraphs[name].standing() == :in_conflict
+        expect now.paragraphs[into].side(language).text() == "2"
+      }
     }
   }
 }
