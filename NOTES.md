@@ -1,7 +1,6 @@
 # Notes
 
 ## Open questions about the spec
-- **What should happen when both languages of a paragraph are split?** Each split makes a paragraph of its own, so the second half appears twice, and nothing can remove one. If both name the same `into`, the second is a mistake, which stops the replay. So split one language, and log the other's halves as translations. The alternative is to join two such splits into one pair of halves.
 - **Does a cosmetic edit need proofreading again?** The spec asks for proofread *meaning*, so it doesn't. The mark is trusted: a change of meaning that's logged as cosmetic gets published.
 - **Is the original proofread too?** Yes, since neither language is the default. Each side is proofread on its own.
 - **Which pair is "the latest"?** The whole notice, as it stood the last time that every paragraph was fit. Paragraphs from different times are never mixed, since one may depend on another. So revisions that were never current and proofread at the same time don't make a pair: if the English changes just before its Welsh passes proofreading, the two that matched are never offered. The alternative is to let late proofreading complete an older pair.

@@ -35,7 +35,7 @@ Each line is a JSON object with a `notice`, a `paragraph` and an `event`. You ch
 |-|-|-|
 | `added` | `language`, `text`, `before`? | A new paragraph, before the one named or else at the end. |
 | `edited` | `language`, `revision`, `change`, `text` | `change` is `cosmetic` or `meaning`. Text written from scratch is a change of meaning to revision 0. |
-| `split` | `language`, `revision`, `first`, `second`, `into` | The second half becomes the new paragraph `into`. |
+| `split` | `language`, `revision`, `first`, `second`, `into` | The second half becomes the new paragraph `into`, unless the other language has been split into it already (see below). |
 | `moved` | `before`? | Moves it in both languages, before the one named or else to the end. |
 | `translated` | `from`, `revision`, `text` | Writes the other language. Log a corrected translation this way too, since a change of meaning would put the original behind. |
 | `proofread` | `language`, `revision` | That revision passed. |
@@ -51,12 +51,14 @@ A split is made in one language, and the other language's text stays in the firs
 
 A change of meaning to a whole revision also gives its text to every piece, as that language's next revision there. Each piece is then in conflict until it has a reconciliation of its own, even if it had been moved, translated, proofread or reconciled. Standard error names each piece, and any revision that was replaced there.
 
+A split of a whole revision is a late change too, and every piece gets its `second`. To split both languages, give both splits the same `into`. If that names a piece, no paragraph is made, and both halves need reconciling, since the languages may have been cut in different places. Any other `into` makes a paragraph as usual, or is a mistake if it's in use.
+
 A late change is followed no further than that. These touch only the paragraph that they name, so whoever reconciles or translates it has to carry anything more across:
 - a cosmetic edit, or text written from scratch
 - a late change in the split's own language, or a change to a translation of that
 - a change to a revision that isn't whole, such as a translation of the first half, or a reconciliation since the split
 
-Nor does a change reach a paragraph that was cut from a piece in the change's own language.
+Nor does a change reach a paragraph that was cut from a piece in the change's own language. A split that made no paragraph has no pieces.
 
 ## The library
 

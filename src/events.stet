@@ -24,7 +24,8 @@ pub data Moved { before: Name? = none }
 
 pub data Edited { language: Language, revision: Number, change: Mark, text: Wording }
 
-// The second half becomes the paragraph `into`, which follows the first.
+// The second half becomes the paragraph `into`, which follows the first. If the other language has
+// split this text already, `into` may name one of its pieces instead.
 pub data Split { language: Language, revision: Number, first: Wording, second: Wording, into: Name }
 
 pub data Translated { from: Language, revision: Number, text: Wording }

@@ -530,3 +530,14 @@ test "a split of a revision that isn't whole can't name a piece" with scenarios 
     }
   })
 }
+
+test "a late split is warned of all that it overwrites, here and in the pieces" with scenarios {
+  log = split_day() + change_day("cy", 1, at_six) + split("day", "cy", 1, ("Un.", "Dau."), "time")
+  with_tool(() => {
+    expect run_command("work", input: log).stderr
+      == held_back(6, "time")
+        + "instep: line 7: this overwrites revision 2, which it didn't start from\n"
+        + "instep: line 7: this also replaces revision 1 of \"time\", "
+        + "which was split off, and has to be reconciled\n"
+  })
+}

@@ -184,15 +184,22 @@ fn Notice.hold_back(
 
 fn Notice.split(edit self, name: Name, split: Split) -> Outcome {
   at = @position(name)
-  if @paragraphs.has(split.into) { fail BadName.taken(split.into) }
+  pieces = @pieces(name, split.language, split.revision)
+
+  // If it names a piece, the other language's split has made the paragraph already.
+  is_new = not pieces.has(split.into)
+  if is_new and @paragraphs.has(split.into) { fail BadName.taken(split.into) }
 
   earlier = @paragraph(name).revision_counts()
   (outcome, rest) =
     @paragraph(name).split(split.language, split.revision, split.first, split.second)
-  @order.insert(at + 1, split.into)
-  @paragraphs[split.into] = rest
-  @cuts.push(Cut { from: name, into: split.into, language: split.language, earlier })
-  outcome
+  if is_new {
+    @order.insert(at + 1, split.into)
+    @paragraphs[split.into] = rest
+    @cuts.push(Cut { from: name, into: split.into, language: split.language, earlier })
+  }
+
+  @hold_back(pieces, split.language, split.second, :second_half, outcome)
 }
 
 fn Notice.move(edit self, name: Name, next: Name?) -> Outcome {

@@ -164,3 +164,34 @@ test "a piece that was reconciled is held back by the next late change" {
   _ = notice.apply("a", edit_welsh(2))
   expect notice.paragraphs["b"].jobs() == [:reconcile(Both { cy: 3, en: 2 })]
 }
+
+fn split_welsh(into: Name, revision: Size = 1) -> Event {
+  :split(Split { language: :cy, revision, first: "un", second: "dau", into })
+}
+
+test "a late split into a new name makes a paragraph, and reaches the pieces too" {
+  var notice = parted()
+  expect notice.apply("a", split_welsh("c"))
+    == :reached([Piece { paragraph: "b", replaced: none }], none)
+  expect notice.order == ["a", "c", "b"]
+  for _, paragraph in notice.paragraphs { expect paragraph.standing() == :in_conflict }
+  expect notice.paragraphs[each("b", "c")].side(:cy).text() == "dau"
+}
+
+test "a late split that's refused changes no piece" {
+  var notice = parted()
+  notice.record("c", draft(:en))
+  was = copy notice
+  expect notice.apply("a", split_welsh("a")) fails BadName.taken("a")
+  expect notice.apply("a", split_welsh("c")) fails BadName.taken("c")
+  expect notice.apply("a", split_welsh("b", revision: 2)) fails BadName.taken("b")
+  expect notice.apply("a", split_welsh("d", revision: 2)) fails NoSuchRevision { .. }
+  expect notice == was
+}
+
+test "a split that made no paragraph has no pieces" {
+  var notice = parted()
+  _ = notice.apply("a", split_welsh("b"))
+  notice.record("a", edit_english(2, "first"))
+  expect notice.paragraphs["b"].side(:en).text() == "two"
+}
