@@ -81,7 +81,7 @@ A million entries about notices of 20 paragraphs replay in about 2 seconds. Each
 
 The program can't read either language. "Meaning" is what the log says: it trusts each mark, translation and reconciliation.
 
-These hold for every event, from `Register.apply`, which the command calls, down to the paragraph. The register is proved to do just what the named notice would, and the notice just what the named paragraph would. src/rules.stet states the main rules for a whole notice.
+These hold for every event, from `Register.apply`, which the command calls, down to the paragraph. The register is proved to do just what the named notice would, and the notice just what the named paragraph would, apart from passing on a late change. src/rules.stet states the main rules for a whole notice.
 
 **Publishing**
 - A notice's pair is replaced just when every paragraph matches and is proofread on both sides. It then has the current texts of all the paragraphs, in order.
@@ -98,15 +98,16 @@ These hold for every event, from `Register.apply`, which the command calls, down
 **Conflicts and splits**
 - A change of meaning or a split leaves a conflict just when it didn't have the other side's last change, or there was one already. Only a reconciliation that has seen the latest meaning on both sides ends it.
 - After a split, both halves need translating, or else both need reconciling, and the pair stays as it was.
+- A change of meaning to a whole revision, or a split of one, gives its text or its second half to just the pieces that are described above. They and the paragraph that it names are then in conflict, and the pair stays as it was. Its outcome names each piece, and the revision that was current there.
 
 **The history**
 - Each text that's logged becomes the next revision, and earlier ones never change. It records the revision that an edit or a first half started from, that a translation was made from, or that a reconciliation compared it with.
 - A translation or a cosmetic edit has just the changes of the revision that it names, even if it's set aside.
 
 **Everything else**
-- A new, split or moved paragraph goes where the event says, and the rest keep their order. A move changes no paragraph, and no event changes another notice, or a paragraph that it doesn't name.
-- An event is refused just when it names a paragraph or a revision that doesn't exist, takes a name that's in use, or moves a paragraph before itself. It then changes nothing. No event makes the register panic, as long as memory lasts.
-- Swap Welsh and English in a paragraph's events, and its outcomes, revisions, jobs and fit texts swap too (src/symmetry.stet).
+- A new, split or moved paragraph goes where the event says, and the rest keep their order. A split into a piece makes no paragraph. A move changes no paragraph, and no event changes another notice, or a paragraph that it doesn't name, apart from those pieces.
+- An event is refused just when it names a paragraph or a revision that doesn't exist, takes a name that's in use (unless a late split names one of its pieces), or moves a paragraph before itself. It then changes nothing. No event makes the register panic, as long as memory lasts.
+- Swap Welsh and English in the events that name a paragraph, and its outcomes, revisions, jobs and fit texts swap too (src/symmetry.stet). For a late change that reaches it as a piece, that's only tested.
 
 The proofs start at an entry that has been read, and stop at the values that the library returns. They don't cover the JSON that comes in, or the text that's printed.
 
@@ -115,8 +116,11 @@ The proofs start at an entry that has been read, and stop at the values that the
 Generated logs are compared with a slow model after every event, and with the same log with its languages swapped. That covers:
 - whether a translation that's outdated or done again is used, and which reason is given for setting aside a translation or a reconciliation
 - the order of the jobs, that none is listed twice, and that doing them makes a notice fit
+- the order of the pieces in an outcome, and that none is named twice
 - that a whole notice treats the languages alike
 - every line that `history` prints
+
+Other generated logs check a late change by the sentences in the texts: it holds back the other paragraphs that have any of them, and leaves the rest alone.
 
 Example tests cover reading the log, stopping at a mistake, printing the warnings, the reports of `work` and `publish`, the exit codes, and importing the library by its name. Generated characters test that a published text loses only what could harm a terminal.
 

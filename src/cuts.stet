@@ -2,6 +2,7 @@
 // stays whole in the paragraph that was split, so a change to it may belong to any of the pieces.
 import ./events { Name }
 import ./language { Both, Language, other }
+import ./paragraph { Paragraph }
 import ./side { Number, Side }
 
 // A split of the paragraph `from`, which made the paragraph `into`.
@@ -12,11 +13,47 @@ pub data Cut {
   earlier: Both<Number>,  // how many revisions each side of `from` had before it
 }
 
-// Whether this revision, on the side of `from` that wasn't split, stands for both halves.
+// Whether this revision, on the side of `from` that wasn't split, was logged before the split,
+// translates one that was, or comes from such a revision by edits alone.
+pub spec fn Cut.predates(self, uncut: Side, number: Number) -> Bool {
+  decreases number
+
+  revision = uncut.revision(number) else return false
+  number <= @earlier.at(other(@language)) or match revision.origin {
+    :translated(source) => source <= @earlier.at(@language)
+    :edited(_, base) => base < number and @predates(uncut, base)
+    else => false
+  }
+}
+
+// Goes straight to the revision's root, so that a long run of edits takes no longer.
 fn Cut.is_whole(self, uncut: Side, number: Number) -> Bool {
+  claim result == @predates(uncut, number)
+
+  proof root_decides(self, uncut, number)
   root = uncut.revision(number)?.root else return false
   root <= @earlier.at(other(@language))
     or uncut.history[root - 1].origin is :translated(source) and source <= @earlier.at(@language)
+}
+
+// Whether these are just the pieces that a change to this revision reaches. A cut has to be in the
+// other language, and be either one that the revision predates, or made in a piece.
+pub spec fn are_pieces(
+  found: Set<Name>,
+  cuts: [Cut],
+  name: Name,
+  language: Language,
+  side: Side,
+  number: Number,
+) -> Bool {
+  (every piece in found {
+    any cut in cuts { cut.into == piece }
+  })
+    and every cut in cuts {
+      found.has(cut.into)
+        == (cut.language != language
+          and (cut.from == name and cut.predates(side, number) or found.has(cut.from)))
+    }
 }
 
 // The pieces of every split for which this revision of the paragraph `name` is whole, in the order
@@ -28,8 +65,24 @@ pub fn pieces(
   side: Side,
   number: Number,
 ) -> Set<Name> {
+  proved require are_in_order(cuts)
+
+  claim are_pieces(result, cuts, name, language, side, number)
+  claim not result.has(name)
+  claim result.is_empty() or any cut in cuts {
+    cut.from == name and cut.language != language and cut.predates(side, number)
+  }
+
   var found = Set<Name>()
-  for cut in cuts {
+  for at, cut in cuts {
+    invariant are_pieces(found, cuts[..at], name, language, side, number)
+    invariant not found.has(name)
+    invariant found.is_empty() or any before in 0..at {
+      cuts[before].from == name
+        and cuts[before].language != language
+        and cuts[before].predates(side, number)
+    }
+
     if cut.language == language { continue }
     if cut.from == name and cut.is_whole(side, number) or found.has(cut.from) {
       found.add(cut.into)
@@ -37,4 +90,66 @@ pub fn pieces(
   }
 
   found
+}
+
+// Whether each cut made a paragraph that hadn't been made or split before.
+pub spec fn are_in_order(cuts: [Cut]) -> Bool {
+  opaque
+
+  every at, cut in cuts {
+    cut.into != cut.from and every before in 0..at {
+      cut.into != cuts[before].from and cut.into != cuts[before].into
+    }
+  }
+}
+
+// Whether both halves exist, and each has the split as a change of meaning.
+pub spec fn Cut.is_true_of(self, paragraphs: Map<Name, Paragraph>) -> Bool {
+  opaque
+
+  first = paragraphs.get(@from) else return false
+  second = paragraphs.get(@into) else return false
+  second.side(@language).stamp().own > 0 and @is_made_in(first)
+}
+
+// Whether the first half has that change, which no earlier revision of its other side reflects.
+pub spec fn Cut.is_made_in(self, first: Paragraph) -> Bool {
+  uncut = first.side(other(@language))
+  @earlier.at(@language) < first.side(@language).stamp().own
+    and @earlier.at(other(@language)) <= uncut.history.size
+    and every index in 0..@earlier.at(other(@language)) {
+      uncut.history[index].stamp.reflects <= @earlier.at(@language)
+    }
+}
+
+pub proof fn cuts_stay_true(cuts: [Cut], was: Map<Name, Paragraph>, now: Map<Name, Paragraph>) {
+  require every cut in cuts { cut.is_true_of(was) }
+  require every name, before in was { now.get(name) is some(after) and after.follows(before) }
+
+  claim every cut in cuts { cut.is_true_of(now) }
+}
+
+// A whole revision lacks the split, so a change to it is a conflict.
+pub proof fn whole_misses_the_cut(cut: Cut, first: Paragraph, number: Number) {
+  require cut.is_made_in(first)
+  decreases number
+
+  spec uncut = first.side(other(cut.language))
+  claim if cut.predates(uncut, number) {
+    uncut.stamp_at(number).reflects <= cut.earlier.at(cut.language)
+  }
+
+  if uncut.revision(number)?.origin is some(:edited(_, base)) {
+    whole_misses_the_cut(cut, first, base)
+  }
+}
+
+proof fn root_decides(cut: Cut, uncut: Side, number: Number) {
+  decreases number
+  claim if uncut.revision(number)?.root is some(root) {
+    uncut.history[root - 1].root == root
+      and cut.predates(uncut, number) == cut.predates(uncut, root)
+  }
+
+  if uncut.revision(number)?.origin is some(:edited(_, base)) { root_decides(cut, uncut, base) }
 }

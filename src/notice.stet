@@ -1,8 +1,8 @@
 // A notice: its paragraphs, in the one order that both languages share. This is the library's main
 // entry point. Pass each event to `apply`, and then ask what's outstanding.
 import ./cuts { Cut }
-import ./events { Added, Edited, Event, Name, Split }
-import ./language { Both, Language }
+import ./events { Added, Edited, Event, Moved, Name, Split }
+import ./language { Both, Language, other }
 import ./paragraph { Job, NoSuchRevision, Outcome, Paragraph, Piece }
 import ./rules
 import ./side { Number, Origin, Wording }
@@ -29,13 +29,16 @@ pub type Pair = List<Passage>
 pub type Notice {
   pub readonly order: List<Name> = [],
   pub readonly paragraphs: Map<Name, Paragraph> = Map(),
-  pub readonly cuts: List<Cut> = [],
+  pub readonly cuts: List<Cut> = [],  // each split that made a paragraph, oldest first
   // The latest pair that was fit to publish. Unless `is_fit`, the notice has changed since.
   pub readonly publishable: Pair? = none,
 }
   // The order has each paragraph once.
   claim every name in @order { @paragraphs.has(name) }
   claim every name, _ in @paragraphs { @order.count(listed => listed == name) == 1 }
+
+  claim cuts.are_in_order(@cuts)
+  claim every cut in @cuts { cut.is_true_of(@paragraphs) }
 
 // Whether the pair has the current texts of these paragraphs, in this order.
 spec fn shows(pair: [Passage], order: [Name], paragraphs: Map<Name, Paragraph>) -> Bool {
@@ -67,23 +70,22 @@ pub fn Notice.apply(edit self, name: Name, event: Event) -> Outcome fails BadNam
 
   claim if not @is_fit() { @publishable == old @publishable }
 
-  // No paragraph is lost, and only one that the event names can change.
-  claim every kept, was in old @paragraphs {
-    @paragraphs.get(kept) is some(now) and (now == was or kept == name and event is not :moved(_))
-  }
-
+  claim rules.leaves_the_rest(old self, self, name, event)
   claim if (old @paragraphs).get(name) is some(was) and was.standing() == :in_conflict {
     event is :reconciled(_) or @paragraphs[name].standing() == :in_conflict
   }
 
   claim if succeeds { rules.is_handed_on(old self, self, name, event, result) }
   claim if succeeds { rules.is_in_place(old @order, @order, name, event) }
+  claim if succeeds { rules.records_cuts(old self, self, name, event) }
+  claim if succeeds { rules.holds_back_every_piece(old self, self, name, event) }
   claim if succeeds { rules.keeps_newer_changes(old self, self, name, event) }
   claim if succeeds { rules.holds_back_both_halves(old self, self, name, event) }
   claim if succeeds { rules.keeps_old_meanings_out(old self, self, name, event) }
   claim if succeeds { rules.keeps_conflicts(old self, self, name, event) }
 
   outcome = @change(name, event)
+  proof rules.main_rules_follow(old self, self, name, event, outcome)
   if @is_fit() { @publishable = @order.map(each_name => @passage(each_name)) }
   outcome
 }
@@ -115,7 +117,11 @@ fn Notice.passage(self, name: Name) -> Passage {
 }
 
 fn Notice.change(edit self, name: Name, event: Event) -> Outcome {
-  match event {
+  claim succeeds == rules.is_valid(old self, name, event)
+  claim if fails { identical(self, old self) }
+  claim if succeeds { rules.is_carried_out(old self, self, name, event, result) }
+
+  outcome = match event {
     :added(added) => @add(name, added)
     :split(split) => @split(name, split)
     :moved(moved) => @move(name, moved.before)
@@ -125,6 +131,12 @@ fn Notice.change(edit self, name: Name, event: Event) -> Outcome {
     :reconciled(done) =>
       @paragraph(name).reconcile(done.revisions, Both { cy: done.cy, en: done.en })
   }
+
+  proof if event is :translated(_) | :proofread(_) | :reconciled(_) {
+    cuts.cuts_stay_true(@cuts, old @paragraphs, @paragraphs)
+  }
+
+  outcome
 }
 
 fn Notice.paragraph(self, name: Name) -> edit Paragraph fails BadName {
@@ -146,6 +158,12 @@ fn Notice.add(edit self, name: Name, added: Added) -> Outcome {
 }
 
 fn Notice.revise(edit self, name: Name, edited: Edited) -> Outcome {
+  spec event = Event.edited(edited)
+
+  claim succeeds == rules.is_valid(old self, name, event)
+  claim if fails { identical(self, old self) }
+  claim if succeeds { rules.is_carried_out(old self, self, name, event, result) }
+
   pieces = if edited.change == :meaning {
     @pieces(name, edited.language, edited.revision)
   } else {
@@ -153,13 +171,105 @@ fn Notice.revise(edit self, name: Name, edited: Edited) -> Outcome {
   }
 
   outcome = @paragraph(name).revise(edited.language, edited.revision, edited.change, edited.text)
+  proof cuts.cuts_stay_true(@cuts, old @paragraphs, @paragraphs)
   @hold_back(pieces, edited.language, edited.text, :unsplit, outcome)
 }
 
 // The other paragraphs that a change of meaning to this revision reaches.
-pub fn Notice.pieces(self, name: Name, language: Language, number: Number) -> Set<Name> {
+internal fn Notice.pieces(self, name: Name, language: Language, number: Number) -> Set<Name> {
+  claim if @paragraphs.get(name) is some(first) {
+    cuts.are_pieces(result, @cuts, name, language, first.side(language), number)
+  }
+
+  claim not result.has(name)
+  claim every piece in result {
+    @paragraphs.get(piece) is some(found) and found.side(other(language)).stamp().own > 0
+  }
+
+  // A revision that has pieces lacks a change on the other side.
+  claim result.is_empty()
+    or @paragraphs.get(name) is some(first)
+      and first.side(language).stamp_at(number).reflects < first.side(other(language)).stamp().own
+
   named = @paragraphs.get(name) else return Set()
+  prove every cut in @cuts {
+    if cut.from == name
+        and cut.language != language
+        and cut.predates(named.side(language), number) {
+      named.side(language).stamp_at(number).reflects <= cut.earlier.at(cut.language)
+    }
+  } by {
+    cuts.whole_misses_the_cut(cut, named, number)
+  }
+
   cuts.pieces(@cuts, name, language, named.side(language), number)
+}
+
+fn Notice.split(edit self, name: Name, split: Split) -> Outcome {
+  spec event = Event.split(split)
+
+  claim succeeds == rules.is_valid(old self, name, event)
+  claim if fails { identical(self, old self) }
+  claim if succeeds { rules.is_carried_out(old self, self, name, event, result) }
+
+  pieces = @pieces(name, split.language, split.revision)
+
+  // If it names a piece, the other language's split has made the paragraph already.
+  outcome = if pieces.has(split.into) {
+    @paragraph(name).split(split.language, split.revision, split.first, split.second).0
+  } else {
+    @cut(name, split)
+  }
+
+  proof if pieces.has(split.into) { cuts.cuts_stay_true(@cuts, old @paragraphs, @paragraphs) }
+  @hold_back(pieces, split.language, split.second, :second_half, outcome)
+}
+
+// Makes a new paragraph of a split's second half.
+fn Notice.cut(edit self, name: Name, split: Split) -> Outcome {
+  claim succeeds
+    == (not (old @paragraphs).has(split.into) and rules.is_valid(old self, name, :split(split)))
+  claim if fails { identical(self, old self) }
+  claim @publishable == old @publishable
+  claim every kept: Name {
+    kept == name or kept == split.into or @paragraphs.get(kept) == (old @paragraphs).get(kept)
+  }
+
+  claim if succeeds { rules.is_in_place(old @order, @order, name, :split(split)) }
+  claim if succeeds { rules.records_cuts(old self, self, name, :split(split)) }
+
+  claim if succeeds {
+    rules.tried_alone((old @paragraphs)[name], :split(split)) is some(alone)
+      and result == alone.outcome
+      and @paragraphs.get(name) == alone.paragraph
+      and @paragraphs.get(split.into) == alone.second_half
+  }
+
+  at = @position(name)
+  if @paragraphs.has(split.into) { fail BadName.taken(split.into) }
+
+  earlier = @paragraph(name).revision_counts()
+  (outcome, rest) =
+    @paragraph(name).split(split.language, split.revision, split.first, split.second)
+  @order.insert(at + 1, split.into)
+  @paragraphs[split.into] = rest
+  proof cuts.cuts_stay_true(@cuts, old @paragraphs, @paragraphs)
+  @cuts.push(Cut { from: name, into: split.into, language: split.language, earlier })
+  outcome
+}
+
+fn Notice.move(edit self, name: Name, next: Name?) -> Outcome {
+  claim if succeeds {
+    rules.is_in_place(old @order, @order, name, :moved(Moved { before: next }))
+  }
+
+  from = @position(name)
+  to = @position_before(next)
+  if from == to { fail BadName.before_itself(name) }
+
+  _ = @order.remove(from)
+  @order.insert(if to > from { to - 1 } else { to }, name)
+  :applied
 }
 
 // Gives each piece the text of a change, and adds them to its outcome.
@@ -171,43 +281,52 @@ fn Notice.hold_back(
   origin: Origin,
   outcome: Outcome,
 ) -> Outcome {
+  proved require origin is :unsplit | :second_half
+  proved require pieces.is_empty() or outcome is :applied | :overwrote(_)
+  proved require every name in pieces {
+    @paragraphs.get(name) is some(piece) and piece.side(other(language)).stamp().own > 0
+  }
+
+  claim never panics
+  claim identical(self, Notice { ..old self, paragraphs: @paragraphs })
+  claim every name: Name {
+    pieces.has(name) or @paragraphs.get(name) == (old @paragraphs).get(name)
+  }
+
+  claim every name in pieces {
+    @paragraphs.get(name) is some(now)
+      and now.has_received((old @paragraphs)[name], language, text, origin)
+  }
+
+  claim rules.adds_pieces(outcome, result, pieces, old @paragraphs, language)
+
   if pieces.is_empty() { return outcome }
 
   var reached = List<Piece>()
   for name in pieces {
+    invariant every each_name: Name {
+      pieces.has(each_name) and not _rest.has(each_name)
+        or @paragraphs.get(each_name) == (old @paragraphs).get(each_name)
+    }
+
+    invariant every each_name in pieces {
+      _rest.has(each_name)
+        or @paragraphs.get(each_name) is some(now)
+          and now.has_received((old @paragraphs)[each_name], language, text, origin)
+    }
+
+    invariant every each_name in pieces {
+      _rest.has(each_name) or any piece in reached { piece.paragraph == each_name }
+    }
+
+    invariant every piece in reached {
+      pieces.has(piece.paragraph) and rules.is_true_report(piece, old @paragraphs, language)
+    }
+
     replaced = @paragraphs[name].receive(language, text, origin)
     reached.push(Piece { paragraph: name, replaced })
   }
 
+  proof cuts.cuts_stay_true(@cuts, old @paragraphs, @paragraphs)
   :reached(reached, if outcome is :overwrote(number) { number } else { none })
-}
-
-fn Notice.split(edit self, name: Name, split: Split) -> Outcome {
-  at = @position(name)
-  pieces = @pieces(name, split.language, split.revision)
-
-  // If it names a piece, the other language's split has made the paragraph already.
-  is_new = not pieces.has(split.into)
-  if is_new and @paragraphs.has(split.into) { fail BadName.taken(split.into) }
-
-  earlier = @paragraph(name).revision_counts()
-  (outcome, rest) =
-    @paragraph(name).split(split.language, split.revision, split.first, split.second)
-  if is_new {
-    @order.insert(at + 1, split.into)
-    @paragraphs[split.into] = rest
-    @cuts.push(Cut { from: name, into: split.into, language: split.language, earlier })
-  }
-
-  @hold_back(pieces, split.language, split.second, :second_half, outcome)
-}
-
-fn Notice.move(edit self, name: Name, next: Name?) -> Outcome {
-  from = @position(name)
-  to = @position_before(next)
-  if from == to { fail BadName.before_itself(name) }
-
-  _ = @order.remove(from)
-  @order.insert(if to > from { to - 1 } else { to }, name)
-  :applied
 }

@@ -48,6 +48,8 @@ pub type Paragraph { pub readonly sides: Both<Side> }
     == (@sides.cy.stamp().own <= @sides.en.stamp().reflects
       and @sides.en.stamp().own <= @sides.cy.stamp().reflects)
 
+  claim every method { @follows(old self) }
+
   // Only a reconciliation ends a conflict.
   claim every method except [reconcile] {
     if (old self).standing() == :in_conflict { @standing() == :in_conflict }
@@ -89,7 +91,8 @@ spec fn is_coherent(this: Side, that: Side) -> Bool {
 }
 
 // Whether each translation and cosmetic edit has just the changes of the revision that it names,
-// even if it was set aside. Only a revision that took effect has a translation that does.
+// even if it was set aside. Only a revision that took effect has a translation that does. A change
+// of meaning has no more of the other side's changes than the revision that it names.
 spec fn has_true_sources(this: Side, that: Side) -> Bool {
   every revision in this.history {
     match revision.origin {
@@ -98,6 +101,7 @@ spec fn has_true_sources(this: Side, that: Side) -> Bool {
         and revision.stamp.reflects == source.stamp.own
         and revision.stamp.own == source.stamp.reflects
       :edited(:cosmetic, base) => this.revision(base)?.stamp == revision.stamp
+      :edited(:meaning, base) => revision.stamp.reflects <= this.stamp_at(base).reflects
       else => true
     }
   }
@@ -155,6 +159,30 @@ spec fn Paragraph.stands_as(self, was: Paragraph) -> Bool {
       and @side(language).text() == was.side(language).text()
       and @side(language).is_proofread == was.side(language).is_proofread
   }
+}
+
+// Whether each side still has all the revisions and changes that it had in `was`.
+pub spec fn Paragraph.follows(self, was: Paragraph) -> Bool {
+  every language: Language {
+    was.side(language).history.is_prefix_of(@side(language).history)
+      and was.side(language).stamp().own <= @side(language).stamp().own
+  }
+}
+
+// Whether it has been given this text since `was`, and so is in conflict.
+pub spec fn Paragraph.has_received(
+  self,
+  was: Paragraph,
+  language: Language,
+  text: Str,
+  origin: Origin,
+) -> Bool {
+  @standing() == :in_conflict
+    and @side(language).has_added(was.side(language), text, origin, false)
+    and @side(language).text() == text
+    and @side(language).meaning_since == @side(language).history.size
+    and not @side(language).is_proofread
+    and @side(other(language)) == was.side(other(language))
 }
 
 pub fn Paragraph.draft(language: Language, take text: Wording) -> Paragraph {
@@ -330,6 +358,7 @@ pub fn Paragraph.split(
   claim if fails { self == old self }
   claim if succeeds { reports_loss(result.0, (old self).side(language), base) }
   claim if succeeds { @is_ahead(language) and result.1.standing() == @standing() }
+  claim if succeeds { @side(language).stamp().own == @side(language).history.size }
   claim if succeeds {
     not result.1.sides.cy.is_proofread and not result.1.sides.en.is_proofread
   }
@@ -385,6 +414,10 @@ pub fn Paragraph.receive(
   origin: Origin,
 ) -> Number? {
   proved require origin is :unsplit | :second_half
+  proved require @side(other(language)).stamp().own > 0
+
+  claim @has_received(old self, language, old text, origin)
+  claim (result else 0) == (old self).side(language).current and result != 0
 
   edit changed = @sides.at(language)
   replaced = changed.current
@@ -393,7 +426,8 @@ pub fn Paragraph.receive(
 }
 
 fn change_meaning(edit changed: Side, base: Number, take text: Wording, origin: Origin) -> Outcome {
-  proved require origin is :edited(:meaning, _) | :first_half(_)
+  proved require origin == :edited(:meaning, base) or origin == :first_half(base)
+  proved require base <= changed.history.size
 
   outcome = outcome_of_editing(changed, base)
 

@@ -41,6 +41,7 @@ pub fn Register.apply(edit self, entry: Entry) -> Outcome fails BadName | NoSuch
     @notices.get(entry.notice) is some(now)
       and rules.keeps_newer_changes(was, now, entry.paragraph, event)
       and rules.holds_back_both_halves(was, now, entry.paragraph, event)
+      and rules.holds_back_every_piece(was, now, entry.paragraph, event)
       and rules.keeps_old_meanings_out(was, now, entry.paragraph, event)
       and rules.keeps_conflicts(was, now, entry.paragraph, event)
   }

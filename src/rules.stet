@@ -4,8 +4,8 @@
 import ./events { Event, Name }
 import ./language { Both, Language, other }
 import ./notice { Notice }
-import ./paragraph { Outcome, Paragraph }
-import ./side { Number }
+import ./paragraph { Outcome, Paragraph, Piece }
+import ./side { Number, Origin }
 
 // Translating an outdated revision never clears a newer change, on either side.
 pub spec fn keeps_newer_changes(was: Notice, now: Notice, name: Name, event: Event) -> Bool {
@@ -26,6 +26,62 @@ pub spec fn keeps_newer_changes(was: Notice, now: Notice, name: Name, event: Eve
     }
 }
 
+// Whether an event reaches this piece. Only a change of meaning or a split reaches any.
+pub spec fn reaches(was: Notice, name: Name, event: Event, piece: Name) -> Bool {
+  match event {
+    :edited(done) =>
+      done.change == :meaning and was.pieces(name, done.language, done.revision).has(piece)
+    :split(split) => was.pieces(name, split.language, split.revision).has(piece)
+    else => false
+  }
+}
+
+// No paragraph is lost, and only one that the event names can change, or a piece that it reaches.
+pub spec fn leaves_the_rest(was: Notice, now: Notice, name: Name, event: Event) -> Bool {
+  every kept, before in was.paragraphs {
+    now.paragraphs.get(kept) is some(after)
+      and (after == before
+        or kept == name and event is not :moved(_)
+        or reaches(was, name, event, kept))
+  }
+}
+
+// A late change gives its text to every piece. That leaves them all in conflict, along with the
+// paragraph that it names, and nothing's published meanwhile.
+pub spec fn holds_back_every_piece(was: Notice, now: Notice, name: Name, event: Event) -> Bool {
+  every piece, before in was.paragraphs {
+    if reaches(was, name, event, piece) {
+      now.paragraphs.get(piece) is some(after)
+        and match event {
+          :edited(done) => after.has_received(before, done.language, done.text, :unsplit)
+          :split(split) => after.has_received(before, split.language, split.second, :second_half)
+          else => false
+        }
+        and now.paragraphs.get(name) is some(named)
+        and named.standing() == :in_conflict
+        and now.publishable == was.publishable
+    }
+  }
+}
+
+// Each split that makes a paragraph is remembered, and nothing else is.
+pub spec fn records_cuts(was: Notice, now: Notice, name: Name, event: Event) -> Bool {
+  if event is :split(split) and not was.paragraphs.has(split.into) {
+    now.cuts.size == was.cuts.size + 1
+      and was.cuts.is_prefix_of(now.cuts)
+      and now.cuts.last() is some(cut)
+      and cut.from == name
+      and cut.into == split.into
+      and cut.language == split.language
+      and was.paragraphs.get(name) is some(whole)
+      and every language: Language {
+        cut.earlier.at(language) == whole.side(language).history.size
+      }
+  } else {
+    now.cuts == was.cuts
+  }
+}
+
 // Both halves of a split need translating and proofreading, and nothing's published meanwhile. If
 // the other language had a change of its own, both need reconciling.
 pub spec fn holds_back_both_halves(was: Notice, now: Notice, name: Name, event: Event) -> Bool {
@@ -39,7 +95,8 @@ pub spec fn holds_back_both_halves(was: Notice, now: Notice, name: Name, event: 
     and first.is_ahead(split.language)
     and second.standing() == first.standing()
     and not first.side(split.language).is_proofread
-    and (every language: Language { not second.side(language).is_proofread })
+    and not second.side(split.language).is_proofread
+    and (was.paragraphs.has(split.into) or not second.side(other(split.language)).is_proofread)
     and (if whole.is_ahead(other(split.language)) { second.standing() == :in_conflict })
     and now.publishable == was.publishable
 }
@@ -75,7 +132,8 @@ pub spec fn keeps_conflicts(was: Notice, now: Notice, name: Name, event: Event) 
   }
 }
 
-// An event is accepted if all that it refers to exists, and a new paragraph's name is free.
+// An event is accepted if all that it refers to exists, and a new paragraph's name is free. A
+// late split may name a piece instead.
 pub spec fn is_valid(was: Notice, name: Name, event: Event) -> Bool {
   named =
     was.paragraphs.get(name) else return event is :added(added) and is_place(was, added.before)
@@ -83,8 +141,8 @@ pub spec fn is_valid(was: Notice, name: Name, event: Event) -> Bool {
   match event {
     :added(_) => false
     :moved(moved) => is_place(was, moved.before) and moved.before != name
-    :split(split) =>
-      has_revision(named, split.language, split.revision) and not was.paragraphs.has(split.into)
+    :split(split) => has_revision(named, split.language, split.revision)
+      and (not was.paragraphs.has(split.into) or reaches(was, name, event, split.into))
     :edited(done) => has_revision(named, done.language, done.revision)
       or done.change == :meaning and done.revision == 0
     :translated(done) => has_revision(named, done.from, done.revision)
@@ -103,8 +161,24 @@ spec fn has_revision(named: Paragraph, language: Language, number: Number) -> Bo
   1 <= number <= named.side(language).history.size
 }
 
+// All that an event does, before the pair is brought up to date.
+pub spec fn is_carried_out(
+  was: Notice,
+  now: Notice,
+  name: Name,
+  event: Event,
+  outcome: Outcome,
+) -> Bool {
+  now.publishable == was.publishable
+    and leaves_the_rest(was, now, name, event)
+    and is_handed_on(was, now, name, event, outcome)
+    and is_in_place(was.order, now.order, name, event)
+    and records_cuts(was, now, name, event)
+    and holds_back_every_piece(was, now, name, event)
+}
+
 // The paragraphs and the outcome are just what the paragraph's own method gives, so all of that
-// method's claims hold of a notice too.
+// method's claims hold of a notice too. The outcome also names any pieces.
 pub spec fn is_handed_on(
   was: Notice,
   now: Notice,
@@ -118,10 +192,51 @@ pub spec fn is_handed_on(
   }
 
   before = was.paragraphs.get(name) else return false
-  alone = applied_alone(before, event) catch _ { return false }
-  outcome == alone.outcome
-    and after == alone.paragraph
-    and if event is :split(split) { now.paragraphs.get(split.into) == alone.second_half }
+  alone = tried_alone(before, event) else return false
+  after == alone.paragraph and match event {
+    :edited(done) if done.change == :meaning => adds_pieces(
+      alone.outcome,
+      outcome,
+      was.pieces(name, done.language, done.revision),
+      was.paragraphs,
+      done.language,
+    )
+    :split(split) => adds_pieces(
+      alone.outcome,
+      outcome,
+      was.pieces(name, split.language, split.revision),
+      was.paragraphs,
+      split.language,
+    ) and (was.paragraphs.has(split.into) or now.paragraphs.get(split.into) == alone.second_half)
+    else => outcome == alone.outcome
+  }
+}
+
+// Whether an outcome says all that the paragraph's `own` does, and names just these pieces.
+pub spec fn adds_pieces(
+  own: Outcome,
+  outcome: Outcome,
+  pieces: Set<Name>,
+  was: Map<Name, Paragraph>,
+  language: Language,
+) -> Bool {
+  if pieces.is_empty() { return outcome == own }
+  :reached(named, lost) = outcome else return false
+
+  (if lost is some(number) { own == :overwrote(number) } else { own == :applied })
+    and (every name in pieces {
+      any piece in named { piece.paragraph == name }
+    })
+    and every piece in named {
+      pieces.has(piece.paragraph) and is_true_report(piece, was, language)
+    }
+}
+
+// Whether it names the revision that was current in the piece, if there was one.
+pub spec fn is_true_report(piece: Piece, was: Map<Name, Paragraph>, language: Language) -> Bool {
+  before = was.get(piece.paragraph) else return false
+  current = before.side(language).current
+  if current == 0 { piece.replaced is none } else { piece.replaced == current }
 }
 
 pub data Applied { outcome: Outcome, paragraph: Paragraph, second_half: Paragraph? }
@@ -146,6 +261,11 @@ pub fn applied_alone(was: Paragraph, event: Event) -> Applied {
   Applied { outcome, paragraph, second_half }
 }
 
+// A proof knows that the call returned wherever this has a value.
+pub fn tried_alone(was: Paragraph, event: Event) -> Applied? {
+  applied_alone(was, event) catch _ { return none }
+}
+
 // A paragraph goes where the event says, and the others keep their order.
 pub spec fn is_in_place(was: [Name], now: [Name], name: Name, event: Event) -> Bool {
   at = now.find(name) else return false
@@ -154,7 +274,24 @@ pub spec fn is_in_place(was: [Name], now: [Name], name: Name, event: Event) -> B
     :moved(moved) => now.get(at + 1) == moved.before
       and was.find(name) is some(from)
       and now.without(at) == was.without(from)
+    :split(split) if was.has(split.into) => now == was
     :split(split) => now.get(at + 1) == split.into and now.without(at + 1) == was
     :edited(_) | :translated(_) | :proofread(_) | :reconciled(_) => now == was
   }
+}
+
+// The main rules follow from the paragraph's own claims, and from what a late change does.
+pub proof fn main_rules_follow(
+  was: Notice,
+  now: Notice,
+  name: Name,
+  event: Event,
+  outcome: Outcome,
+) {
+  require is_valid(was, name, event), is_carried_out(was, now, name, event, outcome)
+
+  claim keeps_newer_changes(was, now, name, event)
+  claim holds_back_both_halves(was, now, name, event)
+  claim keeps_old_meanings_out(was, now, name, event)
+  claim keeps_conflicts(was, now, name, event)
 }

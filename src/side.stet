@@ -75,6 +75,16 @@ pub type Side {
       or every later in revision.stamp.own..index + 1 { not @history[later].is_change() }
   }
 
+  // An edit has the root of the revision that it started from, and anything else is its own root.
+  claim every index, revision in @history {
+    1 <= revision.root <= index + 1
+      and if revision.origin is :edited(_, base) and base > 0 {
+        base <= index and revision.root == @history[base - 1].root
+      } else {
+        revision.root == index + 1
+      }
+  }
+
 pub spec fn Revision.is_cosmetic(self) -> Bool { @origin is :edited(:cosmetic, _) }
 
 // Whether it replaced its side's text with more than a cosmetic edit.
@@ -134,6 +144,7 @@ pub spec fn Side.has_added(self, was: Side, text: Str, origin: Origin, is_set_as
 
 pub fn Side.rewrite(edit self, take text: Wording, origin: Origin, stamp: Stamp) {
   proved require origin is not :edited(:cosmetic, _)
+  proved require if origin is :edited(_, base) { base <= @history.size }
   proved require stamp.own
     == if origin is :translated(_) { @stamp().own } else { @history.size + 1 }
 
@@ -144,7 +155,7 @@ pub fn Side.rewrite(edit self, take text: Wording, origin: Origin, stamp: Stamp)
 }
 
 pub fn Side.touch_up(edit self, take text: Wording, base: Number) {
-  proved require @current > 0
+  proved require @current > 0 and base <= @history.size
 
   origin = Origin.edited(:cosmetic, base)
   @history.push(Revision { text, origin, root: @next_root(origin), stamp: @stamp() })
@@ -152,6 +163,8 @@ pub fn Side.touch_up(edit self, take text: Wording, base: Number) {
 }
 
 pub fn Side.set_aside(edit self, take text: Wording, origin: Origin, stamp: Stamp) {
+  proved require if origin is :edited(_, base) { base <= @history.size }
+
   @history.push(Revision { text, origin, root: @next_root(origin), stamp, is_set_aside: true })
 }
 
