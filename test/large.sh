@@ -27,3 +27,22 @@ test "$(grep -c '^round 5$' out)" = 40
 
 "$PROGRAM" history n0 log > out
 test "$(wc -l < out)" -eq 20001
+
+# A paragraph is cut into 1,000 pieces. Its Welsh is then mended 100,000 times, each from the last,
+# and changed 100 times.
+awk 'function entry(p, fields) { printf "{\"notice\":\"n\",\"paragraph\":\"p%d\",%s}\n", p, fields }
+function edit(r, change) {
+  entry(0, "\"event\":\"edited\",\"language\":\"cy\",\"revision\":" r ",\"change\":\"" change "\",\"text\":\"x\"")
+}
+BEGIN {
+  entry(0, "\"event\":\"added\",\"language\":\"en\",\"text\":\"x\"")
+  entry(0, "\"event\":\"translated\",\"from\":\"en\",\"revision\":1,\"text\":\"x\"")
+  for (p = 0; p < 1000; p++)
+    entry(p, "\"event\":\"split\",\"language\":\"en\",\"revision\":1,\"first\":\"x\",\"second\":\"x\",\"into\":\"p" (p + 1) "\"")
+  for (r = 1; r <= 100100; r++) edit(r, r <= 100000 ? "cosmetic" : "meaning")
+}' > log
+
+"$PROGRAM" work log > out 2> err
+test "$(head -n 1 out)" = Reconcile
+test "$(grep -c ': Welsh 100 and English' out)" = 1000
+test "$(grep -c 'has to be reconciled$' err)" = 100000
