@@ -1,14 +1,9 @@
 # Notes
 
 ## Open questions about the spec
-- **Does a cosmetic edit need proofreading again?** The spec asks for proofread *meaning*, so it doesn't. The mark is trusted: a change of meaning that's logged as cosmetic gets published.
-- **Is the original proofread too?** Yes, since neither language is the default. Each side is proofread on its own.
-- **Which pair is "the latest"?** The whole notice, as it stood the last time that every paragraph was fit. Paragraphs from different times are never mixed, since one may depend on another. So revisions that were never current and proofread at the same time don't make a pair: if the English changes just before its Welsh passes proofreading, the two that matched are never offered. The alternative is to let late proofreading complete an older pair.
-- **What becomes of a translation that would overwrite a newer change?** It's set aside: it stays in the history, and the text stays as it was.
-- **Do splits and moves happen in one language or both?** A split happens in one, and changes the meaning of both halves. A move takes both languages along, and changes no meaning.
-- **Can a paragraph be removed or merged?** The spec's list of what's logged has neither, so no.
-- **Should `publish` succeed when its pair has been overtaken?** It prints that pair and exits with 0. It warns on standard error, and its JSON has `"is_current":false`. A script that only checks the exit code would publish the old meaning. The alternative is an exit code of its own.
-- **How long can a notice be?** The spec gives no size, so the code is kept plain, and a notice's replay takes time in proportion to the square of its length. README.md has the figures. Notices of many thousands of paragraphs would need the pair to be updated a paragraph at a time.
+- **Can a paragraph be removed or merged?** The spec's list of what's logged has neither, so no. If the two languages are split into different names, the second half appears twice, and stays.
+- **Does a split that names an existing piece have pieces of its own?** No, since it made no paragraph. Say that the English of `day` is split into `time`, and the Welsh of `time` into `lid`, and then the English of `time` into `lid` too. A late change to the whole Welsh of `day` reaches `time`, but not `lid`. The alternative is to count `lid` as cut in both languages.
+- **Is a copy of a whole text whole too?** Only if it was logged before the split. A later one, such as a reconciliation that was set aside, or the text that a late change gave to a piece that had been split again, isn't. So a change to it stays in its own paragraph, though its text may cover more.
 
 ## Rules that must always hold
 1. A pair is offered for publishing only if every paragraph means the same in both languages, and that meaning has been proofread in both.
@@ -23,6 +18,9 @@
 10. A change to a text that the other language has split holds back every piece, until each has been reconciled.
 
 ## Other rules that a user would notice
+- The original is proofread as well as the translation, each on its own. A cosmetic edit needs no proofreading, and its mark is trusted, so a change of meaning that's logged as cosmetic gets published.
+- The latest pair is the whole notice, as it stood the last time that every paragraph was fit. Paragraphs from different times are never mixed, and late proofreading completes no older pair.
+- `publish` prints a pair that has been overtaken, and exits with 0. It warns on standard error, and its JSON has `"is_current":false`.
 - A translation of an outdated revision is used if it's newer than the last translation, though its side stays behind. Otherwise it's set aside.
 - Every translation is set aside while its paragraph is in conflict. So is any translation of a revision that was set aside.
 - A cosmetic edit, proofreading or a reconciliation is set aside if it names a revision that has since had more than cosmetic edits, or one that was itself set aside. So is a reconciliation where there's no conflict.

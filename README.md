@@ -47,7 +47,7 @@ Work that has been overtaken, such as a translation that would overwrite a newer
 
 ### Late work on a paragraph that has been split
 
-A split is made in one language, and the other language's text stays in the first paragraph. A revision of that text is *whole* if it was logged before the split, translates one that was, or comes from such a revision by edits alone. The split's *pieces* are the paragraph that it made, and any that were later cut from a piece by splits in the same language.
+A split is made in one language, and changes the meaning of both halves. The other language's text stays in the first paragraph. A revision of that text is *whole* if it was logged before the split, translates one that was, or comes from such a revision by edits alone. The split's *pieces* are the paragraph that it made, and any that were later cut from a piece by splits in the same language.
 
 A change of meaning to a whole revision also gives its text to every piece, as that language's next revision there. Each piece is then in conflict until it has a reconciliation of its own, even if it had been moved, translated, proofread or reconciled. Standard error names each piece, and any revision that was replaced there.
 
