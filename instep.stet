@@ -28,6 +28,7 @@ pub type Cut = cuts.Cut
 pub type Event = events.Event
 pub type Added = events.Added
 pub type Edited = events.Edited
+pub type Removed = events.Removed
 pub type Split = events.Split
 pub type Moved = events.Moved
 pub type Translated = events.Translated
@@ -39,6 +40,7 @@ pub type Piece = paragraph.Piece
 pub type Reason = paragraph.Reason
 pub type BadName = notice.BadName
 pub type NoSuchRevision = paragraph.NoSuchRevision
+pub type BadRemoval = paragraph.BadRemoval
 
 pub type Paragraph = paragraph.Paragraph
 pub type Standing = paragraph.Standing

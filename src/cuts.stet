@@ -21,7 +21,7 @@ pub spec fn Cut.predates(self, uncut: Side, number: Number) -> Bool {
   revision = uncut.revision(number) else return false
   number <= @earlier.at(other(@language)) or match revision.origin {
     :translated(source) => source <= @earlier.at(@language)
-    :edited(_, base) => base < number and @predates(uncut, base)
+    :edited(_, base) | :removed(base) => base < number and @predates(uncut, base)
     else => false
   }
 }
@@ -139,7 +139,7 @@ pub proof fn whole_misses_the_cut(cut: Cut, first: Paragraph, number: Number) {
     uncut.stamp_at(number).reflects <= cut.earlier.at(cut.language)
   }
 
-  if uncut.revision(number)?.origin is some(:edited(_, base)) {
+  if uncut.revision(number) is some(revision) and revision.origin.edit_base() is some(base) {
     whole_misses_the_cut(cut, first, base)
   }
 }
@@ -151,5 +151,7 @@ proof fn root_decides(cut: Cut, uncut: Side, number: Number) {
       and cut.predates(uncut, number) == cut.predates(uncut, root)
   }
 
-  if uncut.revision(number)?.origin is some(:edited(_, base)) { root_decides(cut, uncut, base) }
+  if uncut.revision(number) is some(revision) and revision.origin.edit_base() is some(base) {
+    root_decides(cut, uncut, base)
+  }
 }

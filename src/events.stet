@@ -10,6 +10,7 @@ pub type Name = Text where not it.is_blank(), "can't be blank"
 pub type Event =
   | added(Added)
   | edited(Edited)
+  | removed(Removed)
   | split(Split)
   | moved(Moved)
   | translated(Translated)
@@ -23,6 +24,7 @@ pub data Added { language: Language, text: Wording, before: Name? = none }
 pub data Moved { before: Name? = none }
 
 pub data Edited { language: Language, revision: Number, change: Mark, text: Wording }
+pub data Removed { language: Language, revision: Number }
 
 // The second half becomes the paragraph `into`, which follows the first. If the other language has
 // split this text already, `into` may name one of its pieces instead.

@@ -5,7 +5,7 @@ import json { Json }
 import system
 import ./events { Name }
 import ./notice { BadName, Notice, Pair }
-import ./paragraph { NoSuchRevision, Outcome, Piece }
+import ./paragraph { BadRemoval, NoSuchRevision, Outcome, Piece }
 import ./register { Register, parse_entry }
 import ./report
 import ./side { Number }
@@ -53,6 +53,7 @@ fn replay(log: cli.File?) -> Register {
       json.Error(reason) => reason.public_message().replace("line 1: ", "")
       BadName(bad) => "{bad}"
       NoSuchRevision(missing) => "{missing}"
+      BadRemoval(bad) => "{bad}"
     }
 
     fail Failure { trouble: :bad_entry, message: "line {line_number}: {mistake}" }

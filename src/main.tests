@@ -541,3 +541,102 @@ test "a late split is warned of all that it overwrites, here and in the pieces" 
         + "which was split off, and has to be reconciled\n"
   })
 }
+
+// Eight lines, after which "day" and "time" are fit to publish.
+fn fit_bins() -> Text {
+  bins("day", `"added","language":"en","text":"Bins go on Monday."`)
+    + bins("day", `"translated","from":"en","revision":1,"text":"Cesglir biniau ddydd Llun."`)
+    + proofread_both("day", 1)
+    + bins("time", `"added","language":"cy","text":"Rhowch nhw allan erbyn 7am."`)
+    + bins("time", `"translated","from":"cy","revision":1,"text":"Put them out by 7am."`)
+    + proofread_both("time", 1)
+}
+
+const remove_english = `"removed","language":"en","revision":1`
+
+// Ten lines, after which "time" is gone, and its removal has been proofread.
+fn without_time() -> Text {
+  fit_bins()
+    + bins("time", remove_english)
+    + bins("time", `"proofread","language":"en","revision":2`)
+}
+
+test "a removal is proofread but not translated, and holds back the pair" with scenarios {
+  log = fit_bins() + bins("time", remove_english)
+  with_tool(() => {
+    expect run_command("work", input: log)
+      == CommandResult { stdout: "Proofread\n  bins/time: English 2 (removed)\n" }
+    expect run_command("publish bins", input: log).stdout.ends_with("Put them out by 7am.\n")
+    expect run_command("history bins", input: log).stdout
+      .ends_with("\n  English 2 (removal of 1, current)\n")
+  })
+}
+
+test "the pair leaves out a paragraph that's gone, in both languages" with scenarios {
+  with_tool(() => {
+    expect run_command("publish bins", input: without_time()) == CommandResult {
+      stdout: "[Welsh]\nCesglir biniau ddydd Llun.\n\n[English]\nBins go on Monday.\n",
+    }
+
+    expect run_command("publish bins --json", input: without_time()).stdout
+      == `{"is_current":true,"paragraphs":[{"paragraph":"day","texts":`
+        + `{"cy":"Cesglir biniau ddydd Llun.","en":"Bins go on Monday."}}]}`
+        + "\n"
+  })
+}
+
+test "a change of meaning to a removal brings the paragraph back" with scenarios {
+  log = without_time() + bins(
+    "time",
+    `"edited","language":"en","revision":2,"change":"meaning","text":"Put them out by 8am."`,
+  )
+
+  listed = """
+    Translate English into Welsh
+      bins/time: English 3
+    Proofread
+      bins/time: English 3
+
+    """
+  with_tool(() => {
+    expect run_command("work", input: log) == CommandResult { stdout: listed }
+  })
+}
+
+test "removing a whole revision copies the removal to each piece" with scenarios {
+  log = bins("day", `"added","language":"en","text":"Bins go on Monday. Put them out by 7am."`)
+    + bins("day", `"translated","from":"en","revision":1,"text":"Dydd Llun. Erbyn 7am."`)
+    + split("day", "en", 1, ("Bins go on Monday.", "Put them out by 7am."), "time")
+    + bins("day", `"removed","language":"cy","revision":1`)
+
+  listed = """
+    Reconcile
+      bins/day: Welsh 2 (removed) and English 2
+      bins/time: Welsh 1 (removed) and English 1
+
+    """
+  with_tool(() => {
+    expect run_command("work", input: log)
+      == CommandResult { stdout: listed, stderr: held_back(4, "time") }
+  })
+}
+
+test "it's a mistake to need the text of a removal, or to remove the blank page" with scenarios {
+  no_text = "English revision 2 is a removal, so it has no text to work on"
+  (fields, message) = each(
+    (`"removed","language":"en","revision":2`, no_text),
+    (`"edited","language":"en","revision":2,"change":"cosmetic","text":"."`, no_text),
+    (`"split","language":"en","revision":2,"first":"1","second":"2","into":"lid"`, no_text),
+    (`"translated","from":"en","revision":2,"text":"Dim"`, no_text),
+    (
+      `"reconciled","revisions":{"cy":1,"en":2},"cy":"Dim"`,
+      "English revision 2 is a removal, so it has no text to keep",
+    ),
+    (`"removed","language":"cy","revision":0`, "the paragraph has no Welsh revision 0"),
+  )
+
+  with_tool(() => {
+    expect run_command("work", input: without_time() + bins("time", fields))
+      == CommandResult { exit_code: 1, stderr: "instep: line 11: {message}\n" }
+  })
+}

@@ -201,7 +201,7 @@ fn Model.follow_splits(edit self, name: Str, event: Event) {
         pieces: [split.into],
       })
     }
-    :added(_) | :moved(_) | :proofread(_) | :reconciled(_) => {}
+    :added(_) | :removed(_) | :moved(_) | :proofread(_) | :reconciled(_) => {}
   }
 }
 
@@ -274,6 +274,7 @@ fn Model.apply(edit self, name: Str, event: Event, id: Str) -> Outcome {
       if not pieces.has(split.into) { @rows.insert(at + 1, row) }
       of_first_half
     }
+    :removed(_) => panic("no generated log has a removal yet")
     :translated(done) => @rows[at].translate(done)
     :proofread(done) => {
       column = @rows[at].columns.at(done.language)

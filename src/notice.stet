@@ -1,9 +1,9 @@
 // A notice: its paragraphs, in the one order that both languages share. This is the library's main
 // entry point. Pass each event to `apply`, and then ask what's outstanding.
 import ./cuts { Cut }
-import ./events { Added, Edited, Event, Moved, Name, Split }
+import ./events { Added, Edited, Event, Moved, Name, Removed, Split }
 import ./language { Both, Language, other }
-import ./paragraph { Job, NoSuchRevision, Outcome, Paragraph, Piece }
+import ./paragraph { BadRemoval, Job, NoSuchRevision, Outcome, Paragraph, Piece }
 import ./rules
 import ./side { Number, Origin, Wording }
 
@@ -23,7 +23,8 @@ pub data Task { paragraph: Name, job: Job }
 
 pub data Passage { paragraph: Name, texts: Both<Wording> }
 
-// The whole notice in both languages, as it stood at one time.
+// The whole notice in both languages, as it stood at one time, without the paragraphs that were
+// gone.
 pub type Pair = List<Passage>
 
 pub type Notice {
@@ -40,9 +41,11 @@ pub type Notice {
   claim cuts.are_in_order(@cuts)
   claim every cut in @cuts { cut.is_true_of(@paragraphs) }
 
-// Whether the pair has the current texts of these paragraphs, in this order.
+// Whether the pair has the current texts of these paragraphs, in this order, apart from those that
+// are gone.
 spec fn shows(pair: [Passage], order: [Name], paragraphs: Map<Name, Paragraph>) -> Bool {
-  pair.size == order.size and every at, name in order {
+  kept = order.filter(name => not (paragraphs.get(name) is some(found) and found.is_gone()))
+  pair.size == kept.size and every at, name in kept {
     pair[at].paragraph == name
       and paragraphs.get(name) is some(shown)
       and shown.sides.cy.text() == pair[at].texts.cy
@@ -57,8 +60,10 @@ pub fn Notice.new() -> Notice {
 }
 
 // Applies an event to the paragraph with this name. It fails if the event names a paragraph or a
-// revision that doesn't exist, or gives a new paragraph a name that's taken.
-pub fn Notice.apply(edit self, name: Name, event: Event) -> Outcome fails BadName | NoSuchRevision {
+// revision that doesn't exist, gives a new paragraph a name that's taken, or needs the text of a
+// removal.
+pub fn Notice.apply(edit self, name: Name, event: Event) -> Outcome
+    fails BadName | NoSuchRevision | BadRemoval {
   claim never panics
   claim succeeds == rules.is_valid(old self, name, event)
   claim if fails { identical(self, old self) }
@@ -86,7 +91,10 @@ pub fn Notice.apply(edit self, name: Name, event: Event) -> Outcome fails BadNam
 
   outcome = @change(name, event)
   proof rules.main_rules_follow(old self, self, name, event, outcome)
-  if @is_fit() { @publishable = @order.map(each_name => @passage(each_name)) }
+  if @is_fit() {
+    @publishable = @order.filter_map(each_name => @passage(each_name))
+  }
+
   outcome
 }
 
@@ -111,9 +119,8 @@ pub fn Notice.tasks(self) -> List<Task> {
   @order.flat_map(name => @paragraphs[name].jobs().map(job => Task { paragraph: name, job }))
 }
 
-fn Notice.passage(self, name: Name) -> Passage {
-  texts = @paragraphs[name].fit_texts() else panic("every paragraph of a fit notice is fit")
-  Passage { paragraph: name, texts }
+fn Notice.passage(self, name: Name) -> Passage? {
+  Passage { paragraph: name, texts: try @paragraphs[name].fit_texts() }
 }
 
 fn Notice.change(edit self, name: Name, event: Event) -> Outcome {
@@ -126,6 +133,7 @@ fn Notice.change(edit self, name: Name, event: Event) -> Outcome {
     :split(split) => @split(name, split)
     :moved(moved) => @move(name, moved.before)
     :edited(edited) => @revise(name, edited)
+    :removed(removed) => @remove(name, removed)
     :translated(done) => @paragraph(name).translate(done.from, done.revision, done.text)
     :proofread(done) => @paragraph(name).proofread(done.language, done.revision)
     :reconciled(done) =>
@@ -173,6 +181,19 @@ fn Notice.revise(edit self, name: Name, edited: Edited) -> Outcome {
   outcome = @paragraph(name).revise(edited.language, edited.revision, edited.change, edited.text)
   proof cuts.cuts_stay_true(@cuts, old @paragraphs, @paragraphs)
   @hold_back(pieces, edited.language, edited.text, :unsplit, outcome)
+}
+
+fn Notice.remove(edit self, name: Name, removed: Removed) -> Outcome {
+  spec event = Event.removed(removed)
+
+  claim succeeds == rules.is_valid(old self, name, event)
+  claim if fails { identical(self, old self) }
+  claim if succeeds { rules.is_carried_out(old self, self, name, event, result) }
+
+  pieces = @pieces(name, removed.language, removed.revision)
+  outcome = @paragraph(name).remove(removed.language, removed.revision)
+  proof cuts.cuts_stay_true(@cuts, old @paragraphs, @paragraphs)
+  @hold_back(pieces, removed.language, none, :unsplit, outcome)
 }
 
 // The other paragraphs that a change of meaning to this revision reaches.
@@ -272,12 +293,12 @@ fn Notice.move(edit self, name: Name, next: Name?) -> Outcome {
   :applied
 }
 
-// Gives each piece the text of a change, and adds them to its outcome.
+// Gives each piece the text of a change, or a removal, and adds them to its outcome.
 fn Notice.hold_back(
   edit self,
   pieces: Set<Name>,
   language: Language,
-  text: Wording,
+  text: Wording?,
   origin: Origin,
   outcome: Outcome,
 ) -> Outcome {

@@ -37,6 +37,21 @@ pub NoSuchRevision is Shown {
   fn text(self) -> Text { "the paragraph has no {@language.title} revision {@number}" }
 }
 
+pub type BadRemoval =
+  | named(Language, Number)  // by work that needs a text to start from
+  | kept(Language, Number)   // by a reconciliation that gives that side no text
+
+pub BadRemoval is Shown {
+  fn text(self) -> Text {
+    match self {
+      :named(language, number) =>
+        "{language.title} revision {number} is a removal, so it has no text to work on"
+      :kept(language, number) =>
+        "{language.title} revision {number} is a removal, so it has no text to keep"
+    }
+  }
+}
+
 pub type Paragraph { pub readonly sides: Both<Side> }
   claim is_coherent(@sides.cy, @sides.en) and is_coherent(@sides.en, @sides.cy)
   claim @sides.cy.stamp().own > 0 or @sides.en.stamp().own > 0
@@ -101,7 +116,8 @@ spec fn has_true_sources(this: Side, that: Side) -> Bool {
         and revision.stamp.reflects == source.stamp.own
         and revision.stamp.own == source.stamp.reflects
       :edited(:cosmetic, base) => this.revision(base)?.stamp == revision.stamp
-      :edited(:meaning, base) => revision.stamp.reflects <= this.stamp_at(base).reflects
+      :edited(:meaning, base) | :removed(base) =>
+        revision.stamp.reflects <= this.stamp_at(base).reflects
       else => true
     }
   }
@@ -152,6 +168,29 @@ spec fn Paragraph.misses_other_side(self, language: Language, base: Number) -> B
     or @side(language).stamp_at(base).reflects < @side(other(language)).stamp().own
 }
 
+// Whether revision `base` has had a change of meaning since `was`, with this text and origin.
+spec fn Paragraph.has_changed(
+  self,
+  was: Paragraph,
+  language: Language,
+  base: Number,
+  text: Wording?,
+  origin: Origin,
+) -> Bool {
+  @side(language).has_added(was.side(language), text, origin, false)
+    and @side(language).meaning_since == @side(language).history.size
+    and not @side(language).is_proofread
+    and @side(other(language)) == was.side(other(language))
+    and @is_ahead(language)
+    and (@standing() == :in_conflict) == was.misses_other_side(language, base)
+}
+
+// Whether this revision exists, and isn't a removal.
+pub spec fn Paragraph.has_text(self, language: Language, number: Number) -> Bool {
+  1 <= number <= @side(language).history.size
+    and @side(language).history[number - 1].text is not none
+}
+
 // Whether all that has changed since `was` is the history.
 spec fn Paragraph.stands_as(self, was: Paragraph) -> Bool {
   @standing() == was.standing() and every language: Language {
@@ -174,7 +213,7 @@ pub spec fn Paragraph.has_received(
   self,
   was: Paragraph,
   language: Language,
-  text: Str,
+  text: Wording?,
   origin: Origin,
 ) -> Bool {
   @standing() == :in_conflict
@@ -220,9 +259,23 @@ pub fn Paragraph.standing(self) -> Standing {
   }
 }
 
-// The text in both languages, if it's fit to publish.
+// Whether it has been removed, and that's not in dispute. The removal may still need proofreading.
+pub fn Paragraph.is_gone(self) -> Bool {
+  claim result
+    == (@standing() != :in_conflict and any language: Language {
+      @standing() != :behind(language) and @side(language).is_removed()
+    })
+
+  match @standing() {
+    :in_step => @sides.cy.is_removed() or @sides.en.is_removed()
+    :behind(language) => @side(other(language)).is_removed()
+    :in_conflict => false
+  }
+}
+
+// The text in both languages, if it's fit to publish and isn't gone.
 pub fn Paragraph.fit_texts(self) -> Both<Wording>? {
-  claim (result is not none) == @is_fit()
+  claim (result is not none) == (@is_fit() and not @is_gone())
   claim if result is some(texts) {
     @sides.cy.text() == texts.cy and @sides.en.text() == texts.en
   }
@@ -232,19 +285,26 @@ pub fn Paragraph.fit_texts(self) -> Both<Wording>? {
 }
 
 pub fn Paragraph.is_fit(self) -> Bool {
-  // Each side has just the changes that the other has, and has been proofread.
+  // Each side has just the changes that the other has, and has been proofread. If the paragraph is
+  // gone, that isn't asked of a side that's behind.
   claim result == every language: Language {
-    @side(language).is_proofread
-      and @side(language).stamp().own == @side(other(language)).stamp().reflects
+    @is_gone() and @standing() == :behind(language)
+      or @side(language).is_proofread
+        and @side(language).stamp().reflects == @side(other(language)).stamp().own
   }
 
   // Nothing is published unless a translator or a reconciler has seen its latest meaning.
-  claim if result { are_matched(@sides.cy, @sides.en) }
+  claim if result and not @is_gone() { are_matched(@sides.cy, @sides.en) }
 
-  @standing() == :in_step and @sides.cy.is_proofread and @sides.en.is_proofread
+  match @standing() {
+    :in_step => @sides.cy.is_proofread and @sides.en.is_proofread
+    :behind(language) => @side(other(language)).is_removed() and @side(other(language)).is_proofread
+    :in_conflict => false
+  }
 }
 
-// What can be done now. A text that's about to be replaced isn't worth proofreading.
+// What can be done now. A text that's about to be replaced isn't worth proofreading, and a
+// removal needs no translation.
 pub fn Paragraph.jobs(self) -> List<Job> {
   claim result.is_empty() == @is_fit()
 
@@ -252,7 +312,7 @@ pub fn Paragraph.jobs(self) -> List<Job> {
   claim every job: Job {
     result.has(job) == match job {
       :translate(from, number) =>
-        @standing() == :behind(other(from)) and number == @side(from).current
+        @standing() == :behind(other(from)) and not @is_gone() and number == @side(from).current
       :proofread(language, number) => not @is_ahead(other(language))
         and not @side(language).is_proofread
         and number == @side(language).current
@@ -266,6 +326,7 @@ pub fn Paragraph.jobs(self) -> List<Job> {
     :in_step => @proofreading(:cy) + @proofreading(:en)
     :behind(language) => {
       from = other(language)
+      if @side(from).is_removed() { return @proofreading(from) }
       @proofreading(from) + [Job.translate(from, @side(from).current)]
     }
     :in_conflict => [:reconcile(Both { cy: @sides.cy.current, en: @sides.en.current })]
@@ -276,15 +337,22 @@ fn Paragraph.proofreading(self, language: Language) -> List<Job> {
   if @side(language).is_proofread { [] } else { [:proofread(language, @side(language).current)] }
 }
 
-// Records an edit of revision `base`. A change of meaning may start from 0, the blank page.
+// Records an edit of revision `base`. A change of meaning may start from 0, the blank page, or
+// from a removal.
 pub fn Paragraph.revise(
   edit self,
   language: Language,
   base: Number,
   mark: Mark,
   take text: Wording,
-) -> Outcome fails NoSuchRevision {
-  claim fails == (base > (old self).side(language).history.size or base == 0 and mark == :cosmetic)
+) -> Outcome fails NoSuchRevision | BadRemoval {
+  claim succeeds
+    == if mark == :cosmetic {
+      (old self).has_text(language, base)
+    } else {
+      base <= (old self).side(language).history.size
+    }
+
   claim if fails { self == old self }
   claim if succeeds and result is :set_aside(_) { @stands_as(old self) }
   claim if succeeds and (mark == :meaning or result is not :set_aside(_)) {
@@ -326,7 +394,11 @@ pub fn Paragraph.revise(
     (@standing() == :in_conflict) == (old self).misses_other_side(language, base)
   }
 
-  if mark == :cosmetic or base != 0 { @check_exists(language, base) }
+  if mark == :cosmetic {
+    @check_has_text(language, base)
+  } else if base != 0 {
+    @check_exists(language, base)
+  }
 
   edit edited = @sides.at(language)
   match mark {
@@ -344,6 +416,18 @@ pub fn Paragraph.revise(
   }
 }
 
+// Records a change of meaning to revision `base` that leaves no text.
+pub fn Paragraph.remove(edit self, language: Language, base: Number) -> Outcome
+    fails NoSuchRevision | BadRemoval {
+  claim succeeds == (old self).has_text(language, base)
+  claim if fails { self == old self }
+  claim if succeeds { reports_loss(result, (old self).side(language), base) }
+  claim if succeeds { @has_changed(old self, language, base, none, :removed(base)) }
+
+  @check_has_text(language, base)
+  change_meaning(edit @sides.at(language), base, none, :removed(base))
+}
+
 // Records that revision `base` was split in two. This paragraph keeps the first half, and the one
 // that's returned has the second. Each says less than the other language's text, so both are
 // changes of meaning.
@@ -353,8 +437,8 @@ pub fn Paragraph.split(
   base: Number,
   take first: Wording,
   take second: Wording,
-) -> (Outcome, Paragraph) fails NoSuchRevision {
-  claim succeeds == (1 <= base <= (old self).side(language).history.size)
+) -> (Outcome, Paragraph) fails NoSuchRevision | BadRemoval {
+  claim succeeds == (old self).has_text(language, base)
   claim if fails { self == old self }
   claim if succeeds { reports_loss(result.0, (old self).side(language), base) }
   claim if succeeds { @is_ahead(language) and result.1.standing() == @standing() }
@@ -390,7 +474,7 @@ pub fn Paragraph.split(
     result.1.side(other(language)).history.is_empty()
   }
 
-  @check_exists(language, base)
+  @check_has_text(language, base)
 
   outcome = change_meaning(edit @sides.at(language), base, first, :first_half(base))
   var sides = Both { cy: Side.blank(), en: Side.blank() }
@@ -398,8 +482,7 @@ pub fn Paragraph.split(
 
   // The other side's change may belong to either half, so both have to be reconciled with it.
   if @is_ahead(other(language)) {
-    whole = @side(other(language)).text() else panic("a side that's ahead has a text")
-    sides.at(other(language)).rewrite(whole, :unsplit, Stamp { own: 1 })
+    sides.at(other(language)).rewrite(@side(other(language)).text(), :unsplit, Stamp { own: 1 })
   }
 
   (outcome, Paragraph { sides })
@@ -410,7 +493,7 @@ pub fn Paragraph.split(
 pub fn Paragraph.receive(
   edit self,
   language: Language,
-  take text: Wording,
+  take text: Wording?,
   origin: Origin,
 ) -> Number? {
   proved require origin is :unsplit | :second_half
@@ -425,8 +508,14 @@ pub fn Paragraph.receive(
   if replaced == 0 { none } else { replaced }
 }
 
-fn change_meaning(edit changed: Side, base: Number, take text: Wording, origin: Origin) -> Outcome {
-  proved require origin == :edited(:meaning, base) or origin == :first_half(base)
+fn change_meaning(
+  edit changed: Side,
+  base: Number,
+  take text: Wording?,
+  origin: Origin,
+) -> Outcome {
+  proved require origin is not :edited(:cosmetic, _)
+  proved require origin.edit_base() == base or origin == :first_half(base)
   proved require base <= changed.history.size
 
   outcome = outcome_of_editing(changed, base)
@@ -446,8 +535,8 @@ fn outcome_of_editing(edited: Side, base: Number) -> Outcome {
 // Records a translation of revision `source` of the language `from`. One of an outdated revision is
 // still progress if it's newer than the last, but it leaves its side behind.
 pub fn Paragraph.translate(edit self, from: Language, source: Number, take text: Wording) -> Outcome
-    fails NoSuchRevision {
-  claim succeeds == (1 <= source <= @side(from).history.size)
+    fails NoSuchRevision | BadRemoval {
+  claim succeeds == @has_text(from, source)
   claim if fails { self == old self }
   claim if succeeds and result != :applied { result is :set_aside(_) and @stands_as(old self) }
   claim if succeeds and (old self).standing() == :in_conflict { result == :set_aside(:in_conflict) }
@@ -477,11 +566,12 @@ pub fn Paragraph.translate(edit self, from: Language, source: Number, take text:
 
   // An up-to-date translation does clear the work.
   claim if (old self).standing() == :behind(other(from))
+      and not (old self).is_gone()
       and @side(from).has_current_meaning(source) {
     succeeds and @standing() == :in_step and @side(other(from)).text() == old text
   }
 
-  @check_exists(from, source)
+  @check_has_text(from, source)
 
   carried = @side(from).stamp_at(source)
   stamp = Stamp { own: carried.reflects, reflects: carried.own }
@@ -537,9 +627,10 @@ pub fn Paragraph.proofread(edit self, language: Language, number: Number) -> Out
 // Records that someone compared these two revisions, and agreed a text for each language. Where
 // there's no text, the current one stays. Either way, each side gets a new revision.
 pub fn Paragraph.reconcile(edit self, compared: Both<Number>, texts: Both<Wording?>) -> Outcome
-    fails NoSuchRevision {
+    fails NoSuchRevision | BadRemoval {
   claim succeeds == every language: Language {
     1 <= compared.at(language) <= (old self).side(language).history.size
+      and (texts.at(language) is not none or (old self).has_text(language, compared.at(language)))
   }
 
   claim if fails { self == old self }
@@ -557,7 +648,7 @@ pub fn Paragraph.reconcile(edit self, compared: Both<Number>, texts: Both<Wordin
   spec has_seen_both = (old @sides).cy.has_current_meaning(compared.cy)
     and (old @sides).en.has_current_meaning(compared.en)
   claim @standing()
-    == if (old self).standing() == :in_conflict and has_seen_both {
+    == if succeeds and (old self).standing() == :in_conflict and has_seen_both {
       :in_step
     } else {
       (old self).standing()
@@ -586,8 +677,8 @@ pub fn Paragraph.reconcile(edit self, compared: Both<Number>, texts: Both<Wordin
   @check_exists(:cy, compared.cy)
   @check_exists(:en, compared.en)
 
-  welsh = texts.cy else kept_text(@sides.cy, compared.cy)
-  english = texts.en else kept_text(@sides.en, compared.en)
+  welsh = texts.cy else @kept_text(:cy, compared.cy)
+  english = texts.en else @kept_text(:en, compared.en)
   if @objection_to_reconciliation(compared) is some(reason) {
     @sides.cy.set_aside(welsh, :reconciled(compared.en), @sides.cy.stamp_at(compared.cy))
     @sides.en.set_aside(english, :reconciled(compared.cy), @sides.en.stamp_at(compared.en))
@@ -603,9 +694,10 @@ pub fn Paragraph.reconcile(edit self, compared: Both<Number>, texts: Both<Wordin
 }
 
 // The text that was compared, with any cosmetic edits that it has had since.
-fn kept_text(kept: Side, compared: Number) -> Wording {
+fn Paragraph.kept_text(self, language: Language, compared: Number) -> Wording {
+  kept = @side(language)
   number = if kept.has_current_meaning(compared) { kept.current } else { compared }
-  kept.history[number - 1].text
+  kept.history[number - 1].text else fail BadRemoval.kept(language, compared)
 }
 
 fn Paragraph.objection_to_reconciliation(self, compared: Both<Number>) -> Reason? {
@@ -617,4 +709,9 @@ fn Paragraph.objection_to_reconciliation(self, compared: Both<Number>) -> Reason
 
 fn Paragraph.check_exists(self, language: Language, number: Number) {
   if @side(language).revision(number) is none { fail NoSuchRevision { language, number } }
+}
+
+fn Paragraph.check_has_text(self, language: Language, number: Number) {
+  @check_exists(language, number)
+  if @side(language).has_removal_at(number) { fail BadRemoval.named(language, number) }
 }

@@ -266,3 +266,62 @@ test "a reconciliation may name a side whose only revision was set aside" (first
   outcome = paragraph.reconcile(Both { cy: 1, en: 1 }, Both { cy: none, en: none })
   expect outcome == :set_aside(:not_in_conflict)
 }
+
+// The side `first` has a removal as its revision 2, which has been proofread.
+fn gone(first: Language) -> Paragraph {
+  var paragraph = fit(first)
+  expect paragraph.remove(first, 1) == :applied
+  expect paragraph.is_gone() and paragraph.jobs() == [:proofread(first, 2)]
+  expect paragraph.proofread(first, 2) == :applied
+  expect paragraph.is_fit() and paragraph.fit_texts() is none
+  paragraph
+}
+
+test "a draft can be removed without ever being translated" (first: Language) {
+  var paragraph = Paragraph.draft(first, "Oops")
+  expect paragraph.remove(first, 1) == :applied
+  expect paragraph.proofread(first, 2) == :applied
+  expect paragraph.is_gone() and paragraph.is_fit()
+
+  // The translation was already under way.
+  expect paragraph.translate(first, 1, "Wps") == :applied
+  expect paragraph.is_gone() and paragraph.is_fit()
+}
+
+test "a change or a removal in the other language is a conflict with a removal" (first: Language) {
+  var paragraph = gone(first)
+  outcome = if each(true, false) {
+    paragraph.revise(other(first), 1, :meaning, "Mawrth")
+  } else {
+    paragraph.remove(other(first), 1)
+  }
+
+  expect outcome == :applied and not paragraph.is_gone()
+  expect paragraph.jobs() == [:reconcile(Both { cy: 2, en: 2 })]
+}
+
+test "a removal that missed a translation is a conflict, and says so" (first: Language) {
+  var paragraph = translated(first)
+  expect paragraph.revise(first, 1, :meaning, "Tuesday") == :applied
+  expect paragraph.translate(first, 2, "Mawrth") == :applied
+  expect paragraph.remove(other(first), 1) == :overwrote(2)
+  expect paragraph.standing() == :in_conflict and not paragraph.is_gone()
+}
+
+test "a late change overwrites a removal, but a translation or a mended typo can't" (
+  first: Language,
+) {
+  var paragraph = gone(first)
+  expect paragraph.translate(other(first), 1, "Monday") == :set_aside(:would_overwrite)
+  expect paragraph.revise(first, 1, :cosmetic, "Monday.") == :set_aside(:outdated)
+  expect paragraph.is_gone() and paragraph.is_fit()
+  expect paragraph.revise(first, 1, :meaning, "Tuesday") == :overwrote(2)
+  expect paragraph.jobs() == [:proofread(first, 5), :translate(first, 5)]
+}
+
+test "a split copies the other side's removal to its second half" (first: Language) {
+  var paragraph = gone(first)
+  (_, rest) = paragraph.split(other(first), 1, "Un.", "Dau.")
+  expect paragraph.standing() == :in_conflict and rest.standing() == :in_conflict
+  expect rest.side(first).is_removed()
+}

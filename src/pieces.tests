@@ -4,6 +4,7 @@ import ./events { Added, Edited, Event, Moved, Proofread, Reconciled, Split, Tra
 import ./language { Language, other }
 import ./notice { BadName, Notice }
 import ./paragraph { Job }
+import ./side { Wording }
 
 type Action =
   | split(words: u8)
@@ -33,7 +34,7 @@ fn Notice.take_step(edit self, original: Language, step: Step) {
   source = copy @paragraphs[name].side(original)
   match step.action {
     :split(choice) => {
-      words = source.history[source.current - 1].text.words().list()
+      words = written(source.text()).words().list()
       if words.size < 2 { return }
       at = 1 + Int(choice) % (words.size - 1)
       _ = @apply(name, :split(Split {
@@ -58,12 +59,14 @@ fn Notice.take_step(edit self, original: Language, step: Step) {
   }
 }
 
+fn written(text: Wording?) -> Wording { text else panic("these steps remove nothing") }
+
 // One of a side's revisions, with its text.
 fn Notice.pick(self, name: Str, language: Language, choice: u8) -> (Size, Text)? {
   history = @paragraphs[name].side(language).history
   if history.is_empty() { return none }
   index = Int(choice) % history.size
-  (index + 1, history[index].text)
+  (index + 1, written(history[index].text))
 }
 
 fn Notice.do_job(edit self, name: Str, job: Job) {
@@ -71,7 +74,7 @@ fn Notice.do_job(edit self, name: Str, job: Job) {
     :translate(from, revision) => :translated(Translated {
       from,
       revision,
-      text: @paragraphs[name].side(from).history[revision - 1].text,
+      text: written(@paragraphs[name].side(from).history[revision - 1].text),
     })
     :proofread(language, revision) => :proofread(Proofread { language, revision })
     :reconcile(revisions) => :reconciled(Reconciled { revisions })
@@ -111,7 +114,7 @@ test "a change holds back every paragraph that has one of its sentences" (
         text: "changed",
       }))
 
-      expect_held_back(was, now, name, original, start.text)
+      expect_held_back(was, now, name, original, written(start.text))
     }
   }
 }
@@ -128,13 +131,13 @@ test "so does a split into any of those, which makes no paragraph" (
       for into in was.order.filter(each_name => each_name != name) {
         var now = copy was
         event = Event.split(Split { language, revision: index + 1, first: "1", second: "2", into })
-        if not start.text.contains(into) {
+        if not written(start.text).contains(into) {
           expect now.apply(name, event) fails BadName.taken(into)
           continue
         }
 
         _ = now.apply(name, event)
-        expect_held_back(was, now, name, original, start.text)
+        expect_held_back(was, now, name, original, written(start.text))
         expect now.paragraphs[name].standing() == :in_conflict
         expect now.paragraphs[into].side(language).text() == "2"
       }

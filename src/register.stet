@@ -3,7 +3,7 @@ import format { Flat }
 import json { Json }
 import ./events { Event, Name }
 import ./notice { BadName, Notice }
-import ./paragraph { NoSuchRevision, Outcome }
+import ./paragraph { BadRemoval, NoSuchRevision, Outcome }
 import ./rules
 
 pub data Entry { notice: Name, paragraph: Name, event: Flat<Event> }
@@ -18,7 +18,8 @@ pub type Register { pub readonly notices: Map<Name, Notice> = Map() }
 pub fn Register.new() -> Register { Register {} }
 
 // A notice begins with its first paragraph. This fails when `Notice.apply` does.
-pub fn Register.apply(edit self, entry: Entry) -> Outcome fails BadName | NoSuchRevision {
+pub fn Register.apply(edit self, entry: Entry) -> Outcome
+    fails BadName | NoSuchRevision | BadRemoval {
   spec was = (old @notices).get(entry.notice) else Notice.new()
   spec event = entry.event.value
 

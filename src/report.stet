@@ -2,7 +2,7 @@
 import printf { replace_control_chars }
 import ./language { Language, other }
 import ./notice { Notice, Pair }
-import ./paragraph { Job }
+import ./paragraph { Job, Paragraph }
 import ./register { Register }
 import ./side { Number, Origin, Side }
 
@@ -14,7 +14,7 @@ pub fn work(register: Register) -> Text {
 
   for name, notice in register.notices {
     for task in notice.tasks() {
-      (heading, revisions) = describe(task.job)
+      (heading, revisions) = describe(task.job, notice.paragraphs[task.paragraph])
       sections[heading] += "  {replace_control_chars("{name}/{task.paragraph}")}: {revisions}\n"
     }
   }
@@ -32,12 +32,19 @@ const proofreading = "Proofread"
 
 fn direction(from: Language) -> Text { "Translate {from.title} into {other(from).title}" }
 
-fn describe(job: Job) -> (Text, Text) {
+fn describe(job: Job, paragraph: Paragraph) -> (Text, Text) {
   match job {
     :translate(from, source) => (direction(from), label(from, source))
-    :reconcile(numbers) => (reconciling, "{label(:cy, numbers.cy)} and {label(:en, numbers.en)}")
-    :proofread(language, number) => (proofreading, label(language, number))
+    :reconcile(numbers) =>
+      (reconciling, "{marked(paragraph, :cy, numbers.cy)} and {marked(paragraph, :en, numbers.en)}")
+    :proofread(language, number) => (proofreading, marked(paragraph, language, number))
   }
+}
+
+// A revision's label, which says if it's a removal.
+fn marked(paragraph: Paragraph, language: Language, number: Number) -> Text {
+  plain = label(language, number)
+  if paragraph.side(language).has_removal_at(number) { "{plain} (removed)" } else { plain }
 }
 
 // The whole notice in one language, and then in the other.
@@ -77,8 +84,9 @@ fn side_history(language: Language, side: Side) -> Text {
     if revision.is_set_aside { facts.push("set aside") }
     if number == side.current { facts.push("current") }
     if number == side.current and side.is_proofread { facts.push("proofread") }
-    text = printable_line(revision.text.lines().join(" "))
-    lines.add("  {label(language, number)} ({facts.join(", ")}): {text}\n")
+    lines.add("  {label(language, number)} ({facts.join(", ")})")
+    if revision.text is some(text) { lines.add(": {printable_line(text.lines().join(" "))}") }
+    lines.add("\n")
   }
 
   lines
@@ -89,6 +97,7 @@ fn origin(language: Language, how: Origin) -> Text {
     :drafted | :edited(_, 0) => "drafted"
     :edited(:cosmetic, base) => "cosmetic edit of {base}"
     :edited(:meaning, base) => "change of meaning to {base}"
+    :removed(base) => "removal of {base}"
     :first_half(base) => "first half of {base}"
     :second_half => "second half of a split"
     :unsplit => "copied whole from before a split"

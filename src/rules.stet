@@ -26,11 +26,12 @@ pub spec fn keeps_newer_changes(was: Notice, now: Notice, name: Name, event: Eve
     }
 }
 
-// Whether an event reaches this piece. Only a change of meaning or a split reaches any.
+// Whether an event reaches this piece. Only a change of meaning, a removal or a split reaches any.
 pub spec fn reaches(was: Notice, name: Name, event: Event, piece: Name) -> Bool {
   match event {
     :edited(done) =>
       done.change == :meaning and was.pieces(name, done.language, done.revision).has(piece)
+    :removed(done) => was.pieces(name, done.language, done.revision).has(piece)
     :split(split) => was.pieces(name, split.language, split.revision).has(piece)
     else => false
   }
@@ -54,6 +55,7 @@ pub spec fn holds_back_every_piece(was: Notice, now: Notice, name: Name, event: 
       now.paragraphs.get(piece) is some(after)
         and match event {
           :edited(done) => after.has_received(before, done.language, done.text, :unsplit)
+          :removed(done) => after.has_received(before, done.language, none, :unsplit)
           :split(split) => after.has_received(before, split.language, split.second, :second_half)
           else => false
         }
@@ -133,7 +135,8 @@ pub spec fn keeps_conflicts(was: Notice, now: Notice, name: Name, event: Event) 
 }
 
 // An event is accepted if all that it refers to exists, and a new paragraph's name is free. A
-// late split may name a piece instead.
+// late split may name a piece instead. Only a change of meaning, proofreading and a reconciliation
+// may name a removal.
 pub spec fn is_valid(was: Notice, name: Name, event: Event) -> Bool {
   named =
     was.paragraphs.get(name) else return event is :added(added) and is_place(was, added.before)
@@ -141,14 +144,19 @@ pub spec fn is_valid(was: Notice, name: Name, event: Event) -> Bool {
   match event {
     :added(_) => false
     :moved(moved) => is_place(was, moved.before) and moved.before != name
-    :split(split) => has_revision(named, split.language, split.revision)
+    :split(split) => named.has_text(split.language, split.revision)
       and (not was.paragraphs.has(split.into) or reaches(was, name, event, split.into))
-    :edited(done) => has_revision(named, done.language, done.revision)
-      or done.change == :meaning and done.revision == 0
-    :translated(done) => has_revision(named, done.from, done.revision)
+    :edited(done) if done.change == :cosmetic => named.has_text(done.language, done.revision)
+    :edited(done) => has_revision(named, done.language, done.revision) or done.revision == 0
+    :removed(done) => named.has_text(done.language, done.revision)
+    :translated(done) => named.has_text(done.from, done.revision)
     :proofread(done) => has_revision(named, done.language, done.revision)
     :reconciled(done) => every language: Language {
-      has_revision(named, language, done.revisions.at(language))
+      if Both { cy: done.cy, en: done.en }.at(language) is none {
+        named.has_text(language, done.revisions.at(language))
+      } else {
+        has_revision(named, language, done.revisions.at(language))
+      }
     }
   }
 }
@@ -195,6 +203,13 @@ pub spec fn is_handed_on(
   alone = tried_alone(before, event) else return false
   after == alone.paragraph and match event {
     :edited(done) if done.change == :meaning => adds_pieces(
+      alone.outcome,
+      outcome,
+      was.pieces(name, done.language, done.revision),
+      was.paragraphs,
+      done.language,
+    )
+    :removed(done) => adds_pieces(
       alone.outcome,
       outcome,
       was.pieces(name, done.language, done.revision),
@@ -253,6 +268,7 @@ pub fn applied_alone(was: Paragraph, event: Event) -> Applied {
       halves.0
     }
     :edited(done) => paragraph.revise(done.language, done.revision, done.change, done.text)
+    :removed(done) => paragraph.remove(done.language, done.revision)
     :translated(done) => paragraph.translate(done.from, done.revision, done.text)
     :proofread(done) => paragraph.proofread(done.language, done.revision)
     :reconciled(done) => paragraph.reconcile(done.revisions, Both { cy: done.cy, en: done.en })
@@ -276,7 +292,7 @@ pub spec fn is_in_place(was: [Name], now: [Name], name: Name, event: Event) -> B
       and now.without(at) == was.without(from)
     :split(split) if was.has(split.into) => now == was
     :split(split) => now.get(at + 1) == split.into and now.without(at + 1) == was
-    :edited(_) | :translated(_) | :proofread(_) | :reconciled(_) => now == was
+    :edited(_) | :removed(_) | :translated(_) | :proofread(_) | :reconciled(_) => now == was
   }
 }
 

@@ -13,11 +13,20 @@ pub type Mark = cosmetic | meaning
 pub type Origin =
   | drafted
   | edited(mark: Mark, base: Number)
+  | removed(base: Number)
   | first_half(base: Number)
   | second_half
   | unsplit                          // copied whole, to stand beside the other side's second half
   | translated(source: Number)       // a revision of the other side
   | reconciled(counterpart: Number)  // likewise
+
+// The revision that an edit started from. A removal is an edit too, but a split isn't.
+pub fn Origin.edit_base(self) -> Number? {
+  match self {
+    :edited(_, base) | :removed(base) => base
+    :drafted | :first_half(_) | :second_half | :unsplit | :translated(_) | :reconciled(_) => none
+  }
+}
 
 // The changes of meaning that a revision has in it. A translation or a cosmetic edit carries
 // changes along, but isn't one itself.
@@ -27,7 +36,7 @@ pub data Stamp {
 }
 
 pub data Revision {
-  text: Wording,
+  text: Wording?,  // none in a removal
   origin: Origin,
   // The earliest revision that this one comes from by edits alone, which may be itself.
   root: Number,
@@ -78,12 +87,14 @@ pub type Side {
   // An edit has the root of the revision that it started from, and anything else is its own root.
   claim every index, revision in @history {
     1 <= revision.root <= index + 1
-      and if revision.origin is :edited(_, base) and base > 0 {
+      and if revision.origin.edit_base() is some(base) and base > 0 {
         base <= index and revision.root == @history[base - 1].root
       } else {
         revision.root == index + 1
       }
   }
+
+pub fn Revision.is_removal(self) -> Bool { @text is none }
 
 pub spec fn Revision.is_cosmetic(self) -> Bool { @origin is :edited(:cosmetic, _) }
 
@@ -103,6 +114,12 @@ pub fn Side.text(self) -> read Wording? {
   @revision(@current)?.text
 }
 
+pub fn Side.has_removal_at(self, number: Number) -> Bool {
+  @revision(number) is some(revision) and revision.is_removal()
+}
+
+pub fn Side.is_removed(self) -> Bool { @has_removal_at(@current) }
+
 pub fn Side.stamp_at(self, number: Number) -> Stamp { @revision(number)?.stamp else Stamp {} }
 
 pub fn Side.stamp(self) -> Stamp { @stamp_at(@current) }
@@ -111,7 +128,7 @@ pub fn Side.next_number(self) -> Number { @history.size + 1 }
 
 // The root of the next revision, if it has this origin.
 fn Side.next_root(self, origin: Origin) -> Number {
-  if origin is :edited(_, base) and @revision(base) is some(start) {
+  if origin.edit_base() is some(base) and @revision(base) is some(start) {
     start.root
   } else {
     @next_number()
@@ -133,7 +150,13 @@ pub fn Side.has_current_meaning(self, number: Number) -> Bool {
 }
 
 // Whether the history has gained one revision since `was`, with this text and origin.
-pub spec fn Side.has_added(self, was: Side, text: Str, origin: Origin, is_set_aside: Bool) -> Bool {
+pub spec fn Side.has_added(
+  self,
+  was: Side,
+  text: Wording?,
+  origin: Origin,
+  is_set_aside: Bool,
+) -> Bool {
   @history.size == was.history.size + 1
     and was.history.is_prefix_of(@history)
     and @history.last() is some(added)
@@ -142,9 +165,9 @@ pub spec fn Side.has_added(self, was: Side, text: Str, origin: Origin, is_set_as
     and added.is_set_aside == is_set_aside
 }
 
-pub fn Side.rewrite(edit self, take text: Wording, origin: Origin, stamp: Stamp) {
+pub fn Side.rewrite(edit self, take text: Wording?, origin: Origin, stamp: Stamp) {
   proved require origin is not :edited(:cosmetic, _)
-  proved require if origin is :edited(_, base) { base <= @history.size }
+  proved require if origin.edit_base() is some(base) { base <= @history.size }
   proved require stamp.own
     == if origin is :translated(_) { @stamp().own } else { @history.size + 1 }
 
@@ -163,7 +186,7 @@ pub fn Side.touch_up(edit self, take text: Wording, base: Number) {
 }
 
 pub fn Side.set_aside(edit self, take text: Wording, origin: Origin, stamp: Stamp) {
-  proved require if origin is :edited(_, base) { base <= @history.size }
+  proved require if origin.edit_base() is some(base) { base <= @history.size }
 
   @history.push(Revision { text, origin, root: @next_root(origin), stamp, is_set_aside: true })
 }
