@@ -1,16 +1,16 @@
 // Compares a Notice with a slow model, on generated logs. The model has no stamps. Each revision
 // holds the set of changes that its text has in it, and two texts match if their sets are equal.
-import ./events { Added, Edited, Event, Moved, Proofread, Reconciled, Split, Translated }
+import ./events { Added, Edited, Event, Moved, Proofread, Reconciled, Removed, Split, Translated }
 import ./language { Both, Language, other }
 import ./notice { BadName, Notice, Passage, Task }
-import ./paragraph { Job, Outcome, Piece, Reason }
+import ./paragraph { BadRemoval, Job, Outcome, Piece, Reason }
 import ./report
 import ./side { Mark }
 import ./symmetry { mirrored, swapped }
 
 // Each text in a generated log is unique, so it also names the change that it makes.
 data Version {
-  text: Text,
+  text: Text?,  // none in a removal
   story: Text,  // how the history describes it
   changes: Set<Text> = Set(),
   family: Text = "",
@@ -42,6 +42,8 @@ fn Column.version(self, number: Size) -> Version {
 }
 
 fn Column.now(self) -> Version { @version(@current) }
+
+fn Column.published(self) -> Text { @now().text else panic("a removal is never published") }
 
 fn Column.is_live(self, number: Size) -> Bool {
   @current > 0 and @version(number).family == @now().family
@@ -79,6 +81,13 @@ fn Column.change(edit self, base: Size, text: Str, story: Str) -> Outcome {
   outcome
 }
 
+// A change whose text, if it has one, isn't unique.
+fn Column.change_as(edit self, id: Str, base: Size, text: Text?, story: Str) -> Outcome {
+  outcome = @change(base, id, story)
+  @versions[@current - 1].text = text
+  outcome
+}
+
 fn Column.revise(edit self, done: Edited) -> Outcome {
   if done.change == :meaning {
     story = if done.revision == 0 { "drafted" } else { "change of meaning to {done.revision}" }
@@ -98,6 +107,10 @@ fn Row.lacks(self, language: Language) -> Bool {
 }
 
 fn Row.is_in_conflict(self) -> Bool { @lacks(:cy) and @lacks(:en) }
+
+fn Row.is_gone(self) -> Bool {
+  Language.all.any(language => not @lacks(language) and @columns.at(language).now().text is none)
+}
 
 fn Row.translate(edit self, done: Translated) -> Outcome {
   source = @columns.at(done.from).version(done.revision).changes
@@ -154,6 +167,23 @@ fn Model.newest(self, name: Str, language: Language) -> Size {
   @rows[@at(name)].columns.at(language).versions.size
 }
 
+fn Model.is_removal(self, name: Str, language: Language, number: Size) -> Bool {
+  @rows[@at(name)].columns.at(language).version(number).text is none
+}
+
+// Whether the event names a removal where it mayn't.
+fn Model.misuses_removal(self, name: Str, event: Event) -> Bool {
+  match event {
+    :added(_) | :moved(_) | :proofread(_) => false
+    :edited(done) => done.change == :cosmetic and @is_removal(name, done.language, done.revision)
+    :removed(done) => @is_removal(name, done.language, done.revision)
+    :split(done) => @is_removal(name, done.language, done.revision)
+    :translated(done) => @is_removal(name, done.from, done.revision)
+    :reconciled(done) => done.cy is none and @is_removal(name, :cy, done.revisions.cy)
+      or done.en is none and @is_removal(name, :en, done.revisions.en)
+  }
+}
+
 fn Parting.is_whole(self, name: Str, language: Language, number: Size) -> Bool {
   @row == name and @language != language and @whole.has(number)
 }
@@ -166,15 +196,18 @@ fn Model.pieces(self, name: Str, language: Language, number: Size) -> List<Text>
   @partings.map(parting => parting.pieces[0]).filter(piece => reached.has(piece))
 }
 
+fn Model.follow_edit(edit self, name: Str, language: Language, base: Size) {
+  number = @newest(name, language) + 1
+  for edit parting in @partings {
+    if parting.is_whole(name, language, base) { parting.whole.add(number) }
+  }
+}
+
 // Notes what an event that's about to be applied does to the splits.
 fn Model.follow_splits(edit self, name: Str, event: Event) {
   match event {
-    :edited(done) => {
-      number = @newest(name, done.language) + 1
-      for edit parting in @partings {
-        if parting.is_whole(name, done.language, done.revision) { parting.whole.add(number) }
-      }
-    }
+    :edited(done) => @follow_edit(name, done.language, done.revision)
+    :removed(done) => @follow_edit(name, done.language, done.revision)
     :translated(done) => {
       number = @newest(name, other(done.from)) + 1
       for edit parting in @partings {
@@ -201,21 +234,20 @@ fn Model.follow_splits(edit self, name: Str, event: Event) {
         pieces: [split.into],
       })
     }
-    :added(_) | :removed(_) | :moved(_) | :proofread(_) | :reconciled(_) => {}
+    :added(_) | :moved(_) | :proofread(_) | :reconciled(_) => {}
   }
 }
 
 // A text from another row is a change of its own, which has seen nothing here.
-fn Column.copy_in(edit self, text: Str, story: Str, id: Str) {
-  _ = @change(0, id, story)
-  @versions[@current - 1].text = text
+fn Column.copy_in(edit self, text: Text?, story: Str, id: Str) {
+  _ = @change_as(id, 0, text, story)
 }
 
 fn Model.copy_to(
   edit self,
   names: [Text],
   language: Language,
-  text: Str,
+  text: Text?,
   story: Str,
   id: Str,
 ) -> List<Piece> {
@@ -274,7 +306,12 @@ fn Model.apply(edit self, name: Str, event: Event, id: Str) -> Outcome {
       if not pieces.has(split.into) { @rows.insert(at + 1, row) }
       of_first_half
     }
-    :removed(_) => panic("no generated log has a removal yet")
+    :removed(done) => {
+      pieces = @pieces(name, done.language, done.revision)
+      reached = @copy_to(pieces, done.language, none, copied_whole, id)
+      @rows[at].columns.at(done.language)
+        .change_as(id, done.revision, none, "removal of {done.revision}")
+    }
     :translated(done) => @rows[at].translate(done)
     :proofread(done) => {
       column = @rows[at].columns.at(done.language)
@@ -289,9 +326,9 @@ fn Model.apply(edit self, name: Str, event: Event, id: Str) -> Outcome {
   }
 
   if @tasks().is_empty() {
-    @pair = @rows.map(row => Passage {
+    @pair = @rows.filter(row => not row.is_gone()).map(row => Passage {
       paragraph: row.name,
-      texts: Both { cy: row.columns.cy.now().text, en: row.columns.en.now().text },
+      texts: Both { cy: row.columns.cy.published(), en: row.columns.en.published() },
     })
   }
 
@@ -306,7 +343,9 @@ fn Model.tasks(self) -> List<Task> {
       column = row.columns.at(language)
       if row.lacks(language) { continue }
       if not @proofread.has(column.now().family) { jobs.push(:proofread(language, column.current)) }
-      if row.lacks(other(language)) { jobs.push(:translate(language, column.current)) }
+      if row.lacks(other(language)) and not row.is_gone() {
+        jobs.push(:translate(language, column.current))
+      }
     }
 
     if row.is_in_conflict() {
@@ -326,7 +365,8 @@ fn Model.history(self) -> Text {
       state = if @proofread.has(column.now().family) { ", current, proofread" } else { ", current" }
       for index, version in column.versions {
         facts = version.story + if index + 1 == column.current { state } else { "" }
-        lines.add("  {language.title} {index + 1} ({facts}): {version.text}\n")
+        ending = if version.text is some(text) { ": {text}" } else { "" }
+        lines.add("  {language.title} {index + 1} ({facts}){ending}\n")
       }
     }
   }
@@ -341,6 +381,7 @@ type Action =
   | add(Language, before: u8)
   | move(before: u8)
   | revise(Language, Age, Mark)
+  | remove(Language, Age)
   | split(Language, Age)
   | split_into(Language, Age, existing: u8)
   | translate(Language, Age)
@@ -360,6 +401,13 @@ type Trial {
 }
 
 fn Trial.log(edit self, name: Str, event: Event) {
+  if @model.misuses_removal(name, event) {
+    was = copy @notice
+    expect @notice.apply(name, event) fails BadRemoval(_)
+    expect @notice == was
+    return
+  }
+
   outcome = @model.apply(name, event, "#{@count}")
   expect @notice.apply(name, event) == outcome
   expect @mirror.apply(name, mirrored(event)) == outcome
@@ -384,7 +432,11 @@ fn Trial.do_task(edit self, task: Task) {
   @log(task.paragraph, match task.job {
     :translate(from, revision) => :translated(Translated { from, revision, text: "t{@count}" })
     :proofread(language, revision) => :proofread(Proofread { language, revision })
-    :reconcile(revisions) => :reconciled(Reconciled { revisions })
+    :reconcile(revisions) => :reconciled(Reconciled {
+      revisions,
+      cy: if @model.is_removal(task.paragraph, :cy, revisions.cy) { "t{@count}cy" } else { none },
+      en: if @model.is_removal(task.paragraph, :en, revisions.en) { "t{@count}en" } else { none },
+    })
   })
 }
 
@@ -413,6 +465,8 @@ fn Trial.take_step(edit self, step: Step) {
 
       :edited(Edited { language, revision, change, text })
     }
+    :remove(language, age) =>
+      :removed(Removed { language, revision: row.written(language, age) else return })
     :split(language, age) => {
       revision = row.written(language, age) else return
       :split(Split { language, revision, first: text, second: "{text}b", into: "p{@count}" })
@@ -515,6 +569,20 @@ test "so does every log of three steps on the two halves of a split" {
   }
 
   explore(trial, steps, 3)
+}
+
+test "so does every log of four steps that may remove a paragraph or bring it back" {
+  set_time_limit(120s)
+  var actions: List<Action> = [:reconcile(Both { cy: 0, en: 0 }, Both { cy: false, en: false })]
+  for language in Language.all {
+    actions.extend([:remove(language, 0), :remove(language, 1), :revise(language, 0, :meaning)])
+    actions.extend([:translate(language, 1), :proofread(language, 0)])
+  }
+
+  var trial = Trial {}
+  trial.log("start", :added(Added { language: :en, text: "draft" }))
+  trial.take_step(Step { paragraph: 0, action: :translate(:en, 0) })
+  explore(trial, actions.map(action => Step { paragraph: 0, action }), 4)
 }
 
 fn explore(trial: Trial, steps: [Step], depth: Int) {

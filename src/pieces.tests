@@ -1,6 +1,6 @@
 // Checks late work on a split paragraph by what the texts say, without the rule for what's whole or
 // a piece. Each word stands for a sentence, and is spelled alike in both languages.
-import ./events { Added, Edited, Event, Moved, Proofread, Reconciled, Split, Translated }
+import ./events { Added, Edited, Event, Moved, Proofread, Reconciled, Removed, Split, Translated }
 import ./language { Language, other }
 import ./notice { BadName, Notice }
 import ./paragraph { Job }
@@ -98,7 +98,7 @@ fn expect_held_back(was: Notice, now: Notice, named: Str, original: Language, se
   }
 }
 
-test "a change holds back every paragraph that has one of its sentences" (
+test "a change or a removal holds back every paragraph that has one of its sentences" (
   original: Language,
   steps: List<Step>,
 ) {
@@ -106,15 +106,12 @@ test "a change holds back every paragraph that has one of its sentences" (
   language = other(original)
   for name in was.order {
     for index, start in was.paragraphs[name].side(language).history {
-      var now = copy was
-      _ = now.apply(name, :edited(Edited {
-        language,
-        revision: index + 1,
-        change: :meaning,
-        text: "changed",
-      }))
-
-      expect_held_back(was, now, name, original, written(start.text))
+      change = Edited { language, revision: index + 1, change: :meaning, text: "changed" }
+      for event in [Event.edited(change), :removed(Removed { language, revision: index + 1 })] {
+        var now = copy was
+        _ = now.apply(name, event)
+        expect_held_back(was, now, name, original, written(start.text))
+      }
     }
   }
 }
