@@ -33,5 +33,10 @@ pub data Split { language: Language, revision: Number, first: Wording, second: W
 pub data Translated { from: Language, revision: Number, text: Wording }
 pub data Proofread { language: Language, revision: Number }
 
-// A side with no text keeps the one that it has.
-pub data Reconciled { revisions: Both<Number>, cy: Wording? = none, en: Wording? = none }
+// A side with no text keeps the one that it has. With `remove`, both get a removal instead.
+pub data Reconciled {
+  revisions: Both<Number>,
+  cy: Wording? = none,
+  en: Wording? = none,
+  remove: Bool = false,
+}

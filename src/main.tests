@@ -621,7 +621,7 @@ test "removing a whole revision copies the removal to each piece" with scenarios
   })
 }
 
-test "it's a mistake to need the text of a removal, or to remove the blank page" with scenarios {
+test "a removal has no text, and the blank page can't be removed" with scenarios {
   no_text = "English revision 2 is a removal, so it has no text to work on"
   (fields, message) = each(
     (`"removed","language":"en","revision":2`, no_text),
@@ -632,11 +632,26 @@ test "it's a mistake to need the text of a removal, or to remove the blank page"
       `"reconciled","revisions":{"cy":1,"en":2},"cy":"Dim"`,
       "English revision 2 is a removal, so it has no text to keep",
     ),
+    (
+      `"reconciled","revisions":{"cy":1,"en":2},"remove":true,"cy":"Dim"`,
+      "a reconciliation can't both remove the paragraph and give it a text",
+    ),
     (`"removed","language":"cy","revision":0`, "the paragraph has no Welsh revision 0"),
   )
 
   with_tool(() => {
     expect run_command("work", input: without_time() + bins("time", fields))
       == CommandResult { exit_code: 1, stderr: "instep: line 11: {message}\n" }
+  })
+}
+
+test "two removals are a conflict, until a reconciliation agrees to remove" with scenarios {
+  disputed = without_time() + bins("time", `"removed","language":"cy","revision":1`)
+  agreed = disputed + bins("time", `"reconciled","revisions":{"cy":2,"en":2},"remove":true`)
+  with_tool(() => {
+    expect run_command("work", input: disputed).stdout
+      == "Reconcile\n  bins/time: Welsh 2 (removed) and English 2 (removed)\n"
+    expect run_command("work", input: agreed).stdout
+      == "Proofread\n  bins/time: Welsh 3 (removed)\n  bins/time: English 3 (removed)\n"
   })
 }

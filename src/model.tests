@@ -143,7 +143,8 @@ fn Row.reconcile(edit self, done: Reconciled, id: Str) -> Outcome {
     compared = done.revisions.at(language)
     kept = if column.is_live(compared) { column.now() } else { column.version(compared) }
     story = "reconciled with {other(language).title} {done.revisions.at(other(language))}"
-    text = Both { cy: done.cy, en: done.en }.at(language) else kept.text
+    given = Both { cy: done.cy, en: done.en }.at(language)
+    text: Text? = if done.remove { none } else { given else kept.text }
     if settles {
       column.own_changes.add("{id} {language}")
       column.put(Version { text, story, changes, family: "{id} {language}" })
@@ -171,7 +172,7 @@ fn Model.is_removal(self, name: Str, language: Language, number: Size) -> Bool {
   @rows[@at(name)].columns.at(language).version(number).text is none
 }
 
-// Whether the event names a removal where it mayn't.
+// Whether the event names a removal where it mayn't, or gives one a text.
 fn Model.misuses_removal(self, name: Str, event: Event) -> Bool {
   match event {
     :added(_) | :moved(_) | :proofread(_) => false
@@ -179,6 +180,7 @@ fn Model.misuses_removal(self, name: Str, event: Event) -> Bool {
     :removed(done) => @is_removal(name, done.language, done.revision)
     :split(done) => @is_removal(name, done.language, done.revision)
     :translated(done) => @is_removal(name, done.from, done.revision)
+    :reconciled(done) if done.remove => done.cy is not none or done.en is not none
     :reconciled(done) => done.cy is none and @is_removal(name, :cy, done.revisions.cy)
       or done.en is none and @is_removal(name, :en, done.revisions.en)
   }
@@ -387,6 +389,7 @@ type Action =
   | translate(Language, Age)
   | proofread(Language, Age)
   | reconcile(Both<Age>, keeps: Both<Bool>)
+  | agree_to_remove(Both<Age>, has_text: Language?)
   | do_a_task
   | catch_up  // Random work alone would seldom make a notice fit.
 
@@ -489,12 +492,15 @@ fn Trial.take_step(edit self, step: Step) {
     :proofread(language, age) =>
       :proofread(Proofread { language, revision: row.written(language, age) else return })
     :reconcile(ages, keeps) => :reconciled(Reconciled {
-      revisions: Both {
-        cy: row.written(:cy, ages.cy) else return,
-        en: row.written(:en, ages.en) else return,
-      },
+      revisions: row.both_written(ages) else return,
       cy: if keeps.cy { none } else { "{text}cy" },
       en: if keeps.en { none } else { "{text}en" },
+    })
+    :agree_to_remove(ages, has_text) => :reconciled(Reconciled {
+      revisions: row.both_written(ages) else return,
+      cy: if has_text == :cy { text } else { none },
+      en: if has_text == :en { text } else { none },
+      remove: true,
     })
     :do_a_task => return @do_task(@notice.tasks().last() else return)
     :catch_up => return @catch_up()
@@ -514,6 +520,10 @@ fn Row.aged(self, language: Language, age: Age) -> Size {
 // None if the side has no revisions yet.
 fn Row.written(self, language: Language, age: Age) -> Size? {
   if @columns.at(language).versions.is_empty() { none } else { max(@aged(language, age), 1) }
+}
+
+fn Row.both_written(self, ages: Both<Age>) -> Both<Size>? {
+  Both { cy: try @written(:cy, ages.cy), en: try @written(:en, ages.en) }
 }
 
 fn run_trial(first: Language, steps: [Step]) {
@@ -573,7 +583,10 @@ test "so does every log of three steps on the two halves of a split" {
 
 test "so does every log of four steps that may remove a paragraph or bring it back" {
   set_time_limit(120s)
-  var actions: List<Action> = [:reconcile(Both { cy: 0, en: 0 }, Both { cy: false, en: false })]
+  var actions: List<Action> = [
+    :reconcile(Both { cy: 0, en: 0 }, Both { cy: false, en: false }),
+    :agree_to_remove(Both { cy: 0, en: 0 }, none),
+  ]
   for language in Language.all {
     actions.extend([:remove(language, 0), :remove(language, 1), :revise(language, 0, :meaning)])
     actions.extend([:translate(language, 1), :proofread(language, 0)])

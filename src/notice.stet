@@ -137,7 +137,7 @@ fn Notice.change(edit self, name: Name, event: Event) -> Outcome {
     :translated(done) => @paragraph(name).translate(done.from, done.revision, done.text)
     :proofread(done) => @paragraph(name).proofread(done.language, done.revision)
     :reconciled(done) =>
-      @paragraph(name).reconcile(done.revisions, Both { cy: done.cy, en: done.en })
+      @paragraph(name).reconcile(done.revisions, Both { cy: done.cy, en: done.en }, done.remove)
   }
 
   proof if event is :translated(_) | :proofread(_) | :reconciled(_) {

@@ -40,6 +40,7 @@ pub NoSuchRevision is Shown {
 pub type BadRemoval =
   | named(Language, Number)  // by work that needs a text to start from
   | kept(Language, Number)   // by a reconciliation that gives that side no text
+  | with_text                // a reconciliation that removes the paragraph, and gives a text too
 
 pub BadRemoval is Shown {
   fn text(self) -> Text {
@@ -48,6 +49,7 @@ pub BadRemoval is Shown {
         "{language.title} revision {number} is a removal, so it has no text to work on"
       :kept(language, number) =>
         "{language.title} revision {number} is a removal, so it has no text to keep"
+      :with_text => "a reconciliation can't both remove the paragraph and give it a text"
     }
   }
 }
@@ -625,12 +627,21 @@ pub fn Paragraph.proofread(edit self, language: Language, number: Number) -> Out
 }
 
 // Records that someone compared these two revisions, and agreed a text for each language. Where
-// there's no text, the current one stays. Either way, each side gets a new revision.
-pub fn Paragraph.reconcile(edit self, compared: Both<Number>, texts: Both<Wording?>) -> Outcome
-    fails NoSuchRevision | BadRemoval {
+// there's no text, the current one stays. With `removes`, they agreed on a removal instead. Either
+// way, each side gets a new revision.
+pub fn Paragraph.reconcile(
+  edit self,
+  compared: Both<Number>,
+  texts: Both<Wording?>,
+  removes: Bool = false,
+) -> Outcome fails NoSuchRevision | BadRemoval {
   claim succeeds == every language: Language {
     1 <= compared.at(language) <= (old self).side(language).history.size
-      and (texts.at(language) is not none or (old self).has_text(language, compared.at(language)))
+      and if texts.at(language) is none {
+        removes or (old self).has_text(language, compared.at(language))
+      } else {
+        not removes
+      }
   }
 
   claim if fails { self == old self }
@@ -660,10 +671,15 @@ pub fn Paragraph.reconcile(edit self, compared: Both<Number>, texts: Both<Wordin
       was = (old self).side(language)
       named = compared.at(language)
       kept = if was.has_current_meaning(named) { was.current } else { named }
-      text = texts.at(language) else was.history[kept - 1].text
+      text = if removes { none } else { texts.at(language) else was.history[kept - 1].text }
       origin = Origin.reconciled(compared.at(other(language)))
       @side(language).has_added(was, text, origin, result != :applied)
     }
+  }
+
+  // One that takes effect leaves the paragraph gone just when it says so.
+  claim if succeeds and result == :applied {
+    every language: Language { @side(language).is_removed() == removes }
   }
 
   // One that's set aside agrees nothing, so each side has just the changes that it had before.
@@ -677,8 +693,10 @@ pub fn Paragraph.reconcile(edit self, compared: Both<Number>, texts: Both<Wordin
   @check_exists(:cy, compared.cy)
   @check_exists(:en, compared.en)
 
-  welsh = texts.cy else @kept_text(:cy, compared.cy)
-  english = texts.en else @kept_text(:en, compared.en)
+  if removes and (texts.cy is not none or texts.en is not none) { fail BadRemoval.with_text }
+
+  welsh: Wording? = if removes { none } else { texts.cy else @kept_text(:cy, compared.cy) }
+  english: Wording? = if removes { none } else { texts.en else @kept_text(:en, compared.en) }
   if @objection_to_reconciliation(compared) is some(reason) {
     @sides.cy.set_aside(welsh, :reconciled(compared.en), @sides.cy.stamp_at(compared.cy))
     @sides.en.set_aside(english, :reconciled(compared.cy), @sides.en.stamp_at(compared.en))

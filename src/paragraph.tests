@@ -325,3 +325,25 @@ test "a split copies the other side's removal to its second half" (first: Langua
   expect paragraph.standing() == :in_conflict and rest.standing() == :in_conflict
   expect rest.side(first).is_removed()
 }
+
+test "a reconciliation may remove both sides, and each is then proofread" (first: Language) {
+  var paragraph = conflicted(first)
+  expect paragraph.reconcile(Both { cy: 2, en: 2 }, Both { cy: none, en: none }, removes: true)
+    == :applied
+  expect paragraph.is_gone() and paragraph.jobs() == [:proofread(:cy, 3), :proofread(:en, 3)]
+  expect paragraph.proofread(first, 3) == :applied
+  expect not paragraph.is_fit()
+
+  // The removal on the side that's behind no longer counts.
+  expect paragraph.revise(first, 3, :meaning, "Sunday") == :applied
+  expect not paragraph.is_gone()
+    and paragraph.jobs() == [:proofread(first, 4), :translate(first, 4)]
+}
+
+test "a reconciliation that missed a change removes nothing" (first: Language, changed: Language) {
+  var paragraph = conflicted(first)
+  expect paragraph.revise(changed, 2, :meaning, "Sunday") == :applied
+  outcome = paragraph.reconcile(Both { cy: 2, en: 2 }, Both { cy: none, en: none }, removes: true)
+  expect outcome == :set_aside(:outdated) and not paragraph.is_gone()
+  expect paragraph.side(changed).text() == "Sunday"
+}

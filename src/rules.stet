@@ -136,7 +136,7 @@ pub spec fn keeps_conflicts(was: Notice, now: Notice, name: Name, event: Event) 
 
 // An event is accepted if all that it refers to exists, and a new paragraph's name is free. A
 // late split may name a piece instead. Only a change of meaning, proofreading and a reconciliation
-// may name a removal.
+// may name a removal. A reconciliation either removes the paragraph, or leaves each side a text.
 pub spec fn is_valid(was: Notice, name: Name, event: Event) -> Bool {
   named =
     was.paragraphs.get(name) else return event is :added(added) and is_place(was, added.before)
@@ -152,11 +152,12 @@ pub spec fn is_valid(was: Notice, name: Name, event: Event) -> Bool {
     :translated(done) => named.has_text(done.from, done.revision)
     :proofread(done) => has_revision(named, done.language, done.revision)
     :reconciled(done) => every language: Language {
-      if Both { cy: done.cy, en: done.en }.at(language) is none {
-        named.has_text(language, done.revisions.at(language))
-      } else {
-        has_revision(named, language, done.revisions.at(language))
-      }
+      has_revision(named, language, done.revisions.at(language))
+        and if Both { cy: done.cy, en: done.en }.at(language) is none {
+          done.remove or named.has_text(language, done.revisions.at(language))
+        } else {
+          not done.remove
+        }
     }
   }
 }
@@ -271,7 +272,8 @@ pub fn applied_alone(was: Paragraph, event: Event) -> Applied {
     :removed(done) => paragraph.remove(done.language, done.revision)
     :translated(done) => paragraph.translate(done.from, done.revision, done.text)
     :proofread(done) => paragraph.proofread(done.language, done.revision)
-    :reconciled(done) => paragraph.reconcile(done.revisions, Both { cy: done.cy, en: done.en })
+    :reconciled(done) =>
+      paragraph.reconcile(done.revisions, Both { cy: done.cy, en: done.en }, done.remove)
   }
 
   Applied { outcome, paragraph, second_half }

@@ -185,7 +185,7 @@ pub fn Side.touch_up(edit self, take text: Wording, base: Number) {
   @current = @history.size
 }
 
-pub fn Side.set_aside(edit self, take text: Wording, origin: Origin, stamp: Stamp) {
+pub fn Side.set_aside(edit self, take text: Wording?, origin: Origin, stamp: Stamp) {
   proved require if origin.edit_base() is some(base) { base <= @history.size }
 
   @history.push(Revision { text, origin, root: @next_root(origin), stamp, is_set_aside: true })

@@ -47,7 +47,7 @@ pub fn mirrored(event: Event) -> Event {
     :translated(e) => :translated(Translated { ..e, from: other(e.from) })
     :proofread(e) => :proofread(Proofread { ..e, language: other(e.language) })
     :reconciled(e) =>
-      :reconciled(Reconciled { revisions: swapped(e.revisions), cy: e.en, en: e.cy })
+      :reconciled(Reconciled { ..e, revisions: swapped(e.revisions), cy: e.en, en: e.cy })
   }
 }
 
