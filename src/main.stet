@@ -35,6 +35,7 @@ table Trouble    | exit_code: u8 {
   output_lost    | 3
   no_such_notice | 2
   nothing_fit    | 4
+  withdrawn      | 4
 }
 
 data Failure { trouble: Trouble, message: Text }
@@ -102,6 +103,10 @@ fn find(register: Register, name: Name) -> Notice {
 }
 
 fn publish(chosen: Notice, as_json: Bool) -> Text {
+  if chosen.is_withdrawn() {
+    fail Failure { trouble: :withdrawn, message: "the notice has been withdrawn" }
+  }
+
   pair = chosen.publishable
     else fail Failure { trouble: :nothing_fit, message: "no pair has been fit to publish yet" }
 

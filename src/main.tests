@@ -655,3 +655,20 @@ test "two removals are a conflict, until a reconciliation agrees to remove" with
       == "Proofread\n  bins/time: Welsh 3 (removed)\n  bins/time: English 3 (removed)\n"
   })
 }
+
+test "a notice is withdrawn until it's next fit with a paragraph in it" with scenarios {
+  removed = without_time() + bins("day", `"removed","language":"cy","revision":1`)
+  withdrawn = removed + bins("day", `"proofread","language":"cy","revision":2`)
+  begun = withdrawn + bins("new", `"added","language":"en","text":"Bins go on Friday."`)
+  finished = begun
+    + bins("new", `"translated","from":"en","revision":1,"text":"Dydd Gwener."`)
+    + proofread_both("new", 1)
+
+  with_tool(() => {
+    expect run_command("publish bins", input: removed).stdout.ends_with("Bins go on Monday.\n")
+    expect run_command(each("publish bins", "publish bins --json"), input: each(withdrawn, begun))
+      == CommandResult { exit_code: 4, stderr: "instep: the notice has been withdrawn\n" }
+    expect run_command("publish bins", input: finished)
+      == CommandResult { stdout: "[Welsh]\nDydd Gwener.\n\n[English]\nBins go on Friday.\n" }
+  })
+}

@@ -31,7 +31,8 @@ pub type Notice {
   pub readonly order: List<Name> = [],
   pub readonly paragraphs: Map<Name, Paragraph> = Map(),
   pub readonly cuts: List<Cut> = [],  // each split that made a paragraph, oldest first
-  // The latest pair that was fit to publish. Unless `is_fit`, the notice has changed since.
+  // The latest pair that was fit to publish. Unless `is_fit`, the notice has changed since. It's
+  // empty while the notice is withdrawn.
   pub readonly publishable: Pair? = none,
 }
   // The order has each paragraph once.
@@ -74,6 +75,9 @@ pub fn Notice.apply(edit self, name: Name, event: Event) -> Outcome
   }
 
   claim if not @is_fit() { @publishable == old @publishable }
+  claim if succeeds and @is_fit() {
+    @is_withdrawn() == every listed in @order { @paragraphs[listed].is_gone() }
+  }
 
   claim rules.leaves_the_rest(old self, self, name, event)
   claim if (old @paragraphs).get(name) is some(was) and was.standing() == :in_conflict {
@@ -104,6 +108,9 @@ pub fn Notice.is_fit(self) -> Bool {
 
   not @paragraphs.is_empty() and @paragraphs.all((_, paragraph) => paragraph.is_fit())
 }
+
+// Whether every paragraph was gone the last time that the notice was fit.
+pub fn Notice.is_withdrawn(self) -> Bool { @publishable is some(pair) and pair.is_empty() }
 
 // The work that's outstanding, in the order of the paragraphs.
 pub fn Notice.tasks(self) -> List<Task> {
