@@ -30,6 +30,7 @@ pub type Added = events.Added
 pub type Edited = events.Edited
 pub type Removed = events.Removed
 pub type Split = events.Split
+pub type Merged = events.Merged
 pub type Moved = events.Moved
 pub type Translated = events.Translated
 pub type Proofread = events.Proofread
@@ -39,6 +40,7 @@ pub type Outcome = paragraph.Outcome
 pub type Piece = paragraph.Piece
 pub type Reason = paragraph.Reason
 pub type BadName = notice.BadName
+pub type BadMerge = notice.BadMerge
 pub type NoSuchRevision = paragraph.NoSuchRevision
 pub type BadRemoval = paragraph.BadRemoval
 

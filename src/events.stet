@@ -12,6 +12,7 @@ pub type Event =
   | edited(Edited)
   | removed(Removed)
   | split(Split)
+  | merged(Merged)
   | moved(Moved)
   | translated(Translated)
   | proofread(Proofread)
@@ -29,6 +30,15 @@ pub data Removed { language: Language, revision: Number }
 // The second half becomes the paragraph `into`, which follows the first. If the other language has
 // split this text already, `into` may name one of its pieces instead.
 pub data Split { language: Language, revision: Number, first: Wording, second: Wording, into: Name }
+
+// Removes a revision of the paragraph `absorbs`, and then changes the meaning of this one.
+pub data Merged {
+  language: Language,
+  revision: Number,
+  text: Wording,
+  absorbs: Name,
+  absorbs_revision: Number,
+}
 
 pub data Translated { from: Language, revision: Number, text: Wording }
 pub data Proofread { language: Language, revision: Number }

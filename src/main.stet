@@ -4,7 +4,7 @@ import io
 import json { Json }
 import system
 import ./events { Name }
-import ./notice { BadName, Notice, Pair }
+import ./notice { BadMerge, BadName, Notice, Pair }
 import ./paragraph { BadRemoval, NoSuchRevision, Outcome, Piece }
 import ./register { Register, parse_entry }
 import ./report
@@ -55,6 +55,7 @@ fn replay(log: cli.File?) -> Register {
       BadName(bad) => "{bad}"
       NoSuchRevision(missing) => "{missing}"
       BadRemoval(bad) => "{bad}"
+      BadMerge(bad) => "{bad}"
     }
 
     fail Failure { trouble: :bad_entry, message: "line {line_number}: {mistake}" }
@@ -63,26 +64,39 @@ fn replay(log: cli.File?) -> Register {
   register
 }
 
-fn warnings(outcome: Outcome) -> List<Text> {
-  claim result.size == match outcome {
-    :applied => 0
-    :overwrote(_) | :set_aside(_) => 1
-    :reached(pieces, lost) => pieces.size + if lost is none { 0 } else { 1 }
-  }
+// `absorbed` names the paragraph that the outcome is about, if that isn't the entry's own.
+fn warnings(outcome: Outcome, absorbed: Name? = none) -> List<Text> {
+  claim result.size == warning_count(outcome)
 
   match outcome {
     :applied => []
-    :overwrote(number) => [overwrite_warning(number)]
+    :overwrote(number) => [overwrite_warning(number, absorbed)]
     :set_aside(reason) => ["set aside, since {reason.message}"]
     :reached(pieces, lost) => {
-      own: List<Text> = if lost is some(number) { [overwrite_warning(number)] } else { [] }
+      own: List<Text> = if lost is some(number) {
+        [overwrite_warning(number, absorbed)]
+      } else {
+        []
+      }
+
       own + pieces.map(piece => piece_warning(piece))
     }
+    :merged(name, removal, change) => warnings(removal, name) + warnings(change)
   }
 }
 
-fn overwrite_warning(number: Number) -> Text {
-  "this overwrites revision {number}, which it didn't start from"
+spec fn warning_count(outcome: Outcome) -> Int {
+  match outcome {
+    :applied => 0
+    :overwrote(_) | :set_aside(_) => 1
+    :reached(pieces, lost) => pieces.size + if lost is none { 0 } else { 1 }
+    :merged(_, removal, change) => warning_count(removal) + warning_count(change)
+  }
+}
+
+fn overwrite_warning(number: Number, absorbed: Name?) -> Text {
+  place = if absorbed is some(name) { " of \"{name}\"" } else { "" }
+  "this overwrites revision {number}{place}, which it didn't start from"
 }
 
 fn piece_warning(piece: Piece) -> Text {

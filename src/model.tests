@@ -175,7 +175,7 @@ fn Model.is_removal(self, name: Str, language: Language, number: Size) -> Bool {
 // Whether the event names a removal where it mayn't, or gives one a text.
 fn Model.misuses_removal(self, name: Str, event: Event) -> Bool {
   match event {
-    :added(_) | :moved(_) | :proofread(_) => false
+    :added(_) | :merged(_) | :moved(_) | :proofread(_) => false
     :edited(done) => done.change == :cosmetic and @is_removal(name, done.language, done.revision)
     :removed(done) => @is_removal(name, done.language, done.revision)
     :split(done) => @is_removal(name, done.language, done.revision)
@@ -236,7 +236,7 @@ fn Model.follow_splits(edit self, name: Str, event: Event) {
         pieces: [split.into],
       })
     }
-    :added(_) | :moved(_) | :proofread(_) | :reconciled(_) => {}
+    :added(_) | :merged(_) | :moved(_) | :proofread(_) | :reconciled(_) => {}
   }
 }
 
@@ -314,6 +314,7 @@ fn Model.apply(edit self, name: Str, event: Event, id: Str) -> Outcome {
       @rows[at].columns.at(done.language)
         .change_as(id, done.revision, none, "removal of {done.revision}")
     }
+    :merged(_) => panic("no generated log has a merge yet")
     :translated(done) => @rows[at].translate(done)
     :proofread(done) => {
       column = @rows[at].columns.at(done.language)

@@ -1,7 +1,7 @@
 // A notice: its paragraphs, in the one order that both languages share. This is the library's main
 // entry point. Pass each event to `apply`, and then ask what's outstanding.
 import ./cuts { Cut }
-import ./events { Added, Edited, Event, Moved, Name, Removed, Split }
+import ./events { Added, Edited, Event, Merged, Moved, Name, Removed, Split }
 import ./language { Both, Language, other }
 import ./paragraph { BadRemoval, Job, NoSuchRevision, Outcome, Paragraph, Piece }
 import ./rules
@@ -15,6 +15,20 @@ pub BadName is Shown {
       :unknown(name) => "there's no paragraph \"{name}\""
       :taken(name) => "there's already a paragraph \"{name}\""
       :before_itself(name) => "\"{name}\" can't go before itself"
+    }
+  }
+}
+
+pub type BadMerge =
+  | itself(Name)
+  | nothing_to_absorb(Name, Language, Number)  // the revision doesn't exist, or is a removal
+
+pub BadMerge is Shown {
+  fn text(self) -> Text {
+    match self {
+      :itself(name) => "\"{name}\" can't absorb itself"
+      :nothing_to_absorb(name, language, number) =>
+        "\"{name}\" has no {language.title} revision {number} with a text to absorb"
     }
   }
 }
@@ -61,10 +75,10 @@ pub fn Notice.new() -> Notice {
 }
 
 // Applies an event to the paragraph with this name. It fails if the event names a paragraph or a
-// revision that doesn't exist, gives a new paragraph a name that's taken, or needs the text of a
-// removal.
+// revision that doesn't exist, gives a new paragraph a name that's taken, needs the text of a
+// removal, or merges a paragraph with itself.
 pub fn Notice.apply(edit self, name: Name, event: Event) -> Outcome
-    fails BadName | NoSuchRevision | BadRemoval {
+    fails BadName | NoSuchRevision | BadRemoval | BadMerge {
   claim never panics
   claim succeeds == rules.is_valid(old self, name, event)
   claim if fails { identical(self, old self) }
@@ -92,6 +106,7 @@ pub fn Notice.apply(edit self, name: Name, event: Event) -> Outcome
   claim if succeeds { rules.holds_back_both_halves(old self, self, name, event) }
   claim if succeeds { rules.keeps_old_meanings_out(old self, self, name, event) }
   claim if succeeds { rules.keeps_conflicts(old self, self, name, event) }
+  claim if succeeds { rules.merges_both(old self, self, name, event) }
 
   outcome = @change(name, event)
   proof rules.main_rules_follow(old self, self, name, event, outcome)
@@ -138,6 +153,7 @@ fn Notice.change(edit self, name: Name, event: Event) -> Outcome {
   outcome = match event {
     :added(added) => @add(name, added)
     :split(split) => @split(name, split)
+    :merged(merged) => @merge(name, merged)
     :moved(moved) => @move(name, moved.before)
     :edited(edited) => @revise(name, edited)
     :removed(removed) => @remove(name, removed)
@@ -201,6 +217,34 @@ fn Notice.remove(edit self, name: Name, removed: Removed) -> Outcome {
   outcome = @paragraph(name).remove(removed.language, removed.revision)
   proof cuts.cuts_stay_true(@cuts, old @paragraphs, @paragraphs)
   @hold_back(pieces, removed.language, none, :unsplit, outcome)
+}
+
+fn Notice.merge(edit self, name: Name, merged: Merged) -> Outcome {
+  spec event = Event.merged(merged)
+
+  claim succeeds == rules.is_valid(old self, name, event)
+  claim if fails { identical(self, old self) }
+  claim if succeeds { rules.is_carried_out(old self, self, name, event, result) }
+
+  // Both steps are checked first, so that a mistake in either changes nothing.
+  Merged { language, revision, text, absorbs, absorbs_revision } = merged
+  own = @paragraph(name)
+  if absorbs == name { fail BadMerge.itself(name) }
+  if not @paragraph(absorbs).has_text(language, absorbs_revision) {
+    fail BadMerge.nothing_to_absorb(absorbs, language, absorbs_revision)
+  }
+
+  if revision != 0 { own.check_has_text(language, revision) }
+
+  absorbed_pieces = @pieces(absorbs, language, absorbs_revision)
+  own_pieces = @pieces(name, language, revision)
+
+  var removal = @paragraph(absorbs).remove(language, absorbs_revision, into: name)
+  removal = @hold_back(absorbed_pieces, language, none, :unsplit, removal)
+
+  var change = @paragraph(name).absorb(merged)
+  change = @hold_back(own_pieces, language, text, :unsplit, change)
+  :merged(absorbs, removal, change)
 }
 
 // The other paragraphs that a change of meaning to this revision reaches.

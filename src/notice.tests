@@ -195,3 +195,40 @@ test "a split that made no paragraph has no pieces" {
   notice.record("a", edit_english(2, "first"))
   expect notice.paragraphs["b"].side(:en).text() == "two"
 }
+
+fn merge(language: Language, revision: Size, absorbs: Name, absorbs_revision: Size = 1) -> Event {
+  :merged(Merged { language, revision, text: "both", absorbs, absorbs_revision })
+}
+
+test "a merge is published only once both of its paragraphs are fit" {
+  var notice = drafted(["a", "b", "c"])
+  for name in ["a", "b", "c"] { notice.finish(name, 1, name) }
+  expect notice.apply("c", merge(:en, 1, "a")) == :merged("a", :applied, :applied)
+  notice.record("a", :proofread(Proofread { language: :en, revision: 2 }))
+  expect notice.welsh() == "a b c"
+  notice.finish("c", 2, "ac")
+  expect notice.welsh() == "b ac" and notice.order == ["a", "b", "c"]
+}
+
+test "a merge with a mistake in either step changes nothing" {
+  var notice = parted()
+  was = copy notice
+  expect notice.apply("b", merge(:cy, 1, "a")) fails NoSuchRevision { .. }
+  expect notice.apply("a", merge(:cy, 1, "b")) fails BadMerge.nothing_to_absorb("b", :cy, 1)
+  expect notice == was
+}
+
+test "each step of a merge reaches its own pieces" {
+  var notice = parted()
+  notice.record("c", draft(:cy))
+  held_back = Outcome.reached([Piece { paragraph: "b", replaced: none }], none)
+  if each(true, false) {
+    expect notice.apply("c", merge(:cy, 1, "a")) == :merged("a", held_back, :applied)
+    expect notice.paragraphs["b"].side(:cy).is_removed()
+  } else {
+    expect notice.apply("a", merge(:cy, 1, "c")) == :merged("c", :applied, held_back)
+    expect notice.paragraphs["b"].side(:cy).text() == "both"
+  }
+
+  expect notice.paragraphs["b"].standing() == :in_conflict
+}

@@ -2,7 +2,7 @@
 //
 // Each piece of work names the revision that it started from. Work that has been overtaken since is
 // set aside, and only a mistake in the log is a failure.
-import ./events { Name }
+import ./events { Merged, Name }
 import ./language { Both, Language, other }
 import ./side { Mark, Number, Origin, Side, Stamp, Wording }
 
@@ -14,6 +14,8 @@ pub type Outcome =
   | set_aside(Reason)
   // Applied, perhaps over such a revision, and also given to paragraphs that had been split off.
   | reached(pieces: List<Piece>, overwrote: Number?)
+  // What came of each step of a merge: the removal from `absorbed`, and then the change of meaning.
+  | merged(absorbed: Name, removal: Outcome, change: Outcome)
 
 // A paragraph that a late change has put in conflict, and the revision that it replaced there.
 pub data Piece { paragraph: Name, replaced: Number? }
@@ -118,7 +120,7 @@ spec fn has_true_sources(this: Side, that: Side) -> Bool {
         and revision.stamp.reflects == source.stamp.own
         and revision.stamp.own == source.stamp.reflects
       :edited(:cosmetic, base) => this.revision(base)?.stamp == revision.stamp
-      :edited(:meaning, base) | :removed(base) =>
+      :edited(:meaning, base) | :removed(base) | :absorbed(base, _) | :merged(base, _, _) =>
         revision.stamp.reflects <= this.stamp_at(base).reflects
       else => true
     }
@@ -152,7 +154,7 @@ spec fn reports_loss(outcome: Outcome, was: Side, base: Number) -> Bool {
       } else {
         was.history[lost - 1].is_rewrite() and is_unchanged_since(was, lost)
       }
-    :set_aside(_) | :reached(_, _) => false
+    :set_aside(_) | :reached(_, _) | :merged(_, _, _) => false
   }
 }
 
@@ -188,7 +190,7 @@ spec fn Paragraph.has_changed(
 }
 
 // Whether this revision exists, and isn't a removal.
-pub spec fn Paragraph.has_text(self, language: Language, number: Number) -> Bool {
+pub fn Paragraph.has_text(self, language: Language, number: Number) -> Bool {
   1 <= number <= @side(language).history.size
     and @side(language).history[number - 1].text is not none
 }
@@ -418,16 +420,40 @@ pub fn Paragraph.revise(
   }
 }
 
-// Records a change of meaning to revision `base` that leaves no text.
-pub fn Paragraph.remove(edit self, language: Language, base: Number) -> Outcome
+// Records a change of meaning to revision `base` that leaves no text. A merge names the paragraph
+// that it goes `into`.
+pub fn Paragraph.remove(edit self, language: Language, base: Number, into: Name? = none) -> Outcome
     fails NoSuchRevision | BadRemoval {
   claim succeeds == (old self).has_text(language, base)
   claim if fails { self == old self }
   claim if succeeds { reports_loss(result, (old self).side(language), base) }
-  claim if succeeds { @has_changed(old self, language, base, none, :removed(base)) }
+  claim if succeeds {
+    how: Origin = if into is some(name) { :absorbed(base, name) } else { :removed(base) }
+    @has_changed(old self, language, base, none, how)
+  }
 
   @check_has_text(language, base)
-  change_meaning(edit @sides.at(language), base, none, :removed(base))
+  origin: Origin = if into is some(name) { :absorbed(base, name) } else { :removed(base) }
+  change_meaning(edit @sides.at(language), base, none, origin)
+}
+
+// Records a merge's text, as a change of meaning. The notice sees to the paragraph that it absorbs.
+pub fn Paragraph.absorb(edit self, merged: Merged) -> Outcome fails NoSuchRevision | BadRemoval {
+  claim succeeds == (merged.revision == 0 or (old self).has_text(merged.language, merged.revision))
+  claim if fails { self == old self }
+  claim if succeeds {
+    reports_loss(result, (old self).side(merged.language), merged.revision)
+  }
+
+  claim if succeeds {
+    how = Origin.merged(merged.revision, merged.absorbs, merged.absorbs_revision)
+    @has_changed(old self, merged.language, merged.revision, merged.text, how)
+  }
+
+  if merged.revision != 0 { @check_has_text(merged.language, merged.revision) }
+
+  origin = Origin.merged(merged.revision, merged.absorbs, merged.absorbs_revision)
+  change_meaning(edit @sides.at(merged.language), merged.revision, merged.text, origin)
 }
 
 // Records that revision `base` was split in two. This paragraph keeps the first half, and the one
@@ -729,7 +755,7 @@ fn Paragraph.check_exists(self, language: Language, number: Number) {
   if @side(language).revision(number) is none { fail NoSuchRevision { language, number } }
 }
 
-fn Paragraph.check_has_text(self, language: Language, number: Number) {
+internal fn Paragraph.check_has_text(self, language: Language, number: Number) {
   @check_exists(language, number)
   if @side(language).has_removal_at(number) { fail BadRemoval.named(language, number) }
 }

@@ -2,7 +2,7 @@
 import format { Flat }
 import json { Json }
 import ./events { Event, Name }
-import ./notice { BadName, Notice }
+import ./notice { BadMerge, BadName, Notice }
 import ./paragraph { BadRemoval, NoSuchRevision, Outcome }
 import ./rules
 
@@ -19,7 +19,7 @@ pub fn Register.new() -> Register { Register {} }
 
 // A notice begins with its first paragraph. This fails when `Notice.apply` does.
 pub fn Register.apply(edit self, entry: Entry) -> Outcome
-    fails BadName | NoSuchRevision | BadRemoval {
+    fails BadName | NoSuchRevision | BadRemoval | BadMerge {
   spec was = (old @notices).get(entry.notice) else Notice.new()
   spec event = entry.event.value
 
@@ -45,6 +45,7 @@ pub fn Register.apply(edit self, entry: Entry) -> Outcome
       and rules.holds_back_every_piece(was, now, entry.paragraph, event)
       and rules.keeps_old_meanings_out(was, now, entry.paragraph, event)
       and rules.keeps_conflicts(was, now, entry.paragraph, event)
+      and rules.merges_both(was, now, entry.paragraph, event)
   }
 
   if edit @notices.get(entry.notice) is some(known) {

@@ -44,7 +44,11 @@ fn describe(job: Job, paragraph: Paragraph) -> (Text, Text) {
 // A revision's label, which says if it's a removal.
 fn marked(paragraph: Paragraph, language: Language, number: Number) -> Text {
   plain = label(language, number)
-  if paragraph.side(language).has_removal_at(number) { "{plain} (removed)" } else { plain }
+  revision = paragraph.side(language).history[number - 1]
+  match revision.origin {
+    :absorbed(_, into) => "{plain} (merged into {replace_control_chars(into)})"
+    else => if revision.is_removal() { "{plain} (removed)" } else { plain }
+  }
 }
 
 // The whole notice in one language, and then in the other.
@@ -98,6 +102,9 @@ fn origin(language: Language, how: Origin) -> Text {
     :edited(:cosmetic, base) => "cosmetic edit of {base}"
     :edited(:meaning, base) => "change of meaning to {base}"
     :removed(base) => "removal of {base}"
+    :absorbed(base, into) => "merge of {base} into {replace_control_chars(into)}"
+    :merged(base, absorbs, absorbs_base) =>
+      "merge of {base} and {replace_control_chars(absorbs)} {absorbs_base}"
     :first_half(base) => "first half of {base}"
     :second_half => "second half of a split"
     :unsplit => "copied whole from before a split"

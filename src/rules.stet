@@ -1,11 +1,11 @@
 // What an event may do to a whole notice, for the claims of `Notice.apply` and `Register.apply`.
 // Each rule compares the notice as it `was` with how it is `now`, after an event that it accepted.
 // None of this is built into the program.
-import ./events { Event, Name }
+import ./events { Event, Merged, Name }
 import ./language { Both, Language, other }
 import ./notice { Notice }
 import ./paragraph { Outcome, Paragraph, Piece }
-import ./side { Number, Origin }
+import ./side { Number, Origin, Wording }
 
 // Translating an outdated revision never clears a newer change, on either side.
 pub spec fn keeps_newer_changes(was: Notice, now: Notice, name: Name, event: Event) -> Bool {
@@ -26,13 +26,16 @@ pub spec fn keeps_newer_changes(was: Notice, now: Notice, name: Name, event: Eve
     }
 }
 
-// Whether an event reaches this piece. Only a change of meaning, a removal or a split reaches any.
+// Whether an event reaches this piece. Only a change of meaning, a removal, a split or a merge
+// reaches any.
 pub spec fn reaches(was: Notice, name: Name, event: Event, piece: Name) -> Bool {
   match event {
     :edited(done) =>
       done.change == :meaning and was.pieces(name, done.language, done.revision).has(piece)
     :removed(done) => was.pieces(name, done.language, done.revision).has(piece)
     :split(split) => was.pieces(name, split.language, split.revision).has(piece)
+    :merged(done) => was.pieces(done.absorbs, done.language, done.absorbs_revision).has(piece)
+      or was.pieces(name, done.language, done.revision).has(piece)
     else => false
   }
 }
@@ -43,6 +46,7 @@ pub spec fn leaves_the_rest(was: Notice, now: Notice, name: Name, event: Event) 
     now.paragraphs.get(kept) is some(after)
       and (after == before
         or kept == name and event is not :moved(_)
+        or event is :merged(done) and kept == done.absorbs
         or reaches(was, name, event, kept))
   }
 }
@@ -50,6 +54,8 @@ pub spec fn leaves_the_rest(was: Notice, now: Notice, name: Name, event: Event) 
 // A late change gives its text to every piece. That leaves them all in conflict, along with the
 // paragraph that it names, and nothing's published meanwhile.
 pub spec fn holds_back_every_piece(was: Notice, now: Notice, name: Name, event: Event) -> Bool {
+  if event is :merged(done) { return holds_back_both_steps(was, now, name, done) }
+
   every piece, before in was.paragraphs {
     if reaches(was, name, event, piece) {
       now.paragraphs.get(piece) is some(after)
@@ -64,6 +70,44 @@ pub spec fn holds_back_every_piece(was: Notice, now: Notice, name: Name, event: 
         and now.publishable == was.publishable
     }
   }
+}
+
+// Either step of a merge may be such a change. `is_merge` says what each piece is given.
+spec fn holds_back_both_steps(was: Notice, now: Notice, name: Name, done: Merged) -> Bool {
+  absorbed_pieces = was.pieces(done.absorbs, done.language, done.absorbs_revision)
+  own_pieces = was.pieces(name, done.language, done.revision)
+
+  now.publishable == was.publishable
+    and (every piece in absorbed_pieces {
+      is_in_conflict(now, piece) and is_in_conflict(now, done.absorbs)
+    })
+    and every piece in own_pieces { is_in_conflict(now, piece) and is_in_conflict(now, name) }
+}
+
+spec fn is_in_conflict(now: Notice, name: Name) -> Bool {
+  now.paragraphs.get(name) is some(found) and found.standing() == :in_conflict
+}
+
+// A merge happens to both of its paragraphs, and nothing's published until its text is fit.
+pub spec fn merges_both(was: Notice, now: Notice, name: Name, event: Event) -> Bool {
+  :merged(done) = event else return true
+  before = was.paragraphs.get(done.absorbs) else return false
+  absorbed = now.paragraphs.get(done.absorbs) else return false
+  own = now.paragraphs.get(name) else return false
+  removal = absorbed.side(done.language).history.get(before.side(done.language).history.size)
+    else return false
+  change = own.side(done.language).history.last() else return false
+
+  removal.text is none
+    and removal.origin == :absorbed(done.absorbs_revision, name)
+    and not removal.is_set_aside
+    and (absorbed.side(done.language).is_removed() or absorbed.standing() == :in_conflict)
+    and not absorbed.side(done.language).is_proofread
+    and change.origin == :merged(done.revision, done.absorbs, done.absorbs_revision)
+    and own.side(done.language).text() == done.text
+    and own.is_ahead(done.language)
+    and not own.side(done.language).is_proofread
+    and now.publishable == was.publishable
 }
 
 // Each split that makes a paragraph is remembered, and nothing else is.
@@ -149,6 +193,10 @@ pub spec fn is_valid(was: Notice, name: Name, event: Event) -> Bool {
     :edited(done) if done.change == :cosmetic => named.has_text(done.language, done.revision)
     :edited(done) => has_revision(named, done.language, done.revision) or done.revision == 0
     :removed(done) => named.has_text(done.language, done.revision)
+    :merged(done) => done.absorbs != name
+      and was.paragraphs.get(done.absorbs) is some(absorbed)
+      and absorbed.has_text(done.language, done.absorbs_revision)
+      and (named.has_text(done.language, done.revision) or done.revision == 0)
     :translated(done) => named.has_text(done.from, done.revision)
     :proofread(done) => has_revision(named, done.language, done.revision)
     :reconciled(done) => every language: Language {
@@ -184,6 +232,7 @@ pub spec fn is_carried_out(
     and is_in_place(was.order, now.order, name, event)
     and records_cuts(was, now, name, event)
     and holds_back_every_piece(was, now, name, event)
+    and merges_both(was, now, name, event)
 }
 
 // The paragraphs and the outcome are just what the paragraph's own method gives, so all of that
@@ -199,6 +248,8 @@ pub spec fn is_handed_on(
   if event is :added(added) {
     return outcome == :applied and after == Paragraph.draft(added.language, added.text)
   }
+
+  if event is :merged(done) { return is_merge(was, now, name, done, outcome) }
 
   before = was.paragraphs.get(name) else return false
   alone = tried_alone(before, event) else return false
@@ -225,6 +276,68 @@ pub spec fn is_handed_on(
       split.language,
     ) and (was.paragraphs.has(split.into) or now.paragraphs.get(split.into) == alone.second_half)
     else => outcome == alone.outcome
+  }
+}
+
+// A merge is a removal from one paragraph, and then a change of meaning to the other.
+pub spec fn is_merge(was: Notice, now: Notice, name: Name, done: Merged, outcome: Outcome) -> Bool {
+  :merged(absorbed, removal, change) = outcome else return false
+  absorbed_pieces = was.pieces(done.absorbs, done.language, done.absorbs_revision)
+  own_pieces = was.pieces(name, done.language, done.revision)
+
+  absorbed == done.absorbs and any between: Map<Name, Paragraph> {
+    is_removal_step(was.paragraphs, between, name, done, absorbed_pieces, removal)
+      and is_change_step(between, now.paragraphs, name, done, own_pieces, change)
+  }
+}
+
+pub spec fn is_removal_step(
+  was: Map<Name, Paragraph>,
+  now: Map<Name, Paragraph>,
+  name: Name,
+  done: Merged,
+  pieces: Set<Name>,
+  outcome: Outcome,
+) -> Bool {
+  before = was.get(done.absorbs) else return false
+  alone = absorbed_alone(before, name, done) else return false
+  now.get(done.absorbs) == alone.paragraph
+    and adds_pieces(alone.outcome, outcome, pieces, was, done.language)
+    and is_copied_to(pieces, was, now, done.absorbs, done.language, none)
+}
+
+pub spec fn is_change_step(
+  was: Map<Name, Paragraph>,
+  now: Map<Name, Paragraph>,
+  name: Name,
+  done: Merged,
+  pieces: Set<Name>,
+  outcome: Outcome,
+) -> Bool {
+  before = was.get(name) else return false
+  alone = tried_alone(before, :merged(done)) else return false
+  now.get(name) == alone.paragraph
+    and adds_pieces(alone.outcome, outcome, pieces, was, done.language)
+    and is_copied_to(pieces, was, now, name, done.language, done.text)
+}
+
+// Whether the pieces have been given this text, and no other paragraph has changed but the one
+// that's `named`.
+spec fn is_copied_to(
+  pieces: Set<Name>,
+  was: Map<Name, Paragraph>,
+  now: Map<Name, Paragraph>,
+  named: Name,
+  language: Language,
+  text: Wording?,
+) -> Bool {
+  every name, before in was {
+    now.get(name) is some(after)
+      and if pieces.has(name) {
+        after.has_received(before, language, text, :unsplit)
+      } else {
+        name == named or after == before
+      }
   }
 }
 
@@ -270,6 +383,7 @@ pub fn applied_alone(was: Paragraph, event: Event) -> Applied {
     }
     :edited(done) => paragraph.revise(done.language, done.revision, done.change, done.text)
     :removed(done) => paragraph.remove(done.language, done.revision)
+    :merged(done) => paragraph.absorb(done)
     :translated(done) => paragraph.translate(done.from, done.revision, done.text)
     :proofread(done) => paragraph.proofread(done.language, done.revision)
     :reconciled(done) =>
@@ -284,6 +398,13 @@ pub fn tried_alone(was: Paragraph, event: Event) -> Applied? {
   applied_alone(was, event) catch _ { return none }
 }
 
+// What a merge into the paragraph `into` does to the one that it absorbs.
+pub fn absorbed_alone(was: Paragraph, into: Name, done: Merged) -> Applied? {
+  var paragraph = copy was
+  outcome = paragraph.remove(done.language, done.absorbs_revision, into) catch _ { return none }
+  Applied { outcome, paragraph, second_half: none }
+}
+
 // A paragraph goes where the event says, and the others keep their order.
 pub spec fn is_in_place(was: [Name], now: [Name], name: Name, event: Event) -> Bool {
   at = now.find(name) else return false
@@ -294,7 +415,8 @@ pub spec fn is_in_place(was: [Name], now: [Name], name: Name, event: Event) -> B
       and now.without(at) == was.without(from)
     :split(split) if was.has(split.into) => now == was
     :split(split) => now.get(at + 1) == split.into and now.without(at + 1) == was
-    :edited(_) | :removed(_) | :translated(_) | :proofread(_) | :reconciled(_) => now == was
+    :edited(_) | :removed(_) | :merged(_) | :translated(_) | :proofread(_) | :reconciled(_) =>
+      now == was
   }
 }
 

@@ -1,5 +1,6 @@
 // One language's side of a paragraph: its revisions, and which of them is current. The paragraph
 // decides which change to make to it.
+import ./events { Name }
 
 pub type Wording = Text where not it.is_blank(), "can't be blank"
 
@@ -14,16 +15,19 @@ pub type Origin =
   | drafted
   | edited(mark: Mark, base: Number)
   | removed(base: Number)
+  | absorbed(base: Number, into: Name)  // the removal that a merge writes
+  | merged(base: Number, absorbs: Name, absorbs_base: Number)
   | first_half(base: Number)
   | second_half
   | unsplit                          // copied whole, to stand beside the other side's second half
   | translated(source: Number)       // a revision of the other side
   | reconciled(counterpart: Number)  // likewise
 
-// The revision that an edit started from. A removal is an edit too, but a split isn't.
+// The revision that an edit started from. A removal and each step of a merge are edits too, but a
+// split isn't.
 pub fn Origin.edit_base(self) -> Number? {
   match self {
-    :edited(_, base) | :removed(base) => base
+    :edited(_, base) | :removed(base) | :absorbed(base, _) | :merged(base, _, _) => base
     :drafted | :first_half(_) | :second_half | :unsplit | :translated(_) | :reconciled(_) => none
   }
 }

@@ -1,7 +1,7 @@
 // Proves that neither language is a paragraph's default: swap Welsh and English in all of its
 // events, and every answer swaps. A draft starts the two off as mirror images, and each event keeps
 // them so.
-import ./events { Added, Edited, Event, Proofread, Reconciled, Removed, Split, Translated }
+import ./events { Added, Edited, Event, Merged, Proofread, Reconciled, Removed, Split, Translated }
 import ./language { Both, Language, other }
 import ./paragraph { Job, Paragraph }
 import ./rules { applied_alone }
@@ -43,6 +43,7 @@ pub fn mirrored(event: Event) -> Event {
     :edited(e) => :edited(Edited { ..e, language: other(e.language) })
     :removed(e) => :removed(Removed { ..e, language: other(e.language) })
     :split(e) => :split(Split { ..e, language: other(e.language) })
+    :merged(e) => :merged(Merged { ..e, language: other(e.language) })
     :moved(e) => :moved(e)
     :translated(e) => :translated(Translated { ..e, from: other(e.from) })
     :proofread(e) => :proofread(Proofread { ..e, language: other(e.language) })
