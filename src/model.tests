@@ -1,8 +1,10 @@
 // Compares a Notice with a slow model, on generated logs. The model has no stamps. Each revision
 // holds the set of changes that its text has in it, and two texts match if their sets are equal.
-import ./events { Added, Edited, Event, Moved, Proofread, Reconciled, Removed, Split, Translated }
+import ./events {
+  Added, Edited, Event, Merged, Moved, Proofread, Reconciled, Removed, Split, Translated,
+}
 import ./language { Both, Language, other }
-import ./notice { BadName, Notice, Passage, Task }
+import ./notice { BadMerge, BadName, Notice, Passage, Task }
 import ./paragraph { BadRemoval, Job, Outcome, Piece, Reason }
 import ./report
 import ./side { Mark }
@@ -175,7 +177,8 @@ fn Model.is_removal(self, name: Str, language: Language, number: Size) -> Bool {
 // Whether the event names a removal where it mayn't, or gives one a text.
 fn Model.misuses_removal(self, name: Str, event: Event) -> Bool {
   match event {
-    :added(_) | :merged(_) | :moved(_) | :proofread(_) => false
+    :added(_) | :moved(_) | :proofread(_) => false
+    :merged(done) => @is_removal(name, done.language, done.revision)
     :edited(done) => done.change == :cosmetic and @is_removal(name, done.language, done.revision)
     :removed(done) => @is_removal(name, done.language, done.revision)
     :split(done) => @is_removal(name, done.language, done.revision)
@@ -205,11 +208,11 @@ fn Model.follow_edit(edit self, name: Str, language: Language, base: Size) {
   }
 }
 
-// Notes what an event that's about to be applied does to the splits.
+// Notes what an event that's about to be applied does to the splits. `change` does so for a removal
+// or a merge.
 fn Model.follow_splits(edit self, name: Str, event: Event) {
   match event {
     :edited(done) => @follow_edit(name, done.language, done.revision)
-    :removed(done) => @follow_edit(name, done.language, done.revision)
     :translated(done) => {
       number = @newest(name, other(done.from)) + 1
       for edit parting in @partings {
@@ -236,7 +239,7 @@ fn Model.follow_splits(edit self, name: Str, event: Event) {
         pieces: [split.into],
       })
     }
-    :added(_) | :merged(_) | :moved(_) | :proofread(_) | :reconciled(_) => {}
+    :added(_) | :removed(_) | :merged(_) | :moved(_) | :proofread(_) | :reconciled(_) => {}
   }
 }
 
@@ -267,6 +270,21 @@ fn Model.copy_to(
 
 const copied_whole = "copied whole from before a split"
 const second_half = "second half of a split"
+
+// A removal, or one step of a merge.
+fn Model.change(
+  edit self,
+  name: Str,
+  language: Language,
+  base: Size,
+  text: Text?,
+  story: Str,
+  id: Str,
+) -> Outcome {
+  @follow_edit(name, language, base)
+  outcome = @rows[@at(name)].columns.at(language).change_as(id, base, text, story)
+  with_pieces(outcome, @copy_to(@pieces(name, language, base), language, text, copied_whole, id))
+}
 
 fn Model.apply(edit self, name: Str, event: Event, id: Str) -> Outcome {
   at = @at(name)
@@ -308,13 +326,16 @@ fn Model.apply(edit self, name: Str, event: Event, id: Str) -> Outcome {
       if not pieces.has(split.into) { @rows.insert(at + 1, row) }
       of_first_half
     }
-    :removed(done) => {
-      pieces = @pieces(name, done.language, done.revision)
-      reached = @copy_to(pieces, done.language, none, copied_whole, id)
-      @rows[at].columns.at(done.language)
-        .change_as(id, done.revision, none, "removal of {done.revision}")
+    :removed(done) =>
+      @change(name, done.language, done.revision, none, "removal of {done.revision}", id)
+    :merged(done) => {
+      base = done.absorbs_revision
+      story = "merge of {done.revision} and {done.absorbs} {base}"
+      removal =
+        @change(done.absorbs, done.language, base, none, "merge of {base} into {name}", "{id}a")
+      change = @change(name, done.language, done.revision, done.text, story, "{id}b")
+      :merged(done.absorbs, removal, change)
     }
-    :merged(_) => panic("no generated log has a merge yet")
     :translated(done) => @rows[at].translate(done)
     :proofread(done) => {
       column = @rows[at].columns.at(done.language)
@@ -335,6 +356,10 @@ fn Model.apply(edit self, name: Str, event: Event, id: Str) -> Outcome {
     })
   }
 
+  with_pieces(outcome, reached)
+}
+
+fn with_pieces(outcome: Outcome, reached: [Piece]) -> Outcome {
   if reached.is_empty() { return outcome }
   :reached(reached, if outcome is :overwrote(number) { number } else { none })
 }
@@ -385,6 +410,7 @@ type Action =
   | move(before: u8)
   | revise(Language, Age, Mark)
   | remove(Language, Age)
+  | merge(Language, Age, absorbs: u8, absorbs_age: Age)
   | split(Language, Age)
   | split_into(Language, Age, existing: u8)
   | translate(Language, Age)
@@ -471,6 +497,28 @@ fn Trial.take_step(edit self, step: Step) {
     }
     :remove(language, age) =>
       :removed(Removed { language, revision: row.written(language, age) else return })
+    :merge(language, age, choice, absorbs_age) => {
+      absorbed = copy @model.rows[Int(choice) % @model.rows.size]
+      absorbs_revision = absorbed.aged(language, absorbs_age)
+      merge = Event.merged(Merged {
+        language,
+        revision: row.aged(language, age),
+        text,
+        absorbs: absorbed.name,
+        absorbs_revision,
+      })
+
+      if absorbed.name == row.name
+          or absorbs_revision == 0
+          or @model.is_removal(absorbed.name, language, absorbs_revision) {
+        was = copy @notice
+        expect @notice.apply(row.name, merge) fails BadMerge(_)
+        expect @notice == was
+        return
+      }
+
+      merge
+    }
     :split(language, age) => {
       revision = row.written(language, age) else return
       :split(Split { language, revision, first: text, second: "{text}b", into: "p{@count}" })
@@ -597,6 +645,27 @@ test "so does every log of four steps that may remove a paragraph or bring it ba
   trial.log("start", :added(Added { language: :en, text: "draft" }))
   trial.take_step(Step { paragraph: 0, action: :translate(:en, 0) })
   explore(trial, actions.map(action => Step { paragraph: 0, action }), 4)
+}
+
+// A step of a merge may reach the merge's other paragraph, as one of its pieces.
+test "so does every log of three steps that may merge the pieces of a split" {
+  set_time_limit(120s)
+  var trial = Trial {}, steps = List<Step>()
+  trial.log("start", :added(Added { language: :en, text: "draft" }))
+  trial.take_step(Step { paragraph: 0, action: :translate(:en, 0) })
+  for paragraph in [u8(0), 1] { trial.take_step(Step { paragraph, action: :split(:en, 0) }) }
+  trial.take_step(Step { paragraph: 1, action: :translate(:en, 0) })
+
+  for (paragraph, absorbs) in [(u8(0), u8(1)), (1, 0), (1, 2)] {
+    steps.push(Step { paragraph, action: :revise(:cy, 0, :meaning) })
+    for language in Language.all {
+      steps.push(Step { paragraph, action: :merge(language, 0, absorbs, 0) })
+      steps.push(Step { paragraph, action: :merge(language, 1, absorbs, 1) })
+    }
+  }
+
+  steps.push(Step { paragraph: 0, action: :catch_up })
+  explore(trial, steps, 3)
 }
 
 fn explore(trial: Trial, steps: [Step], depth: Int) {
