@@ -49,6 +49,7 @@ pub type Standing = paragraph.Standing
 pub type Side = side.Side
 pub type Revision = side.Revision
 pub type Origin = side.Origin
+pub type Source = side.Source
 pub type Stamp = side.Stamp
 
 pub type Language = language.Language

@@ -21,7 +21,7 @@ pub spec fn Cut.predates(self, uncut: Side, number: Number) -> Bool {
   revision = uncut.revision(number) else return false
   number <= @earlier.at(other(@language)) or match revision.origin {
     :translated(source) => source <= @earlier.at(@language)
-    :edited(_, base) | :removed(base) | :absorbed(base, _) | :merged(base, _, _) =>
+    :edited(_, base) | :removed(base) | :absorbed(base, _) | :merged(base, _) =>
       base < number and @predates(uncut, base)
     else => false
   }

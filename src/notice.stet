@@ -110,10 +110,7 @@ pub fn Notice.apply(edit self, name: Name, event: Event) -> Outcome
 
   outcome = @change(name, event)
   proof rules.main_rules_follow(old self, self, name, event, outcome)
-  if @is_fit() {
-    @publishable = @order.filter_map(each_name => @passage(each_name))
-  }
-
+  if @is_fit() { @publishable = @current_pair() }
   outcome
 }
 
@@ -141,8 +138,15 @@ pub fn Notice.tasks(self) -> List<Task> {
   @order.flat_map(name => @paragraphs[name].jobs().map(job => Task { paragraph: name, job }))
 }
 
-fn Notice.passage(self, name: Name) -> Passage? {
-  Passage { paragraph: name, texts: try @paragraphs[name].fit_texts() }
+fn Notice.current_pair(self) -> Pair {
+  var pair = Pair()
+  pair.reserve(@order.size)
+  for name in @order {
+    texts = @paragraphs[name].fit_texts() else continue
+    pair.push(Passage { paragraph: name, texts })
+  }
+
+  pair
 }
 
 fn Notice.change(edit self, name: Name, event: Event) -> Outcome {

@@ -4,7 +4,7 @@
 // set aside, and only a mistake in the log is a failure.
 import ./events { Merged, Name }
 import ./language { Both, Language, other }
-import ./side { Mark, Number, Origin, Side, Stamp, Wording }
+import ./side { Mark, Number, Origin, Side, Source, Stamp, Wording }
 
 pub type Standing = in_step | behind(Language) | in_conflict
 
@@ -120,7 +120,7 @@ spec fn has_true_sources(this: Side, that: Side) -> Bool {
         and revision.stamp.reflects == source.stamp.own
         and revision.stamp.own == source.stamp.reflects
       :edited(:cosmetic, base) => this.revision(base)?.stamp == revision.stamp
-      :edited(:meaning, base) | :removed(base) | :absorbed(base, _) | :merged(base, _, _) =>
+      :edited(:meaning, base) | :removed(base) | :absorbed(base, _) | :merged(base, _) =>
         revision.stamp.reflects <= this.stamp_at(base).reflects
       else => true
     }
@@ -428,12 +428,12 @@ pub fn Paragraph.remove(edit self, language: Language, base: Number, into: Name?
   claim if fails { self == old self }
   claim if succeeds { reports_loss(result, (old self).side(language), base) }
   claim if succeeds {
-    how: Origin = if into is some(name) { :absorbed(base, name) } else { :removed(base) }
+    how: Origin = if into is some(name) { :absorbed(base, Box.of(name)) } else { :removed(base) }
     @has_changed(old self, language, base, none, how)
   }
 
   @check_has_text(language, base)
-  origin: Origin = if into is some(name) { :absorbed(base, name) } else { :removed(base) }
+  origin: Origin = if into is some(name) { :absorbed(base, Box.of(name)) } else { :removed(base) }
   change_meaning(edit @sides.at(language), base, none, origin)
 }
 
@@ -446,13 +446,21 @@ pub fn Paragraph.absorb(edit self, merged: Merged) -> Outcome fails NoSuchRevisi
   }
 
   claim if succeeds {
-    how = Origin.merged(merged.revision, merged.absorbs, merged.absorbs_revision)
+    how = Origin.merged(merged.revision, Box.of(Source {
+      paragraph: merged.absorbs,
+      revision: merged.absorbs_revision,
+    }))
+
     @has_changed(old self, merged.language, merged.revision, merged.text, how)
   }
 
   if merged.revision != 0 { @check_has_text(merged.language, merged.revision) }
 
-  origin = Origin.merged(merged.revision, merged.absorbs, merged.absorbs_revision)
+  origin = Origin.merged(merged.revision, Box.of(Source {
+    paragraph: merged.absorbs,
+    revision: merged.absorbs_revision,
+  }))
+
   change_meaning(edit @sides.at(merged.language), merged.revision, merged.text, origin)
 }
 

@@ -46,7 +46,7 @@ fn marked(paragraph: Paragraph, language: Language, number: Number) -> Text {
   plain = label(language, number)
   revision = paragraph.side(language).history[number - 1]
   match revision.origin {
-    :absorbed(_, into) => "{plain} (merged into {replace_control_chars(into)})"
+    :absorbed(_, into) => "{plain} (merged into {replace_control_chars(into.value)})"
     else => if revision.is_removal() { "{plain} (removed)" } else { plain }
   }
 }
@@ -102,9 +102,9 @@ fn origin(language: Language, how: Origin) -> Text {
     :edited(:cosmetic, base) => "cosmetic edit of {base}"
     :edited(:meaning, base) => "change of meaning to {base}"
     :removed(base) => "removal of {base}"
-    :absorbed(base, into) => "merge of {base} into {replace_control_chars(into)}"
-    :merged(base, absorbs, absorbs_base) =>
-      "merge of {base} and {replace_control_chars(absorbs)} {absorbs_base}"
+    :absorbed(base, into) => "merge of {base} into {replace_control_chars(into.value)}"
+    :merged(base, source) =>
+      "merge of {base} and {replace_control_chars(source.paragraph)} {source.revision}"
     :first_half(base) => "first half of {base}"
     :second_half => "second half of a split"
     :unsplit => "copied whole from before a split"

@@ -99,11 +99,14 @@ pub spec fn merges_both(was: Notice, now: Notice, name: Name, event: Event) -> B
   change = own.side(done.language).history.last() else return false
 
   removal.text is none
-    and removal.origin == :absorbed(done.absorbs_revision, name)
+    and removal.origin == :absorbed(done.absorbs_revision, Box.of(name))
     and not removal.is_set_aside
     and (absorbed.side(done.language).is_removed() or absorbed.standing() == :in_conflict)
     and not absorbed.side(done.language).is_proofread
-    and change.origin == :merged(done.revision, done.absorbs, done.absorbs_revision)
+    and change.origin is :merged(base, source)
+    and base == done.revision
+    and source.paragraph == done.absorbs
+    and source.revision == done.absorbs_revision
     and own.side(done.language).text() == done.text
     and own.is_ahead(done.language)
     and not own.side(done.language).is_proofread

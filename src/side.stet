@@ -10,13 +10,17 @@ pub type Number = Size
 
 pub type Mark = cosmetic | meaning
 
-// How a revision came about.
+// The revision of another paragraph that a merge absorbed.
+pub data Source { paragraph: Name, revision: Number }
+
+// How a revision came about. Names are boxed, since few revisions have one and all would pay for
+// it.
 pub type Origin =
   | drafted
   | edited(mark: Mark, base: Number)
   | removed(base: Number)
-  | absorbed(base: Number, into: Name)  // the removal that a merge writes
-  | merged(base: Number, absorbs: Name, absorbs_base: Number)
+  | absorbed(base: Number, into: Box<Name>)  // the removal that a merge writes
+  | merged(base: Number, absorbs: Box<Source>)
   | first_half(base: Number)
   | second_half
   | unsplit                          // copied whole, to stand beside the other side's second half
@@ -27,7 +31,7 @@ pub type Origin =
 // split isn't.
 pub fn Origin.edit_base(self) -> Number? {
   match self {
-    :edited(_, base) | :removed(base) | :absorbed(base, _) | :merged(base, _, _) => base
+    :edited(_, base) | :removed(base) | :absorbed(base, _) | :merged(base, _) => base
     :drafted | :first_half(_) | :second_half | :unsplit | :translated(_) | :reconciled(_) => none
   }
 }
