@@ -3,6 +3,7 @@
 import ./cuts { Cut }
 import ./events { Added, Edited, Event, Merged, Moved, Name, Removed, Split }
 import ./language { Both, Language, other }
+import ./merging
 import ./paragraph { BadRemoval, Job, NoSuchRevision, Outcome, Paragraph, Piece }
 import ./rules
 import ./side { Number, Origin, Wording }
@@ -106,7 +107,7 @@ pub fn Notice.apply(edit self, name: Name, event: Event) -> Outcome
   claim if succeeds { rules.holds_back_both_halves(old self, self, name, event) }
   claim if succeeds { rules.keeps_old_meanings_out(old self, self, name, event) }
   claim if succeeds { rules.keeps_conflicts(old self, self, name, event) }
-  claim if succeeds { rules.merges_both(old self, self, name, event) }
+  claim if succeeds { merging.merges_both(old self, self, name, event) }
 
   outcome = @change(name, event)
   proof rules.main_rules_follow(old self, self, name, event, outcome)
@@ -231,7 +232,7 @@ fn Notice.merge(edit self, name: Name, merged: Merged) -> Outcome {
   claim if succeeds { rules.is_carried_out(old self, self, name, event, result) }
 
   // Both steps are checked first, so that a mistake in either changes nothing.
-  Merged { language, revision, text, absorbs, absorbs_revision } = merged
+  Merged { language, revision, absorbs, absorbs_revision, .. } = merged
   own = @paragraph(name)
   if absorbs == name { fail BadMerge.itself(name) }
   if not @paragraph(absorbs).has_text(language, absorbs_revision) {
@@ -243,12 +244,49 @@ fn Notice.merge(edit self, name: Name, merged: Merged) -> Outcome {
   absorbed_pieces = @pieces(absorbs, language, absorbs_revision)
   own_pieces = @pieces(name, language, revision)
 
-  var removal = @paragraph(absorbs).remove(language, absorbs_revision, into: name)
-  removal = @hold_back(absorbed_pieces, language, none, :unsplit, removal)
-
-  var change = @paragraph(name).absorb(merged)
-  change = @hold_back(own_pieces, language, text, :unsplit, change)
+  removal = @remove_absorbed(name, merged, absorbed_pieces)
+  spec between = @paragraphs
+  prove between.get(name) is some(kept) and kept.follows((old @paragraphs)[name])
+  change = @absorb(name, merged, own_pieces)
+  proof merging.steps_make_a_merge(old self, between, self, name, merged, removal, change)
   :merged(absorbs, removal, change)
+}
+
+// The first step of a merge into the paragraph `name`.
+fn Notice.remove_absorbed(edit self, name: Name, merged: Merged, pieces: Set<Name>) -> Outcome {
+  proved require @paragraphs.get(merged.absorbs) is some(absorbed)
+    and absorbed.has_text(merged.language, merged.absorbs_revision)
+  proved require not pieces.has(merged.absorbs)
+    and rules.can_hold_back(pieces, @paragraphs, merged.language)
+
+  claim never panics
+  claim succeeds
+  claim identical(self, Notice { ..old self, paragraphs: @paragraphs })
+  claim if succeeds {
+    merging.is_removal_step(old @paragraphs, @paragraphs, name, merged, pieces, result)
+  }
+
+  outcome = @paragraph(merged.absorbs).remove(merged.language, merged.absorbs_revision, into: name)
+  proof cuts.cuts_stay_true(@cuts, old @paragraphs, @paragraphs)
+  @hold_back(pieces, merged.language, none, :unsplit, outcome)
+}
+
+// The second step.
+fn Notice.absorb(edit self, name: Name, merged: Merged, pieces: Set<Name>) -> Outcome {
+  proved require @paragraphs.get(name) is some(own)
+    and (merged.revision == 0 or own.has_text(merged.language, merged.revision))
+  proved require not pieces.has(name) and rules.can_hold_back(pieces, @paragraphs, merged.language)
+
+  claim never panics
+  claim succeeds
+  claim identical(self, Notice { ..old self, paragraphs: @paragraphs })
+  claim if succeeds {
+    merging.is_change_step(old @paragraphs, @paragraphs, name, merged, pieces, result)
+  }
+
+  outcome = @paragraph(name).absorb(merged)
+  proof cuts.cuts_stay_true(@cuts, old @paragraphs, @paragraphs)
+  @hold_back(pieces, merged.language, merged.text, :unsplit, outcome)
 }
 
 // The other paragraphs that a change of meaning to this revision reaches.
@@ -258,9 +296,7 @@ internal fn Notice.pieces(self, name: Name, language: Language, number: Number) 
   }
 
   claim not result.has(name)
-  claim every piece in result {
-    @paragraphs.get(piece) is some(found) and found.side(other(language)).stamp().own > 0
-  }
+  claim rules.can_hold_back(result, @paragraphs, language)
 
   // A revision that has pieces lacks a change on the other side.
   claim result.is_empty()
@@ -359,9 +395,7 @@ fn Notice.hold_back(
 ) -> Outcome {
   proved require origin is :unsplit | :second_half
   proved require pieces.is_empty() or outcome is :applied | :overwrote(_)
-  proved require every name in pieces {
-    @paragraphs.get(name) is some(piece) and piece.side(other(language)).stamp().own > 0
-  }
+  proved require rules.can_hold_back(pieces, @paragraphs, language)
 
   claim never panics
   claim identical(self, Notice { ..old self, paragraphs: @paragraphs })

@@ -144,7 +144,7 @@ spec fn meaning_origin(this: Side) -> Origin? { this.revision(this.meaning_since
 // Whether the outcome of work on revision `base` names the last work that it overwrote. It names a
 // cosmetic edit only if nothing more was lost. The blank page and a revision that was set aside
 // were never current, so a change to one overwrites whatever is.
-spec fn reports_loss(outcome: Outcome, was: Side, base: Number) -> Bool {
+pub spec fn reports_loss(outcome: Outcome, was: Side, base: Number) -> Bool {
   seen = if was.revision(base) is some(start) and not start.is_set_aside { base } else { 0 }
   match outcome {
     :applied => is_untouched_since(was, seen)
@@ -173,7 +173,7 @@ spec fn Paragraph.misses_other_side(self, language: Language, base: Number) -> B
 }
 
 // Whether revision `base` has had a change of meaning since `was`, with this text and origin.
-spec fn Paragraph.has_changed(
+pub spec fn Paragraph.has_changed(
   self,
   was: Paragraph,
   language: Language,

@@ -2,6 +2,7 @@
 import format { Flat }
 import json { Json }
 import ./events { Event, Name }
+import ./merging
 import ./notice { BadMerge, BadName, Notice }
 import ./paragraph { BadRemoval, NoSuchRevision, Outcome }
 import ./rules
@@ -45,7 +46,7 @@ pub fn Register.apply(edit self, entry: Entry) -> Outcome
       and rules.holds_back_every_piece(was, now, entry.paragraph, event)
       and rules.keeps_old_meanings_out(was, now, entry.paragraph, event)
       and rules.keeps_conflicts(was, now, entry.paragraph, event)
-      and rules.merges_both(was, now, entry.paragraph, event)
+      and merging.merges_both(was, now, entry.paragraph, event)
   }
 
   if edit @notices.get(entry.notice) is some(known) {

@@ -1,13 +1,15 @@
 // What an event may do to a whole notice, for the claims of `Notice.apply` and `Register.apply`.
 // Each rule compares the notice as it `was` with how it is `now`, after an event that it accepted.
 // None of this is built into the program.
-import ./events { Event, Merged, Name }
+import ./events { Event, Name }
 import ./language { Both, Language, other }
+import ./merging
 import ./notice { Notice }
 import ./paragraph { Outcome, Paragraph, Piece }
-import ./side { Number, Origin, Wording }
+import ./side { Number, Origin }
 
-// Translating an outdated revision never clears a newer change, on either side.
+// Translating an outdated revision never clears a newer change, on either side. If that change is a
+// removal, the paragraph stays gone, and is as fit as it was.
 pub spec fn keeps_newer_changes(was: Notice, now: Notice, name: Name, event: Event) -> Bool {
   :translated(done) = event else return true
   before = was.paragraphs.get(name) else return false
@@ -19,7 +21,12 @@ pub spec fn keeps_newer_changes(was: Notice, now: Notice, name: Name, event: Eve
   after.side(done.from) == before.side(done.from)
     and after.side(to).stamp().reflects >= before.side(to).stamp().reflects
     and (if misses_a_change {
-      after.is_ahead(done.from) and now.publishable == was.publishable
+      after.is_ahead(done.from)
+        and if before.is_gone() {
+          after.is_gone() and after.is_fit() == before.is_fit()
+        } else {
+          now.publishable == was.publishable
+        }
     })
     and if before.is_ahead(to) {
       after.is_ahead(to) and after.side(to).text() == before.side(to).text()
@@ -54,7 +61,7 @@ pub spec fn leaves_the_rest(was: Notice, now: Notice, name: Name, event: Event) 
 // A late change gives its text to every piece. That leaves them all in conflict, along with the
 // paragraph that it names, and nothing's published meanwhile.
 pub spec fn holds_back_every_piece(was: Notice, now: Notice, name: Name, event: Event) -> Bool {
-  if event is :merged(done) { return holds_back_both_steps(was, now, name, done) }
+  if event is :merged(done) { return merging.holds_back_both_steps(was, now, name, done) }
 
   every piece, before in was.paragraphs {
     if reaches(was, name, event, piece) {
@@ -70,47 +77,6 @@ pub spec fn holds_back_every_piece(was: Notice, now: Notice, name: Name, event: 
         and now.publishable == was.publishable
     }
   }
-}
-
-// Either step of a merge may be such a change. `is_merge` says what each piece is given.
-spec fn holds_back_both_steps(was: Notice, now: Notice, name: Name, done: Merged) -> Bool {
-  absorbed_pieces = was.pieces(done.absorbs, done.language, done.absorbs_revision)
-  own_pieces = was.pieces(name, done.language, done.revision)
-
-  now.publishable == was.publishable
-    and (every piece in absorbed_pieces {
-      is_in_conflict(now, piece) and is_in_conflict(now, done.absorbs)
-    })
-    and every piece in own_pieces { is_in_conflict(now, piece) and is_in_conflict(now, name) }
-}
-
-spec fn is_in_conflict(now: Notice, name: Name) -> Bool {
-  now.paragraphs.get(name) is some(found) and found.standing() == :in_conflict
-}
-
-// A merge happens to both of its paragraphs, and nothing's published until its text is fit.
-pub spec fn merges_both(was: Notice, now: Notice, name: Name, event: Event) -> Bool {
-  :merged(done) = event else return true
-  before = was.paragraphs.get(done.absorbs) else return false
-  absorbed = now.paragraphs.get(done.absorbs) else return false
-  own = now.paragraphs.get(name) else return false
-  removal = absorbed.side(done.language).history.get(before.side(done.language).history.size)
-    else return false
-  change = own.side(done.language).history.last() else return false
-
-  removal.text is none
-    and removal.origin == :absorbed(done.absorbs_revision, Box.of(name))
-    and not removal.is_set_aside
-    and (absorbed.side(done.language).is_removed() or absorbed.standing() == :in_conflict)
-    and not absorbed.side(done.language).is_proofread
-    and change.origin is :merged(base, source)
-    and base == done.revision
-    and source.paragraph == done.absorbs
-    and source.revision == done.absorbs_revision
-    and own.side(done.language).text() == done.text
-    and own.is_ahead(done.language)
-    and not own.side(done.language).is_proofread
-    and now.publishable == was.publishable
 }
 
 // Each split that makes a paragraph is remembered, and nothing else is.
@@ -235,11 +201,13 @@ pub spec fn is_carried_out(
     and is_in_place(was.order, now.order, name, event)
     and records_cuts(was, now, name, event)
     and holds_back_every_piece(was, now, name, event)
-    and merges_both(was, now, name, event)
+    and merging.merges_both(was, now, name, event)
+    and if event is :merged(_) { keeps_conflicts(was, now, name, event) }
 }
 
 // The paragraphs and the outcome are just what the paragraph's own method gives, so all of that
-// method's claims hold of a notice too. The outcome also names any pieces.
+// method's claims hold of a notice too. The outcome also names any pieces. A merge has two
+// paragraphs, and a rule of its own.
 pub spec fn is_handed_on(
   was: Notice,
   now: Notice,
@@ -252,7 +220,7 @@ pub spec fn is_handed_on(
     return outcome == :applied and after == Paragraph.draft(added.language, added.text)
   }
 
-  if event is :merged(done) { return is_merge(was, now, name, done, outcome) }
+  if event is :merged(done) { return merging.is_merge(was, now, name, done, outcome) }
 
   before = was.paragraphs.get(name) else return false
   alone = tried_alone(before, event) else return false
@@ -282,68 +250,6 @@ pub spec fn is_handed_on(
   }
 }
 
-// A merge is a removal from one paragraph, and then a change of meaning to the other.
-pub spec fn is_merge(was: Notice, now: Notice, name: Name, done: Merged, outcome: Outcome) -> Bool {
-  :merged(absorbed, removal, change) = outcome else return false
-  absorbed_pieces = was.pieces(done.absorbs, done.language, done.absorbs_revision)
-  own_pieces = was.pieces(name, done.language, done.revision)
-
-  absorbed == done.absorbs and any between: Map<Name, Paragraph> {
-    is_removal_step(was.paragraphs, between, name, done, absorbed_pieces, removal)
-      and is_change_step(between, now.paragraphs, name, done, own_pieces, change)
-  }
-}
-
-pub spec fn is_removal_step(
-  was: Map<Name, Paragraph>,
-  now: Map<Name, Paragraph>,
-  name: Name,
-  done: Merged,
-  pieces: Set<Name>,
-  outcome: Outcome,
-) -> Bool {
-  before = was.get(done.absorbs) else return false
-  alone = absorbed_alone(before, name, done) else return false
-  now.get(done.absorbs) == alone.paragraph
-    and adds_pieces(alone.outcome, outcome, pieces, was, done.language)
-    and is_copied_to(pieces, was, now, done.absorbs, done.language, none)
-}
-
-pub spec fn is_change_step(
-  was: Map<Name, Paragraph>,
-  now: Map<Name, Paragraph>,
-  name: Name,
-  done: Merged,
-  pieces: Set<Name>,
-  outcome: Outcome,
-) -> Bool {
-  before = was.get(name) else return false
-  alone = tried_alone(before, :merged(done)) else return false
-  now.get(name) == alone.paragraph
-    and adds_pieces(alone.outcome, outcome, pieces, was, done.language)
-    and is_copied_to(pieces, was, now, name, done.language, done.text)
-}
-
-// Whether the pieces have been given this text, and no other paragraph has changed but the one
-// that's `named`.
-spec fn is_copied_to(
-  pieces: Set<Name>,
-  was: Map<Name, Paragraph>,
-  now: Map<Name, Paragraph>,
-  named: Name,
-  language: Language,
-  text: Wording?,
-) -> Bool {
-  every name, before in was {
-    now.get(name) is some(after)
-      and if pieces.has(name) {
-        after.has_received(before, language, text, :unsplit)
-      } else {
-        name == named or after == before
-      }
-  }
-}
-
 // Whether an outcome says all that the paragraph's `own` does, and names just these pieces.
 pub spec fn adds_pieces(
   own: Outcome,
@@ -362,6 +268,17 @@ pub spec fn adds_pieces(
     and every piece in named {
       pieces.has(piece.paragraph) and is_true_report(piece, was, language)
     }
+}
+
+// Whether each piece exists, and has a change for one in this language to conflict with.
+pub spec fn can_hold_back(
+  pieces: Set<Name>,
+  paragraphs: Map<Name, Paragraph>,
+  language: Language,
+) -> Bool {
+  every name in pieces {
+    paragraphs.get(name) is some(piece) and piece.side(other(language)).stamp().own > 0
+  }
 }
 
 // Whether it names the revision that was current in the piece, if there was one.
@@ -399,13 +316,6 @@ pub fn applied_alone(was: Paragraph, event: Event) -> Applied {
 // A proof knows that the call returned wherever this has a value.
 pub fn tried_alone(was: Paragraph, event: Event) -> Applied? {
   applied_alone(was, event) catch _ { return none }
-}
-
-// What a merge into the paragraph `into` does to the one that it absorbs.
-pub fn absorbed_alone(was: Paragraph, into: Name, done: Merged) -> Applied? {
-  var paragraph = copy was
-  outcome = paragraph.remove(done.language, done.absorbs_revision, into) catch _ { return none }
-  Applied { outcome, paragraph, second_half: none }
 }
 
 // A paragraph goes where the event says, and the others keep their order.

@@ -80,6 +80,13 @@ pub type Side {
     }
   }
 
+  // A cosmetic edit neither removes a text nor brings one back.
+  claim every index, revision in @history {
+    if not revision.is_set_aside and index + 1 >= @meaning_since {
+      revision.is_removal() == @has_removal_at(@current)
+    }
+  }
+
   // The stamp of a revision that took effect names the last change of meaning that was made here,
   // up to and including that revision.
   claim every index, revision in @history {
@@ -186,7 +193,7 @@ pub fn Side.rewrite(edit self, take text: Wording?, origin: Origin, stamp: Stamp
 }
 
 pub fn Side.touch_up(edit self, take text: Wording, base: Number) {
-  proved require @current > 0 and base <= @history.size
+  proved require @current > 0 and base <= @history.size and not @is_removed()
 
   origin = Origin.edited(:cosmetic, base)
   @history.push(Revision { text, origin, root: @next_root(origin), stamp: @stamp() })
