@@ -94,6 +94,7 @@ pub fn Notice.apply(edit self, name: Name, event: Event) -> Outcome
     @is_withdrawn() == every listed in @order { @paragraphs[listed].is_gone() }
   }
 
+  claim rules.leaves_out_only_removals(old self, self)
   claim rules.leaves_the_rest(old self, self, name, event)
   claim if (old @paragraphs).get(name) is some(was) and was.standing() == :in_conflict {
     event is :reconciled(_) or @paragraphs[name].standing() == :in_conflict

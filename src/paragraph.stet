@@ -67,6 +67,10 @@ pub type Paragraph { pub readonly sides: Both<Side> }
     == (@sides.cy.stamp().own <= @sides.en.stamp().reflects
       and @sides.en.stamp().own <= @sides.cy.stamp().reflects)
 
+  // No paragraph is gone while the other language has a change that neither its removal nor a
+  // reconciliation has seen.
+  claim is_disputed_or_seen(@sides.cy, @sides.en) and is_disputed_or_seen(@sides.en, @sides.cy)
+
   claim every method { @follows(old self) }
 
   // Only a reconciliation ends a conflict.
@@ -124,6 +128,27 @@ spec fn has_true_sources(this: Side, that: Side) -> Bool {
         revision.stamp.reflects <= this.stamp_at(base).reflects
       else => true
     }
+  }
+}
+
+// Whether a removal on this side has seen all of the other, if that side isn't ahead.
+spec fn is_disputed_or_seen(this: Side, that: Side) -> Bool {
+  if this.is_removed() and that.stamp().own <= this.stamp().reflects {
+    removal_has_seen(this, that)
+  }
+}
+
+// Whether this side's removal was made from a revision that had each of the other side's changes,
+// or both sides were removed by a reconciliation. A copy of a removal has seen nothing.
+spec fn removal_has_seen(this: Side, that: Side) -> Bool {
+  match meaning_origin(this) {
+    some(:removed(base)) | some(:absorbed(base, _)) => every later in this.stamp_at(
+      base
+    ).reflects..that.history.size {
+      not that.history[later].is_change()
+    }
+    some(:reconciled(_)) => meaning_origin(that) is some(:reconciled(_)) and that.is_removed()
+    else => false
   }
 }
 
@@ -269,6 +294,12 @@ pub fn Paragraph.is_gone(self) -> Bool {
     == (@standing() != :in_conflict and any language: Language {
       @standing() != :behind(language) and @side(language).is_removed()
     })
+
+  claim if result {
+    any language: Language {
+      @side(language).is_removed() and removal_has_seen(@side(language), @side(other(language)))
+    }
+  }
 
   match @standing() {
     :in_step => @sides.cy.is_removed() or @sides.en.is_removed()

@@ -46,6 +46,7 @@ pub fn Register.apply(edit self, entry: Entry) -> Outcome
       and rules.holds_back_every_piece(was, now, entry.paragraph, event)
       and rules.keeps_old_meanings_out(was, now, entry.paragraph, event)
       and rules.keeps_conflicts(was, now, entry.paragraph, event)
+      and rules.leaves_out_only_removals(was, now)
       and merging.merges_both(was, now, entry.paragraph, event)
   }
 

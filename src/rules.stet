@@ -33,6 +33,21 @@ pub spec fn keeps_newer_changes(was: Notice, now: Notice, name: Name, event: Eve
     }
 }
 
+// A new pair has every paragraph in both languages, unless its removal has been proofread.
+pub spec fn leaves_out_only_removals(was: Notice, now: Notice) -> Bool {
+  if now.publishable == was.publishable { return true }
+  pair = now.publishable else return false
+
+  every name in now.order {
+    (any passage in pair { passage.paragraph == name })
+      or now.paragraphs.get(name) is some(left_out)
+        and left_out.is_gone()
+        and any language: Language {
+          left_out.side(language).is_removed() and left_out.side(language).is_proofread
+        }
+  }
+}
+
 // Whether an event reaches this piece. Only a change of meaning, a removal, a split or a merge
 // reaches any.
 pub spec fn reaches(was: Notice, name: Name, event: Event, piece: Name) -> Bool {
