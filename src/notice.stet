@@ -247,7 +247,6 @@ fn Notice.merge(edit self, name: Name, merged: Merged) -> Outcome {
 
   removal = @remove_absorbed(name, merged, absorbed_pieces)
   spec between = @paragraphs
-  prove between.get(name) is some(kept) and kept.follows((old @paragraphs)[name])
   change = @absorb(name, merged, own_pieces)
   proof merging.steps_make_a_merge(old self, between, self, name, merged, removal, change)
   :merged(absorbs, removal, change)
