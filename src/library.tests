@@ -1,5 +1,8 @@
 // Uses the library by its name, and so sees only what another project would.
-import instep { Added, BadName, Notice, Proofread, Register, Task, Translated, parse_entry }
+import instep {
+  Added, BadMerge, BadName, BadRemoval, Merged, Notice, Proofread, Register, Removed, Task,
+  Translated, parse_entry,
+}
 import json
 
 test "the example in the README" {
@@ -18,4 +21,24 @@ test "a caller can replay a log, and tell its mistakes apart" {
   expect register.notices["bins"].paragraphs["day"].standing() == :behind(:cy)
   expect register.apply(parse_entry(line)) fails BadName.taken("day")
   expect parse_entry(line.replace("text", "txet")) fails json.Error { .. }
+}
+
+test "a caller can merge paragraphs, remove them and see the notice withdrawn" {
+  var bins = Notice.new()
+  for name in ["day", "time"] {
+    _ = bins.apply(name, :added(Added { language: :en, text: name }))
+  }
+
+  merged = Merged { language: :en, revision: 1, text: "both", absorbs: "time", absorbs_revision: 1 }
+  expect bins.apply("time", :merged(merged)) fails BadMerge.itself("time")
+  expect bins.apply("day", :merged(merged)) == :merged("time", :applied, :applied)
+  expect bins.paragraphs["time"].is_gone()
+
+  removed = Removed { language: :en, revision: 2 }
+  expect bins.apply("time", :removed(removed)) fails BadRemoval.named(:en, 2)
+  expect bins.apply("day", :removed(removed)) == :applied
+  _ = bins.apply("time", :proofread(Proofread { language: :en, revision: 2 }))
+  expect not bins.is_withdrawn()
+  _ = bins.apply("day", :proofread(Proofread { language: :en, revision: 3 }))
+  expect bins.is_withdrawn() and bins.publishable is some([])
 }

@@ -46,3 +46,44 @@ BEGIN {
 test "$(head -n 1 out)" = Reconcile
 test "$(grep -c ': Welsh 100 and English' out)" = 1000
 test "$(grep -c 'has to be reconciled$' err)" = 100000
+
+# The whole Welsh is then removed, which reaches every piece too.
+echo '{"notice":"n","paragraph":"p0","event":"removed","language":"cy","revision":100101}' >> log
+"$PROGRAM" work log > out 2> err
+test "$(grep -c ' (removed) and English' out)" = 1001
+
+# In each of 100 notices, the first of 500 paragraphs absorbs the rest. The last notice then loses
+# that one too.
+awk 'function entry(p, fields) { printf "{\"notice\":\"n%d\",\"paragraph\":\"p%d\",%s}\n", n, p, fields }
+function proofread(p, language, r) {
+  entry(p, "\"event\":\"proofread\",\"language\":\"" language "\",\"revision\":" r)
+}
+BEGIN {
+  for (n = 1; n <= 100; n++) {
+    for (p = 0; p < 500; p++) entry(p, "\"event\":\"added\",\"language\":\"en\",\"text\":\"x\"")
+    for (p = 1; p < 500; p++) {
+      entry(0, "\"event\":\"merged\",\"language\":\"en\",\"revision\":" p ",\"text\":\"up to " p "\",\"absorbs\":\"p" p "\",\"absorbs_revision\":1")
+      proofread(p, "en", 2)
+    }
+    entry(0, "\"event\":\"translated\",\"from\":\"en\",\"revision\":500,\"text\":\"popeth\"")
+    proofread(0, "cy", 1)
+    proofread(0, "en", 500)
+  }
+  n = 100
+  entry(0, "\"event\":\"removed\",\"language\":\"cy\",\"revision\":1")
+  proofread(0, "cy", 2)
+}' > log
+
+"$PROGRAM" work log > out 2> err
+test "$(cat out err)" = 'Nothing is outstanding.'
+
+"$PROGRAM" publish n1 log > out
+test "$(cat out)" = "$(printf '[Welsh]\npopeth\n\n[English]\nup to 499')"
+
+"$PROGRAM" history n1 log > out
+test "$(grep -c '(merge of 1 into p0, current, proofread)$' out)" = 499
+
+code=0
+"$PROGRAM" publish n100 log > out 2> err || code=$?
+test "$code" = 4
+test "$(cat out err)" = 'instep: the notice has been withdrawn'
