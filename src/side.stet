@@ -123,6 +123,7 @@ pub fn Side.blank() -> Side { Side {} }
 
 pub fn Side.revision(self, number: Number) -> read Revision? { @history.get(number - 1) }
 
+// The current text, which is none before the first revision, and after a removal.
 pub fn Side.text(self) -> read Wording? {
   claim if @current == 0 { result is none } else { result == @history[@current - 1].text }
 
@@ -133,7 +134,11 @@ pub fn Side.has_removal_at(self, number: Number) -> Bool {
   @revision(number) is some(revision) and revision.is_removal()
 }
 
-pub fn Side.is_removed(self) -> Bool { @has_removal_at(@current) }
+pub fn Side.is_removed(self) -> Bool {
+  claim result == (@current > 0 and @history[@current - 1].text is none)
+
+  @has_removal_at(@current)
+}
 
 pub fn Side.stamp_at(self, number: Number) -> Stamp { @revision(number)?.stamp else Stamp {} }
 
