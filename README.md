@@ -23,7 +23,7 @@ With no file, it reads standard input. The first of those prints this, where the
       library/closed: English 2
       library/reopens: English 1
 
-It exits with 1 for a mistake in the log, 2 for a wrong argument, an unknown notice or a log that can't be read, 3 if output was lost, and 4 if no pair has been fit to publish yet. A closed pipe ends it with 141.
+It exits with 1 for a mistake in the log, 2 for a wrong argument, an unknown notice or a log that can't be read, 3 if output was lost, and 4 if no pair has been fit to publish yet or the notice is withdrawn. A closed pipe ends it with 141.
 
 ## The log
 
@@ -35,13 +35,15 @@ Each line is a JSON object with a `notice`, a `paragraph` and an `event`. You ch
 |-|-|-|
 | `added` | `language`, `text`, `before`? | A new paragraph, before the one named or else at the end. |
 | `edited` | `language`, `revision`, `change`, `text` | `change` is `cosmetic` or `meaning`. Text written from scratch is a change of meaning to revision 0. |
+| `removed` | `language`, `revision` | A change of meaning that leaves no text (see below). |
 | `split` | `language`, `revision`, `first`, `second`, `into` | The second half becomes the new paragraph `into`, unless the other language has been split into it already (see below). |
+| `merged` | `language`, `revision`, `text`, `absorbs`, `absorbs_revision` | Removes that revision of the paragraph `absorbs`, and then makes `text` a change of meaning to this one. |
 | `moved` | `before`? | Moves it in both languages, before the one named or else to the end. |
 | `translated` | `from`, `revision`, `text` | Writes the other language. Log a corrected translation this way too, since a change of meaning would put the original behind. |
 | `proofread` | `language`, `revision` | That revision passed. |
-| `reconciled` | `revisions`, `cy`?, `en`? | `revisions` are the two that were compared, as in `{"cy":2,"en":3}`. A side with no new text keeps its own. |
+| `reconciled` | `revisions`, `cy`?, `en`?, `remove`? | `revisions` are the two that were compared, as in `{"cy":2,"en":3}`. A side with no new text keeps its own. `"remove":true` gives both sides a removal instead, and can't go with a text. |
 
-Each side of a paragraph numbers its revisions from 1. Every text that's logged for it takes the next number, and a reconciliation takes one on both sides. If a split leaves a conflict, the new half starts with a revision 1 on both sides. `revision` is the one that the work started from, which is how late work is noticed.
+Each side of a paragraph numbers its revisions from 1. Every text or removal that's logged for it takes the next number, and a reconciliation takes one on both sides. If a split leaves a conflict, the new half starts with a revision 1 on both sides. `revision` is the one that the work started from, which is how late work is noticed.
 
 Work that has been overtaken, such as a translation that would overwrite a newer change, is *set aside*. It's reported on standard error and keeps its number in the history, and the replay goes on. A mistake, such as a paragraph that doesn't exist, stops the replay.
 
@@ -60,6 +62,22 @@ A late change is followed no further than that. These touch only the paragraph t
 
 Nor does a change reach a paragraph that was cut from a piece in the change's own language. A split that made no paragraph has no pieces.
 
+### Removing, merging and withdrawing
+
+A *removal* is a revision with no text. It follows all the rules for a change of meaning, so it can overwrite work, be in conflict, or be copied to the pieces of a split. It needs proofreading, but no translation. `work` marks it "(removed)", or "(merged into day)" if a merge into `day` wrote it.
+
+A paragraph is *gone* when it's not in conflict, and a side that isn't behind has a removal as its current revision. Once that's proofread the paragraph counts as fit, and the pair leaves it out in both languages. It keeps its name, place and history. A change or a removal in the other language puts it in conflict, and an `edited` change of meaning to the removal brings it back.
+
+Only that, proofreading and a reconciliation may name a removal. Such a reconciliation has to give that side a text, or else have `"remove":true`, which leaves a removal to proofread on each side. Revision 0 can't be removed.
+
+A merge may absorb any other paragraph of its notice. If either of its steps is a mistake, neither happens. A late change to the absorbed paragraph isn't carried into the merged one, so this is left to do by hand:
+- A change in the other language puts the absorbed paragraph in conflict, whether it's logged before or after the merge. First write that change into the merged paragraph, as a change of meaning or in a reconciliation there. Then reconcile the absorbed one with `"remove":true`, and proofread both removals. Nothing checks that the change was carried over.
+- A change in the merge's own language brings the absorbed paragraph back, with a warning, so its text is there twice. Merge the two again, from their current revisions.
+
+The reverse isn't followed either. If a late change overwrites the merged text, there's a warning, but the absorbed paragraph stays gone, so its words have to be put back.
+
+A notice that's fit with all of its paragraphs gone is *withdrawn*, until it's next fit with a paragraph in it. Meanwhile `publish` prints nothing, says so on standard error and exits with 4.
+
 ## The library
 
 Another Stet project adds this folder with `stet add DIR council/instep`, and can use the names in instep.stet. To read the code, start with src/notice.stet, and the events in src/events.stet. src/register.stet reads entries and keeps many notices, src/paragraph.stet has the rules, and src/cuts.stet finds a split's pieces. None of them does any input or output.
@@ -73,7 +91,7 @@ Another Stet project adds this folder with `stet add DIR council/instep`, and ca
     expect bins.tasks() == [Task { paragraph: "day", job: :proofread(:en, 1) }]
     expect bins.publishable is none
 
-`apply` returns whether the event was applied or set aside, what it overwrote and which pieces it reached. It fails for a mistake.
+`apply` returns whether the event was applied or set aside, what it overwrote and which pieces it reached. For a merge, it returns that for each step. It fails for a mistake. A removal's `text` is none. While a notice `is_withdrawn()`, its `publishable` is a pair with no paragraphs.
 
 A million entries about notices of 20 paragraphs replay in about 2 seconds. Each entry takes time in proportion to its notice's length, so 8,000 entries on one notice of 1,000 paragraphs take under a second, but 80,000 on one of 10,000 take one to three minutes.
 
@@ -81,33 +99,39 @@ A million entries about notices of 20 paragraphs replay in about 2 seconds. Each
 
 The program can't read either language. "Meaning" is what the log says: it trusts each mark, translation and reconciliation.
 
-These hold for every event, from `Register.apply`, which the command calls, down to the paragraph. The register is proved to do just what the named notice would, and the notice just what the named paragraph would, apart from passing on a late change. src/rules.stet states the main rules for a whole notice.
+These hold for every event, from `Register.apply`, which the command calls, down to the paragraph. The register is proved to do just what the named notice would, and the notice just what the named paragraph would, apart from passing on a late change or making a merge. src/rules.stet states the main rules for a whole notice, and src/merging.stet those for a merge.
 
 **Publishing**
-- A notice's pair is replaced just when every paragraph matches and is proofread on both sides. It then has the current texts of all the paragraphs, in order.
+- A notice's pair is replaced just when every paragraph matches and is proofread on both sides, or is gone and proofread on each side that isn't behind. It then has the current texts of all the paragraphs that aren't gone, in order. The notice is then withdrawn just if they're all gone.
 - Two sides match just when, apart from cosmetic edits, one is a translation of the other as it stands, or both are as they were reconciled.
-- A change of meaning, a split, a translation or a reconciliation that takes effect leaves what it wrote unproofread, and only proofreading that meaning passes it.
+- A change of meaning, a removal, a merge, a split, a translation or a reconciliation that takes effect leaves what it wrote unproofread, and only proofreading that meaning passes it.
 - A notice lists just the jobs that its paragraphs need, each with the current revisions. The list is empty just when the notice is fit to publish, or has no paragraphs.
 
 **Late work**
 - A revision is outdated just when it was set aside, or something other than a cosmetic edit has since taken effect on its side.
-- Translating an outdated revision never clears a newer change. No translation overwrites an untranslated change, or takes its side back to an older meaning. An up-to-date translation does bring a side that's behind into step.
+- Translating an outdated revision never clears a newer change. No translation overwrites an untranslated change, or takes its side back to an older meaning. An up-to-date translation does bring a side that's behind into step, unless the paragraph is gone.
 - A cosmetic edit of an outdated revision leaves the text alone. No cosmetic edit changes which side is behind or what's proofread.
-- The outcome of an edit or a split that takes effect is `applied` only if it overwrote nothing. Otherwise it names the last work that it overwrote, and that's a cosmetic edit only if nothing more was lost. Work whose outcome is `set_aside` changes no current text, conflict or proofreading.
+- The outcome of an edit, a removal, a split or a step of a merge that takes effect is `applied` only if it overwrote nothing. Otherwise it names the last work that it overwrote, and that's a cosmetic edit only if nothing more was lost. Work whose outcome is `set_aside` changes no current text, conflict or proofreading.
 
 **Conflicts and splits**
-- A change of meaning or a split leaves a conflict just when it didn't have the other side's last change, or there was one already. Only a reconciliation that has seen the latest meaning on both sides ends it.
+- A change of meaning, a removal, a split or a step of a merge leaves a conflict just when it didn't have the other side's last change, or there was one already. Only a reconciliation that has seen the latest meaning on both sides ends it.
 - After a split, both halves need translating, or else both need reconciling, and the pair stays as it was.
 - A change of meaning to a whole revision, or a split of one, gives its text or its second half to just the pieces that are described above. They and the paragraph that it names are then in conflict, and the pair stays as it was. Its outcome names each piece, and the revision that was current there.
 
+**Removing and merging**
+- A paragraph leaves the pair only in both languages at once, and only by a removal that has been proofread.
+- A paragraph is gone only if its removal was made from a revision that had each of the other language's changes, or a reconciliation removed both sides. A copied removal never makes it gone.
+- A merge happens to both of its paragraphs or to neither, and leaves the pair as it was.
+- A removal of a whole revision reaches the same pieces as a change of meaning, and so does each step of a merge. They get the removal or the merged text, are then in conflict, and are named in the outcome.
+
 **The history**
-- Each text that's logged becomes the next revision, and earlier ones never change. It records the revision that an edit or a first half started from, that a translation was made from, or that a reconciliation compared it with.
+- Each text or removal that's logged becomes the next revision, and earlier ones never change. It records the revision that an edit, a removal, a step of a merge or a first half started from, that a translation was made from, or that a reconciliation compared it with.
 - A translation or a cosmetic edit has just the changes of the revision that it names, even if it's set aside.
 
 **Everything else**
 - A new, split or moved paragraph goes where the event says, and the rest keep their order. A split into a piece makes no paragraph. A move changes no paragraph, and no event changes another notice, or a paragraph that it doesn't name, apart from those pieces.
-- An event is refused just when it names a paragraph or a revision that doesn't exist, takes a name that's in use (unless a late split names one of its pieces), or moves a paragraph before itself. It then changes nothing. No event makes the register panic, as long as memory lasts.
-- Swap Welsh and English in the events that name a paragraph, and its outcomes, revisions, jobs and fit texts swap too (src/symmetry.stet). For a late change that reaches it as a piece, that's only tested.
+- An event is refused just when it names a paragraph or a revision that doesn't exist, takes a name that's in use (unless a late split names one of its pieces), moves a paragraph before itself or merges it with itself, names a removal where that isn't allowed, or both removes a paragraph and gives it a text. It then changes nothing. No event makes the register panic, as long as memory lasts.
+- Swap Welsh and English in the events that name a paragraph, and its outcomes, revisions, jobs and fit texts swap too (src/symmetry.stet). For a merge, or a late change that reaches it as a piece, that's only tested.
 
 The proofs start at an entry that has been read, and stop at the values that the library returns. They don't cover the JSON that comes in, or the text that's printed.
 
@@ -120,7 +144,7 @@ Generated logs are compared with a slow model after every event, and with the sa
 - that a whole notice treats the languages alike
 - every line that `history` prints
 
-Other generated logs check a late change by the sentences in the texts: it holds back the other paragraphs that have any of them, and leaves the rest alone.
+Other generated logs check a late change or removal by the sentences in the texts: it holds back the other paragraphs that have any of them, and leaves the rest alone.
 
 Example tests cover reading the log, stopping at a mistake, printing the warnings, the reports of `work` and `publish`, the exit codes, and importing the library by its name. Generated characters test that a published text loses only what could harm a terminal.
 
