@@ -60,6 +60,8 @@ pub type Notice {
 // Whether the pair has the current texts of these paragraphs, in this order, apart from those that
 // are gone.
 spec fn shows(pair: [Passage], order: [Name], paragraphs: Map<Name, Paragraph>) -> Bool {
+  opaque
+
   kept = order.filter(name => not (paragraphs.get(name) is some(found) and found.is_gone()))
   pair.size == kept.size and every at, name in kept {
     pair[at].paragraph == name
@@ -141,6 +143,13 @@ pub fn Notice.tasks(self) -> List<Task> {
 }
 
 fn Notice.current_pair(self) -> Pair {
+  proved require @is_fit()
+
+  claim never panics
+  claim shows(result, @order, @paragraphs)
+  claim result.is_empty() == every name in @order { @paragraphs[name].is_gone() }
+  claim rules.lacks_only_removals(result, @order, @paragraphs)
+
   var pair = Pair()
   pair.reserve(@order.size)
   for name in @order {
@@ -322,7 +331,14 @@ fn Notice.split(edit self, name: Name, split: Split) -> Outcome {
 
   claim succeeds == rules.is_valid(old self, name, event)
   claim if fails { identical(self, old self) }
-  claim if succeeds { rules.is_carried_out(old self, self, name, event, result) }
+  claim if succeeds { rules.is_carried_out(old self, self, name, event, result) } by {
+    // The whole of it at once is too long a search.
+    prove rules.is_in_place(old @order, @order, name, event)
+    prove rules.records_cuts(old self, self, name, event)
+    prove rules.is_handed_on(old self, self, name, event, result)
+    prove rules.holds_back_every_piece(old self, self, name, event)
+    prove rules.leaves_the_rest(old self, self, name, event)
+  }
 
   pieces = @pieces(name, split.language, split.revision)
 

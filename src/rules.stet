@@ -4,7 +4,7 @@
 import ./events { Event, Name }
 import ./language { Both, Language, other }
 import ./merging
-import ./notice { Notice }
+import ./notice { Notice, Passage }
 import ./paragraph { Outcome, Paragraph, Piece }
 import ./side { Number, Origin }
 
@@ -35,16 +35,22 @@ pub spec fn keeps_newer_changes(was: Notice, now: Notice, name: Name, event: Eve
 
 // A new pair has every paragraph in both languages, unless its removal has been proofread.
 pub spec fn leaves_out_only_removals(was: Notice, now: Notice) -> Bool {
-  if now.publishable == was.publishable { return true }
-  pair = now.publishable else return false
+  now.publishable == was.publishable
+    or now.publishable is some(pair) and lacks_only_removals(pair, now.order, now.paragraphs)
+}
 
-  every name in now.order {
+pub spec fn lacks_only_removals(
+  pair: [Passage],
+  order: [Name],
+  paragraphs: Map<Name, Paragraph>,
+) -> Bool {
+  opaque
+
+  every name in order {
     (any passage in pair { passage.paragraph == name })
-      or now.paragraphs.get(name) is some(left_out)
-        and left_out.is_gone()
-        and any language: Language {
-          left_out.side(language).is_removed() and left_out.side(language).is_proofread
-        }
+      or paragraphs.get(name) is some(left_out) and left_out.is_gone() and any language: Language {
+        left_out.side(language).is_removed() and left_out.side(language).is_proofread
+      }
   }
 }
 
@@ -210,6 +216,8 @@ pub spec fn is_carried_out(
   event: Event,
   outcome: Outcome,
 ) -> Bool {
+  opaque
+
   now.publishable == was.publishable
     and leaves_the_rest(was, now, name, event)
     and is_handed_on(was, now, name, event, outcome)
