@@ -1,8 +1,7 @@
 # Notes
 
 ## Open questions about the spec
-- **Should one step of a merge reach the merge's other paragraph?** It does, since each step is a change of meaning like any other. Say that the English of `day` is split into `time`, and the whole Welsh of `day` then absorbs the Welsh of `time`. The merged text is whole, so it replaces the removal in `time`, with a warning, and both have to be reconciled. The alternative is to leave a merge's own paragraphs out of its pieces.
-- **May a merge start from revision 0 of its own paragraph?** Yes, as any change of meaning may. The history says "merge of 0 and time 1". Only `absorbs_revision` can't be 0.
+- **What should reusing a paragraph that still has work outstanding do?** It's a mistake, and the message names the source. The ticket says that a copy adds no work and can be published at once, and doesn't list this case. But if the source is behind, in conflict or not yet proofread, such a copy would break rule 1, and holding it back without listing any work would break rule 6. The alternative is to accept the entry and give the copy the source's outstanding work, which would then be done twice.
 
 ## Rules that must always hold
 1. A pair is offered for publishing only if every paragraph in it means the same in both languages, and that meaning has been proofread in both.
@@ -18,6 +17,8 @@
 11. A paragraph leaves the pair only in both languages at once, and only by a removal that has been proofread.
 12. No paragraph is gone while the other language has a change that neither its removal nor a reconciliation has seen.
 13. A merge happens to both of its paragraphs or to neither, and no pair is taken between its steps.
+14. Reusing a paragraph changes nothing in its source.
+15. A later change to the source never alters the copy, nor the other way round, unless the entry names both.
 
 ## Other rules that a user would notice
 - The original is proofread as well as the translation, each on its own. A cosmetic edit needs no proofreading, and its mark is trusted, so a change of meaning that's logged as cosmetic gets published.
@@ -34,11 +35,16 @@
 - A revision that was set aside can be whole. A copy of a whole text is whole only if it was logged before the split, so a later one isn't, such as a reconciliation that was set aside, or the text that a late change gave to a piece.
 - A removal that was set aside or is outdated is still a removal, so it's a mistake to name it where a text is needed. The mistakes in a reconciliation are mistakes even if it would have been set aside.
 - A translation of a revision from before a removal is used or set aside as usual, and doesn't bring the paragraph back. A change of meaning to one, in the removal's language, overwrites the removal and does.
+- A step of a merge reaches the merge's other paragraph, if that's one of its pieces. Say that the English of `day` is split into `time`, and the whole Welsh of `day` then absorbs the Welsh of `time`. The merged text replaces the removal in `time`, with a warning, and both have to be reconciled.
+- A merge may start from revision 0 of its own paragraph, and the history then says "merge of 0 and time 1". Only `absorbs_revision` can't be 0.
+- Only the source paragraph has to be fit for it to be reused, and not the rest of its notice. If both the source and the new paragraph's name or place are wrong, the mistake names the source.
+- Neither side of a copy is the original, as after a reconciliation. So text written from scratch on either side is a conflict, and a corrected translation may go either way.
+- A source that's a piece of some third paragraph still gets that one's late changes (rule 10), even from a merge of that paragraph with the copy. The copy never gets them.
 - `work` says "(removed)" of a copy of a removal, even if a merge wrote the original.
 - A reconciliation with no text for a side records the one that it compared, with any cosmetic edits that it has had since. If that revision is outdated, the history shows its text as it was.
 - `history` marks only a side's current revision as proofread, even if the proofreader named an earlier one with the same meaning.
 - A side that's behind or in conflict isn't listed for proofreading, since its text is about to be replaced.
 - A warning that can't be written to standard error is lost, and doesn't change the exit code.
-- `work` joins the names of a notice and a paragraph with `/`, and doesn't escape one that's in a name.
+- `work`, `history` and the mistakes about a source join the names of a notice and a paragraph with `/`, and don't escape one that's in a name.
 - Names are compared exactly as they're spelled. Blank names, blank texts and unknown fields are mistakes, and blank lines are skipped.
 - The plain reports show control characters as U+FFFD, apart from tabs and line breaks in a text. Where both languages are listed, Welsh comes first, since `cy` sorts before `en`. So if neither of a reconciliation's revisions exists, the mistake names the Welsh one.
