@@ -12,6 +12,10 @@ import ./src/paragraph
 import ./src/register
 import ./src/side
 
+pub type Original = side.Original
+
+pub type Excerpt = paragraph.Excerpt
+
 pub type Register = register.Register
 pub type Entry = register.Entry
 

@@ -4,7 +4,7 @@
 // set aside, and only a mistake in the log is a failure.
 import ./events { Merged, Name }
 import ./language { Both, Language, other }
-import ./side { Mark, Number, Origin, Side, Source, Stamp, Wording }
+import ./side { Mark, Number, Origin, Original, Side, Source, Stamp, Wording }
 
 pub type Standing = in_step | behind(Language) | in_conflict
 
@@ -55,6 +55,10 @@ pub BadRemoval is Shown {
     }
   }
 }
+
+// What a copy takes from its source. Only a paragraph that's fit and isn't gone gives one, so its
+// texts match and have been proofread.
+pub type Excerpt { pub readonly revisions: Both<Number>, pub readonly texts: Both<Wording> }
 
 pub type Paragraph { pub readonly sides: Both<Side> }
   claim is_coherent(@sides.cy, @sides.en) and is_coherent(@sides.en, @sides.cy)
@@ -153,11 +157,13 @@ spec fn removal_has_seen(this: Side, that: Side) -> Bool {
 }
 
 // What it takes for two sides to mean the same, without looking at a stamp. Apart from cosmetic
-// edits, one is a translation of the other as it stands, or both are as they were reconciled.
+// edits, one is a translation of the other as it stands, or both are as they were reconciled or
+// reused.
 spec fn are_matched(this: Side, that: Side) -> Bool {
   is_translation_of(this, that)
     or is_translation_of(that, this)
     or meaning_origin(this) is some(:reconciled(_)) and meaning_origin(that) is some(:reconciled(_))
+    or meaning_origin(this) is some(:reused(_)) and meaning_origin(that) is some(:reused(_))
 }
 
 spec fn is_translation_of(this: Side, that: Side) -> Bool {
@@ -266,6 +272,20 @@ pub fn Paragraph.draft(language: Language, take text: Wording) -> Paragraph {
   Paragraph { sides }
 }
 
+// A copy of the paragraph with these names. Each side has the other's meaning, as after a
+// reconciliation, so neither is the original.
+pub fn Paragraph.reuse(notice: Name, paragraph: Name, source: Excerpt) -> Paragraph {
+  var sides = Both { cy: Side.blank(), en: Side.blank() }
+  for language in Language.all {
+    from = Original { notice, paragraph, revision: source.revisions.at(language) }
+    edit side = sides.at(language)
+    side.rewrite(source.texts.at(language), :reused(Box.of(from)), Stamp { own: 1, reflects: 1 })
+    side.pass_proofreading()
+  }
+
+  Paragraph { sides }
+}
+
 pub fn Paragraph.side(self, language: Language) -> read Side { @sides.at(language) }
 
 pub fn Paragraph.revision_counts(self) -> Both<Number> {
@@ -317,6 +337,12 @@ pub fn Paragraph.fit_texts(self) -> Both<Wording>? {
 
   if not @is_fit() { return none }
   Both { cy: try @sides.cy.text(), en: try @sides.en.text() }
+}
+
+// What a copy would take, if it's fit to publish and isn't gone.
+pub fn Paragraph.excerpt(self) -> Excerpt? {
+  texts = try @fit_texts()
+  Excerpt { revisions: Both { cy: @sides.cy.current, en: @sides.en.current }, texts }
 }
 
 pub fn Paragraph.is_fit(self) -> Bool {

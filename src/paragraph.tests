@@ -347,3 +347,52 @@ test "a reconciliation that missed a change removes nothing" (first: Language, c
   expect outcome == :set_aside(:outdated) and not paragraph.is_gone()
   expect paragraph.side(changed).text() == "Sunday"
 }
+
+fn passed(take paragraph: Paragraph) -> Paragraph {
+  for language in Language.all {
+    expect paragraph.proofread(language, paragraph.side(language).current) == :applied
+  }
+
+  paragraph
+}
+
+fn copy_of(source: Paragraph) -> Paragraph {
+  Paragraph.reuse("standard", "day", source.excerpt() else panic("the source is fit"))
+}
+
+test "a copy has its source's current texts, and needs no work" (first: Language) {
+  var source = passed(translated(first))
+  expect source.revise(first, 1, :cosmetic, "Monday.") == :applied
+  expect source.revise(first, 1, :cosmetic, "Monday!") == :overwrote(2)
+  expect source.translate(other(first), 1, "Monday?") == :applied
+  source = passed(source)
+  expect source.revise(first, 3, :cosmetic, "Too late") == :set_aside(:outdated)
+
+  reused = copy_of(source)
+  expect reused.jobs() == [] and reused.fit_texts() == source.fit_texts()
+  for (language, revision) in [(first, 4), (other(first), 1)] {
+    expect reused.side(language).history is [only]
+      and only.origin
+        == :reused(Box.of(Original { notice: "standard", paragraph: "day", revision }))
+  }
+}
+
+test "a paragraph that has work outstanding, or is gone, gives nothing to copy" (first: Language) {
+  var half_read = translated(first), behind = passed(translated(first)), gone = copy behind
+  expect half_read.proofread(first, 1) == :applied
+  expect behind.revise(first, 1, :meaning, "Tuesday") == :applied
+  expect gone.remove(first, 1) == :applied
+
+  source = each(half_read, passed(behind), passed(conflicted(first)), passed(gone))
+  expect source.excerpt() is none
+}
+
+test "neither side of a copy is the original" (first: Language, changed: Language) {
+  var edited = copy_of(passed(translated(first))), corrected = copy edited, redrafted = copy edited
+  expect edited.revise(changed, 1, :meaning, "Tuesday") == :applied
+  expect edited.jobs() == [:proofread(changed, 2), :translate(changed, 2)]
+  expect corrected.translate(changed, 1, "Dydd Llun") == :applied
+  expect corrected.jobs() == [:proofread(other(changed), 2)]
+  expect redrafted.revise(changed, 0, :meaning, "Tuesday") == :overwrote(1)
+  expect redrafted.standing() == :in_conflict
+}

@@ -15,7 +15,7 @@ pub fn work(register: Register) -> Text {
   for name, notice in register.notices {
     for task in notice.tasks() {
       (heading, revisions) = describe(task.job, notice.paragraphs[task.paragraph])
-      sections[heading] += "  {replace_control_chars("{name}/{task.paragraph}")}: {revisions}\n"
+      sections[heading] += "  {full_name(name, task.paragraph)}: {revisions}\n"
     }
   }
 
@@ -110,7 +110,11 @@ fn origin(language: Language, how: Origin) -> Text {
     :unsplit => "copied whole from before a split"
     :translated(source) => "translation of {label(other(language), source)}"
     :reconciled(counterpart) => "reconciled with {label(other(language), counterpart)}"
+    :reused(from) =>
+      "reused from {label(language, from.revision)} of {full_name(from.notice, from.paragraph)}"
   }
 }
 
 fn label(language: Language, number: Number) -> Text { "{language.title} {number}" }
+
+fn full_name(notice: Str, paragraph: Str) -> Text { replace_control_chars("{notice}/{paragraph}") }

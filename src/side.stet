@@ -13,6 +13,9 @@ pub type Mark = cosmetic | meaning
 // The revision of another paragraph that a merge absorbed.
 pub data Source { paragraph: Name, revision: Number }
 
+// The revision that one side of a reused paragraph was taken from, in the same language.
+pub data Original { notice: Name, paragraph: Name, revision: Number }
+
 // How a revision came about. Names are boxed, since few revisions have one and all would pay for
 // it.
 pub type Origin =
@@ -26,6 +29,7 @@ pub type Origin =
   | unsplit                          // copied whole, to stand beside the other side's second half
   | translated(source: Number)       // a revision of the other side
   | reconciled(counterpart: Number)  // likewise
+  | reused(from: Box<Original>)
 
 // The revision that an edit started from. A removal and each step of a merge are edits too, but a
 // split isn't.
@@ -33,6 +37,7 @@ pub fn Origin.edit_base(self) -> Number? {
   match self {
     :edited(_, base) | :removed(base) | :absorbed(base, _) | :merged(base, _) => base
     :drafted | :first_half(_) | :second_half | :unsplit | :translated(_) | :reconciled(_) => none
+    :reused(_) => none
   }
 }
 
