@@ -31,6 +31,7 @@ pub type Cut = cuts.Cut
 
 pub type Event = events.Event
 pub type Added = events.Added
+pub type Reused = events.Reused
 pub type Edited = events.Edited
 pub type Removed = events.Removed
 pub type Split = events.Split
@@ -45,6 +46,8 @@ pub type Piece = paragraph.Piece
 pub type Reason = paragraph.Reason
 pub type BadName = notice.BadName
 pub type BadMerge = notice.BadMerge
+pub type BadSource = notice.BadSource
+pub type Flaw = notice.Flaw
 pub type NoSuchRevision = paragraph.NoSuchRevision
 pub type BadRemoval = paragraph.BadRemoval
 

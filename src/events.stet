@@ -9,6 +9,7 @@ pub type Name = Text where not it.is_blank(), "can't be blank"
 
 pub type Event =
   | added(Added)
+  | reused(Reused)
   | edited(Edited)
   | removed(Removed)
   | split(Split)
@@ -22,6 +23,7 @@ pub Event is Json { tag = :member("event") }
 
 // With no `before`, the paragraph goes at the end.
 pub data Added { language: Language, text: Wording, before: Name? = none }
+pub data Reused { source_notice: Name, source_paragraph: Name, before: Name? = none }
 pub data Moved { before: Name? = none }
 
 pub data Edited { language: Language, revision: Number, change: Mark, text: Wording }

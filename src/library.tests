@@ -1,7 +1,7 @@
 // Uses the library by its name, and so sees only what another project would.
 import instep {
-  Added, BadMerge, BadName, BadRemoval, Merged, Notice, Proofread, Register, Removed, Task,
-  Translated, parse_entry,
+  Added, BadMerge, BadName, BadRemoval, BadSource, Merged, Notice, Proofread, Register, Removed,
+  Reused, Task, Translated, parse_entry,
 }
 import json
 
@@ -41,4 +41,25 @@ test "a caller can merge paragraphs, remove them and see the notice withdrawn" {
   expect not bins.is_withdrawn()
   _ = bins.apply("day", :proofread(Proofread { language: :en, revision: 3 }))
   expect bins.is_withdrawn() and bins.publishable is some([])
+}
+
+test "a caller can reuse a paragraph without a register, once it's fit" {
+  var standard = Notice.new(), bins = Notice.new()
+  reused = Reused { source_notice: "standard", source_paragraph: "contact" }
+  _ = standard.apply("contact", :added(Added { language: :cy, text: "Ffoniwch ni." }))
+  _ = standard.apply("contact", :translated(Translated {
+    from: :cy,
+    revision: 1,
+    text: "Phone us.",
+  }))
+
+  _ = standard.apply("contact", :proofread(Proofread { language: :cy, revision: 1 }))
+  expect standard.excerpt(reused) fails BadSource { flaw: :unfit, .. }
+
+  // The rest of the source's notice needn't be fit.
+  _ = standard.apply("contact", :proofread(Proofread { language: :en, revision: 1 }))
+  _ = standard.apply("address", :added(Added { language: :en, text: "County Hall." }))
+  expect bins.apply("help", :reused(reused)) fails BadSource { flaw: :unknown, .. }
+  expect bins.apply("help", :reused(reused), standard.excerpt(reused)) == :applied
+  expect bins.publishable is some([only]) and only.texts.en == "Phone us."
 }

@@ -4,7 +4,7 @@ import io
 import json { Json }
 import system
 import ./events { Name }
-import ./notice { BadMerge, BadName, Notice, Pair }
+import ./notice { BadMerge, BadName, BadSource, Notice, Pair }
 import ./paragraph { BadRemoval, NoSuchRevision, Outcome, Piece }
 import ./register { Register, parse_entry }
 import ./report
@@ -56,6 +56,7 @@ fn replay(log: cli.File?) -> Register {
       NoSuchRevision(missing) => "{missing}"
       BadRemoval(bad) => "{bad}"
       BadMerge(bad) => "{bad}"
+      BadSource(bad) => "{bad}"
     }
 
     fail Failure { trouble: :bad_entry, message: "line {line_number}: {mistake}" }

@@ -177,7 +177,7 @@ fn Model.is_removal(self, name: Str, language: Language, number: Size) -> Bool {
 // Whether the event names a removal where it mayn't, or gives one a text.
 fn Model.misuses_removal(self, name: Str, event: Event) -> Bool {
   match event {
-    :added(_) | :moved(_) | :proofread(_) => false
+    :added(_) | :reused(_) | :moved(_) | :proofread(_) => false
     :merged(done) => @is_removal(name, done.language, done.revision)
     :edited(done) => done.change == :cosmetic and @is_removal(name, done.language, done.revision)
     :removed(done) => @is_removal(name, done.language, done.revision)
@@ -239,7 +239,13 @@ fn Model.follow_splits(edit self, name: Str, event: Event) {
         pieces: [split.into],
       })
     }
-    :added(_) | :removed(_) | :merged(_) | :moved(_) | :proofread(_) | :reconciled(_) => {}
+    :added(_)
+      | :reused(_)
+      | :removed(_)
+      | :merged(_)
+      | :moved(_)
+      | :proofread(_)
+      | :reconciled(_) => {}
   }
 }
 
@@ -297,6 +303,7 @@ fn Model.apply(edit self, name: Str, event: Event, id: Str) -> Outcome {
       @rows.insert(@at(added.before), row)
       :applied
     }
+    :reused(_) => panic("no step reuses a paragraph")
     :moved(moved) => {
       row = @rows.remove(at)
       @rows.insert(@at(moved.before), row)

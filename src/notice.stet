@@ -1,10 +1,10 @@
 // A notice: its paragraphs, in the one order that both languages share. This is the library's main
 // entry point. Pass each event to `apply`, and then ask what's outstanding.
 import ./cuts { Cut }
-import ./events { Added, Edited, Event, Merged, Moved, Name, Removed, Split }
+import ./events { Added, Edited, Event, Merged, Moved, Name, Removed, Reused, Split }
 import ./language { Both, Language, other }
 import ./merging
-import ./paragraph { BadRemoval, Job, NoSuchRevision, Outcome, Paragraph, Piece }
+import ./paragraph { BadRemoval, Excerpt, Job, NoSuchRevision, Outcome, Paragraph, Piece }
 import ./rules
 import ./side { Number, Origin, Wording }
 
@@ -31,6 +31,25 @@ pub BadMerge is Shown {
       :nothing_to_absorb(name, language, number) =>
         "\"{name}\" has no {language.title} revision {number} with a text to absorb"
     }
+  }
+}
+
+// Why the paragraph with these names can't be reused.
+pub data BadSource { notice: Name, paragraph: Name, flaw: Flaw }
+
+pub table Flaw | message: Str {
+  unknown      | "there's no such paragraph"
+  gone         | "it's gone"
+  unfit        | "it has work outstanding"
+}
+
+pub fn BadSource.new(reused: Reused, flaw: Flaw) -> BadSource {
+  BadSource { notice: reused.source_notice, paragraph: reused.source_paragraph, flaw }
+}
+
+pub BadSource is Shown {
+  fn text(self) -> Text {
+    "\"{@notice}/{@paragraph}\" can't be reused, since {@flaw.message}"
   }
 }
 
@@ -80,8 +99,11 @@ pub fn Notice.new() -> Notice {
 // Applies an event to the paragraph with this name. It fails if the event names a paragraph or a
 // revision that doesn't exist, gives a new paragraph a name that's taken, needs the text of a
 // removal, or merges a paragraph with itself.
-pub fn Notice.apply(edit self, name: Name, event: Event) -> Outcome
-    fails BadName | NoSuchRevision | BadRemoval | BadMerge {
+//
+// A notice doesn't know any other, or its own name. So `reused` also needs a `source`, which comes
+// from the `excerpt` of the notice that it names. Other events ignore that.
+pub fn Notice.apply(edit self, name: Name, event: Event, source: Excerpt? = none) -> Outcome
+    fails BadName | NoSuchRevision | BadRemoval | BadMerge | BadSource {
   claim never panics
   claim succeeds == rules.is_valid(old self, name, event)
   claim if fails { identical(self, old self) }
@@ -112,7 +134,7 @@ pub fn Notice.apply(edit self, name: Name, event: Event) -> Outcome
   claim if succeeds { rules.keeps_conflicts(old self, self, name, event) }
   claim if succeeds { merging.merges_both(old self, self, name, event) }
 
-  outcome = @change(name, event)
+  outcome = @change(name, event, source)
   proof rules.main_rules_follow(old self, self, name, event, outcome)
   if @is_fit() { @publishable = @current_pair() }
   outcome
@@ -142,6 +164,13 @@ pub fn Notice.tasks(self) -> List<Task> {
   @order.flat_map(name => @paragraphs[name].jobs().map(job => Task { paragraph: name, job }))
 }
 
+// What a reuse takes from this notice, which is its `source_notice`. A copy needs no work, so a
+// source that still does is refused, or words that nobody had checked would be published.
+pub fn Notice.excerpt(self, reused: Reused) -> Excerpt fails BadSource {
+  source = @paragraphs.get(reused.source_paragraph) else fail BadSource(reused, :unknown)
+  source.excerpt() else fail BadSource(reused, if source.is_gone() { :gone } else { :unfit })
+}
+
 fn Notice.current_pair(self) -> Pair {
   proved require @is_fit()
 
@@ -160,13 +189,14 @@ fn Notice.current_pair(self) -> Pair {
   pair
 }
 
-fn Notice.change(edit self, name: Name, event: Event) -> Outcome {
+fn Notice.change(edit self, name: Name, event: Event, source: Excerpt?) -> Outcome {
   claim succeeds == rules.is_valid(old self, name, event)
   claim if fails { identical(self, old self) }
   claim if succeeds { rules.is_carried_out(old self, self, name, event, result) }
 
   outcome = match event {
-    :added(added) => @add(name, added)
+    :added(added) => @add(name, Paragraph.draft(added.language, added.text), added.before)
+    :reused(reused) => @reuse(name, reused, source)
     :split(split) => @split(name, split)
     :merged(merged) => @merge(name, merged)
     :moved(moved) => @move(name, moved.before)
@@ -195,12 +225,17 @@ fn Notice.position_before(self, next: Name?) -> Size {
   if next is some(name) { @position(name) } else { @order.size }
 }
 
-fn Notice.add(edit self, name: Name, added: Added) -> Outcome {
+fn Notice.add(edit self, name: Name, take paragraph: Paragraph, before: Name?) -> Outcome {
   if @paragraphs.has(name) { fail BadName.taken(name) }
 
-  @order.insert(@position_before(added.before), name)
-  @paragraphs[name] = Paragraph.draft(added.language, added.text)
+  @order.insert(@position_before(before), name)
+  @paragraphs[name] = paragraph
   :applied
+}
+
+fn Notice.reuse(edit self, name: Name, reused: Reused, source: Excerpt?) -> Outcome {
+  excerpt = source else fail BadSource(reused, :unknown)
+  @add(name, Paragraph.reuse(reused.source_notice, reused.source_paragraph, excerpt), reused.before)
 }
 
 fn Notice.revise(edit self, name: Name, edited: Edited) -> Outcome {

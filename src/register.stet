@@ -3,8 +3,8 @@ import format { Flat }
 import json { Json }
 import ./events { Event, Name }
 import ./merging
-import ./notice { BadMerge, BadName, Notice }
-import ./paragraph { BadRemoval, NoSuchRevision, Outcome }
+import ./notice { BadMerge, BadName, BadSource, Notice }
+import ./paragraph { BadRemoval, Excerpt, NoSuchRevision, Outcome }
 import ./rules
 
 pub data Entry { notice: Name, paragraph: Name, event: Flat<Event> }
@@ -18,9 +18,10 @@ pub type Register { pub readonly notices: Map<Name, Notice> = Map() }
 
 pub fn Register.new() -> Register { Register {} }
 
-// A notice begins with its first paragraph. This fails when `Notice.apply` does.
+// A notice begins with its first paragraph. This fails when `Notice.apply` does, or a reuse
+// has no source that's fit to copy.
 pub fn Register.apply(edit self, entry: Entry) -> Outcome
-    fails BadName | NoSuchRevision | BadRemoval | BadMerge {
+    fails BadName | NoSuchRevision | BadRemoval | BadMerge | BadSource {
   spec was = (old @notices).get(entry.notice) else Notice.new()
   spec event = entry.event.value
 
@@ -50,14 +51,22 @@ pub fn Register.apply(edit self, entry: Entry) -> Outcome
       and merging.merges_both(was, now, entry.paragraph, event)
   }
 
+  source = @source(entry.event.value)
   if edit @notices.get(entry.notice) is some(known) {
-    return known.apply(entry.paragraph, entry.event.value)
+    return known.apply(entry.paragraph, entry.event.value, source)
   }
 
   var begun = Notice.new()
-  outcome = begun.apply(entry.paragraph, entry.event.value)
+  outcome = begun.apply(entry.paragraph, entry.event.value, source)
   @notices[entry.notice] = begun
   outcome
+}
+
+// What the event copies, if it's a reuse.
+fn Register.source(self, event: Event) -> Excerpt? {
+  :reused(reused) = event else return none
+  from = @notices.get(reused.source_notice) else fail BadSource(reused, :unknown)
+  from.excerpt(reused)
 }
 
 // What the entry does to a notice outside any register, or none if it's refused.

@@ -29,6 +29,8 @@ test "an entry that leaves room for doubt is refused" {
     `"event":"proofread","language":"en","revision":-1`,
     `"event":"reconciled","revisions":{"cy":2,"en":3},"english":"Water"`,
     `"event":"moved","after":"q"`,
+    `"event":"reused","source_paragraph":"q"`,
+    `"event":"reused","source_notice":"m","source_paragraph":"q","revision":1`,
     `"event":"deleted"`,
   )
   expect entry(fields) fails json.Error { .. }

@@ -172,11 +172,12 @@ pub spec fn keeps_conflicts(was: Notice, now: Notice, name: Name, event: Event) 
 // late split may name a piece instead. Only a change of meaning, proofreading and a reconciliation
 // may name a removal. A reconciliation either removes the paragraph, or leaves each side a text.
 pub spec fn is_valid(was: Notice, name: Name, event: Event) -> Bool {
-  named =
-    was.paragraphs.get(name) else return event is :added(added) and is_place(was, added.before)
+  named = was.paragraphs.get(name)
+    else return event is :added(added) and is_place(was, added.before)
+      or event is :reused(reused) and is_place(was, reused.before)
 
   match event {
-    :added(_) => false
+    :added(_) | :reused(_) => false
     :moved(moved) => is_place(was, moved.before) and moved.before != name
     :split(split) => named.has_text(split.language, split.revision)
       and (not was.paragraphs.has(split.into) or reaches(was, name, event, split.into))
@@ -318,7 +319,7 @@ pub data Applied { outcome: Outcome, paragraph: Paragraph, second_half: Paragrap
 pub fn applied_alone(was: Paragraph, event: Event) -> Applied {
   var paragraph = copy was, second_half: Paragraph? = none
   outcome: Outcome = match event {
-    :added(_) | :moved(_) => :applied
+    :added(_) | :reused(_) | :moved(_) => :applied
     :split(split) => {
       halves = paragraph.split(split.language, split.revision, split.first, split.second)
       second_half = halves.1
@@ -346,6 +347,7 @@ pub spec fn is_in_place(was: [Name], now: [Name], name: Name, event: Event) -> B
   at = now.find(name) else return false
   match event {
     :added(added) => now.get(at + 1) == added.before and now.without(at) == was
+    :reused(reused) => now.get(at + 1) == reused.before and now.without(at) == was
     :moved(moved) => now.get(at + 1) == moved.before
       and was.find(name) is some(from)
       and now.without(at) == was.without(from)

@@ -40,6 +40,7 @@ pub fn swapped<T: Copy>(both: Both<T>) -> Both<T> { Both { cy: both.en, en: both
 pub fn mirrored(event: Event) -> Event {
   match event {
     :added(e) => :added(Added { ..e, language: other(e.language) })
+    :reused(e) => :reused(e)
     :edited(e) => :edited(Edited { ..e, language: other(e.language) })
     :removed(e) => :removed(Removed { ..e, language: other(e.language) })
     :split(e) => :split(Split { ..e, language: other(e.language) })
