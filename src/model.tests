@@ -1,11 +1,11 @@
 // Compares a Notice with a slow model, on generated logs. The model has no stamps. Each revision
 // holds the set of changes that its text has in it, and two texts match if their sets are equal.
 import ./events {
-  Added, Edited, Event, Merged, Moved, Proofread, Reconciled, Removed, Split, Translated,
+  Added, Edited, Event, Merged, Moved, Proofread, Reconciled, Removed, Reused, Split, Translated,
 }
 import ./language { Both, Language, other }
-import ./notice { BadMerge, BadName, Notice, Passage, Task }
-import ./paragraph { BadRemoval, Job, Outcome, Piece, Reason }
+import ./notice { BadMerge, BadName, BadSource, Flaw, Notice, Passage, Task }
+import ./paragraph { BadRemoval, Excerpt, Job, Outcome, Piece, Reason }
 import ./report
 import ./side { Mark }
 import ./symmetry { mirrored, swapped }
@@ -292,6 +292,29 @@ fn Model.change(
   with_pieces(outcome, @copy_to(@pieces(name, language, base), language, text, copied_whole, id))
 }
 
+// The source is one of the model's own rows. Both texts say the same, and count as proofread.
+fn Model.reuse(edit self, name: Str, reused: Reused, id: Str) {
+  var row = Row { name }
+  for language in Language.all {
+    source = @rows[@at(reused.source_paragraph)].columns.at(language)
+    story = "reused from {language.title} {source.current} of "
+      + "{reused.source_notice}/{reused.source_paragraph}"
+    family = "{id} {language}"
+    changes = Set.of(["{id} cy", "{id} en"])
+    row.columns.at(language).own_changes.add(family)
+    row.columns.at(language).put(Version { text: source.now().text, story, changes, family })
+    @proofread.add(family)
+  }
+
+  @rows.insert(@at(reused.before), row)
+}
+
+// Why a row can't be reused, if it can't.
+fn Model.flaw(self, name: Str) -> Flaw? {
+  if @rows[@at(name)].is_gone() { return :gone }
+  if @tasks().any(task => task.paragraph == name) { :unfit } else { none }
+}
+
 fn Model.apply(edit self, name: Str, event: Event, id: Str) -> Outcome {
   at = @at(name)
   @follow_splits(name, event)
@@ -303,7 +326,10 @@ fn Model.apply(edit self, name: Str, event: Event, id: Str) -> Outcome {
       @rows.insert(@at(added.before), row)
       :applied
     }
-    :reused(_) => panic("no step reuses a paragraph")
+    :reused(reused) => {
+      @reuse(name, reused, id)
+      :applied
+    }
     :moved(moved) => {
       row = @rows.remove(at)
       @rows.insert(@at(moved.before), row)
@@ -414,6 +440,7 @@ type Age = Int where 0 <= it <= 3
 
 type Action =
   | add(Language, before: u8)
+  | reuse(before: u8)
   | move(before: u8)
   | revise(Language, Age, Mark)
   | remove(Language, Age)
@@ -437,6 +464,10 @@ type Trial {
   count: Int = 0,
 }
 
+fn Notice.own_source(self, event: Event) -> Excerpt? {
+  if event is :reused(reused) { @excerpt(reused) } else { none }
+}
+
 fn Trial.log(edit self, name: Str, event: Event) {
   if @model.misuses_removal(name, event) {
     was = copy @notice
@@ -446,8 +477,8 @@ fn Trial.log(edit self, name: Str, event: Event) {
   }
 
   outcome = @model.apply(name, event, "#{@count}")
-  expect @notice.apply(name, event) == outcome
-  expect @mirror.apply(name, mirrored(event)) == outcome
+  expect @notice.apply(name, event, @notice.own_source(event)) == outcome
+  expect @mirror.apply(name, mirrored(event), @mirror.own_source(event)) == outcome
   @count += 1
 
   expect @notice.order == @model.rows.map(row => row.name)
@@ -489,6 +520,20 @@ fn Trial.take_step(edit self, step: Step) {
   event: Event = match step.action {
     :add(language, before) =>
       return @log("p{@count}", :added(Added { language, text, before: @name_or_end(before) }))
+    :reuse(before) => {
+      reused = Reused {
+        source_notice: "n",
+        source_paragraph: row.name,
+        before: @name_or_end(before),
+      }
+
+      if @model.flaw(row.name) is some(flaw) {
+        expect @notice.excerpt(reused) fails BadSource { notice: "n", paragraph: row.name, flaw }
+        return
+      }
+
+      return @log("p{@count}", :reused(reused))
+    }
     :move(before) => {
       if @name_or_end(before) == row.name { return }
       :moved(Moved { before: @name_or_end(before) })
@@ -673,6 +718,46 @@ test "so does every log of three steps that may merge the pieces of a split" {
 
   steps.push(Step { paragraph: 0, action: :catch_up })
   explore(trial, steps, 3)
+}
+
+// The source is a piece of a split, and the copy follows it.
+test "so does every log of three steps on a copy and its source" {
+  set_time_limit(120s)
+  var trial = Trial {}, steps = List<Step>()
+  trial.log("start", :added(Added { language: :en, text: "draft" }))
+  for action in [Action.translate(:en, 0), :split(:en, 0), :catch_up] {
+    trial.take_step(Step { paragraph: 0, action })
+  }
+
+  trial.take_step(Step { paragraph: 1, action: :reuse(2) })
+  expect trial.notice.order.size == 3
+
+  for action in [Action.reuse(0), :merge(:cy, 0, 1, 0), :merge(:cy, 0, 0, 1), :remove(:en, 0)] {
+    steps.push(Step { paragraph: 2, action })
+  }
+
+  for language in Language.all {
+    for action in [
+      Action.split(language, 0),
+      :translate(language, 0),
+      :revise(language, 1, :meaning),
+    ] {
+      steps.push(Step { paragraph: 2, action })
+    }
+  }
+
+  steps.push(Step { paragraph: 0, action: :revise(:cy, 1, :meaning) })
+  steps.push(Step { paragraph: 1, action: :revise(:en, 0, :cosmetic) })
+  steps.push(Step { paragraph: 1, action: :reuse(0) })
+  steps.push(Step { paragraph: 0, action: :catch_up })
+  explore(trial, steps, 3)
+}
+
+test "so does a copy, with all of the work on it" (first: Language, actions: List<Action>) {
+  run_trial(first, ([Action.catch_up, :reuse(0)] + actions).map(action => Step {
+    paragraph: 0,
+    action,
+  }))
 }
 
 fn explore(trial: Trial, steps: [Step], depth: Int) {
