@@ -87,3 +87,35 @@ code=0
 "$PROGRAM" publish n100 log > out 2> err || code=$?
 test "$code" = 4
 test "$(cat out err)" = 'instep: the notice has been withdrawn'
+
+# A paragraph that has been mended 50,000 times is reused in 5,000 notices, and in each of them the
+# copy is reused 19 times more. The source is then changed.
+awk 'function entry(n, p, fields) { printf "{\"notice\":\"n%d\",\"paragraph\":\"p%d\",%s}\n", n, p, fields }
+function edit(r, change) {
+  entry(0, 0, "\"event\":\"edited\",\"language\":\"cy\",\"revision\":" r ",\"change\":\"" change "\",\"text\":\"fersiwn " (r + 1) "\"")
+}
+function reuse(n, p, source_n, source_p) {
+  entry(n, p, "\"event\":\"reused\",\"source_notice\":\"n" source_n "\",\"source_paragraph\":\"p" source_p "\"")
+}
+BEGIN {
+  entry(0, 0, "\"event\":\"added\",\"language\":\"cy\",\"text\":\"x\"")
+  entry(0, 0, "\"event\":\"translated\",\"from\":\"cy\",\"revision\":1,\"text\":\"x\"")
+  entry(0, 0, "\"event\":\"proofread\",\"language\":\"cy\",\"revision\":1")
+  entry(0, 0, "\"event\":\"proofread\",\"language\":\"en\",\"revision\":1")
+  for (r = 1; r <= 50000; r++) edit(r, "cosmetic")
+  for (n = 1; n <= 5000; n++) {
+    reuse(n, 0, 0, 0)
+    for (p = 1; p < 20; p++) reuse(n, p, n, p - 1)
+  }
+  edit(50001, "meaning")
+}' > log
+
+"$PROGRAM" work log > out 2> err
+test "$(cat out err)" = "$(printf '%s\n  n0/p0: Welsh 50002\n' 'Translate Welsh into English' Proofread)"
+
+"$PROGRAM" publish n5000 log > out
+test "$(grep -c '^fersiwn 50001$' out)" = 20
+
+"$PROGRAM" history n5000 log > out
+grep -qF 'Welsh 1 (reused from Welsh 50001 of n0/p0, current, proofread)' out
+test "$(grep -c 'reused from English 1 of n5000/p' out)" = 19
