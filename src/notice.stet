@@ -5,6 +5,7 @@ import ./events { Added, Edited, Event, Merged, Moved, Name, Removed, Reused, Sp
 import ./language { Both, Language, other }
 import ./merging
 import ./paragraph { BadRemoval, Excerpt, Job, NoSuchRevision, Outcome, Paragraph, Piece }
+import ./reusing
 import ./rules
 import ./side { Number, Origin, Wording }
 
@@ -105,7 +106,7 @@ pub fn Notice.new() -> Notice {
 pub fn Notice.apply(edit self, name: Name, event: Event, source: Excerpt? = none) -> Outcome
     fails BadName | NoSuchRevision | BadRemoval | BadMerge | BadSource {
   claim never panics
-  claim succeeds == rules.is_valid(old self, name, event)
+  claim succeeds == (rules.is_valid(old self, name, event) and reusing.has_source(event, source))
   claim if fails { identical(self, old self) }
 
   // The pair on offer is replaced just when every paragraph is fit, and by the whole notice.
@@ -133,6 +134,7 @@ pub fn Notice.apply(edit self, name: Name, event: Event, source: Excerpt? = none
   claim if succeeds { rules.keeps_old_meanings_out(old self, self, name, event) }
   claim if succeeds { rules.keeps_conflicts(old self, self, name, event) }
   claim if succeeds { merging.merges_both(old self, self, name, event) }
+  claim if succeeds { reusing.makes_a_copy(self, name, event, source) }
 
   outcome = @change(name, event, source)
   proof rules.main_rules_follow(old self, self, name, event, outcome)
@@ -167,6 +169,12 @@ pub fn Notice.tasks(self) -> List<Task> {
 // What a reuse takes from this notice, which is its `source_notice`. A copy needs no work, so a
 // source that still does is refused, or words that nobody had checked would be published.
 pub fn Notice.excerpt(self, reused: Reused) -> Excerpt fails BadSource {
+  claim if @paragraphs.get(reused.source_paragraph)?.excerpt() is some(taken) {
+    succeeds and result == taken
+  } else {
+    fails
+  }
+
   source = @paragraphs.get(reused.source_paragraph) else fail BadSource(reused, :unknown)
   source.excerpt() else fail BadSource(reused, if source.is_gone() { :gone } else { :unfit })
 }
@@ -190,8 +198,9 @@ fn Notice.current_pair(self) -> Pair {
 }
 
 fn Notice.change(edit self, name: Name, event: Event, source: Excerpt?) -> Outcome {
-  claim succeeds == rules.is_valid(old self, name, event)
+  claim succeeds == (rules.is_valid(old self, name, event) and reusing.has_source(event, source))
   claim if fails { identical(self, old self) }
+  claim if succeeds { reusing.makes_a_copy(self, name, event, source) }
   claim if succeeds { rules.is_carried_out(old self, self, name, event, result) }
 
   outcome = match event {
@@ -234,6 +243,13 @@ fn Notice.add(edit self, name: Name, take paragraph: Paragraph, before: Name?) -
 }
 
 fn Notice.reuse(edit self, name: Name, reused: Reused, source: Excerpt?) -> Outcome {
+  spec event = Event.reused(reused)
+
+  claim succeeds == (rules.is_valid(old self, name, event) and source is not none)
+  claim if fails { identical(self, old self) }
+  claim if succeeds { reusing.makes_a_copy(self, name, event, source) }
+  claim if succeeds { rules.is_carried_out(old self, self, name, event, result) }
+
   excerpt = source else fail BadSource(reused, :unknown)
   @add(name, Paragraph.reuse(reused.source_notice, reused.source_paragraph, excerpt), reused.before)
 }

@@ -259,6 +259,18 @@ pub spec fn Paragraph.has_received(
     and @side(other(language)) == was.side(other(language))
 }
 
+// Whether it's a new copy of this excerpt, which needs no work.
+pub spec fn Paragraph.is_made_from(self, notice: Name, paragraph: Name, source: Excerpt) -> Bool {
+  @is_fit() and not @is_gone() and every language: Language {
+    @side(language).history is [only]
+      and only.text == source.texts.at(language)
+      and only.origin is :reused(from)
+      and from.notice == notice
+      and from.paragraph == paragraph
+      and from.revision == source.revisions.at(language)
+  }
+}
+
 pub fn Paragraph.draft(language: Language, take text: Wording) -> Paragraph {
   claim result.standing() == :behind(other(language))
   claim not result.sides.cy.is_proofread and not result.sides.en.is_proofread
@@ -275,6 +287,8 @@ pub fn Paragraph.draft(language: Language, take text: Wording) -> Paragraph {
 // A copy of the paragraph with these names. Each side has the other's meaning, as after a
 // reconciliation, so neither is the original.
 pub fn Paragraph.reuse(notice: Name, paragraph: Name, source: Excerpt) -> Paragraph {
+  claim result.is_made_from(notice, paragraph, source)
+
   var sides = Both { cy: Side.blank(), en: Side.blank() }
   for language in Language.all {
     from = Original { notice, paragraph, revision: source.revisions.at(language) }
@@ -341,6 +355,14 @@ pub fn Paragraph.fit_texts(self) -> Both<Wording>? {
 
 // What a copy would take, if it's fit to publish and isn't gone.
 pub fn Paragraph.excerpt(self) -> Excerpt? {
+  claim (result is not none) == (@is_fit() and not @is_gone())
+  claim if result is some(taken) {
+    every language: Language {
+      taken.revisions.at(language) == @side(language).current
+        and @side(language).text() == taken.texts.at(language)
+    }
+  }
+
   texts = try @fit_texts()
   Excerpt { revisions: Both { cy: @sides.cy.current, en: @sides.en.current }, texts }
 }

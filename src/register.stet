@@ -5,6 +5,7 @@ import ./events { Event, Name }
 import ./merging
 import ./notice { BadMerge, BadName, BadSource, Notice }
 import ./paragraph { BadRemoval, Excerpt, NoSuchRevision, Outcome }
+import ./reusing
 import ./rules
 
 pub data Entry { notice: Name, paragraph: Name, event: Flat<Event> }
@@ -24,6 +25,11 @@ pub fn Register.apply(edit self, entry: Entry) -> Outcome
     fails BadName | NoSuchRevision | BadRemoval | BadMerge | BadSource {
   spec was = (old @notices).get(entry.notice) else Notice.new()
   spec event = entry.event.value
+  spec taken = if event is :reused(reused) {
+    reusing.source_of(old @notices, reused)?.excerpt()
+  } else {
+    none
+  }
 
   claim never panics
   claim if fails { identical(self, old self) }
@@ -34,7 +40,7 @@ pub fn Register.apply(edit self, entry: Entry) -> Outcome
   }
 
   // The one that's named is treated just as `Notice.apply` would, so all of its claims hold here.
-  claim if applied_alone(was, entry) is some((now, outcome)) {
+  claim if applied_alone(was, entry, taken) is some((now, outcome)) {
     succeeds and result == outcome and identical(@notices.get(entry.notice), now)
   } else {
     fails
@@ -49,6 +55,23 @@ pub fn Register.apply(edit self, entry: Entry) -> Outcome
       and rules.keeps_conflicts(was, now, entry.paragraph, event)
       and rules.leaves_out_only_removals(was, now)
       and merging.merges_both(was, now, entry.paragraph, event)
+  }
+
+  // A reuse is refused just when its name or its place is wrong, or its source isn't fit to copy.
+  claim if event is :reused(reused) {
+    succeeds
+      == (rules.is_valid(was, entry.paragraph, event)
+        and reusing.source_of(old @notices, reused) is some(original)
+        and original.is_fit()
+        and not original.is_gone())
+  }
+
+  // It makes a true copy, and changes nothing in the source.
+  claim if succeeds and event is :reused(reused) {
+    reusing.source_of(old @notices, reused) is some(original)
+      and reusing.source_of(@notices, reused) == original
+      and @notices.get(entry.notice)?.paragraphs.get(entry.paragraph) is some(made)
+      and reusing.is_copy(made, original, reused)
   }
 
   source = @source(entry.event.value)
@@ -70,8 +93,8 @@ fn Register.source(self, event: Event) -> Excerpt? {
 }
 
 // What the entry does to a notice outside any register, or none if it's refused.
-spec fn applied_alone(was: Notice, entry: Entry) -> (Notice, Outcome)? {
+spec fn applied_alone(was: Notice, entry: Entry, source: Excerpt?) -> (Notice, Outcome)? {
   var now = copy was
-  outcome = now.apply(entry.paragraph, entry.event.value) catch _ { return none }
+  outcome = now.apply(entry.paragraph, entry.event.value, source) catch _ { return none }
   (now, outcome)
 }

@@ -231,7 +231,7 @@ pub spec fn is_carried_out(
 
 // The paragraphs and the outcome are just what the paragraph's own method gives, so all of that
 // method's claims hold of a notice too. The outcome also names any pieces. A merge has two
-// paragraphs, and a rule of its own.
+// paragraphs, and a rule of its own. So has a reuse.
 pub spec fn is_handed_on(
   was: Notice,
   now: Notice,
@@ -242,6 +242,10 @@ pub spec fn is_handed_on(
   after = now.paragraphs.get(name) else return false
   if event is :added(added) {
     return outcome == :applied and after == Paragraph.draft(added.language, added.text)
+  }
+
+  if event is :reused(_) {
+    return outcome == :applied and after.is_fit() and not after.is_gone()
   }
 
   if event is :merged(done) { return merging.is_merge(was, now, name, done, outcome) }

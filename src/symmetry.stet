@@ -1,7 +1,9 @@
 // Proves that neither language is a paragraph's default: swap Welsh and English in all of its
-// events, and every answer swaps. A draft starts the two off as mirror images, and each event keeps
-// them so.
-import ./events { Added, Edited, Event, Merged, Proofread, Reconciled, Removed, Split, Translated }
+// events, and every answer swaps. A draft or a copy starts the two off as mirror images, and each
+// event keeps them so.
+import ./events {
+  Added, Edited, Event, Merged, Name, Proofread, Reconciled, Removed, Split, Translated,
+}
 import ./language { Both, Language, other }
 import ./paragraph { Job, Paragraph }
 import ./rules { applied_alone }
@@ -9,6 +11,15 @@ import ./side { Wording }
 
 pub proof fn drafts_are_mirrored(language: Language, text: Wording) {
   claim are_mirrored(Paragraph.draft(language, text), Paragraph.draft(other(language), text))
+}
+
+pub proof fn copies_are_mirrored(this: Paragraph, that: Paragraph, notice: Name, name: Name) {
+  require are_mirrored(this, that)
+
+  claim if this.excerpt() is some(one) {
+    that.excerpt() is some(two)
+      and are_mirrored(Paragraph.reuse(notice, name, one), Paragraph.reuse(notice, name, two))
+  }
 }
 
 pub proof fn events_keep_the_mirror(this: Paragraph, that: Paragraph, event: Event) {
