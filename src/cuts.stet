@@ -156,3 +156,25 @@ proof fn root_decides(cut: Cut, uncut: Side, number: Number) {
     root_decides(cut, uncut, base)
   }
 }
+
+// No piece is older than the first split of the paragraph that it's a piece of.
+pub proof fn pieces_come_later(
+  found: Set<Name>,
+  cuts: [Cut],
+  name: Name,
+  language: Language,
+  side: Side,
+  number: Number,
+  at: Size,
+) {
+  require are_in_order(cuts), are_pieces(found, cuts, name, language, side, number), at < cuts.size
+  decreases at
+
+  claim if found.has(cuts[at].into) {
+    any first in 0..=at { cuts[first].from == name }
+  }
+
+  if cuts[..at].find_where(cut => cut.into == cuts[at].from) is some(parent) {
+    pieces_come_later(found, cuts, name, language, side, number, parent)
+  }
+}

@@ -1,9 +1,11 @@
 // What a reuse may do, for the claims of `Notice.apply` and `Register.apply`. None of this is built
 // into the program.
+import ./cuts { Cut }
 import ./events { Event, Name, Reused }
 import ./language { Language }
 import ./notice { Notice }
 import ./paragraph { Excerpt, Paragraph }
+import ./side { Number }
 
 // Whether an event has a source, if it needs one.
 pub spec fn has_source(event: Event, source: Excerpt?) -> Bool {
@@ -41,4 +43,108 @@ pub spec fn is_copy(made: Paragraph, source: Paragraph, reused: Reused) -> Bool 
         and from.paragraph == reused.source_paragraph
         and from.revision == source.side(language).current
     }
+}
+
+// The rest proves that a copy and its source change apart. Notices are kept apart already, so this
+// is about a source in the copy's own notice. A reuse starts the two apart, each event keeps them
+// so, and then no change to one reaches the other.
+
+// Whether no split made the copy, and the copy was first split after any that made the source.
+spec fn are_apart(cuts: [Cut], made: Name, source: Name) -> Bool {
+  every at, cut in cuts {
+    cut.into != made
+      and if cut.into == source {
+        every before in 0..=at { cuts[before].from != made }
+      }
+  }
+}
+
+spec fn has_apart(notice: Notice, made: Name, source: Name) -> Bool {
+  notice.paragraphs.has(made)
+    and notice.paragraphs.has(source)
+    and are_apart(notice.cuts, made, source)
+}
+
+// The notice after an event, or none if it's refused.
+spec fn after(was: Notice, name: Name, event: Event, excerpt: Excerpt?) -> Notice? {
+  var now = copy was
+  _ = now.apply(name, event, excerpt) catch _ { return none }
+  now
+}
+
+pub proof fn copies_start_apart(was: Notice, made: Name, reused: Reused, excerpt: Excerpt?) {
+  require was.paragraphs.has(reused.source_paragraph)
+
+  claim if after(was, made, :reused(reused), excerpt) is some(now) {
+    has_apart(now, made, reused.source_paragraph)
+  }
+}
+
+pub proof fn copies_stay_apart(
+  was: Notice,
+  made: Name,
+  source: Name,
+  name: Name,
+  event: Event,
+  excerpt: Excerpt?,
+) {
+  require has_apart(was, made, source)
+
+  claim if after(was, name, event, excerpt) is some(now) { has_apart(now, made, source) }
+
+  // Only an entry that names the copy changes it.
+  claim if after(was, name, event, excerpt) is some(now) {
+    now.paragraphs.get(made) == was.paragraphs.get(made) or changes(name, event, made)
+  }
+
+  // One that does changes the source only by merging the copy with it, or with a paragraph that
+  // it's a piece of.
+  claim if after(was, name, event, excerpt) is some(now) and changes(name, event, made) {
+    now.paragraphs.get(source) == was.paragraphs.get(source)
+      or changes(name, event, source)
+      or event is :merged(done)
+        and if name == made {
+          was.pieces(done.absorbs, done.language, done.absorbs_revision).has(source)
+        } else {
+          was.pieces(name, done.language, done.revision).has(source)
+        }
+  }
+
+  match event {
+    :edited(done) => neither_is_reached(was, made, source, name, done.language, done.revision)
+    :removed(done) => neither_is_reached(was, made, source, name, done.language, done.revision)
+    :split(done) => neither_is_reached(was, made, source, name, done.language, done.revision)
+    :merged(done) => {
+      neither_is_reached(was, made, source, name, done.language, done.revision)
+      neither_is_reached(was, made, source, done.absorbs, done.language, done.absorbs_revision)
+    }
+    else => {}
+  }
+}
+
+// Whether an event on the paragraph `name` is about the paragraph `named`.
+spec fn changes(name: Name, event: Event, named: Name) -> Bool {
+  name == named or event is :merged(done) and done.absorbs == named
+}
+
+// The copy is no paragraph's piece, and the source isn't one of the copy's.
+proof fn neither_is_reached(
+  notice: Notice,
+  made: Name,
+  source: Name,
+  name: Name,
+  language: Language,
+  number: Number,
+) {
+  spec pieces = notice.pieces(name, language, number)
+
+  require has_apart(notice, made, source)
+
+  claim not pieces.has(made)
+  claim if name == made { not pieces.has(source) }
+
+  if name == made and notice.cuts.find_where(cut => cut.into == source) is some(at) {
+    side = notice.paragraphs[made].side(language)
+    cuts.pieces_come_later(pieces, notice.cuts, made, language, side, number, at)
+  }
 }
