@@ -34,6 +34,7 @@ Each line is a JSON object with a `notice`, a `paragraph` and an `event`. You ch
 | `event` | Its other fields | |
 |-|-|-|
 | `added` | `language`, `text`, `before`? | A new paragraph, before the one named or else at the end. |
+| `reused` | `source_notice`, `source_paragraph`, `before`? | A new paragraph that's a copy of that one, placed as for `added` (see below). |
 | `edited` | `language`, `revision`, `change`, `text` | `change` is `cosmetic` or `meaning`. Text written from scratch is a change of meaning to revision 0. |
 | `removed` | `language`, `revision` | A change of meaning that leaves no text (see below). |
 | `split` | `language`, `revision`, `first`, `second`, `into` | The second half becomes the new paragraph `into`, unless the other language has been split into it already (see below). |
@@ -78,6 +79,18 @@ The reverse isn't followed either. If a late change overwrites the merged text, 
 
 A notice that's fit with all of its paragraphs gone is *withdrawn*, until it's next fit with a paragraph in it. Meanwhile `publish` prints nothing, says so on standard error and exits with 4.
 
+### Reusing a paragraph
+
+    {"notice":"bins","paragraph":"help","event":"reused","source_notice":"standard","source_paragraph":"contact"}
+
+The source may be in any notice, including the entry's own. The copy takes its current Welsh and English, each as revision 1, and needs no translation or proofreading. `history` says where each came from:
+
+    Welsh 1 (reused from Welsh 2 of standard/contact, current, proofread): Ffoniwch ni.
+
+So the source has to be fit to publish at that point in the log. It's a mistake to reuse one that doesn't exist, is gone, or still needs translating, reconciling or proofreading, and the message names it.
+
+From then on the copy is an ordinary paragraph. It isn't one of its source's pieces, and starts with none of its own. A correction to the source isn't carried into its copies, so make it in each.
+
 ## The library
 
 Another Stet project adds this folder with `stet add DIR council/instep`, and can use the names in instep.stet. To read the code, start with src/notice.stet, and the events in src/events.stet. src/register.stet reads entries and keeps many notices, src/paragraph.stet has the rules, and src/cuts.stet finds a split's pieces. None of them does any input or output.
@@ -93,17 +106,22 @@ Another Stet project adds this folder with `stet add DIR council/instep`, and ca
 
 `apply` returns whether the event was applied or set aside, what it overwrote and which pieces it reached. For a merge, it returns that for each step. It fails for a mistake. A removal's `text` is none. While a notice `is_withdrawn()`, its `publishable` is a pair with no paragraphs.
 
+`Register.apply` finds a reuse's source by itself. A `Notice` knows no other, nor its own name, so give it an excerpt from the source's notice. That call fails with `BadSource` if the source can't be reused, and so does `apply` if it's given no excerpt.
+
+    reused = Reused { source_notice: "standard", source_paragraph: "contact" }
+    _ = bins.apply("help", :reused(reused), standard.excerpt(reused))
+
 A million entries about notices of 20 paragraphs replay in about 2 seconds. Each entry takes time in proportion to its notice's length, so 8,000 entries on one notice of 1,000 paragraphs take under a second, but 80,000 on one of 10,000 take one to three minutes.
 
 ## What's proved
 
 The program can't read either language. "Meaning" is what the log says: it trusts each mark, translation and reconciliation.
 
-These hold for every event, from `Register.apply`, which the command calls, down to the paragraph. The register is proved to do just what the named notice would, and the notice just what the named paragraph would, apart from passing on a late change or making a merge. src/rules.stet states the main rules for a whole notice, and src/merging.stet those for a merge.
+These hold for every event, from `Register.apply`, which the command calls, down to the paragraph. The register is proved to do just what the named notice would, and the notice just what the named paragraph would, apart from passing on a late change or making a merge or a copy. src/rules.stet states the main rules for a whole notice, src/merging.stet those for a merge, and src/reusing.stet those for a reuse.
 
 **Publishing**
 - A notice's pair is replaced just when every paragraph matches and is proofread on both sides, or is gone and proofread on each side that isn't behind. It then has the current texts of all the paragraphs that aren't gone, in order. The notice is then withdrawn just if they're all gone.
-- Two sides match just when, apart from cosmetic edits, one is a translation of the other as it stands, or both are as they were reconciled.
+- Two sides match just when, apart from cosmetic edits, one is a translation of the other as it stands, or both are as they were reconciled or reused.
 - A change of meaning, a removal, a merge, a split, a translation or a reconciliation that takes effect leaves what it wrote unproofread, and only proofreading that meaning passes it.
 - A notice lists just the jobs that its paragraphs need, each with the current revisions. The list is empty just when the notice is fit to publish, or has no paragraphs.
 
@@ -124,14 +142,20 @@ These hold for every event, from `Register.apply`, which the command calls, down
 - A merge happens to both of its paragraphs or to neither, and leaves the pair as it was.
 - A removal of a whole revision reaches the same pieces as a change of meaning, and so does each step of a merge. They get the removal or the merged text, are then in conflict, and are named in the outcome.
 
+**Reusing**
+- The register accepts a reuse just when its name is free, any `before` exists, and its source is fit to publish and isn't gone.
+- Each side of the copy has one revision, with the source's current text, and records that revision's number and the source's names. The copy is fit, so it has no jobs. A caller of `Notice.apply` is trusted to pass the excerpt that the event names.
+- Reusing a paragraph changes nothing in its source.
+- Only an entry that names the copy ever changes it. Such an entry changes the source only if it merges the copy with the source, or with a third paragraph that has the source as a piece.
+
 **The history**
 - Each text or removal that's logged becomes the next revision, and earlier ones never change. It records the revision that an edit, a removal, a step of a merge or a first half started from, that a translation was made from, or that a reconciliation compared it with.
 - A translation or a cosmetic edit has just the changes of the revision that it names, even if it's set aside.
 
 **Everything else**
-- A new, split or moved paragraph goes where the event says, and the rest keep their order. A split into a piece makes no paragraph. A move changes no paragraph, and no event changes another notice, or a paragraph that it doesn't name, apart from those pieces.
-- An event is refused just when it names a paragraph or a revision that doesn't exist, takes a name that's in use (unless a late split names one of its pieces), moves a paragraph before itself or merges it with itself, names a removal where that isn't allowed, or both removes a paragraph and gives it a text. It then changes nothing. No event makes the register panic, as long as memory lasts.
-- Swap Welsh and English in the events that name a paragraph, and its outcomes, revisions, jobs and fit texts swap too (src/symmetry.stet). For a merge, or a late change that reaches it as a piece, that's only tested.
+- A new, reused, split or moved paragraph goes where the event says, and the rest keep their order. A split into a piece makes no paragraph. A move changes no paragraph, and no event changes another notice, or a paragraph that it doesn't name, apart from those pieces.
+- An event is refused just when it names a paragraph or a revision that doesn't exist, takes a name that's in use (unless a late split names one of its pieces), moves a paragraph before itself or merges it with itself, names a removal where that isn't allowed, reuses a paragraph that's gone or isn't fit, or both removes a paragraph and gives it a text. It then changes nothing. No event makes the register panic, as long as memory lasts.
+- Swap Welsh and English in the events that name a paragraph, and its outcomes, revisions, jobs and fit texts swap too (src/symmetry.stet), and so do any copies of it. For a merge, or a late change that reaches it as a piece, that's only tested.
 
 The proofs start at an entry that has been read, and stop at the values that the library returns. They don't cover the JSON that comes in, or the text that's printed.
 
@@ -139,6 +163,7 @@ The proofs start at an entry that has been read, and stop at the values that the
 
 Generated logs are compared with a slow model after every event, and with the same log with its languages swapped. That covers:
 - whether a translation that's outdated or done again is used, and which reason is given for setting aside a translation or a reconciliation
+- which reason is given for refusing a source
 - the order of the jobs, that none is listed twice, and that doing them makes a notice fit
 - the order of the pieces in an outcome, and that none is named twice
 - that a whole notice treats the languages alike
