@@ -115,12 +115,14 @@ A million entries about notices of 20 paragraphs replay in about 2 seconds. Each
 
 ## What's proved
 
-The program can't read either language. "Meaning" is what the log says: it trusts each mark, translation and reconciliation.
-
-These hold for every event, from `Register.apply`, which the command calls, down to the paragraph. The register is proved to do just what the named notice would, and the notice just what the named paragraph would, apart from passing on a late change or making a merge or a copy. src/rules.stet states the main rules for a whole notice, src/merging.stet those for a merge, and src/reusing.stet those for a reuse.
+The rules below hold for every event that's given to `Register.apply`, which the command calls, or to `Notice.apply`. Their claims are mainly in src/paragraph.stet, src/rules.stet, src/merging.stet and src/reusing.stet. They share three limits:
+- The program can't read either language. "Meaning" is what the log says: it trusts each mark, translation and reconciliation.
+- The two languages are matched a paragraph at a time. After late work on a split or a merge, a notice that's fit can still lack a sentence, or have both its old and its new wording (see above).
+- The proofs start at an entry that has been read, and stop at the values that the library returns. They don't cover the JSON that comes in, the text and warnings that are printed, or the exit codes.
 
 **Publishing**
-- A notice's pair is replaced just when every paragraph matches and is proofread on both sides, or is gone and proofread on each side that isn't behind. It then has the current texts of all the paragraphs that aren't gone, in order. The notice is then withdrawn just if they're all gone.
+- A paragraph is *fit* just when its two sides match and both are proofread, or it's gone and each side that isn't behind is proofread.
+- A notice's pair is replaced just when all of its paragraphs are fit. The new pair has their current texts, in order, without those that are gone. The notice is withdrawn just if that leaves none.
 - Two sides match just when, apart from cosmetic edits, one is a translation of the other as it stands, or both are as they were reconciled or reused.
 - A change of meaning, a removal, a merge, a split, a translation or a reconciliation that takes effect leaves what it wrote unproofread, and only proofreading that meaning passes it.
 - A notice lists just the jobs that its paragraphs need, each with the current revisions. The list is empty just when the notice is fit to publish, or has no paragraphs.
@@ -129,7 +131,9 @@ These hold for every event, from `Register.apply`, which the command calls, down
 - A revision is outdated just when it was set aside, or something other than a cosmetic edit has since taken effect on its side.
 - Translating an outdated revision never clears a newer change. No translation overwrites an untranslated change, or takes its side back to an older meaning. An up-to-date translation does bring a side that's behind into step, unless the paragraph is gone.
 - A cosmetic edit of an outdated revision leaves the text alone. No cosmetic edit changes which side is behind or what's proofread.
-- The outcome of an edit, a removal, a split or a step of a merge that takes effect is `applied` only if it overwrote nothing. Otherwise it names the last work that it overwrote, and that's a cosmetic edit only if nothing more was lost. Work whose outcome is `set_aside` changes no current text, conflict or proofreading.
+- An edit, a removal, a split or a step of a merge that overwrites work it didn't start from always says so in its outcome. It names the last work that was lost, passing over cosmetic edits unless they were all that was lost.
+- Translations and reconciliations have no such rule, and replace a text with no warning. While the two sides match, a translation can replace either one, even the original.
+- Work that's reported as set aside changes no current text, conflict or proofreading.
 
 **Conflicts and splits**
 - A change of meaning, a removal, a split or a step of a merge leaves a conflict just when it didn't have the other side's last change, or there was one already. Only a reconciliation that has seen the latest meaning on both sides ends it.
@@ -143,7 +147,7 @@ These hold for every event, from `Register.apply`, which the command calls, down
 - A removal of a whole revision reaches the same pieces as a change of meaning, and so does each step of a merge. They get the removal or the merged text, are then in conflict, and are named in the outcome.
 
 **Reusing**
-- The register accepts a reuse just when its name is free, any `before` exists, and its source is fit to publish and isn't gone.
+- The register accepts a reuse just when its name is free, any `before` exists, and its source is fit and isn't gone. The rest of the source's notice may still have work outstanding, even a conflict in a paragraph that the source absorbed.
 - Each side of the copy has one revision, with the source's current text, and records that revision's number and the source's names. The copy is fit, so it has no jobs. A caller of `Notice.apply` is trusted to pass the excerpt that the event names.
 - Reusing a paragraph changes nothing in its source.
 - Only an entry that names the copy ever changes it. Such an entry changes the source only if it merges the copy with the source, or with a third paragraph that has the source as a piece.
@@ -153,11 +157,16 @@ These hold for every event, from `Register.apply`, which the command calls, down
 - A translation or a cosmetic edit has just the changes of the revision that it names, even if it's set aside.
 
 **Everything else**
-- A new, reused, split or moved paragraph goes where the event says, and the rest keep their order. A split into a piece makes no paragraph. A move changes no paragraph, and no event changes another notice, or a paragraph that it doesn't name, apart from those pieces.
-- An event is refused just when it names a paragraph or a revision that doesn't exist, takes a name that's in use (unless a late split names one of its pieces), moves a paragraph before itself or merges it with itself, names a removal where that isn't allowed, reuses a paragraph that's gone or isn't fit, or both removes a paragraph and gives it a text. It then changes nothing. No event makes the register panic, as long as memory lasts.
-- Swap Welsh and English in the events that name a paragraph, and its outcomes, revisions, jobs and fit texts swap too (src/symmetry.stet), and so do any copies of it. For a merge, or a late change that reaches it as a piece, that's only tested.
-
-The proofs start at an entry that has been read, and stop at the values that the library returns. They don't cover the JSON that comes in, or the text that's printed.
+- A new, reused, split or moved paragraph goes where the event says, and the rest keep their order. A split into a piece makes no paragraph, and a move changes none.
+- No event changes another notice, or a paragraph that it doesn't name, apart from the pieces that a late change reaches.
+- An event that's refused changes nothing. It's refused just when it:
+  - names a paragraph or a revision that doesn't exist
+  - takes a name that's in use. Only a split of a *whole* revision may do that, by naming one of its pieces, so a half that's split again may be refused.
+  - moves a paragraph before itself, or merges it with itself
+  - names a removal where that isn't allowed, or both removes a paragraph and gives it a text
+  - reuses a paragraph that's gone or isn't fit
+- No event makes the register panic, as long as memory lasts.
+- Neither language is a paragraph's default. Swap Welsh and English in its events, and its revisions, jobs and fit texts swap too, as do its copies, and the same work is set aside or overwritten (src/symmetry.stet). For merges, and for late changes that reach pieces, that's only tested.
 
 ## What's only tested
 
