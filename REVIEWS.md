@@ -61,3 +61,33 @@ A wrong notice whose only warning is "this overwrites revision N", which doesn't
 
 11. **A late change in a split's own language leaves the old second half.** Split English 1, "Monday. 7am.", and then change English 1 to "Monday. 6am.". Once the listed work is done, the notice has both times. A late removal of English 1 leaves "7am." as the whole notice. `time` isn't held back even if the Welsh has been split into it too.
 12. **A late change around a merge loses or repeats words.** An edit that overwrites the merged text drops the absorbed words from the notice. An edit to the absorbed paragraph in the merge's language gets both 7am and 6am published.
+
+## 2027-01-07, at 3903e8f
+
+No new bug. The code hasn't changed since the review above, so its two bugs and 12 gaps still stand.
+
+### What I tried
+- Every order of two or three entries that start from the same revisions, out of edits, removals, splits, merges and translations in either language (2,366 logs). None stopped the replay, and the paragraph was in conflict just when both languages had changed.
+- By hand: splits with different `into` names, merges in both languages and in opposite directions, work on revisions that were set aside, a repeated entry, and README.md's steps for mending a merge.
+- 10,000 entries with shuffled fields and a byte or two damaged, checked against another JSON reader. Broken JSON was always refused, and the rest read the same. Nulls and wrong types, also inside `revisions`.
+- Every Unicode character through `publish`, plain and `--json`. Notice names that look like options, commands or numbers.
+- Slow and non-blocking pipes, which lost none of 30,000 warnings. Closed streams, a log that's replaced while it's read, and the program piped into itself.
+- Large reports: 400,000 jobs, 300,000 warnings and a history of 89 MB. Also 50,000 merges, and 10,000 moves among 1,000 paragraphs. Each took about a second or less.
+- The library: generated entries that a caller writes as JSON read back the same.
+
+### For the owner to decide
+I saw each of these happen. Unless it says otherwise, English 1 of `day` is "Monday. 7am.", Welsh 1 is "Llun. 7yb.", and *the split* cuts "7am." from the English into `time`.
+
+A wrong notice, published as current:
+
+13. **Splitting both languages under different names pairs the wrong halves.** After the split, split Welsh 1 into `amser`. That gets "7yb." beside the English *first* half, "Monday.", which `history` calls "copied whole from before a split". NOTES.md's "whole text" suggests "Monday. 7am.". `time` gets "7yb." too, with a warning. If all three are reconciled as they stand, the Welsh has the time twice, and the English has the day twice. This came nearest to a bug, but the ticket on late work left such a split "as it is today".
+14. **A reconciliation with no text keeps the whole copy in a piece.** After the split, change Welsh 1 to "Mawrth. 7yb.". The time hasn't changed, so it's natural to reconcile `time` with no text. Once that's proofread, "Mawrth. 7yb." is published beside "7am.".
+15. **Text written from scratch misses the pieces.** With no Welsh yet, make the split, and then log "Llun. 6yb." as a change to revision 0. Only `day` is in conflict, and `time` is translated and published with 7am, with no warning. Splitting that Welsh into `time` stops the replay, as in bug 1.
+16. **A move or a reuse is never noticed as late,** since neither names a revision. After the split, someone who still has the whole `day` moves it to the end. Only "Monday." moves, so "7am." is published before it. Reusing `day`, once it's fit, copies only "Monday.". Neither gives a warning.
+17. **A reuse into a misspelled notice goes unseen.** Give `Bins` for `bins`, or `dŵr` with a combining accent. That begins a notice with no work, so `work` never shows it, and the real notice is published without the paragraph.
+18. **One of README.md's ways to mend a merge can drop the change.** It says to write a late change into the merged paragraph "as a change of meaning or in a reconciliation there". If only the absorbed paragraph is in conflict, that reconciliation is set aside, with a warning. The remaining steps then publish the old wording.
+
+Others:
+
+19. **An unfinished draft keeps a notice from being withdrawn.** Add a paragraph to a published notice, and then remove all the others and proofread their removals. `publish` still prints the whole old notice and exits with 0, with just the usual warning of work outstanding.
+20. **A late translation undoes a corrected one.** English 2 is a cosmetic edit, and Welsh 2 is a corrected, proofread translation of it. A late translation of English 1 then replaces Welsh 2 with no warning, though it does need proofreading. Unlike in item 7, what's lost is a mend to the meaning.
