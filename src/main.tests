@@ -936,3 +936,99 @@ test "a source's names are safe for a terminal" with scenarios {
       == `instep: line 1: "s\x1b/contact" can't be reused, since there's no such paragraph` + "\n"
   })
 }
+
+fn translate(paragraph: Str, from: Str, revision: Size, text: Str) -> Text {
+  bins(paragraph, "\"translated\",\"from\":\"{from}\",\"revision\":{revision},\"text\":\"{text}\"")
+}
+
+// Five lines, after which the English of "time" has gone into "day".
+fn merged_day() -> Text {
+  bins("day", `"added","language":"en","text":"Monday."`)
+    + translate("day", "en", 1, "Llun.")
+    + bins("time", `"added","language":"en","text":"7am."`)
+    + translate("time", "en", 1, "7yb.")
+    + bins(
+      "day",
+      `"merged","language":"en","revision":1,"text":"Monday, 7am.",`
+        + `"absorbs":"time","absorbs_revision":1`,
+    )
+}
+
+// Three more lines, which make "day" fit.
+fn finish_day() -> Text {
+  translate("day", "en", 2, "Llun, 7yb.") + proofread_both("day", 2)
+}
+
+fn dispute_time() -> Text {
+  bins("time", `"edited","language":"cy","revision":1,"change":"meaning","text":"6yb."`)
+}
+
+fn remove_time() -> Text {
+  bins("time", `"reconciled","revisions":{"cy":2,"en":2},"remove":true`)
+}
+
+fn reuse_in_leaflet(source: Str) -> Text {
+  fields = "\"reused\",\"source_notice\":\"bins\",\"source_paragraph\":\"{source}\""
+  in_notice("leaflet", bins("when", fields))
+}
+
+fn refused_for_time(line: Size, source: Str) -> CommandResult {
+  CommandResult {
+    exit_code: 1,
+    stderr: "instep: line {line}: \"bins/{source}\" can't be reused, "
+      + "since it has absorbed \"bins/time\", which is in conflict\n",
+  }
+}
+
+test "a paragraph can't be reused while one that it absorbed is in conflict" with scenarios {
+  log = merged_day() + dispute_time() + finish_day() + reuse_in_leaflet("day")
+  with_tool(() => {
+    expect run_command("publish leaflet", input: log) == refused_for_time(10, "day")
+  })
+}
+
+test "nor can a paragraph that absorbed that one" with scenarios {
+  log = merged_day()
+    + bins("time", `"proofread","language":"en","revision":2`)
+    + translate("day", "en", 2, "Llun, 7yb.")
+    + bins("intro", `"added","language":"cy","text":"Biniau."`)
+    + translate("intro", "cy", 1, "Bins.")
+    + bins(
+      "intro",
+      `"merged","language":"cy","revision":1,"text":"Biniau: Llun, 7yb.",`
+        + `"absorbs":"day","absorbs_revision":2`,
+    )
+    + bins("day", `"proofread","language":"cy","revision":3`)
+    + translate("intro", "cy", 2, "Bins: Monday, 7am.")
+    + proofread_both("intro", 2)
+    + dispute_time()
+    + reuse_in_leaflet("intro")
+
+  with_tool(() => {
+    expect run_command("publish leaflet", input: log) == refused_for_time(16, "intro")
+  })
+}
+
+test "a source's own work outstanding is named before a conflict that it absorbed" with scenarios {
+  log = merged_day() + dispute_time() + reuse_in_leaflet("day")
+  with_tool(() => {
+    expect run_command("publish leaflet", input: log).stderr
+      == "instep: line 7: \"bins/day\" can't be reused, since it has work outstanding\n"
+  })
+}
+
+test "other work on an absorbed paragraph doesn't stop a reuse" with scenarios {
+  log = merged_day()
+    + dispute_time()
+    + finish_day()
+    + change_day("cy", 2, "Llun, 6yb.")
+    + translate("day", "cy", 3, "Monday, 6am.")
+    + proofread_both("day", 3)
+    + remove_time()
+    + reuse_in_leaflet("day")
+
+  with_tool(() => {
+    expect run_command("publish leaflet", input: log)
+      == CommandResult { stdout: "[Welsh]\nLlun, 6yb.\n\n[English]\nMonday, 6am.\n" }
+  })
+}
