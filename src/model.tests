@@ -35,6 +35,7 @@ data Parting {
 data Model {
   rows: List<Row> = [],
   partings: List<Parting> = [],
+  merges: List<(Text, Text)> = [],  // each row that has absorbed another, and that other
   proofread: Set<Text> = Set(),
   pair: List<Passage>? = none,
 }
@@ -315,6 +316,18 @@ fn Model.flaw(self, name: Str) -> Flaw? {
   if @tasks().any(task => task.paragraph == name) { :unfit } else { none }
 }
 
+// The rows in conflict that this one has ever absorbed, or that those have, and so on.
+fn Model.disputes(self, name: Str) -> List<Text> {
+  var found = Set<Text>()
+  for _ in @merges {
+    for (into, absorbed) in @merges {
+      if into == name or found.has(into) { found.add(absorbed) }
+    }
+  }
+
+  found.keys().filter(absorbed => @rows[@at(absorbed)].is_in_conflict())
+}
+
 fn Model.apply(edit self, name: Str, event: Event, id: Str) -> Outcome {
   at = @at(name)
   @follow_splits(name, event)
@@ -362,6 +375,7 @@ fn Model.apply(edit self, name: Str, event: Event, id: Str) -> Outcome {
     :removed(done) =>
       @change(name, done.language, done.revision, none, "removal of {done.revision}", id)
     :merged(done) => {
+      @merges.push((name, done.absorbs))
       base = done.absorbs_revision
       story = "merge of {done.revision} and {done.absorbs} {base}"
       removal =
@@ -468,6 +482,11 @@ fn Notice.own_source(self, event: Event) -> Excerpt? {
   if event is :reused(reused) { @excerpt(reused) } else { none }
 }
 
+fn Notice.refusal(self, reused: Reused) -> Text? {
+  _ = @excerpt(reused) catch bad { return "{bad}" }
+  none
+}
+
 fn Trial.log(edit self, name: Str, event: Event) {
   if @model.misuses_removal(name, event) {
     was = copy @notice
@@ -529,6 +548,15 @@ fn Trial.take_step(edit self, step: Step) {
 
       if @model.flaw(row.name) is some(flaw) {
         expect @notice.excerpt(reused) fails BadSource { notice: "n", paragraph: row.name, flaw }
+        return
+      }
+
+      disputes = @model.disputes(row.name)
+      if not disputes.is_empty() {
+        expect @notice.refusal(reused) is some(message)
+          and message.contains("\"n/{row.name}\"")
+          and disputes.any(name => message.contains("\"n/{name}\""))
+        expect @mirror.refusal(reused) == @notice.refusal(reused)
         return
       }
 
@@ -758,6 +786,42 @@ test "so does a copy, with all of the work on it" (first: Language, actions: Lis
     paragraph: 0,
     action,
   }))
+}
+
+type Mishap = merge(Language, Age, absorbs: u8, absorbs_age: Age) | change(Language, Age) | catch_up
+
+// Random work seldom leaves one paragraph fit while another is in conflict.
+test "so does a reuse of each paragraph, after merges and late changes among five" (
+  mishaps: List<(u8, Mishap)>,
+) {
+  var trial = Trial {}
+  for name in ["a", "b", "c", "d", "e"] {
+    trial.log(name, :added(Added { language: :en, text: name }))
+  }
+
+  trial.catch_up()
+  for (paragraph, mishap) in mishaps {
+    trial.take_step(Step {
+      paragraph,
+      action: match mishap {
+        :merge(language, age, absorbs, absorbs_age) => :merge(language, age, absorbs, absorbs_age)
+        :change(language, age) => :revise(language, age, :meaning)
+        :catch_up => :catch_up
+      },
+    })
+  }
+
+  // All but one of the conflicts are settled, and each has its turn.
+  for left in trial.model.rows.filter(row => row.is_in_conflict()) {
+    var rest = copy trial
+    while rest.notice.tasks().first_where(task => task.paragraph != left.name) is some(task) {
+      rest.do_task(task)
+    }
+
+    for paragraph in u8(0)..5 {
+      rest.take_step(Step { paragraph, action: :reuse(u8(rest.model.rows.size)) })
+    }
+  }
 }
 
 fn explore(trial: Trial, steps: [Step], depth: Int) {

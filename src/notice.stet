@@ -169,10 +169,9 @@ pub fn Notice.tasks(self) -> List<Task> {
 // What a reuse takes from this notice, which is its `source_notice`. A copy needs no work, so a
 // source that still does is refused, or words that nobody had checked would be published.
 pub fn Notice.excerpt(self, reused: Reused) -> Excerpt fails BadSource {
-  claim if @paragraphs.get(reused.source_paragraph)?.excerpt() is some(taken) {
-    succeeds and result == taken
-  } else {
-    fails
+  claim succeeds == reusing.is_reusable(@paragraphs, reused.source_paragraph)
+  claim if succeeds {
+    @paragraphs.get(reused.source_paragraph)?.excerpt() == result
   }
 
   source = @paragraphs.get(reused.source_paragraph) else fail BadSource(reused, :unknown)

@@ -259,6 +259,15 @@ pub spec fn Paragraph.has_received(
     and @side(other(language)) == was.side(other(language))
 }
 
+// Whether the history of either side has a merge that absorbed the paragraph with this name.
+pub spec fn Paragraph.has_absorbed(self, name: Name) -> Bool {
+  any language: Language {
+    any revision in @side(language).history {
+      revision.origin is :merged(_, source) and source.paragraph == name
+    }
+  }
+}
+
 // Whether it's a new copy of this excerpt, which needs no work.
 pub spec fn Paragraph.is_made_from(self, notice: Name, paragraph: Name, source: Excerpt) -> Bool {
   @is_fit() and not @is_gone() and every language: Language {

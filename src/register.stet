@@ -25,7 +25,7 @@ pub fn Register.apply(edit self, entry: Entry) -> Outcome
     fails BadName | NoSuchRevision | BadRemoval | BadMerge | BadSource {
   spec was = (old @notices).get(entry.notice) else Notice.new()
   spec event = entry.event.value
-  spec taken = if event is :reused(reused) {
+  spec taken = if event is :reused(reused) and reusing.can_reuse(old @notices, reused) {
     reusing.source_of(old @notices, reused)?.excerpt()
   } else {
     none
@@ -60,10 +60,7 @@ pub fn Register.apply(edit self, entry: Entry) -> Outcome
   // A reuse is refused just when its name or its place is wrong, or its source isn't fit to copy.
   claim if event is :reused(reused) {
     succeeds
-      == (rules.is_valid(was, entry.paragraph, event)
-        and reusing.source_of(old @notices, reused) is some(original)
-        and original.is_fit()
-        and not original.is_gone())
+      == (rules.is_valid(was, entry.paragraph, event) and reusing.can_reuse(old @notices, reused))
   }
 
   // It makes a true copy, and changes nothing in the source.

@@ -28,6 +28,40 @@ pub spec fn source_of(notices: Map<Name, Notice>, reused: Reused) -> Paragraph? 
   from.paragraphs.get(reused.source_paragraph)
 }
 
+pub spec fn can_reuse(notices: Map<Name, Notice>, reused: Reused) -> Bool {
+  notices.get(reused.source_notice) is some(from)
+    and is_reusable(from.paragraphs, reused.source_paragraph)
+}
+
+// Whether a paragraph may be reused: it's fit, it isn't gone, and none of its words are in dispute.
+pub spec fn is_reusable(paragraphs: Map<Name, Paragraph>, name: Name) -> Bool {
+  paragraphs.get(name) is some(source)
+    and source.is_fit()
+    and not source.is_gone()
+    and every part, found in paragraphs {
+      if is_part_of(paragraphs, part, name) { found.standing() != :in_conflict }
+    }
+}
+
+// Whether `part` is the paragraph `name`, or one that it has ever absorbed, or one that those have,
+// and so on. That's to say that no group can have `name` and all that its members have absorbed,
+// and yet leave out `part`.
+pub spec fn is_part_of(paragraphs: Map<Name, Paragraph>, part: Name, name: Name) -> Bool {
+  every group: Set<Name> {
+    if group.has(name) and has_all_absorbed(group, paragraphs) { group.has(part) }
+  }
+}
+
+pub spec fn has_all_absorbed(group: Set<Name>, paragraphs: Map<Name, Paragraph>) -> Bool {
+  every member in group {
+    every absorbed: Name {
+      if paragraphs.get(member) is some(found) and found.has_absorbed(absorbed) {
+        group.has(absorbed)
+      }
+    }
+  }
+}
+
 // Each side of a copy has just the source's current text, and says which revision that was. It
 // needs no work, and nor did the source, so nothing is published that nobody has checked.
 pub spec fn is_copy(made: Paragraph, source: Paragraph, reused: Reused) -> Bool {
