@@ -1,7 +1,7 @@
 # Notes
 
 ## Open questions about the spec
-- **What should reusing a paragraph that still has work outstanding do?** It's a mistake, and the message names the source. The ticket says that a copy adds no work and can be published at once, and doesn't list this case. But if the source is behind, in conflict or not yet proofread, such a copy would break rule 1, and holding it back without listing any work would break rule 6. The alternative is to accept the entry and give the copy the source's outstanding work, which would then be done twice.
+None.
 
 ## Rules that must always hold
 1. A pair is offered for publishing only if every paragraph in it means the same in both languages, and that meaning has been proofread in both.
@@ -19,6 +19,7 @@
 13. A merge happens to both of its paragraphs or to neither, and no pair is taken between its steps.
 14. Reusing a paragraph changes nothing in its source.
 15. A later change to the source never alters the copy, nor the other way round, unless the entry names both.
+16. No paragraph is reused while one that it absorbed is in conflict.
 
 ## Other rules that a user would notice
 - The original is proofread as well as the translation, each on its own. A cosmetic edit needs no proofreading, and its mark is trusted, so a change of meaning that's logged as cosmetic gets published.
@@ -37,7 +38,7 @@
 - A translation of a revision from before a removal is used or set aside as usual, and doesn't bring the paragraph back. A change of meaning to one, in the removal's language, overwrites the removal and does.
 - A step of a merge reaches the merge's other paragraph, if that's one of its pieces. Say that the English of `day` is split into `time`, and the whole Welsh of `day` then absorbs the Welsh of `time`. The merged text replaces the removal in `time`, with a warning, and both have to be reconciled.
 - A merge may start from revision 0 of its own paragraph, and the history then says "merge of 0 and time 1". Only `absorbs_revision` can't be 0.
-- Only the source paragraph has to be fit for it to be reused, and not the rest of its notice. If both the source and the new paragraph's name or place are wrong, the mistake names the source.
+- If both the source of a reuse and the new paragraph's name or place are wrong, the mistake names the source. If several paragraphs that the source absorbed are in conflict, it names the one that's fewest merges away, and of those the first that it comes to, going by the order of the merges.
 - Neither side of a copy is the original, as after a reconciliation. So text written from scratch on either side is a conflict, and a corrected translation may go either way.
 - A source that's a piece of some third paragraph still gets that one's late changes (rule 10), even from a merge of that paragraph with the copy. The copy never gets them.
 - `work` says "(removed)" of a copy of a removal, even if a merge wrote the original.

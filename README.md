@@ -89,6 +89,8 @@ The source may be in any notice, including the entry's own. The copy takes its c
 
 So the source has to be fit to publish at that point in the log. It's a mistake to reuse one that doesn't exist, is gone, or still needs translating, reconciling or proofreading, and the message names it.
 
+Failing those, it's also a mistake while any paragraph that the source has ever absorbed is in conflict, or any that those have absorbed, and so on. The message names the source and one such paragraph. Other work on them, or on the rest of the source's notice, doesn't stop a reuse.
+
 From then on the copy is an ordinary paragraph. It isn't one of its source's pieces, and starts with none of its own. A correction to the source isn't carried into its copies, so make it in each.
 
 ## The library
@@ -147,8 +149,8 @@ The rules below hold for every event that's given to `Register.apply`, which the
 - A removal of a whole revision reaches the same pieces as a change of meaning, and so does each step of a merge. They get the removal or the merged text, are then in conflict, and are named in the outcome.
 
 **Reusing**
-- The register accepts a reuse just when its name is free, any `before` exists, and its source is fit and isn't gone. The rest of the source's notice may still have work outstanding, even a conflict in a paragraph that the source absorbed.
-- Each side of the copy has one revision, with the source's current text, and records that revision's number and the source's names. The copy is fit, so it has no jobs. A caller of `Notice.apply` is trusted to pass the excerpt that the event names.
+- The register accepts a reuse just when its name is free, any `before` exists, its source is fit and isn't gone, and no paragraph that the source has ever absorbed is in conflict, nor any that those have, and so on.
+- Each side of the copy has one revision, with the source's current text, and records that revision's number and the source's names. The copy is fit, so it has no jobs. A caller of `Notice.apply` is trusted to pass the excerpt that the event names, freshly taken.
 - Reusing a paragraph changes nothing in its source.
 - Only an entry that names the copy ever changes it. Such an entry changes the source only if it merges the copy with the source, or with a third paragraph that has the source as a piece.
 
@@ -164,7 +166,7 @@ The rules below hold for every event that's given to `Register.apply`, which the
   - takes a name that's in use. Only a split of a *whole* revision may do that, by naming one of its pieces, so a half that's split again may be refused.
   - moves a paragraph before itself, or merges it with itself
   - names a removal where that isn't allowed, or both removes a paragraph and gives it a text
-  - reuses a paragraph that's gone or isn't fit
+  - reuses a paragraph that's gone, isn't fit, or has absorbed one that's in conflict
 - No event makes the register panic, as long as memory lasts.
 - Neither language is a paragraph's default. Swap Welsh and English in its events, and its revisions, jobs and fit texts swap too, as do its copies, and the same work is set aside or overwritten (src/symmetry.stet). For merges, and for late changes that reach pieces, that's only tested.
 
@@ -172,7 +174,7 @@ The rules below hold for every event that's given to `Register.apply`, which the
 
 Generated logs are compared with a slow model after every event, and with the same log with its languages swapped. That covers:
 - whether a translation that's outdated or done again is used, and which reason is given for setting aside a translation or a reconciliation
-- which reason is given for refusing a source
+- which reason is given for refusing a source, and which absorbed paragraph is named
 - the order of the jobs, that none is listed twice, and that doing them makes a notice fit
 - the order of the pieces in an outcome, and that none is named twice
 - that a whole notice treats the languages alike

@@ -38,11 +38,12 @@ pub BadMerge is Shown {
 // Why the paragraph with these names can't be reused.
 pub data BadSource { notice: Name, paragraph: Name, flaw: Flaw }
 
-pub table Flaw | message: Str {
-  unknown      | "there's no such paragraph"
-  gone         | "it's gone"
-  unfit        | "it has work outstanding"
-}
+pub type Flaw =
+  | unknown
+  | gone
+  | unfit
+  // it has absorbed this paragraph, perhaps by way of others, which is in conflict
+  | disputed(Name)
 
 pub fn BadSource.new(reused: Reused, flaw: Flaw) -> BadSource {
   BadSource { notice: reused.source_notice, paragraph: reused.source_paragraph, flaw }
@@ -50,7 +51,14 @@ pub fn BadSource.new(reused: Reused, flaw: Flaw) -> BadSource {
 
 pub BadSource is Shown {
   fn text(self) -> Text {
-    "\"{@notice}/{@paragraph}\" can't be reused, since {@flaw.message}"
+    reason: Text = match @flaw {
+      :unknown => "there's no such paragraph"
+      :gone => "it's gone"
+      :unfit => "it has work outstanding"
+      :disputed(part) => "it has absorbed \"{@notice}/{part}\", which is in conflict"
+    }
+
+    "\"{@notice}/{@paragraph}\" can't be reused, since {reason}"
   }
 }
 
@@ -167,7 +175,8 @@ pub fn Notice.tasks(self) -> List<Task> {
 }
 
 // What a reuse takes from this notice, which is its `source_notice`. A copy needs no work, so a
-// source that still does is refused, or words that nobody had checked would be published.
+// source that still does is refused, or words that nobody had checked would be published. So is
+// one that has absorbed words that are now in dispute.
 pub fn Notice.excerpt(self, reused: Reused) -> Excerpt fails BadSource {
   claim succeeds == reusing.is_reusable(@paragraphs, reused.source_paragraph)
   claim if succeeds {
@@ -175,7 +184,53 @@ pub fn Notice.excerpt(self, reused: Reused) -> Excerpt fails BadSource {
   }
 
   source = @paragraphs.get(reused.source_paragraph) else fail BadSource(reused, :unknown)
-  source.excerpt() else fail BadSource(reused, if source.is_gone() { :gone } else { :unfit })
+  taken =
+    source.excerpt() else fail BadSource(reused, if source.is_gone() { :gone } else { :unfit })
+  if @disputed_part(reused.source_paragraph) is some(part) {
+    fail BadSource(reused, :disputed(part))
+  }
+
+  taken
+}
+
+// Looks for a conflict in this paragraph, in those that it has ever absorbed, and so on. Two
+// paragraphs may have absorbed each other, so each is visited just once.
+fn Notice.disputed_part(self, name: Name) -> Name? {
+  claim never panics
+  claim if result is some(part) {
+    reusing.is_part_of(@paragraphs, part, name)
+      and @paragraphs.get(part)?.standing() == :in_conflict
+  } else {
+    every part, found in @paragraphs {
+      if reusing.is_part_of(@paragraphs, part, name) { found.standing() != :in_conflict }
+    }
+  }
+
+  var parts = Set.of([name]), visited = 0
+  while visited < parts.size {
+    invariant parts.has(name) and 0 <= visited <= parts.size
+    invariant every each_part in parts { reusing.is_part_of(@paragraphs, each_part, name) }
+    invariant every at in 0..visited {
+      if @paragraphs.get(parts.key_at(at)) is some(seen) {
+        seen.standing() != :in_conflict and every absorbed in seen.absorbed { parts.has(absorbed) }
+      }
+    }
+
+    part = parts.key_at(visited)
+    if @paragraphs.get(part) is some(found) {
+      if found.standing() == :in_conflict { return part }
+      parts.extend(found.absorbed)
+    }
+
+    visited += 1
+  }
+
+  prove every each_part in parts {
+    parts.position(each_part) is some(at) and parts.key_at(at) == each_part
+  }
+
+  prove reusing.has_all_absorbed(parts, @paragraphs)
+  none
 }
 
 fn Notice.current_pair(self) -> Pair {

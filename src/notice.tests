@@ -232,3 +232,16 @@ test "each step of a merge reaches its own pieces" {
 
   expect notice.paragraphs["b"].standing() == :in_conflict
 }
+
+test "paragraphs that have absorbed each other are reused, unless either is in conflict" {
+  var notice = drafted(["a", "b"])
+  _ = notice.apply("a", merge(:en, 1, "b"))
+  _ = notice.apply("b", edit_english(2, "back"))
+  _ = notice.apply("b", merge(:en, 3, "a", 2))
+  notice.finish("b", 4, "y ddau")
+
+  reused = Reused { source_notice: "n", source_paragraph: "b" }
+  expect notice.excerpt(reused).texts.en == "both"
+  _ = notice.apply("a", edit_welsh(0))
+  expect notice.excerpt(reused) fails BadSource(reused, :disputed("a"))
+}

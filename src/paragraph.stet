@@ -60,7 +60,12 @@ pub BadRemoval is Shown {
 // texts match and have been proofread.
 pub type Excerpt { pub readonly revisions: Both<Number>, pub readonly texts: Both<Wording> }
 
-pub type Paragraph { pub readonly sides: Both<Side> }
+pub type Paragraph {
+  pub readonly sides: Both<Side>,
+  // The paragraphs that have ever been merged into this one. The history says so too, but may be
+  // too long to search at each reuse.
+  pub readonly absorbed: List<Name> = [],
+}
   claim is_coherent(@sides.cy, @sides.en) and is_coherent(@sides.en, @sides.cy)
   claim @sides.cy.stamp().own > 0 or @sides.en.stamp().own > 0
 
@@ -74,6 +79,10 @@ pub type Paragraph { pub readonly sides: Both<Side> }
   // No paragraph is gone while the other language has a change that neither its removal nor a
   // reconciliation has seen.
   claim is_disputed_or_seen(@sides.cy, @sides.en) and is_disputed_or_seen(@sides.en, @sides.cy)
+
+  claim every name: Name {
+    @absorbed.has(name) == (has_merge_of(@sides.cy, name) or has_merge_of(@sides.en, name))
+  }
 
   claim every method { @follows(old self) }
 
@@ -172,6 +181,13 @@ spec fn is_translation_of(this: Side, that: Side) -> Bool {
 
 spec fn meaning_origin(this: Side) -> Origin? { this.revision(this.meaning_since)?.origin }
 
+// Whether this side's history has a merge that absorbed the paragraph with this name.
+spec fn has_merge_of(this: Side, name: Name) -> Bool {
+  any revision in this.history {
+    revision.origin is :merged(_, source) and source.paragraph == name
+  }
+}
+
 // Whether the outcome of work on revision `base` names the last work that it overwrote. It names a
 // cosmetic edit only if nothing more was lost. The blank page and a revision that was set aside
 // were never current, so a change to one overwrites whatever is.
@@ -257,15 +273,6 @@ pub spec fn Paragraph.has_received(
     and @side(language).meaning_since == @side(language).history.size
     and not @side(language).is_proofread
     and @side(other(language)) == was.side(other(language))
-}
-
-// Whether the history of either side has a merge that absorbed the paragraph with this name.
-pub spec fn Paragraph.has_absorbed(self, name: Name) -> Bool {
-  any language: Language {
-    any revision in @side(language).history {
-      revision.origin is :merged(_, source) and source.paragraph == name
-    }
-  }
 }
 
 // Whether it's a new copy of this excerpt, which needs no work.
@@ -362,8 +369,9 @@ pub fn Paragraph.fit_texts(self) -> Both<Wording>? {
   Both { cy: try @sides.cy.text(), en: try @sides.en.text() }
 }
 
-// What a copy would take, if it's fit to publish and isn't gone.
-pub fn Paragraph.excerpt(self) -> Excerpt? {
+// What a copy would take, if it's fit to publish and isn't gone. Callers have to ask the notice,
+// which also looks at the paragraphs that this one has absorbed.
+internal fn Paragraph.excerpt(self) -> Excerpt? {
   claim (result is not none) == (@is_fit() and not @is_gone())
   claim if result is some(taken) {
     every language: Language {
@@ -549,6 +557,7 @@ pub fn Paragraph.absorb(edit self, merged: Merged) -> Outcome fails NoSuchRevisi
     revision: merged.absorbs_revision,
   }))
 
+  @absorbed.push_unique(merged.absorbs)
   change_meaning(edit @sides.at(merged.language), merged.revision, merged.text, origin)
 }
 

@@ -54,10 +54,8 @@ pub spec fn is_part_of(paragraphs: Map<Name, Paragraph>, part: Name, name: Name)
 
 pub spec fn has_all_absorbed(group: Set<Name>, paragraphs: Map<Name, Paragraph>) -> Bool {
   every member in group {
-    every absorbed: Name {
-      if paragraphs.get(member) is some(found) and found.has_absorbed(absorbed) {
-        group.has(absorbed)
-      }
+    if paragraphs.get(member) is some(found) {
+      every absorbed in found.absorbed { group.has(absorbed) }
     }
   }
 }

@@ -119,3 +119,24 @@ test "$(grep -c '^fersiwn 50001$' out)" = 20
 "$PROGRAM" history n5000 log > out
 grep -qF 'Welsh 1 (reused from Welsh 50001 of n0/p0, current, proofread)' out
 test "$(grep -c 'reused from English 1 of n5000/p' out)" = 19
+
+# Each of 2,000 paragraphs absorbs the one before it, and the last is reused in 1,000 notices. A late
+# change to the first then stops the next reuse.
+awk 'function entry(n, p, fields) { printf "{\"notice\":\"n%d\",\"paragraph\":\"p%d\",%s}\n", n, p, fields }
+function reuse(n) { entry(n, 0, "\"event\":\"reused\",\"source_notice\":\"n0\",\"source_paragraph\":\"p2000\"") }
+BEGIN {
+  for (p = 0; p <= 2000; p++) entry(0, p, "\"event\":\"added\",\"language\":\"en\",\"text\":\"x\"")
+  for (p = 1; p <= 2000; p++)
+    entry(0, p, "\"event\":\"merged\",\"language\":\"en\",\"revision\":1,\"text\":\"x\",\"absorbs\":\"p" (p - 1) "\",\"absorbs_revision\":" (p == 1 ? 1 : 2))
+  entry(0, 2000, "\"event\":\"translated\",\"from\":\"en\",\"revision\":2,\"text\":\"x\"")
+  entry(0, 2000, "\"event\":\"proofread\",\"language\":\"cy\",\"revision\":1")
+  entry(0, 2000, "\"event\":\"proofread\",\"language\":\"en\",\"revision\":2")
+  for (n = 1; n <= 1000; n++) reuse(n)
+  entry(0, 0, "\"event\":\"edited\",\"language\":\"cy\",\"revision\":0,\"change\":\"meaning\",\"text\":\"x\"")
+  reuse(1001)
+}' > log
+
+code=0
+"$PROGRAM" work log > out 2> err || code=$?
+test "$code" = 1
+grep -q '^instep: line 5006: "n0/p2000" .* "n0/p0", which is in conflict$' err
