@@ -518,7 +518,7 @@ test "after both languages are split, a change to a first half stays there" with
   })
 }
 
-test "a split of a revision that isn't whole can't name a piece" with scenarios {
+test "a split that leaves no conflict can't name a paragraph that exists" with scenarios {
   log = split_day()
     + bins("day", first_half_translated)
     + split("day", "cy", 2, ("Cesglir biniau.", "Dydd Llun yw'r diwrnod."), "time")
@@ -1030,5 +1030,86 @@ test "other work on an absorbed paragraph doesn't stop a reuse" with scenarios {
   with_tool(() => {
     expect run_command("publish leaflet", input: log)
       == CommandResult { stdout: "[Welsh]\nLlun, 6yb.\n\n[English]\nMonday, 6am.\n" }
+  })
+}
+
+// Two lines, after which "day" has three sentences in each language.
+fn three_sentences() -> Text {
+  bins("day", `"added","language":"en","text":"Monday. By 7am. At the kerb."`)
+    + translate("day", "en", 1, "Llun. Erbyn 7am. Ar y palmant.")
+}
+
+// Two more, which cut the Welsh into three.
+fn cut_welsh() -> Text {
+  split("day", "cy", 1, ("Llun.", "Erbyn 7am. Ar y palmant."), "time")
+    + split("time", "cy", 1, ("Erbyn 7am.", "Ar y palmant."), "place")
+}
+
+const replaces_place = "instep: line 6: this also replaces revision 1 of \"place\", "
+  + "which was split off, and has to be reconciled\n"
+
+test "cutting both languages into three gives three paragraphs to reconcile" with scenarios {
+  log = three_sentences()
+    + split("day", "en", 1, ("Monday.", "By 7am. At the kerb."), "time")
+    + split("time", "en", 1, ("By 7am.", "At the kerb."), "place")
+    + cut_welsh()
+
+  listed = """
+    Reconcile
+      bins/day: Welsh 2 and English 2
+      bins/time: Welsh 2 and English 2
+      bins/place: Welsh 2 and English 1
+
+    """
+  with_tool(() => {
+    expect run_command("work", input: log) == CommandResult {
+      stdout: listed,
+      stderr: held_back(5, "time") + held_back(5, "place") + replaces_place,
+    }
+  })
+}
+
+test "so does cutting one from the end, and the other from the start" with scenarios {
+  log = three_sentences()
+    + split("day", "en", 1, ("Monday. By 7am.", "At the kerb."), "place")
+    + split("day", "en", 2, ("Monday.", "By 7am."), "time")
+    + cut_welsh()
+
+  listed = """
+    day
+      Welsh 1 (translation of English 1): Llun. Erbyn 7am. Ar y palmant.
+      Welsh 2 (first half of 1, current): Llun.
+      English 1 (drafted): Monday. By 7am. At the kerb.
+      English 2 (first half of 1): Monday. By 7am.
+      English 3 (first half of 2, current): Monday.
+    time
+      Welsh 1 (second half of a split): Erbyn 7am. Ar y palmant.
+      Welsh 2 (first half of 1, current): Erbyn 7am.
+      English 1 (second half of a split, current): By 7am.
+    place
+      Welsh 1 (second half of a split): Erbyn 7am. Ar y palmant.
+      Welsh 2 (second half of a split, current): Ar y palmant.
+      English 1 (second half of a split, current): At the kerb.
+
+    """
+  with_tool(() => {
+    expect run_command("history bins", input: log) == CommandResult {
+      stdout: listed,
+      stderr: held_back(5, "place") + held_back(5, "time") + replaces_place,
+    }
+  })
+}
+
+test "a text that was written from scratch can be split into the other's half" with scenarios {
+  log = bins("day", `"added","language":"en","text":"Monday. 7am."`)
+    + split("day", "en", 1, ("Monday.", "7am."), "time")
+    + change_day("cy", 0, "Llun. 6yb.")
+    + split("day", "cy", 1, ("Llun.", "6yb."), "time")
+
+  with_tool(() => {
+    expect run_command("work", input: log) == CommandResult {
+      stdout: "Reconcile\n  bins/day: Welsh 2 and English 2\n  bins/time: Welsh 1 and English 1\n",
+      stderr: held_back(4, "time"),
+    }
   })
 }
