@@ -202,6 +202,23 @@ fn Model.pieces(self, name: Str, language: Language, number: Size) -> List<Text>
   @partings.map(parting => parting.pieces[0]).filter(piece => reached.has(piece))
 }
 
+// The row itself, the one that it was split from, and so on.
+fn Model.ancestors(self, name: Str) -> List<Text> {
+  made = @partings.first_where(parting => parting.pieces[0] == name) else return [name]
+  @ancestors(made.row) + [name]
+}
+
+// Whether a split may name a row that exists as its `into`.
+fn Model.allows(self, name: Str, split: Split) -> Bool {
+  var tried = copy @rows[@at(name)]
+  _ = tried.columns.at(split.language).change(split.revision, split.first, "")
+
+  tried.is_in_conflict()
+    and split.into != name
+    and @ancestors(name).any(common => @ancestors(split.into).has(common))
+    and @partings.any(made => made.pieces[0] == split.into and made.language != split.language)
+}
+
 fn Model.follow_edit(edit self, name: Str, language: Language, base: Size) {
   number = @newest(name, language) + 1
   for edit parting in @partings {
@@ -360,7 +377,11 @@ fn Model.apply(edit self, name: Str, event: Event, id: Str) -> Outcome {
       of_first_half = @rows[at].columns.at(split.language)
         .change(split.revision, split.first, "first half of {split.revision}")
       pieces = @pieces(name, split.language, split.revision)
-      reached = @copy_to(pieces, split.language, split.second, second_half, id)
+      is_made = @has_row(split.into)
+      given = @partings
+        .map(parting => parting.pieces[0])
+        .filter(made => pieces.has(made) or is_made and made == split.into)
+      reached = @copy_to(given, split.language, split.second, second_half, id)
 
       var row = Row { name: split.into }
       _ = row.columns.at(split.language).change(0, split.second, second_half)
@@ -369,7 +390,7 @@ fn Model.apply(edit self, name: Str, event: Event, id: Str) -> Outcome {
         row.columns.at(other(split.language)).copy_in(whole, copied_whole, "{id} copy")
       }
 
-      if not pieces.has(split.into) { @rows.insert(at + 1, row) }
+      if not is_made { @rows.insert(at + 1, row) }
       of_first_half
     }
     :removed(done) =>
@@ -606,15 +627,17 @@ fn Trial.take_step(edit self, step: Step) {
     :split_into(language, age, existing) => {
       revision = row.written(language, age) else return
       into = copy @model.rows[Int(existing) % @model.rows.size].name
-      split = Event.split(Split { language, revision, first: text, second: "{text}b", into })
-      if not @model.pieces(row.name, language, revision).has(into) {
+      split = Split { language, revision, first: text, second: "{text}b", into }
+      is_allowed = @model.pieces(row.name, language, revision).has(into)
+        or not @model.is_removal(row.name, language, revision) and @model.allows(row.name, split)
+      if not is_allowed {
         was = copy @notice
-        expect @notice.apply(row.name, split) fails BadName.taken(into)
+        expect @notice.apply(row.name, :split(split)) fails BadName.taken(into)
         expect @notice == was
         return
       }
 
-      split
+      :split(split)
     }
     :translate(from, age) =>
       :translated(Translated { from, revision: row.written(from, age) else return, text })
@@ -708,6 +731,45 @@ test "so does every log of three steps on the two halves of a split" {
   }
 
   explore(trial, steps, 3)
+}
+
+// Each language has made paragraphs of its own, and one paragraph is related to none of them.
+test "so does every split into a paragraph that exists, after any step among several pieces" {
+  set_time_limit(120s)
+  var trial = Trial {}, steps = List<Step>(), splits = List<Step>()
+  trial.log("start", :added(Added { language: :en, text: "draft" }))
+  trial.log("apart", :added(Added { language: :en, text: "apart" }))
+  for (paragraph, action) in [
+    (u8(1), Action.split(:en, 0)),
+    (0, :translate(:en, 0)),
+    (0, :split(:en, 0)),
+    (1, :split(:en, 0)),
+    (0, :catch_up),
+    (1, :split(:cy, 0)),
+  ] {
+    trial.take_step(Step { paragraph, action })
+  }
+
+  for paragraph in u8(0)..6 {
+    for language in Language.all {
+      for age in 0..=3 {
+        steps.push(Step { paragraph, action: :revise(language, age, :meaning) })
+      }
+
+      steps.push(Step { paragraph, action: :remove(language, 0) })
+      for into in u8(0)..6 {
+        for age in 0..=1 {
+          splits.push(Step { paragraph, action: :split_into(language, age, into) })
+        }
+      }
+    }
+  }
+
+  for step in steps {
+    var next = copy trial
+    next.take_step(step)
+    explore(next, splits, 1)
+  }
 }
 
 test "so does every log of four steps that may remove a paragraph or bring it back" {

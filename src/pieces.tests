@@ -116,7 +116,7 @@ test "a change or a removal holds back every paragraph that has one of its sente
   }
 }
 
-test "so does a split into any of those, which makes no paragraph" (
+test "so does a split into a paragraph that exists, which holds back that one too" (
   original: Language,
   steps: List<Step>,
 ) {
@@ -128,16 +128,76 @@ test "so does a split into any of those, which makes no paragraph" (
       for into in was.order.filter(each_name => each_name != name) {
         var now = copy was
         event = Event.split(Split { language, revision: index + 1, first: "1", second: "2", into })
-        if not written(start.text).contains(into) {
+
+        // No split made "a", and a split of a text that matches the original's is no conflict.
+        if into == "a" or start.text == was.paragraphs[name].side(original).text() {
           expect now.apply(name, event) fails BadName.taken(into)
           continue
         }
 
         _ = now.apply(name, event)
-        expect_held_back(was, now, name, original, written(start.text))
+        expect_held_back(was, now, name, original, "{written(start.text)} {into}")
         expect now.paragraphs[name].standing() == :in_conflict
         expect now.paragraphs[into].side(language).text() == "2"
       }
     }
   }
+}
+
+// A paragraph that one language's officer has yet to cut into sentences, and their revision of it.
+data Uncut { language: Language, sentences: List<Text>, revision: Size }
+
+// Tries every order of the cuts that are left, and returns how many there were.
+fn finish_cutting(notice: Notice, left: [Uncut]) -> Int {
+  if left.is_empty() {
+    expect notice.order.sorted() == ["a", "b", "c", "d"]
+    for _, paragraph in notice.paragraphs { expect paragraph.standing() == :in_conflict }
+    return 1
+  }
+
+  var orders = 0
+  for index, uncut in left {
+    Uncut { language, sentences, revision } = uncut
+    for at in 1..sentences.size {
+      var now = copy notice, rest = copy left
+      _ = rest.remove(index)
+      _ = now.apply(sentences[0], :split(Split {
+        language,
+        revision,
+        first: sentences[..at].join(" "),
+        second: sentences[at..].join(" "),
+        into: sentences[at],
+      }))
+
+      for half in [sentences[..at], sentences[at..]] {
+        side = now.paragraphs[half[0]].side(language)
+        expect side.text() == half.join(" ")
+        if half.size > 1 {
+          rest.push(Uncut { language, sentences: half, revision: side.current })
+        }
+      }
+
+      orders += finish_cutting(now, rest)
+    }
+  }
+
+  orders
+}
+
+test "both languages can be cut into four with the same names, in any order" {
+  original = each(Language.all)
+  text = "a b c d"
+  var notice = Notice.new()
+  _ = notice.apply("a", :added(Added { language: original, text }))
+  _ = notice.apply(
+    "a",
+    each(
+      Event.translated(Translated { from: original, revision: 1, text }),
+      :edited(Edited { language: other(original), revision: 0, change: :meaning, text }),
+    ),
+  )
+
+  whole =
+    Language.all.map(language => Uncut { language, sentences: ["a", "b", "c", "d"], revision: 1 })
+  expect finish_cutting(notice, whole) == 720
 }
