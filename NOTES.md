@@ -20,6 +20,7 @@ None.
 14. Reusing a paragraph changes nothing in its source.
 15. A later change to the source never alters the copy, nor the other way round, unless the entry names both.
 16. No paragraph is reused while one that it absorbed is in conflict.
+17. A split that writes into an existing paragraph always warns of it, and leaves both paragraphs in conflict.
 
 ## Other rules that a user would notice
 - The original is proofread as well as the translation, each on its own. A cosmetic edit needs no proofreading, and its mark is trusted, so a change of meaning that's logged as cosmetic gets published.
@@ -32,7 +33,7 @@ None.
 - A change of meaning is never set aside. If it was made to a revision from before the other side's last change was translated, that's a conflict. A revision that was set aside has the changes of the one that it was made from, and a reconciliation that was set aside has only those of its own side.
 - An edit, a split, a removal or a step of a merge that takes effect, and didn't start from its side's current revision, wins with a warning. That names the change, translation or reconciliation that it overwrote, or the revision that was current if only cosmetic edits were lost. A side with no current revision has nothing to overwrite.
 - If a split side lacks a change that the other side has, both halves are in conflict. The new half then gets the other language's whole text, or its removal, as its revision 1. Otherwise it starts with no text in the other language.
-- Each piece that a late change reaches gets a warning of its own, in the order that they were cut, and after any about the paragraph that was changed. A merge's warnings for its removal come before those for its text.
+- Each piece that a late change reaches gets a warning of its own, in the order that they were cut, and after any about the paragraph that was changed. A related paragraph that a split names takes its turn among them. A merge's warnings for its removal come before those for its text.
 - A revision that was set aside can be whole. A copy of a whole text is whole only if it was logged before the split, so a later one isn't, such as a reconciliation that was set aside, or the text that a late change gave to a piece.
 - A removal that was set aside or is outdated is still a removal, so it's a mistake to name it where a text is needed. The mistakes in a reconciliation are mistakes even if it would have been set aside.
 - A translation of a revision from before a removal is used or set aside as usual, and doesn't bring the paragraph back. A change of meaning to one, in the removal's language, overwrites the removal and does.

@@ -54,9 +54,11 @@ A split is made in one language, and changes the meaning of both halves. The oth
 
 A change of meaning to a whole revision also gives its text to every piece, as that language's next revision there. Each piece is then in conflict until it has a reconciliation of its own, even if it had been moved, translated, proofread or reconciled. Standard error names each piece, and any revision that was replaced there.
 
-A split of a whole revision is a late change too, and every piece gets its `second`. To split both languages, give both splits the same `into`. If that names a piece, no paragraph is made, and both halves need reconciling, since the languages may have been cut in different places. Any other `into` makes a paragraph as usual, or is a mistake if it's in use.
+A split of a whole revision is a late change too, and every piece gets its `second`.
 
-A late change is followed no further than that. These touch only the paragraph that they name, so whoever reconciles or translates it has to carry anything more across:
+To split both languages, give the same halves the same `into`. The cuts may come in any order. Paragraphs are *related* if they are, or come by splits in either language from, the same paragraph. A split that leaves its own paragraph in conflict may name any other related paragraph that a split in the other language made. Its revision needn't be whole, and may have been written from scratch. No paragraph is then made. The one that's named gets `second` once, as a piece does, and both need reconciling, since the languages may have been cut in different places. Any other `into` makes a paragraph as usual, or is a mistake if it's in use.
+
+A late change is followed no further than that. These touch only the paragraphs that they name, so whoever reconciles or translates it has to carry anything more across:
 - a cosmetic edit, or text written from scratch
 - a late change in the split's own language, or a change to a translation of that
 - a change to a revision that isn't whole, such as a translation of the first half, or a reconciliation since the split
@@ -140,7 +142,7 @@ The rules below hold for every event that's given to `Register.apply`, which the
 **Conflicts and splits**
 - A change of meaning, a removal, a split or a step of a merge leaves a conflict just when it didn't have the other side's last change, or there was one already. Only a reconciliation that has seen the latest meaning on both sides ends it.
 - After a split, both halves need translating, or else both need reconciling, and the pair stays as it was.
-- A change of meaning to a whole revision, or a split of one, gives its text or its second half to just the pieces that are described above. They and the paragraph that it names are then in conflict, and the pair stays as it was. Its outcome names each piece, and the revision that was current there.
+- A change of meaning to a whole revision, or a split of one, gives its text or its second half to just the pieces that are described above, and to any related paragraph that the split names. They and the paragraph that it names are then in conflict, and the pair stays as it was. Its outcome names each piece, and the revision that was current there.
 
 **Removing and merging**
 - A paragraph leaves the pair only in both languages at once, and only by a removal that has been proofread.
@@ -159,11 +161,11 @@ The rules below hold for every event that's given to `Register.apply`, which the
 - A translation or a cosmetic edit has just the changes of the revision that it names, even if it's set aside.
 
 **Everything else**
-- A new, reused, split or moved paragraph goes where the event says, and the rest keep their order. A split into a piece makes no paragraph, and a move changes none.
+- A new, reused, split or moved paragraph goes where the event says, and the rest keep their order. A split into a paragraph that exists makes no other, and a move changes none.
 - No event changes another notice, or a paragraph that it doesn't name, apart from the pieces that a late change reaches.
 - An event that's refused changes nothing. It's refused just when it:
   - names a paragraph or a revision that doesn't exist
-  - takes a name that's in use. Only a split of a *whole* revision may do that, by naming one of its pieces, so a half that's split again may be refused.
+  - takes a name that's in use. Only a split that leaves its own paragraph in conflict may do that, by naming one of its pieces, or another related paragraph that a split in the other language made.
   - moves a paragraph before itself, or merges it with itself
   - names a removal where that isn't allowed, or both removes a paragraph and gives it a text
   - reuses a paragraph that's gone, isn't fit, or has absorbed one that's in conflict
@@ -180,7 +182,7 @@ Generated logs are compared with a slow model after every event, and with the sa
 - that a whole notice treats the languages alike
 - every line that `history` prints
 
-Other generated logs check a late change or removal by the sentences in the texts: it holds back the other paragraphs that have any of them, and leaves the rest alone.
+Other generated logs check a late change or removal by the sentences in the texts: it holds back the other paragraphs that have any of them, and leaves the rest alone. Both languages are cut into four in every order, which always gives four paragraphs to reconcile.
 
 Example tests cover reading the log, stopping at a mistake, printing the warnings, the reports of `work` and `publish`, the exit codes, and importing the library by its name. Generated characters test that a published text loses only what could harm a terminal.
 

@@ -93,6 +93,66 @@ pub fn pieces(
   found
 }
 
+// Whether two paragraphs are, or come by splits in either language from, the same paragraph.
+pub spec fn have_an_ancestor(cuts: [Cut], this: Name, that: Name) -> Bool {
+  opaque
+
+  any ancestor: Name {
+    comes_from(cuts, this, ancestor) and comes_from(cuts, that, ancestor)
+  }
+}
+
+spec fn comes_from(cuts: [Cut], name: Name, ancestor: Name) -> Bool {
+  // No paragraph is older than the first split of one that it comes from.
+  claim if result and name != ancestor {
+    any at, cut in cuts {
+      cut.into == name and any first in 0..=at { cuts[first].from == ancestor }
+    }
+  }
+
+  if name == ancestor { return true }
+  last = cuts.last() else return false
+  comes_from(cuts[..cuts.size - 1], if last.into == name { last.from } else { name }, ancestor)
+}
+
+pub fn are_related(cuts: [Cut], this: Name, that: Name) -> Bool {
+  proved require are_in_order(cuts)
+
+  claim result == have_an_ancestor(cuts, this, that)
+
+  one = first_ancestor(cuts, this)
+  two = first_ancestor(cuts, that)
+  prove every common: Name {
+    if comes_from(cuts, this, common) and comes_from(cuts, that, common) { one == two }
+  } by {
+    ancestors_share_the_first(cuts, this, common, one)
+    ancestors_share_the_first(cuts, that, common, two)
+    ancestors_share_the_first(cuts, common, one, two)
+  }
+
+  one == two
+}
+
+// The paragraph that this one comes from, and that no split made.
+fn first_ancestor(cuts: [Cut], name: Name) -> Name {
+  proved require are_in_order(cuts)
+
+  claim comes_from(cuts, name, result) and every cut in cuts { cut.into != result }
+
+  var found = copy name
+  for at, cut in reverse cuts {
+    invariant every ancestor: Name {
+      if comes_from(cuts[..at], found, ancestor) { comes_from(cuts, name, ancestor) }
+    }
+
+    invariant every later in at..cuts.size { cuts[later].into != found }
+
+    if cut.into == found { found = cut.from }
+  }
+
+  found
+}
+
 // Whether each cut made a paragraph that hadn't been made or split before.
 pub spec fn are_in_order(cuts: [Cut]) -> Bool {
   opaque
@@ -176,5 +236,19 @@ pub proof fn pieces_come_later(
 
   if cuts[..at].find_where(cut => cut.into == cuts[at].from) is some(parent) {
     pieces_come_later(found, cuts, name, language, side, number, parent)
+  }
+}
+
+proof fn ancestors_share_the_first(cuts: [Cut], name: Name, ancestor: Name, first: Name) {
+  require are_in_order(cuts), every cut in cuts { cut.into != first }
+  decreases cuts.size
+
+  claim if comes_from(cuts, name, ancestor) and comes_from(cuts, name, first) {
+    comes_from(cuts, ancestor, first)
+  }
+
+  if cuts.last() is some(last) {
+    parent = if last.into == name { last.from } else { name }
+    ancestors_share_the_first(cuts[..cuts.size - 1], parent, ancestor, first)
   }
 }

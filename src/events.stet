@@ -29,8 +29,8 @@ pub data Moved { before: Name? = none }
 pub data Edited { language: Language, revision: Number, change: Mark, text: Wording }
 pub data Removed { language: Language, revision: Number }
 
-// The second half becomes the paragraph `into`, which follows the first. If the other language has
-// split this text already, `into` may name one of its pieces instead.
+// The second half becomes the paragraph `into`, which follows the first. If the split leaves a
+// conflict, `into` may instead name a related paragraph that the other language's split has made.
 pub data Split { language: Language, revision: Number, first: Wording, second: Wording, into: Name }
 
 // Removes a revision of the paragraph `absorbs`, and then changes the meaning of this one.

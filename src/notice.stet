@@ -445,9 +445,9 @@ fn Notice.split(edit self, name: Name, split: Split) -> Outcome {
     prove rules.leaves_the_rest(old self, self, name, event)
   }
 
-  pieces = @pieces(name, split.language, split.revision)
+  pieces = @reached_by(name, split)
 
-  // If it names a piece, the other language's split has made the paragraph already.
+  // If it names one of those, the other language's split has made the paragraph already.
   outcome = if pieces.has(split.into) {
     @paragraph(name).split(split.language, split.revision, split.first, split.second).0
   } else {
@@ -456,6 +456,33 @@ fn Notice.split(edit self, name: Name, split: Split) -> Outcome {
 
   proof if pieces.has(split.into) { cuts.cuts_stay_true(@cuts, old @paragraphs, @paragraphs) }
   @hold_back(pieces, split.language, split.second, :second_half, outcome)
+}
+
+// The paragraphs that exist already and get a split's second half, in the order that they were cut.
+// They're its pieces, and the one that it names, if that's allowed.
+internal fn Notice.reached_by(self, name: Name, split: Split) -> Set<Name> {
+  claim every piece: Name {
+    result.has(piece) == rules.reaches(self, name, :split(split), piece)
+  }
+
+  claim not result.has(name)
+  claim rules.can_hold_back(result, @paragraphs, split.language)
+
+  pieces = @pieces(name, split.language, split.revision)
+  if not @can_split_into(name, split) { return pieces }
+  Set.of(@cuts.map(cut => cut.into).filter(made => made == split.into or pieces.has(made)))
+}
+
+fn Notice.can_split_into(self, name: Name, split: Split) -> Bool {
+  claim result == rules.names_a_relative(self, name, split)
+
+  if split.into == name or not @paragraphs.has(split.into) { return false }
+  own = @paragraphs.get(name) else return false
+
+  own.has_text(split.language, split.revision)
+    and own.misses_other_side(split.language, split.revision)
+    and @cuts.any(cut => cut.into == split.into and cut.language != split.language)
+    and cuts.are_related(@cuts, name, split.into)
 }
 
 // Makes a new paragraph of a split's second half.
@@ -487,7 +514,10 @@ fn Notice.cut(edit self, name: Name, split: Split) -> Outcome {
   @order.insert(at + 1, split.into)
   @paragraphs[split.into] = rest
   proof cuts.cuts_stay_true(@cuts, old @paragraphs, @paragraphs)
-  @cuts.push(Cut { from: name, into: split.into, language: split.language, earlier })
+  made = Cut { from: name, into: split.into, language: split.language, earlier }
+  prove made.is_made_in(@paragraphs[name])
+  prove made.is_true_of(@paragraphs)
+  @cuts.push(made)
   outcome
 }
 

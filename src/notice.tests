@@ -245,3 +245,14 @@ test "paragraphs that have absorbed each other are reused, unless either is in c
   _ = notice.apply("a", edit_welsh(0))
   expect notice.excerpt(reused) fails BadSource(reused, :disputed("a"))
 }
+
+test "a split into a relative reaches that and its own pieces, in the order that they were cut" {
+  var notice = parted()
+  _ = notice.apply("a", split_welsh("b"))
+  _ = notice.apply("a", split_into("c", revision: 2))
+  _ = notice.apply("b", split_into("d"))
+  expect notice.apply("b", split_welsh("c")) == :reached(
+    [Piece { paragraph: "c", replaced: 1 }, Piece { paragraph: "d", replaced: 1 }],
+    none,
+  )
+}

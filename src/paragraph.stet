@@ -214,7 +214,7 @@ spec fn is_untouched_since(this: Side, number: Number) -> Bool {
 }
 
 // Whether the other side has a change that an editor of revision `base` didn't have.
-spec fn Paragraph.misses_other_side(self, language: Language, base: Number) -> Bool {
+internal fn Paragraph.misses_other_side(self, language: Language, base: Number) -> Bool {
   @is_ahead(other(language))
     or @side(language).stamp_at(base).reflects < @side(other(language)).stamp().own
 }
@@ -621,8 +621,8 @@ pub fn Paragraph.split(
   (outcome, Paragraph { sides })
 }
 
-// Records a late change to a paragraph that this one was split from. Whoever made it saw neither
-// side of this one, so it's a conflict. Returns the revision that it replaces.
+// Records a late change to a paragraph that this one is related to by splits. Whoever made it saw
+// neither side of this one, so it's a conflict. Returns the revision that it replaces.
 pub fn Paragraph.receive(
   edit self,
   language: Language,

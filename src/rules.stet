@@ -1,7 +1,8 @@
 // What an event may do to a whole notice, for the claims of `Notice.apply` and `Register.apply`.
 // Each rule compares the notice as it `was` with how it is `now`, after an event that it accepted.
 // None of this is built into the program.
-import ./events { Event, Name }
+import ./cuts
+import ./events { Event, Name, Split }
 import ./language { Both, Language, other }
 import ./merging
 import ./notice { Notice, Passage }
@@ -55,17 +56,31 @@ pub spec fn lacks_only_removals(
 }
 
 // Whether an event reaches this piece. Only a change of meaning, a removal, a split or a merge
-// reaches any.
+// reaches any. A relative that a split names is treated as one of its pieces.
 pub spec fn reaches(was: Notice, name: Name, event: Event, piece: Name) -> Bool {
   match event {
     :edited(done) =>
       done.change == :meaning and was.pieces(name, done.language, done.revision).has(piece)
     :removed(done) => was.pieces(name, done.language, done.revision).has(piece)
     :split(split) => was.pieces(name, split.language, split.revision).has(piece)
+      or piece == split.into and names_a_relative(was, name, split)
     :merged(done) => was.pieces(done.absorbs, done.language, done.absorbs_revision).has(piece)
       or was.pieces(name, done.language, done.revision).has(piece)
     else => false
   }
+}
+
+// Whether a split leaves its own paragraph in conflict, and names as `into` another that's related
+// to it, and that a split in the other language made.
+pub spec fn names_a_relative(was: Notice, name: Name, split: Split) -> Bool {
+  was.paragraphs.get(name) is some(own)
+    and own.has_text(split.language, split.revision)
+    and own.misses_other_side(split.language, split.revision)
+    and split.into != name
+    and cuts.have_an_ancestor(was.cuts, name, split.into)
+    and any cut in was.cuts {
+      cut.into == split.into and cut.language == other(split.language)
+    }
 }
 
 // No paragraph is lost, and only one that the event names can change, or a piece that it reaches.
@@ -169,8 +184,9 @@ pub spec fn keeps_conflicts(was: Notice, now: Notice, name: Name, event: Event) 
 }
 
 // An event is accepted if all that it refers to exists, and a new paragraph's name is free. A
-// late split may name a piece instead. Only a change of meaning, proofreading and a reconciliation
-// may name a removal. A reconciliation either removes the paragraph, or leaves each side a text.
+// late split may name a piece or a relative instead. Only a change of meaning, proofreading and a
+// reconciliation may name a removal. A reconciliation either removes the paragraph, or leaves each
+// side a text.
 pub spec fn is_valid(was: Notice, name: Name, event: Event) -> Bool {
   named = was.paragraphs.get(name)
     else return event is :added(added) and is_place(was, added.before)
@@ -270,7 +286,7 @@ pub spec fn is_handed_on(
     :split(split) => adds_pieces(
       alone.outcome,
       outcome,
-      was.pieces(name, split.language, split.revision),
+      was.reached_by(name, split),
       was.paragraphs,
       split.language,
     ) and (was.paragraphs.has(split.into) or now.paragraphs.get(split.into) == alone.second_half)

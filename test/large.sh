@@ -140,3 +140,20 @@ code=0
 "$PROGRAM" work log > out 2> err || code=$?
 test "$code" = 1
 grep -q '^instep: line 5006: "n0/p2000" .* "n0/p0", which is in conflict$' err
+
+# The English of a paragraph is cut into 1,001, and then the Welsh is too.
+awk 'function entry(p, fields) { printf "{\"notice\":\"n\",\"paragraph\":\"p%d\",%s}\n", p, fields }
+function cut(language) {
+  for (p = 0; p < 1000; p++)
+    entry(p, "\"event\":\"split\",\"language\":\"" language "\",\"revision\":1,\"first\":\"x\",\"second\":\"x\",\"into\":\"p" (p + 1) "\"")
+}
+BEGIN {
+  entry(0, "\"event\":\"added\",\"language\":\"en\",\"text\":\"x\"")
+  entry(0, "\"event\":\"translated\",\"from\":\"en\",\"revision\":1,\"text\":\"x\"")
+  cut("en")
+  cut("cy")
+}' > log
+
+"$PROGRAM" work log > out 2> err
+test "$(head -n 1 out)" = Reconcile
+test "$(grep -c ': Welsh [0-9]* and English' out)" = 1001
