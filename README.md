@@ -143,6 +143,7 @@ The rules below hold for every event that's given to `Register.apply`, which the
 - A change of meaning, a removal, a split or a step of a merge leaves a conflict just when it didn't have the other side's last change, or there was one already. Only a reconciliation that has seen the latest meaning on both sides ends it.
 - After a split, both halves need translating, or else both need reconciling, and the pair stays as it was.
 - A change of meaning to a whole revision, or a split of one, gives its text or its second half to just the pieces that are described above, and to any related paragraph that the split names. They and the paragraph that it names are then in conflict, and the pair stays as it was. Its outcome names each piece, and the revision that was current there.
+- A split that writes into a paragraph that exists always names it in its outcome, and leaves both paragraphs in conflict.
 
 **Removing and merging**
 - A paragraph leaves the pair only in both languages at once, and only by a removal that has been proofread.

@@ -139,6 +139,10 @@ pub fn Notice.apply(edit self, name: Name, event: Event, source: Excerpt? = none
   claim if succeeds { rules.holds_back_every_piece(old self, self, name, event) }
   claim if succeeds { rules.keeps_newer_changes(old self, self, name, event) }
   claim if succeeds { rules.holds_back_both_halves(old self, self, name, event) }
+  claim if succeeds {
+    rules.warns_of_each_write(old self, self, name, event, result)
+  }
+
   claim if succeeds { rules.keeps_old_meanings_out(old self, self, name, event) }
   claim if succeeds { rules.keeps_conflicts(old self, self, name, event) }
   claim if succeeds { merging.merges_both(old self, self, name, event) }
@@ -443,6 +447,7 @@ fn Notice.split(edit self, name: Name, split: Split) -> Outcome {
     prove rules.is_handed_on(old self, self, name, event, result)
     prove rules.holds_back_every_piece(old self, self, name, event)
     prove rules.leaves_the_rest(old self, self, name, event)
+    prove rules.warns_of_each_write(old self, self, name, event, result)
   }
 
   pieces = @reached_by(name, split)

@@ -51,6 +51,7 @@ pub fn Register.apply(edit self, entry: Entry) -> Outcome
       and rules.keeps_newer_changes(was, now, entry.paragraph, event)
       and rules.holds_back_both_halves(was, now, entry.paragraph, event)
       and rules.holds_back_every_piece(was, now, entry.paragraph, event)
+      and rules.warns_of_each_write(was, now, entry.paragraph, event, result)
       and rules.keeps_old_meanings_out(was, now, entry.paragraph, event)
       and rules.keeps_conflicts(was, now, entry.paragraph, event)
       and rules.leaves_out_only_removals(was, now)

@@ -152,6 +152,28 @@ pub spec fn holds_back_both_halves(was: Notice, now: Notice, name: Name, event: 
     and now.publishable == was.publishable
 }
 
+// A split that writes into a paragraph that exists says so in its outcome, and leaves both in
+// conflict, whatever the reason that it reached that paragraph.
+pub spec fn warns_of_each_write(
+  was: Notice,
+  now: Notice,
+  name: Name,
+  event: Event,
+  outcome: Outcome,
+) -> Bool {
+  opaque
+
+  :split(split) = event else return true
+  every written, before in was.paragraphs {
+    if written == split.into or written != name and now.paragraphs.get(written) != before {
+      outcome is :reached(pieces, _)
+        and (any piece in pieces { piece.paragraph == written })
+        and now.paragraphs.get(written)?.standing() == :in_conflict
+        and now.paragraphs.get(name)?.standing() == :in_conflict
+    }
+  }
+}
+
 // A cosmetic edit makes no work and clears none. One of an outdated revision leaves the text alone.
 pub spec fn keeps_old_meanings_out(was: Notice, now: Notice, name: Name, event: Event) -> Bool {
   :edited(done) = event else return true
@@ -241,6 +263,7 @@ pub spec fn is_carried_out(
     and is_in_place(was.order, now.order, name, event)
     and records_cuts(was, now, name, event)
     and holds_back_every_piece(was, now, name, event)
+    and warns_of_each_write(was, now, name, event, outcome)
     and merging.merges_both(was, now, name, event)
     and if event is :merged(_) { keeps_conflicts(was, now, name, event) }
 }
