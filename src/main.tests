@@ -1113,3 +1113,30 @@ test "a text that was written from scratch can be split into the other's half" w
     }
   })
 }
+
+test "a late translation doesn't undo a corrected one, even after a cosmetic edit" with scenarios {
+  log = bins("day", `"added","language":"en","text":"Monday. 7am."`)
+    + translate("day", "en", 1, "Llun. 7yh.")
+    + bins("day", `"edited","language":"en","revision":1,"change":"cosmetic","text":"Monday, 7am."`)
+    + translate("day", "en", 2, "Llun, 7yb.")
+    + bins("day", `"proofread","language":"cy","revision":2`)
+    + bins("day", `"edited","language":"cy","revision":2,"change":"cosmetic","text":"Llun, 7 yb."`)
+    + translate("day", "en", 1, "Dydd Llun. 7yh.")
+
+  listed = """
+    day
+      Welsh 1 (translation of English 1): Llun. 7yh.
+      Welsh 2 (translation of English 2): Llun, 7yb.
+      Welsh 3 (cosmetic edit of 2, current, proofread): Llun, 7 yb.
+      Welsh 4 (translation of English 1, set aside): Dydd Llun. 7yh.
+      English 1 (drafted): Monday. 7am.
+      English 2 (cosmetic edit of 1, current): Monday, 7am.
+
+    """
+  with_tool(() => {
+    expect run_command("history bins", input: log) == CommandResult {
+      stdout: listed,
+      stderr: "instep: line 7: set aside, since it would replace a translation of a later revision\n",
+    }
+  })
+}
