@@ -16,6 +16,7 @@ data Version {
   story: Text,  // how the history describes it
   changes: Set<Text> = Set(),
   family: Text = "",
+  translates: Size = 0,  // which revision, if it's a translation or a cosmetic edit of one
 }
 
 // Cosmetic edits stay in one family, and it's a family that's proofread.
@@ -121,7 +122,13 @@ fn Row.translate(edit self, done: Translated) -> Outcome {
   is_shelved = @columns.at(done.from).version(done.revision).family == ""
   is_in_conflict = @is_in_conflict()
   story = "translation of {done.from.title} {done.revision}"
-  version = Version { text: done.text, story, changes: source, family: done.text }
+  version = Version {
+    text: done.text,
+    story,
+    changes: source,
+    family: done.text,
+    translates: done.revision,
+  }
 
   edit target = @columns.at(other(done.from))
   if is_in_conflict { return target.shelve(version, :in_conflict) }
@@ -129,6 +136,7 @@ fn Row.translate(edit self, done: Translated) -> Outcome {
 
   is_useful = source.has_all(target.now().changes) and (source != target.now().changes or is_live)
   if is_shelved or not is_useful { return target.shelve(version, :outdated) }
+  if target.now().translates > done.revision { return target.shelve(version, :superseded) }
 
   target.put(version)
   :applied

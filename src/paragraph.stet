@@ -24,6 +24,7 @@ pub table Reason  | message: Str {
   outdated        | "it was made from an outdated revision"
   in_conflict     | "both sides have changed, and have to be reconciled"
   would_overwrite | "it would overwrite a newer change"
+  superseded      | "it would replace a translation of a later revision"
   not_in_conflict | "there's no conflict to reconcile"
 }
 
@@ -696,6 +697,12 @@ pub fn Paragraph.translate(edit self, from: Language, source: Number, take text:
 
   claim @side(other(from)).stamp().own == (old self).side(other(from)).stamp().own
   claim @side(other(from)).stamp().reflects >= (old self).side(other(from)).stamp().reflects
+
+  // Nor does it replace a translation of a later revision, whatever cosmetic edits that has had.
+  claim if meaning_origin((old self).side(other(from))) is some(:translated(later))
+      and later > source {
+    @stands_as(old self) and if succeeds { result is :set_aside(_) }
+  }
 
   // An up-to-date translation does clear the work.
   claim if (old self).standing() == :behind(other(from))
