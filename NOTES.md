@@ -21,6 +21,7 @@ None.
 15. A later change to the source never alters the copy, nor the other way round, unless the entry names both.
 16. No paragraph is reused while one that it absorbed is in conflict.
 17. A split that writes into an existing paragraph always warns of it, and leaves both paragraphs in conflict.
+18. A translation never replaces the translation of a later revision.
 
 ## Other rules that a user would notice
 - The original is proofread as well as the translation, each on its own. A cosmetic edit needs no proofreading, and its mark is trusted, so a change of meaning that's logged as cosmetic gets published.
@@ -28,7 +29,7 @@ None.
 - `publish` prints a pair that has been overtaken, and exits with 0. It warns on standard error, and its JSON has `"is_current":false`.
 - A notice can be withdrawn though it was never published. `publish` then says only that it's withdrawn, even with `--json`, or if there's new work outstanding.
 - A translation of an outdated revision is used if it's newer than the last translation, though its side stays behind. Otherwise it's set aside.
-- Every translation is set aside while its paragraph is in conflict. So is any translation of a revision that was set aside.
+- Every translation is set aside while its paragraph is in conflict. So is any translation of a revision that was set aside. The warning gives rule 18 as its reason only if there's no other.
 - A cosmetic edit, proofreading or a reconciliation is set aside if it names a revision that has since had more than cosmetic edits, or one that was itself set aside. So is a reconciliation where there's no conflict.
 - A change of meaning is never set aside. If it was made to a revision from before the other side's last change was translated, that's a conflict. A revision that was set aside has the changes of the one that it was made from, and a reconciliation that was set aside has only those of its own side.
 - An edit, a split, a removal or a step of a merge that takes effect, and didn't start from its side's current revision, wins with a warning. That names the change, translation or reconciliation that it overwrote, or the revision that was current if only cosmetic edits were lost. A side with no current revision has nothing to overwrite.

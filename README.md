@@ -48,6 +48,8 @@ Each side of a paragraph numbers its revisions from 1. Every text or removal tha
 
 Work that has been overtaken, such as a translation that would overwrite a newer change, is *set aside*. It's reported on standard error and keeps its number in the history, and the replay goes on. A mistake, such as a paragraph that doesn't exist, stops the replay.
 
+A translation is also set aside if the text that it would replace translates a later revision, or comes from such a translation by cosmetic edits alone. That's so even if the later revision was only a cosmetic edit.
+
 ### Late work on a paragraph that has been split
 
 A split is made in one language, and changes the meaning of both halves. The other language's text stays in the first paragraph. A revision of that text is *whole* if it was logged before the split, translates one that was, or comes from such a revision by edits alone. The split's *pieces* are the paragraph that it made, and any that were later cut from a piece by splits in the same language.
@@ -134,9 +136,10 @@ The rules below hold for every event that's given to `Register.apply`, which the
 **Late work**
 - A revision is outdated just when it was set aside, or something other than a cosmetic edit has since taken effect on its side.
 - Translating an outdated revision never clears a newer change. No translation overwrites an untranslated change, or takes its side back to an older meaning. An up-to-date translation does bring a side that's behind into step, unless the paragraph is gone.
+- A translation never replaces the translation of a later revision, even one that has since had cosmetic edits. It's set aside, and its outcome says so.
 - A cosmetic edit of an outdated revision leaves the text alone. No cosmetic edit changes which side is behind or what's proofread.
 - An edit, a removal, a split or a step of a merge that overwrites work it didn't start from always says so in its outcome. It names the last work that was lost, passing over cosmetic edits unless they were all that was lost.
-- Translations and reconciliations have no such rule, and replace a text with no warning. While the two sides match, a translation can replace either one, even the original.
+- Translations and reconciliations have no such rule. One that's used replaces a text with no warning.
 - Work that's reported as set aside changes no current text, conflict or proofreading.
 
 **Conflicts and splits**
@@ -176,7 +179,7 @@ The rules below hold for every event that's given to `Register.apply`, which the
 ## What's only tested
 
 Generated logs are compared with a slow model after every event, and with the same log with its languages swapped. That covers:
-- whether a translation that's outdated or done again is used, and which reason is given for setting aside a translation or a reconciliation
+- whether any other translation that's outdated or done again is used, and which reason is given for setting aside a translation or a reconciliation
 - which reason is given for refusing a source, and which absorbed paragraph is named
 - the order of the jobs, that none is listed twice, and that doing them makes a notice fit
 - the order of the pieces in an outcome, and that none is named twice

@@ -735,6 +735,13 @@ fn Paragraph.objection_to_translation(self, from: Language, source: Number) -> R
     return :outdated
   }
 
+  // The stamps can't tell these apart if only cosmetic edits lie between the two sources.
+  replaced = @side(other(from))
+  if replaced.revision(replaced.meaning_since)?.origin is some(:translated(last))
+      and last > source {
+    return :superseded
+  }
+
   none
 }
 

@@ -396,3 +396,17 @@ test "neither side of a copy is the original" (first: Language, changed: Languag
   expect redrafted.revise(changed, 0, :meaning, "Tuesday") == :overwrote(1)
   expect redrafted.standing() == :in_conflict
 }
+
+test "a translation is done again from the same revision or a later one, but not an earlier" (
+  first: Language,
+) {
+  var paragraph = translated(first)
+  for base in 1..=2 {
+    expect paragraph.revise(first, base, :cosmetic, "Monday.") == :applied
+  }
+
+  expect paragraph.translate(first, 1, "Dydd Llun") == :applied
+  expect paragraph.translate(first, 2, "Dydd Llun.") == :applied
+  expect paragraph.translate(first, 1, "Llun") == :set_aside(:superseded)
+  expect paragraph.translate(first, each(2, 3), "Llun.") == :applied
+}
