@@ -1140,3 +1140,44 @@ test "a late translation doesn't undo a corrected one, even after a cosmetic edi
     }
   })
 }
+
+test "each kind of line break is shown as a line feed is, except in JSON" with scenarios {
+  welsh = `Neuadd y Sir\u000bYr Wyddgrug\u0085Sir y Fflint\fCymru`
+  english = `County Hall\u2028Raikes Lane\u2029Mold\rFlintshire\r\nWales\u001b`
+  log = bins("address", "\"added\",\"language\":\"en\",\"text\":\"{english}\"")
+    + translate("address", "en", 1, welsh)
+    + proofread_both("address", 1)
+
+  pair = """
+    [Welsh]
+    Neuadd y Sir
+    Yr Wyddgrug
+    Sir y Fflint
+    Cymru
+
+    [English]
+    County Hall
+    Raikes Lane
+    Mold
+    Flintshire
+    Wales\u{fffd}
+
+    """
+  with_tool(() => {
+    expect run_command("publish bins", input: log) == CommandResult { stdout: pair }
+    expect run_command("history bins", input: log).stdout
+      .ends_with(": County Hall Raikes Lane Mold Flintshire Wales\u{fffd}\n")
+
+    exact = json.decode<Published>(run_command("publish bins --json", input: log).stdout)
+    expect exact.paragraphs[0].texts.cy == json.decode<Text>("\"{welsh}\"")
+    expect exact.paragraphs[0].texts.en == json.decode<Text>("\"{english}\"")
+  })
+}
+
+test "a line break in a name is still shown as U+FFFD" with scenarios {
+  name = "a" + each(`\u000b`, `\f`, `\r`, `\u0085`, `\u2028`, `\u2029`) + "b"
+  log = bins(name, `"added","language":"en","text":"Closed"`)
+  with_tool(() => {
+    expect run_command(each("work", "history bins"), input: log).stdout.contains("a\u{fffd}b")
+  })
+}
