@@ -50,4 +50,4 @@ None.
 - A warning that can't be written to standard error is lost, and doesn't change the exit code.
 - `work`, `history` and the mistakes about a source join the names of a notice and a paragraph with `/`, and don't escape one that's in a name.
 - Names are compared exactly as they're spelled. Blank names, blank texts and unknown fields are mistakes, and blank lines are skipped.
-- The plain reports show control characters as U+FFFD, apart from tabs and line breaks in a text. Where both languages are listed, Welsh comes first, since `cy` sorts before `en`. So if neither of a reconciliation's revisions exists, the mistake names the Welsh one.
+- The plain reports show control characters as U+FFFD, apart from tabs and line breaks in a text. A line break at the very end of a text isn't shown. Where both languages are listed, Welsh comes first, since `cy` sorts before `en`. So if neither of a reconciliation's revisions exists, the mistake names the Welsh one.

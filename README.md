@@ -23,6 +23,8 @@ With no file, it reads standard input. The first of those prints this, where the
       library/closed: English 2
       library/reopens: English 1
 
+`publish` shows a line break in a text as a new line, and `history` as a space. A line break is a line feed, a carriage return, CRLF, U+000B, U+000C, U+0085, U+2028 or U+2029.
+
 It exits with 1 for a mistake in the log, 2 for a wrong argument, an unknown notice or a log that can't be read, 3 if output was lost, and 4 if no pair has been fit to publish yet or the notice is withdrawn. A closed pipe ends it with 141.
 
 ## The log
@@ -188,6 +190,6 @@ Generated logs are compared with a slow model after every event, and with the sa
 
 Other generated logs check a late change or removal by the sentences in the texts: it holds back the other paragraphs that have any of them, and leaves the rest alone. Both languages are cut into four in every order, which always gives four paragraphs to reconcile.
 
-Example tests cover reading the log, stopping at a mistake, printing the warnings, the reports of `work` and `publish`, the exit codes, and importing the library by its name. Generated characters test that a published text loses only what could harm a terminal.
+Example tests cover reading the log, stopping at a mistake, printing the warnings, the reports of `work` and `publish`, the exit codes, and importing the library by its name. Generated characters test that a printed text keeps its line breaks, and loses only what could harm a terminal.
 
 That names and texts aren't blank, and that revisions aren't negative, is checked at run time, as each entry is read.

@@ -55,13 +55,24 @@ fn marked(paragraph: Paragraph, language: Language, number: Number) -> Text {
 pub fn pair(passages: Pair) -> Text {
   Language.all
     .map(language => {
-      texts = passages.map(passage => printable_lines(passage.texts.at(language)))
+      texts = passages.map(passage => printable_lines(passage.texts.at(language), "\n"))
       "[{language.title}]\n{texts.join("\n\n")}\n"
     })
     .join("\n")
 }
 
-fn printable_lines(text: Str) -> Text { text.lines().map(line => printable_line(line)).join("\n") }
+// CR LF comes first, so that it counts as one.
+const line_breaks: List<Text> = ["\r\n", "\r", "\u{b}", "\u{c}", "\u{85}", "\u{2028}", "\u{2029}"]
+
+// A text that's safe for a terminal, with `between` for each line break, of whatever kind.
+fn printable_lines(text: Str, between: Str) -> Text {
+  var fed: Text = text
+  for line_break in line_breaks {
+    if fed.contains(line_break) { fed = fed.replace(line_break, "\n") }
+  }
+
+  fed.lines().map(line => printable_line(line)).join(between)
+}
 
 fn printable_line(line: Str) -> Text {
   line.split('\t').map(piece => replace_control_chars(piece)).join("\t")
@@ -89,7 +100,7 @@ fn side_history(language: Language, side: Side) -> Text {
     if number == side.current { facts.push("current") }
     if number == side.current and side.is_proofread { facts.push("proofread") }
     lines.add("  {label(language, number)} ({facts.join(", ")})")
-    if revision.text is some(text) { lines.add(": {printable_line(text.lines().join(" "))}") }
+    if revision.text is some(text) { lines.add(": {printable_lines(text, " ")}") }
     lines.add("\n")
   }
 
