@@ -78,12 +78,32 @@ A paragraph is *gone* when it's not in conflict, and a side that isn't behind ha
 Only that, proofreading and a reconciliation may name a removal. Such a reconciliation has to give that side a text, or else have `"remove":true`, which leaves a removal to proofread on each side. Revision 0 can't be removed.
 
 A merge may absorb any other paragraph of its notice. If either of its steps is a mistake, neither happens. A late change to the absorbed paragraph isn't carried into the merged one, so this is left to do by hand:
-- A change in the other language puts the absorbed paragraph in conflict, whether it's logged before or after the merge. First write that change into the merged paragraph, as a change of meaning or in a reconciliation there. Then reconcile the absorbed one with `"remove":true`, and proofread both removals. Nothing checks that the change was carried over.
+- A change in the other language puts the absorbed paragraph in conflict, whether it's logged before or after the merge. Carry it over by the steps below. Nothing checks that you have.
 - A change in the merge's own language brings the absorbed paragraph back, with a warning, so its text is there twice. Merge the two again, from their current revisions.
 
 The reverse isn't followed either. If a late change overwrites the merged text, there's a warning, but the absorbed paragraph stays gone, so its words have to be put back.
 
 A notice that's fit with all of its paragraphs gone is *withdrawn*, until it's next fit with a paragraph in it. Meanwhile `publish` prints nothing, says so on standard error and exits with 4.
+
+### Carrying a late change into a merged paragraph
+
+Say that the English of `time`, "7am.", is merged into `day`, and the Welsh of `time` is changed to 6am. Take these steps in order, with the revisions that `history` marks as current.
+
+1. Write 6am into `day`, or into the paragraph that has since absorbed it. How depends on whether `work` lists that paragraph under Reconcile.
+
+   If it doesn't, log a change of meaning, since a reconciliation would be set aside. Make it on a side that isn't waiting for a translation:
+
+       {"notice":"bins","paragraph":"day","event":"edited","language":"en","revision":2,"change":"meaning","text":"Monday, 6am."}
+
+   If it does, reconcile it, with 6am in both texts:
+
+       {"notice":"bins","paragraph":"day","event":"reconciled","revisions":{"cy":2,"en":2},"cy":"Llun, 6yb.","en":"Monday, 6am."}
+
+2. Check that the entry wasn't set aside, and only then agree to remove `time`:
+
+       {"notice":"bins","paragraph":"time","event":"reconciled","revisions":{"cy":2,"en":2},"remove":true}
+
+3. Do what `work` lists: translate `day` if you logged a change of meaning, proofread both of its sides, and proofread both removals in `time`. The notice is then published with 6am.
 
 ### Reusing a paragraph
 
@@ -190,6 +210,6 @@ Generated logs are compared with a slow model after every event, and with the sa
 
 Other generated logs check a late change or removal by the sentences in the texts: it holds back the other paragraphs that have any of them, and leaves the rest alone. Both languages are cut into four in every order, which always gives four paragraphs to reconcile.
 
-Example tests cover reading the log, stopping at a mistake, printing the warnings, the reports of `work` and `publish`, the exit codes, and importing the library by its name. Generated characters test that a printed text keeps its line breaks, and loses only what could harm a terminal.
+Example tests cover reading the log, stopping at a mistake, printing the warnings, the reports of `work` and `publish`, the exit codes, the steps for carrying a late change into a merged paragraph, and importing the library by its name. Generated characters test that a printed text keeps its line breaks, and loses only what could harm a terminal.
 
 That names and texts aren't blank, and that revisions aren't negative, is checked at run time, as each entry is read.

@@ -1181,3 +1181,38 @@ test "a line break in a name is still shown as U+FFFD" with scenarios {
     expect run_command(each("work", "history bins"), input: log).stdout.contains("a\u{fffd}b")
   })
 }
+
+const readme: Str = embed "../README.md"
+
+// The README's example of an entry about this paragraph, with this event.
+fn advised(paragraph: Str, event: Str) -> Text {
+  start = bins(paragraph, "\"{event}\"").trim_suffix("}\n")
+  line = readme.lines().first_where(line => line.trim().starts_with(start))
+    else panic("the README has no such example")
+  "{line.trim()}\n"
+}
+
+test "the README's steps carry a late change into a merged paragraph, in conflict or not"
+    with scenarios {
+  translated = translate("day", "en", 3, "Llun, 6yb.")
+  proofread =
+    bins("day", proofread_welsh_2) + bins("day", `"proofread","language":"en","revision":3`)
+  (so_far, event, listed) = each(
+    ("", "edited", translated + proofread),
+    (finish_day(), "edited", translated + proofread_both("day", 3)),
+    (change_day("cy", 1, "Dydd Llun."), "reconciled", proofread_both("day", 3)),
+  )
+
+  log = merged_day()
+    + dispute_time()
+    + so_far
+    + advised("day", event)
+    + advised("time", "reconciled")
+    + listed
+    + proofread_both("time", 3)
+
+  with_tool(() => {
+    expect run_command("publish bins", input: log)
+      == CommandResult { stdout: "[Welsh]\nLlun, 6yb.\n\n[English]\nMonday, 6am.\n" }
+  })
+}
