@@ -115,9 +115,37 @@ The source may be in any notice, including the entry's own. The copy takes its c
 
 So the source has to be fit to publish at that point in the log. It's a mistake to reuse one that doesn't exist, is gone, or still needs translating, reconciling or proofreading, and the message names it.
 
-Failing those, it's also a mistake while any paragraph that the source has ever absorbed is in conflict, or any that those have absorbed, and so on. The message names the source and one such paragraph. Other work on them, or on the rest of the source's notice, doesn't stop a reuse.
+If none of those applies, it's still a mistake while any paragraph that the source has ever absorbed is in conflict, or any that those have absorbed, and so on. The message names the source and one such paragraph. Other work on them, or on the rest of the source's notice, doesn't stop a reuse.
 
 From then on the copy is an ordinary paragraph. It isn't one of its source's pieces, and starts with none of its own. A correction to the source isn't carried into its copies, so make it in each.
+
+### Other limits
+
+These are as intended, but can catch you out.
+
+**Marks and translations**
+- A change of meaning that's marked `cosmetic` needs no translation or proofreading, so it's published at once beside the other language's old text.
+- While the two sides match, a translation can replace either one, even the original. A wrong `from` shows only as a proofreading job.
+- A translation that's done again, or a reconciliation with a text, drops any cosmetic edits that it didn't see, with no warning.
+
+**Splits**
+- A late change or removal in the split's own language leaves the old second half in the notice. The warning of an overwrite doesn't name that paragraph.
+- A change to the text that a late split gave a piece doesn't reach the later pieces that had been cut by then. Text written from scratch reaches none. So a piece can be published with the old wording.
+- Splitting both languages under different `into` names makes two new paragraphs. The later one has one language's second half beside the other's *first* half, which `history` calls "copied whole from before a split".
+- A reconciliation with no text keeps a piece's copy of the whole text, so give it just that piece's words.
+- A new half always follows the paragraph that it was cut from. If the languages take turns to make paragraphs, check their order.
+- A move or a reuse names no revision, so it's never noticed as late. After a split, it takes only the first half.
+
+**Reuse**
+- A notice that begins with a reuse is fit at once, so it can be published as nothing but that paragraph. Log its own text first.
+- One reuse of a source that isn't ready stops the replay, so no notice can be listed or published until the log is mended.
+- After a source is corrected, its copies are still published as current, and `work` doesn't list them. Only each notice's `history` shows that it has a copy.
+- A conflict in an absorbed paragraph doesn't hold back a copy that was made earlier, or stop the reuse of a half that was split off the merged paragraph.
+- A merge of a copy with a third paragraph can change the source, with a warning, if the source is one of that paragraph's pieces.
+- A reuse into a misspelled notice begins a new notice with no work, so `work` never shows it, and the real one is published without the paragraph.
+
+**Withdrawing**
+- An unfinished draft keeps a notice from being withdrawn. `publish` goes on printing the old pair, with the usual warning, even once every paragraph in it is gone.
 
 ## The library
 
