@@ -167,7 +167,7 @@ Another Stet project adds this folder with `stet add DIR council/instep`, and ca
     reused = Reused { source_notice: "standard", source_paragraph: "contact" }
     _ = bins.apply("help", :reused(reused), standard.excerpt(reused))
 
-A million entries about notices of 20 paragraphs replay in about 2 seconds. Each entry takes time in proportion to its notice's length, so 8,000 entries on one notice of 1,000 paragraphs take under a second, but 80,000 on one of 10,000 take one to three minutes.
+A million entries about notices of 20 paragraphs replay in about 2 seconds. Each entry takes time in proportion to its notice's length, so 8,000 entries on one notice of 1,000 paragraphs take under a second, but 80,000 on one of 10,000 take one to three minutes. A reuse also looks at each paragraph that its source has absorbed.
 
 ## What's proved
 

@@ -93,6 +93,16 @@ pub fn pieces(
   found
 }
 
+// These pieces and one more paragraph that a split made, in the order that they were cut.
+pub fn with_relative(cuts: [Cut], found: Set<Name>, relative: Name) -> Set<Name> {
+  claim every name: Name {
+    result.has(name)
+      == ((name == relative or found.has(name)) and any cut in cuts { cut.into == name })
+  }
+
+  Set.of(cuts.map(cut => cut.into).filter(name => name == relative or found.has(name)))
+}
+
 // Whether two paragraphs are, or come by splits in either language from, the same paragraph.
 pub spec fn have_an_ancestor(cuts: [Cut], this: Name, that: Name) -> Bool {
   opaque
@@ -125,6 +135,7 @@ pub fn are_related(cuts: [Cut], this: Name, that: Name) -> Bool {
   prove every common: Name {
     if comes_from(cuts, this, common) and comes_from(cuts, that, common) { one == two }
   } by {
+    // An ancestor of both comes from each one's first, and so those two come from each other.
     ancestors_share_the_first(cuts, this, common, one)
     ancestors_share_the_first(cuts, that, common, two)
     ancestors_share_the_first(cuts, common, one, two)
@@ -144,8 +155,6 @@ fn first_ancestor(cuts: [Cut], name: Name) -> Name {
     invariant every ancestor: Name {
       if comes_from(cuts[..at], found, ancestor) { comes_from(cuts, name, ancestor) }
     }
-
-    invariant every later in at..cuts.size { cuts[later].into != found }
 
     if cut.into == found { found = cut.from }
   }

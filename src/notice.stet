@@ -42,8 +42,7 @@ pub type Flaw =
   | unknown
   | gone
   | unfit
-  // it has absorbed this paragraph, perhaps by way of others, which is in conflict
-  | disputed(Name)
+  | disputed(Name)  // a paragraph in conflict that it has absorbed, perhaps by way of others
 
 pub fn BadSource.new(reused: Reused, flaw: Flaw) -> BadSource {
   BadSource { notice: reused.source_notice, paragraph: reused.source_paragraph, flaw }
@@ -432,6 +431,13 @@ internal fn Notice.pieces(self, name: Name, language: Language, number: Number) 
     cuts.whole_misses_the_cut(cut, named, number)
   }
 
+  // Without this, the last claim takes a long search.
+  prove every cut in @cuts {
+    if cut.from == name and cut.language != language {
+      cut.earlier.at(cut.language) < named.side(other(language)).stamp().own
+    }
+  }
+
   cuts.pieces(@cuts, name, language, named.side(language), number)
 }
 
@@ -475,7 +481,7 @@ internal fn Notice.reached_by(self, name: Name, split: Split) -> Set<Name> {
 
   pieces = @pieces(name, split.language, split.revision)
   if not @can_split_into(name, split) { return pieces }
-  Set.of(@cuts.map(cut => cut.into).filter(made => made == split.into or pieces.has(made)))
+  cuts.with_relative(@cuts, pieces, split.into)
 }
 
 fn Notice.can_split_into(self, name: Name, split: Split) -> Bool {
