@@ -7,6 +7,7 @@ import json
 import ./src/cuts
 import ./src/events
 import ./src/language
+import ./src/mistakes
 import ./src/notice
 import ./src/paragraph
 import ./src/register
@@ -44,12 +45,12 @@ pub type Reconciled = events.Reconciled
 pub type Outcome = paragraph.Outcome
 pub type Piece = paragraph.Piece
 pub type Reason = paragraph.Reason
-pub type BadName = notice.BadName
-pub type BadMerge = notice.BadMerge
-pub type BadSource = notice.BadSource
-pub type Flaw = notice.Flaw
-pub type NoSuchRevision = paragraph.NoSuchRevision
-pub type BadRemoval = paragraph.BadRemoval
+pub type BadName = mistakes.BadName
+pub type BadMerge = mistakes.BadMerge
+pub type BadSource = mistakes.BadSource
+pub type Flaw = mistakes.Flaw
+pub type NoSuchRevision = mistakes.NoSuchRevision
+pub type BadRemoval = mistakes.BadRemoval
 
 pub type Paragraph = paragraph.Paragraph
 pub type Standing = paragraph.Standing

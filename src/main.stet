@@ -4,8 +4,9 @@ import io
 import json { Json }
 import system
 import ./events { Name }
-import ./notice { BadMerge, BadName, BadSource, Notice, Pair }
-import ./paragraph { BadRemoval, NoSuchRevision, Outcome, Piece }
+import ./mistakes { BadMerge, BadName, BadRemoval, BadSource, NoSuchRevision }
+import ./notice { Notice, Pair }
+import ./paragraph { Outcome, Piece }
 import ./register { Register, parse_entry }
 import ./report
 import ./side { Number }

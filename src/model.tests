@@ -4,8 +4,9 @@ import ./events {
   Added, Edited, Event, Merged, Moved, Proofread, Reconciled, Removed, Reused, Split, Translated,
 }
 import ./language { Both, Language, other }
-import ./notice { BadMerge, BadName, BadSource, Flaw, Notice, Passage, Task }
-import ./paragraph { BadRemoval, Excerpt, Job, Outcome, Piece, Reason }
+import ./mistakes { BadMerge, BadName, BadRemoval, BadSource, Flaw }
+import ./notice { Notice, Passage, Task }
+import ./paragraph { Excerpt, Job, Outcome, Piece, Reason }
 import ./report
 import ./side { Mark }
 import ./symmetry { mirrored, swapped }

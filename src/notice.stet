@@ -4,62 +4,11 @@ import ./cuts { Cut }
 import ./events { Added, Edited, Event, Merged, Moved, Name, Removed, Reused, Split }
 import ./language { Both, Language, other }
 import ./merging
-import ./paragraph { BadRemoval, Excerpt, Job, NoSuchRevision, Outcome, Paragraph, Piece }
+import ./mistakes { BadMerge, BadName, BadRemoval, BadSource, NoSuchRevision }
+import ./paragraph { Excerpt, Job, Outcome, Paragraph, Piece }
 import ./reusing
 import ./rules
 import ./side { Number, Origin, Wording }
-
-pub type BadName = unknown(Name) | taken(Name) | before_itself(Name)
-
-pub BadName is Shown {
-  fn text(self) -> Text {
-    match self {
-      :unknown(name) => "there's no paragraph \"{name}\""
-      :taken(name) => "there's already a paragraph \"{name}\""
-      :before_itself(name) => "\"{name}\" can't go before itself"
-    }
-  }
-}
-
-pub type BadMerge =
-  | itself(Name)
-  | nothing_to_absorb(Name, Language, Number)  // the revision doesn't exist, or is a removal
-
-pub BadMerge is Shown {
-  fn text(self) -> Text {
-    match self {
-      :itself(name) => "\"{name}\" can't absorb itself"
-      :nothing_to_absorb(name, language, number) =>
-        "\"{name}\" has no {language.title} revision {number} with a text to absorb"
-    }
-  }
-}
-
-// Why the paragraph with these names can't be reused.
-pub data BadSource { notice: Name, paragraph: Name, flaw: Flaw }
-
-pub type Flaw =
-  | unknown
-  | gone
-  | unfit
-  | disputed(Name)  // a paragraph in conflict that it has absorbed, perhaps by way of others
-
-pub fn BadSource.new(reused: Reused, flaw: Flaw) -> BadSource {
-  BadSource { notice: reused.source_notice, paragraph: reused.source_paragraph, flaw }
-}
-
-pub BadSource is Shown {
-  fn text(self) -> Text {
-    reason: Text = match @flaw {
-      :unknown => "there's no such paragraph"
-      :gone => "it's gone"
-      :unfit => "it has work outstanding"
-      :disputed(part) => "it has absorbed \"{@notice}/{part}\", which is in conflict"
-    }
-
-    "\"{@notice}/{@paragraph}\" can't be reused, since {reason}"
-  }
-}
 
 pub data Task { paragraph: Name, job: Job }
 

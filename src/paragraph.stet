@@ -4,6 +4,7 @@
 // set aside, and only a mistake in the log is a failure.
 import ./events { Merged, Name }
 import ./language { Both, Language, other }
+import ./mistakes { BadRemoval, NoSuchRevision }
 import ./side { Mark, Number, Origin, Original, Side, Source, Stamp, Wording }
 
 pub type Standing = in_step | behind(Language) | in_conflict
@@ -33,29 +34,6 @@ pub type Job =
   | translate(from: Language, source: Number)
   | proofread(Language, Number)
   | reconcile(Both<Number>)
-
-pub data NoSuchRevision { language: Language, number: Number }
-
-pub NoSuchRevision is Shown {
-  fn text(self) -> Text { "the paragraph has no {@language.title} revision {@number}" }
-}
-
-pub type BadRemoval =
-  | named(Language, Number)  // by work that needs a text to start from
-  | kept(Language, Number)   // by a reconciliation that gives that side no text
-  | with_text                // a reconciliation that removes the paragraph, and gives a text too
-
-pub BadRemoval is Shown {
-  fn text(self) -> Text {
-    match self {
-      :named(language, number) =>
-        "{language.title} revision {number} is a removal, so it has no text to work on"
-      :kept(language, number) =>
-        "{language.title} revision {number} is a removal, so it has no text to keep"
-      :with_text => "a reconciliation can't both remove the paragraph and give it a text"
-    }
-  }
-}
 
 // What a copy takes from its source. Only a paragraph that's fit and isn't gone gives one, so its
 // texts match and have been proofread.

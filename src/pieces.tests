@@ -2,7 +2,8 @@
 // a piece. Each word stands for a sentence, and is spelled alike in both languages.
 import ./events { Added, Edited, Event, Moved, Proofread, Reconciled, Removed, Split, Translated }
 import ./language { Language, other }
-import ./notice { BadName, Notice }
+import ./mistakes { BadName }
+import ./notice { Notice }
 import ./paragraph { Job }
 import ./side { Wording }
 

@@ -3,8 +3,9 @@ import format { Flat }
 import json { Json }
 import ./events { Event, Name }
 import ./merging
-import ./notice { BadMerge, BadName, BadSource, Notice }
-import ./paragraph { BadRemoval, Excerpt, NoSuchRevision, Outcome }
+import ./mistakes { BadMerge, BadName, BadRemoval, BadSource, NoSuchRevision }
+import ./notice { Notice }
+import ./paragraph { Excerpt, Outcome }
 import ./reusing
 import ./rules
 

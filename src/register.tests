@@ -1,6 +1,5 @@
 import ./events { Added, Reconciled }
 import ./language { Both }
-import ./notice { BadName }
 
 fn entry(fields: Str) -> Entry { parse_entry(`{"notice":"n","paragraph":"p",` + fields + "}") }
 
