@@ -171,7 +171,7 @@ A million entries about notices of 20 paragraphs replay in about 2 seconds. Each
 
 ## What's proved
 
-The rules below hold for every event that's given to `Register.apply`, which the command calls, or to `Notice.apply`. Their claims are mainly in src/paragraph.stet, src/rules.stet, src/merging.stet and src/reusing.stet. They share three limits:
+The rules below hold for every event that's given to `Register.apply`, which the command calls, or to `Notice.apply`. Their claims are mainly in src/paragraph.stet, src/notice.stet and src/claims/. They share three limits:
 - The program can't read either language. "Meaning" is what the log says: it trusts each mark, translation and reconciliation.
 - The two languages are matched a paragraph at a time. After late work on a split or a merge, a notice that's fit can still lack a sentence, or have both its old and its new wording (see above).
 - The proofs start at an entry that has been read, and stop at the values that the library returns. They don't cover the JSON that comes in, the text and warnings that are printed, or the exit codes.
@@ -224,7 +224,7 @@ The rules below hold for every event that's given to `Register.apply`, which the
   - names a removal where that isn't allowed, or both removes a paragraph and gives it a text
   - reuses a paragraph that's gone, isn't fit, or has absorbed one that's in conflict
 - No event makes the register panic, as long as memory lasts.
-- Neither language is a paragraph's default. Swap Welsh and English in its events, and its revisions, jobs and fit texts swap too, as do its copies, and the same work is set aside or overwritten (src/symmetry.stet). For merges, and for late changes that reach pieces, that's only tested.
+- Neither language is a paragraph's default. Swap Welsh and English in its events, and its revisions, jobs and fit texts swap too, as do its copies, and the same work is set aside or overwritten (src/claims/symmetry.stet). For merges, and for late changes that reach pieces, that's only tested.
 
 ## What's only tested
 

@@ -1,5 +1,6 @@
 // Compares a Notice with a slow model, on generated logs. The model has no stamps. Each revision
 // holds the set of changes that its text has in it, and two texts match if their sets are equal.
+import ./claims/symmetry { mirrored, swapped }
 import ./events {
   Added, Edited, Event, Merged, Moved, Proofread, Reconciled, Removed, Reused, Split, Translated,
 }
@@ -9,7 +10,6 @@ import ./notice { Notice, Passage, Task }
 import ./paragraph { Excerpt, Job, Outcome, Piece, Reason }
 import ./report
 import ./side { Mark }
-import ./symmetry { mirrored, swapped }
 
 // Each text in a generated log is unique, so it also names the change that it makes.
 data Version {

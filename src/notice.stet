@@ -1,13 +1,13 @@
 // A notice: its paragraphs, in the one order that both languages share. This is the library's main
 // entry point. Pass each event to `apply`, and then ask what's outstanding.
+import ./claims/merge_rules
+import ./claims/reuse_rules
+import ./claims/rules
 import ./cuts { Cut }
 import ./events { Added, Edited, Event, Merged, Moved, Name, Removed, Reused, Split }
 import ./language { Both, Language, other }
-import ./merging
 import ./mistakes { BadMerge, BadName, BadRemoval, BadSource, NoSuchRevision }
 import ./paragraph { Excerpt, Job, Outcome, Paragraph, Piece }
-import ./reusing
-import ./rules
 import ./side { Number, Origin, Wording }
 
 pub data Task { paragraph: Name, job: Job }
@@ -62,7 +62,8 @@ pub fn Notice.new() -> Notice {
 pub fn Notice.apply(edit self, name: Name, event: Event, source: Excerpt? = none) -> Outcome
     fails BadName | NoSuchRevision | BadRemoval | BadMerge | BadSource {
   claim never panics
-  claim succeeds == (rules.is_valid(old self, name, event) and reusing.has_source(event, source))
+  claim succeeds
+    == (rules.is_valid(old self, name, event) and reuse_rules.has_source(event, source))
   claim if fails { identical(self, old self) }
 
   // The pair on offer is replaced just when every paragraph is fit, and by the whole notice.
@@ -93,8 +94,8 @@ pub fn Notice.apply(edit self, name: Name, event: Event, source: Excerpt? = none
 
   claim if succeeds { rules.keeps_old_meanings_out(old self, self, name, event) }
   claim if succeeds { rules.keeps_conflicts(old self, self, name, event) }
-  claim if succeeds { merging.merges_both(old self, self, name, event) }
-  claim if succeeds { reusing.makes_a_copy(self, name, event, source) }
+  claim if succeeds { merge_rules.merges_both(old self, self, name, event) }
+  claim if succeeds { reuse_rules.makes_a_copy(self, name, event, source) }
 
   outcome = @change(name, event, source)
   proof rules.main_rules_follow(old self, self, name, event, outcome)
@@ -130,7 +131,7 @@ pub fn Notice.tasks(self) -> List<Task> {
 // source that still does is refused, or words that nobody had checked would be published. So is
 // one that has absorbed words that are now in dispute.
 pub fn Notice.excerpt(self, reused: Reused) -> Excerpt fails BadSource {
-  claim succeeds == reusing.is_reusable(@paragraphs, reused.source_paragraph)
+  claim succeeds == reuse_rules.is_reusable(@paragraphs, reused.source_paragraph)
   claim if succeeds {
     @paragraphs.get(reused.source_paragraph)?.excerpt() == result
   }
@@ -150,18 +151,18 @@ pub fn Notice.excerpt(self, reused: Reused) -> Excerpt fails BadSource {
 fn Notice.disputed_part(self, name: Name) -> Name? {
   claim never panics
   claim if result is some(part) {
-    reusing.is_part_of(@paragraphs, part, name)
+    reuse_rules.is_part_of(@paragraphs, part, name)
       and @paragraphs.get(part)?.standing() == :in_conflict
   } else {
     every part, found in @paragraphs {
-      if reusing.is_part_of(@paragraphs, part, name) { found.standing() != :in_conflict }
+      if reuse_rules.is_part_of(@paragraphs, part, name) { found.standing() != :in_conflict }
     }
   }
 
   var parts = Set.of([name]), visited = 0
   while visited < parts.size {
     invariant parts.has(name) and 0 <= visited <= parts.size
-    invariant every each_part in parts { reusing.is_part_of(@paragraphs, each_part, name) }
+    invariant every each_part in parts { reuse_rules.is_part_of(@paragraphs, each_part, name) }
     invariant every at in 0..visited {
       if @paragraphs.get(parts.key_at(at)) is some(seen) {
         seen.standing() != :in_conflict and every absorbed in seen.absorbed { parts.has(absorbed) }
@@ -181,7 +182,7 @@ fn Notice.disputed_part(self, name: Name) -> Name? {
     parts.position(each_part) is some(at) and parts.key_at(at) == each_part
   }
 
-  prove reusing.has_all_absorbed(parts, @paragraphs)
+  prove reuse_rules.has_all_absorbed(parts, @paragraphs)
   none
 }
 
@@ -204,9 +205,10 @@ fn Notice.current_pair(self) -> Pair {
 }
 
 fn Notice.change(edit self, name: Name, event: Event, source: Excerpt?) -> Outcome {
-  claim succeeds == (rules.is_valid(old self, name, event) and reusing.has_source(event, source))
+  claim succeeds
+    == (rules.is_valid(old self, name, event) and reuse_rules.has_source(event, source))
   claim if fails { identical(self, old self) }
-  claim if succeeds { reusing.makes_a_copy(self, name, event, source) }
+  claim if succeeds { reuse_rules.makes_a_copy(self, name, event, source) }
   claim if succeeds { rules.is_carried_out(old self, self, name, event, result) }
 
   outcome = match event {
@@ -253,7 +255,7 @@ fn Notice.reuse(edit self, name: Name, reused: Reused, source: Excerpt?) -> Outc
 
   claim succeeds == (rules.is_valid(old self, name, event) and source is not none)
   claim if fails { identical(self, old self) }
-  claim if succeeds { reusing.makes_a_copy(self, name, event, source) }
+  claim if succeeds { reuse_rules.makes_a_copy(self, name, event, source) }
   claim if succeeds { rules.is_carried_out(old self, self, name, event, result) }
 
   excerpt = source else fail BadSource(reused, :unknown)
@@ -314,7 +316,7 @@ fn Notice.merge(edit self, name: Name, merged: Merged) -> Outcome {
   removal = @remove_absorbed(name, merged, absorbed_pieces)
   spec between = @paragraphs
   change = @absorb(name, merged, own_pieces)
-  proof merging.steps_make_a_merge(old self, between, self, name, merged, removal, change)
+  proof merge_rules.steps_make_a_merge(old self, between, self, name, merged, removal, change)
   :merged(absorbs, removal, change)
 }
 
@@ -329,7 +331,7 @@ fn Notice.remove_absorbed(edit self, name: Name, merged: Merged, pieces: Set<Nam
   claim succeeds
   claim identical(self, Notice { ..old self, paragraphs: @paragraphs })
   claim if succeeds {
-    merging.is_removal_step(old @paragraphs, @paragraphs, name, merged, pieces, result)
+    merge_rules.is_removal_step(old @paragraphs, @paragraphs, name, merged, pieces, result)
   }
 
   outcome = @paragraph(merged.absorbs).remove(merged.language, merged.absorbs_revision, into: name)
@@ -347,7 +349,7 @@ fn Notice.absorb(edit self, name: Name, merged: Merged, pieces: Set<Name>) -> Ou
   claim succeeds
   claim identical(self, Notice { ..old self, paragraphs: @paragraphs })
   claim if succeeds {
-    merging.is_change_step(old @paragraphs, @paragraphs, name, merged, pieces, result)
+    merge_rules.is_change_step(old @paragraphs, @paragraphs, name, merged, pieces, result)
   }
 
   outcome = @paragraph(name).absorb(merged)

@@ -1,13 +1,13 @@
 // Every notice in a log, which has an entry in JSON on each line.
 import format { Flat }
 import json { Json }
+import ./claims/merge_rules
+import ./claims/reuse_rules
+import ./claims/rules
 import ./events { Event, Name }
-import ./merging
 import ./mistakes { BadMerge, BadName, BadRemoval, BadSource, NoSuchRevision }
 import ./notice { Notice }
 import ./paragraph { Excerpt, Outcome }
-import ./reusing
-import ./rules
 
 pub data Entry { notice: Name, paragraph: Name, event: Flat<Event> }
 
@@ -26,8 +26,8 @@ pub fn Register.apply(edit self, entry: Entry) -> Outcome
     fails BadName | NoSuchRevision | BadRemoval | BadMerge | BadSource {
   spec was = (old @notices).get(entry.notice) else Notice.new()
   spec event = entry.event.value
-  spec taken = if event is :reused(reused) and reusing.can_reuse(old @notices, reused) {
-    reusing.source_of(old @notices, reused)?.excerpt()
+  spec taken = if event is :reused(reused) and reuse_rules.can_reuse(old @notices, reused) {
+    reuse_rules.source_of(old @notices, reused)?.excerpt()
   } else {
     none
   }
@@ -56,21 +56,22 @@ pub fn Register.apply(edit self, entry: Entry) -> Outcome
       and rules.keeps_old_meanings_out(was, now, entry.paragraph, event)
       and rules.keeps_conflicts(was, now, entry.paragraph, event)
       and rules.leaves_out_only_removals(was, now)
-      and merging.merges_both(was, now, entry.paragraph, event)
+      and merge_rules.merges_both(was, now, entry.paragraph, event)
   }
 
   // A reuse is refused just when its name or its place is wrong, or its source isn't fit to copy.
   claim if event is :reused(reused) {
     succeeds
-      == (rules.is_valid(was, entry.paragraph, event) and reusing.can_reuse(old @notices, reused))
+      == (rules.is_valid(was, entry.paragraph, event)
+        and reuse_rules.can_reuse(old @notices, reused))
   }
 
   // It makes a true copy, and changes nothing in the source.
   claim if succeeds and event is :reused(reused) {
-    reusing.source_of(old @notices, reused) is some(original)
-      and reusing.source_of(@notices, reused) == original
+    reuse_rules.source_of(old @notices, reused) is some(original)
+      and reuse_rules.source_of(@notices, reused) == original
       and @notices.get(entry.notice)?.paragraphs.get(entry.paragraph) is some(made)
-      and reusing.is_copy(made, original, reused)
+      and reuse_rules.is_copy(made, original, reused)
   }
 
   source = @source(entry.event.value)

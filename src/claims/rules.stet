@@ -1,13 +1,13 @@
 // What an event may do to a whole notice, for the claims of `Notice.apply` and `Register.apply`.
 // Each rule compares the notice as it `was` with how it is `now`, after an event that it accepted.
 // None of this is built into the program.
-import ./cuts
-import ./events { Event, Name, Split }
-import ./language { Both, Language, other }
-import ./merging
-import ./notice { Notice, Passage }
-import ./paragraph { Outcome, Paragraph, Piece }
-import ./side { Number, Origin }
+import ../cuts
+import ../events { Event, Name, Split }
+import ../language { Both, Language, other }
+import ../notice { Notice, Passage }
+import ../paragraph { Outcome, Paragraph, Piece }
+import ../side { Number, Origin }
+import ./merge_rules
 
 // Translating an outdated revision never clears a newer change, on either side. If that change is a
 // removal, the paragraph stays gone, and is as fit as it was.
@@ -97,7 +97,9 @@ pub spec fn leaves_the_rest(was: Notice, now: Notice, name: Name, event: Event) 
 // A late change gives its text to every piece. That leaves them all in conflict, along with the
 // paragraph that it names, and nothing's published meanwhile.
 pub spec fn holds_back_every_piece(was: Notice, now: Notice, name: Name, event: Event) -> Bool {
-  if event is :merged(done) { return merging.holds_back_both_steps(was, now, name, done) }
+  if event is :merged(done) {
+    return merge_rules.holds_back_both_steps(was, now, name, done)
+  }
 
   every piece, before in was.paragraphs {
     if reaches(was, name, event, piece) {
@@ -264,7 +266,7 @@ pub spec fn is_carried_out(
     and records_cuts(was, now, name, event)
     and holds_back_every_piece(was, now, name, event)
     and warns_of_each_write(was, now, name, event, outcome)
-    and merging.merges_both(was, now, name, event)
+    and merge_rules.merges_both(was, now, name, event)
     and if event is :merged(_) { keeps_conflicts(was, now, name, event) }
 }
 
@@ -287,7 +289,7 @@ pub spec fn is_handed_on(
     return outcome == :applied and after.is_fit() and not after.is_gone()
   }
 
-  if event is :merged(done) { return merging.is_merge(was, now, name, done, outcome) }
+  if event is :merged(done) { return merge_rules.is_merge(was, now, name, done, outcome) }
 
   before = was.paragraphs.get(name) else return false
   alone = tried_alone(before, event) else return false

@@ -1,11 +1,11 @@
 // What a merge may do to a notice, for the claims in rules.stet. None of this is built into the
 // program.
-import ./events { Event, Merged, Name }
-import ./language { Language, other }
-import ./notice { Notice }
-import ./paragraph { Outcome, Paragraph, reports_loss }
+import ../events { Event, Merged, Name }
+import ../language { Language, other }
+import ../notice { Notice }
+import ../paragraph { Outcome, Paragraph, reports_loss }
+import ../side { Origin, Source, Wording }
 import ./rules { adds_pieces }
-import ./side { Origin, Source, Wording }
 
 // A merge happens to both of its paragraphs, and nothing's published until its text is fit.
 pub spec fn merges_both(was: Notice, now: Notice, name: Name, event: Event) -> Bool {

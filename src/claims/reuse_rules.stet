@@ -1,11 +1,11 @@
 // What a reuse may do, for the claims of `Notice.apply` and `Register.apply`. None of this is built
 // into the program.
-import ./cuts { Cut }
-import ./events { Event, Name, Reused }
-import ./language { Language }
-import ./notice { Notice }
-import ./paragraph { Excerpt, Paragraph }
-import ./side { Number }
+import ../cuts { Cut }
+import ../events { Event, Name, Reused }
+import ../language { Language }
+import ../notice { Notice }
+import ../paragraph { Excerpt, Paragraph }
+import ../side { Number }
 
 // Whether an event has a source, if it needs one.
 pub spec fn has_source(event: Event, source: Excerpt?) -> Bool {

@@ -1,13 +1,13 @@
 // Proves that neither language is a paragraph's default: swap Welsh and English in all of its
 // events, and every answer swaps. A draft or a copy starts the two off as mirror images, and each
 // event keeps them so.
-import ./events {
+import ../events {
   Added, Edited, Event, Merged, Name, Proofread, Reconciled, Removed, Split, Translated,
 }
-import ./language { Both, Language, other }
-import ./paragraph { Job, Paragraph }
+import ../language { Both, Language, other }
+import ../paragraph { Job, Paragraph }
+import ../side { Wording }
 import ./rules { applied_alone }
-import ./side { Wording }
 
 pub proof fn drafts_are_mirrored(language: Language, text: Wording) {
   claim are_mirrored(Paragraph.draft(language, text), Paragraph.draft(other(language), text))
