@@ -13,11 +13,11 @@ import ./side { Number }
 
 // Replays a log of work on Welsh and English notices. With no LOG, it reads standard input.
 type Command =
-  | work(Source)                    // list the work that's outstanding
+  | work(Input)                     // list the work that's outstanding
   | publish(notice: Name, Publish)  // print a notice's latest pair that's fit to publish
-  | history(notice: Name, Source)   // list a notice's revisions, and where each came from
+  | history(notice: Name, Input)    // list a notice's revisions, and where each came from
 
-data Source { log: cli.File? }
+data Input { log: cli.File? }
 
 data Publish {
   log: cli.File?,
@@ -25,7 +25,7 @@ data Publish {
 }
 
 Command is cli.Cli
-Source is cli.Cli { log as "LOG" }
+Input is cli.Cli { log as "LOG" }
 Publish is cli.Cli { log as "LOG" }
 
 data Published is Json { is_current: Bool, paragraphs: Pair }
@@ -140,9 +140,9 @@ fn publish(chosen: Notice, as_json: Bool) -> Text {
 
 fn run(command: Command) {
   output = match command {
-    :work(source) => report.work(replay(source.log))
+    :work(input) => report.work(replay(input.log))
     :publish(name, options) => publish(find(replay(options.log), name), options.json)
-    :history(name, source) => report.history(find(replay(source.log), name))
+    :history(name, input) => report.history(find(replay(input.log), name))
   }
 
   io.with_stdout(add => add(output)) catch e {

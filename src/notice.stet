@@ -92,7 +92,10 @@ pub fn Notice.apply(edit self, name: Name, event: Event, source: Excerpt? = none
     rules.warns_of_each_write(old self, self, name, event, result)
   }
 
-  claim if succeeds { rules.keeps_old_meanings_out(old self, self, name, event) }
+  claim if succeeds {
+    rules.keeps_cosmetic_edits_harmless(old self, self, name, event)
+  }
+
   claim if succeeds { rules.keeps_conflicts(old self, self, name, event) }
   claim if succeeds { merge_rules.merges_both(old self, self, name, event) }
   claim if succeeds { reuse_rules.makes_a_copy(self, name, event, source) }

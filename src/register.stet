@@ -41,7 +41,7 @@ pub fn Register.apply(edit self, entry: Entry) -> Outcome
   }
 
   // The one that's named is treated just as `Notice.apply` would, so all of its claims hold here.
-  claim if applied_alone(was, entry, taken) is some((now, outcome)) {
+  claim if rules.after_event(was, entry.paragraph, event, taken) is some((now, outcome)) {
     succeeds and result == outcome and identical(@notices.get(entry.notice), now)
   } else {
     fails
@@ -53,7 +53,7 @@ pub fn Register.apply(edit self, entry: Entry) -> Outcome
       and rules.holds_back_both_halves(was, now, entry.paragraph, event)
       and rules.holds_back_every_piece(was, now, entry.paragraph, event)
       and rules.warns_of_each_write(was, now, entry.paragraph, event, result)
-      and rules.keeps_old_meanings_out(was, now, entry.paragraph, event)
+      and rules.keeps_cosmetic_edits_harmless(was, now, entry.paragraph, event)
       and rules.keeps_conflicts(was, now, entry.paragraph, event)
       and rules.leaves_out_only_removals(was, now)
       and merge_rules.merges_both(was, now, entry.paragraph, event)
@@ -74,7 +74,7 @@ pub fn Register.apply(edit self, entry: Entry) -> Outcome
       and reuse_rules.is_copy(made, original, reused)
   }
 
-  source = @source(entry.event.value)
+  source = @excerpt_for(entry.event.value)
   if edit @notices.get(entry.notice) is some(known) {
     return known.apply(entry.paragraph, entry.event.value, source)
   }
@@ -86,15 +86,8 @@ pub fn Register.apply(edit self, entry: Entry) -> Outcome
 }
 
 // What the event copies, if it's a reuse.
-fn Register.source(self, event: Event) -> Excerpt? {
+fn Register.excerpt_for(self, event: Event) -> Excerpt? {
   :reused(reused) = event else return none
   from = @notices.get(reused.source_notice) else fail BadSource(reused, :unknown)
   from.excerpt(reused)
-}
-
-// What the entry does to a notice outside any register, or none if it's refused.
-spec fn applied_alone(was: Notice, entry: Entry, source: Excerpt?) -> (Notice, Outcome)? {
-  var now = copy was
-  outcome = now.apply(entry.paragraph, entry.event.value, source) catch _ { return none }
-  (now, outcome)
 }

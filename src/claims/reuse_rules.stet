@@ -6,6 +6,7 @@ import ../language { Language }
 import ../notice { Notice }
 import ../paragraph { Excerpt, Paragraph }
 import ../side { Number }
+import ./rules { after_event }
 
 // Whether an event has a source, if it needs one.
 pub spec fn has_source(event: Event, source: Excerpt?) -> Bool {
@@ -97,17 +98,10 @@ spec fn has_apart(notice: Notice, made: Name, source: Name) -> Bool {
     and are_apart(notice.cuts, made, source)
 }
 
-// The notice after an event, or none if it's refused.
-spec fn after(was: Notice, name: Name, event: Event, excerpt: Excerpt?) -> Notice? {
-  var now = copy was
-  _ = now.apply(name, event, excerpt) catch _ { return none }
-  now
-}
-
 pub proof fn copies_start_apart(was: Notice, made: Name, reused: Reused, excerpt: Excerpt?) {
   require was.paragraphs.has(reused.source_paragraph)
 
-  claim if after(was, made, :reused(reused), excerpt) is some(now) {
+  claim if after_event(was, made, :reused(reused), excerpt) is some((now, _)) {
     has_apart(now, made, reused.source_paragraph)
   }
 }
@@ -122,16 +116,16 @@ pub proof fn copies_stay_apart(
 ) {
   require has_apart(was, made, source)
 
-  claim if after(was, name, event, excerpt) is some(now) { has_apart(now, made, source) }
+  claim if after_event(was, name, event, excerpt) is some((now, _)) { has_apart(now, made, source) }
 
   // Only an entry that names the copy changes it.
-  claim if after(was, name, event, excerpt) is some(now) {
+  claim if after_event(was, name, event, excerpt) is some((now, _)) {
     now.paragraphs.get(made) == was.paragraphs.get(made) or changes(name, event, made)
   }
 
   // One that does changes the source only by merging the copy with it, or with a paragraph that
   // it's a piece of.
-  claim if after(was, name, event, excerpt) is some(now) and changes(name, event, made) {
+  claim if after_event(was, name, event, excerpt) is some((now, _)) and changes(name, event, made) {
     now.paragraphs.get(source) == was.paragraphs.get(source)
       or changes(name, event, source)
       or event is :merged(done)

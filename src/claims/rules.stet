@@ -5,7 +5,7 @@ import ../cuts
 import ../events { Event, Name, Split }
 import ../language { Both, Language, other }
 import ../notice { Notice, Passage }
-import ../paragraph { Outcome, Paragraph, Piece }
+import ../paragraph { Excerpt, Outcome, Paragraph, Piece }
 import ../side { Number, Origin }
 import ./merge_rules
 
@@ -177,7 +177,12 @@ pub spec fn warns_of_each_write(
 }
 
 // A cosmetic edit makes no work and clears none. One of an outdated revision leaves the text alone.
-pub spec fn keeps_old_meanings_out(was: Notice, now: Notice, name: Name, event: Event) -> Bool {
+pub spec fn keeps_cosmetic_edits_harmless(
+  was: Notice,
+  now: Notice,
+  name: Name,
+  event: Event,
+) -> Bool {
   :edited(done) = event else return true
   before = was.paragraphs.get(name) else return false
   after = now.paragraphs.get(name) else return false
@@ -387,6 +392,18 @@ pub fn tried_alone(was: Paragraph, event: Event) -> Applied? {
   applied_alone(was, event) catch _ { return none }
 }
 
+// The notice after an event, and the event's outcome, or none if it's refused.
+pub spec fn after_event(
+  was: Notice,
+  name: Name,
+  event: Event,
+  source: Excerpt?,
+) -> (Notice, Outcome)? {
+  var now = copy was
+  outcome = now.apply(name, event, source) catch _ { return none }
+  (now, outcome)
+}
+
 // A paragraph goes where the event says, and the others keep their order.
 pub spec fn is_in_place(was: [Name], now: [Name], name: Name, event: Event) -> Bool {
   at = now.find(name) else return false
@@ -415,6 +432,6 @@ pub proof fn main_rules_follow(
 
   claim keeps_newer_changes(was, now, name, event)
   claim holds_back_both_halves(was, now, name, event)
-  claim keeps_old_meanings_out(was, now, name, event)
+  claim keeps_cosmetic_edits_harmless(was, now, name, event)
   claim keeps_conflicts(was, now, name, event)
 }
