@@ -5,7 +5,9 @@ import ./language { Both, Language, other }
 import ./paragraph { Paragraph }
 import ./side { Number, Side }
 
-// A split of the paragraph `from`, which made the paragraph `into`.
+// What a notice remembers of a split of the paragraph `from` that made the paragraph `into`. A
+// `Split` is the event in the log, with its texts. One that names a paragraph that exists already
+// makes none, and so leaves no `Cut`.
 pub data Cut {
   from: Name,
   into: Name,

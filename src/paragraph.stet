@@ -18,7 +18,8 @@ pub type Outcome =
   // What came of each step of a merge: the removal from `absorbed`, and then the change of meaning.
   | merged(absorbed: Name, removal: Outcome, change: Outcome)
 
-// A paragraph that a late change has put in conflict, and the revision that it replaced there.
+// A paragraph that a late change has put in conflict, and the revision that it replaced there. It's
+// a piece of an earlier split, or else the related paragraph that a late split names.
 pub data Piece { paragraph: Name, replaced: Number? }
 
 pub table Reason  | message: Str {

@@ -10,10 +10,11 @@ pub type Number = Size
 
 pub type Mark = cosmetic | meaning
 
-// The revision of another paragraph that a merge absorbed.
+// The revision of another paragraph that a merge absorbed. Despite the name, it has nothing to do
+// with the source of a reuse, which is an `Original`.
 pub data Source { paragraph: Name, revision: Number }
 
-// The revision that one side of a reused paragraph was taken from, in the same language.
+// The revision of a reuse's source that one side of the copy was taken from, in the same language.
 pub data Original { notice: Name, paragraph: Name, revision: Number }
 
 // How a revision came about. Names are boxed, since few revisions have one and all would pay for
@@ -25,8 +26,12 @@ pub type Origin =
   | absorbed(base: Number, into: Box<Name>)  // the removal that a merge writes
   | merged(base: Number, absorbs: Box<Source>)
   | first_half(base: Number)
+  // Written by the split that made this paragraph, or by a late split that reached it.
   | second_half
-  | unsplit                          // copied whole, to stand beside the other side's second half
+  // A text or a removal that was copied whole from another paragraph. A split that leaves a
+  // conflict copies the other language's to its new half, and a late change of meaning, removal or
+  // step of a merge copies its own to each piece.
+  | unsplit
   | translated(source: Number)       // a revision of the other side
   | reconciled(counterpart: Number)  // likewise
   | reused(from: Box<Original>)
