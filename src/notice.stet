@@ -4,6 +4,7 @@ import ./claims/merge_rules
 import ./claims/reuse_rules
 import ./claims/rules
 import ./cuts { Cut }
+import ./disputes { disputed_part }
 import ./events { Added, Edited, Event, Merged, Moved, Name, Removed, Reused, Split }
 import ./language { Both, Language, other }
 import ./mistakes { BadMerge, BadName, BadRemoval, BadSource, NoSuchRevision }
@@ -142,51 +143,11 @@ pub fn Notice.excerpt(self, reused: Reused) -> Excerpt fails BadSource {
   source = @paragraphs.get(reused.source_paragraph) else fail BadSource(reused, :unknown)
   taken =
     source.excerpt() else fail BadSource(reused, if source.is_gone() { :gone } else { :unfit })
-  if @disputed_part(reused.source_paragraph) is some(part) {
+  if disputed_part(@paragraphs, reused.source_paragraph) is some(part) {
     fail BadSource(reused, :disputed(part))
   }
 
   taken
-}
-
-// Looks for a conflict in this paragraph, in those that it has ever absorbed, and so on. Two
-// paragraphs may have absorbed each other, so each is visited just once.
-fn Notice.disputed_part(self, name: Name) -> Name? {
-  claim never panics
-  claim if result is some(part) {
-    reuse_rules.is_part_of(@paragraphs, part, name)
-      and @paragraphs.get(part)?.standing() == :in_conflict
-  } else {
-    every part, found in @paragraphs {
-      if reuse_rules.is_part_of(@paragraphs, part, name) { found.standing() != :in_conflict }
-    }
-  }
-
-  var parts = Set.of([name]), visited = 0
-  while visited < parts.size {
-    invariant parts.has(name) and 0 <= visited <= parts.size
-    invariant every each_part in parts { reuse_rules.is_part_of(@paragraphs, each_part, name) }
-    invariant every at in 0..visited {
-      if @paragraphs.get(parts.key_at(at)) is some(seen) {
-        seen.standing() != :in_conflict and every absorbed in seen.absorbed { parts.has(absorbed) }
-      }
-    }
-
-    part = parts.key_at(visited)
-    if @paragraphs.get(part) is some(found) {
-      if found.standing() == :in_conflict { return part }
-      parts.extend(found.absorbed)
-    }
-
-    visited += 1
-  }
-
-  prove every each_part in parts {
-    parts.position(each_part) is some(at) and parts.key_at(at) == each_part
-  }
-
-  prove reuse_rules.has_all_absorbed(parts, @paragraphs)
-  none
 }
 
 fn Notice.current_pair(self) -> Pair {
