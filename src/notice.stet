@@ -79,10 +79,6 @@ pub fn Notice.apply(edit self, name: Name, event: Event, source: Excerpt? = none
 
   claim rules.leaves_out_only_removals(old self, self)
   claim rules.leaves_the_rest(old self, self, name, event)
-  claim if (old @paragraphs).get(name) is some(was) and was.standing() == :in_conflict {
-    event is :reconciled(_) or @paragraphs[name].standing() == :in_conflict
-  }
-
   claim if succeeds { rules.is_handed_on(old self, self, name, event, result) }
   claim if succeeds { rules.is_in_place(old @order, @order, name, event) }
   claim if succeeds { rules.records_cuts(old self, self, name, event) }
