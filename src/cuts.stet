@@ -68,7 +68,7 @@ pub fn pieces(
   side: Side,
   number: Number,
 ) -> Set<Name> {
-  proved require are_in_order(cuts)
+  proved require are_in_order(cuts) and cuts.size < 1 << 32
 
   claim are_pieces(result, cuts, name, language, side, number)
   claim not result.has(name)
@@ -79,7 +79,7 @@ pub fn pieces(
   var found = Set<Name>()
   for at, cut in cuts {
     invariant are_pieces(found, cuts[..at], name, language, side, number)
-    invariant not found.has(name)
+    invariant not found.has(name) and found.size <= at
     invariant found.is_empty() or any before in 0..at {
       cuts[before].from == name
         and cuts[before].language != language
@@ -93,16 +93,6 @@ pub fn pieces(
   }
 
   found
-}
-
-// These pieces and one more paragraph that a split made, in the order that they were cut.
-pub fn with_relative(cuts: [Cut], found: Set<Name>, relative: Name) -> Set<Name> {
-  claim every name: Name {
-    result.has(name)
-      == ((name == relative or found.has(name)) and any cut in cuts { cut.into == name })
-  }
-
-  Set.of(cuts.map(cut => cut.into).filter(name => name == relative or found.has(name)))
 }
 
 // Whether two paragraphs are, or come by splits in either language from, the same paragraph.

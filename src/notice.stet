@@ -1,5 +1,6 @@
 // A notice: its paragraphs, in the one order that both languages share. This is the library's main
 // entry point. Pass each event to `apply`, and then ask what's outstanding.
+import ./claims/change_rules
 import ./claims/merge_rules
 import ./claims/reuse_rules
 import ./claims/rules
@@ -32,6 +33,7 @@ pub type Notice {
   claim every name, _ in @paragraphs { @order.count(listed => listed == name) == 1 }
 
   claim cuts.are_in_order(@cuts)
+  claim @cuts.size <= @paragraphs.size  // So a set of pieces always has room.
   claim every cut in @cuts { cut.is_true_of(@paragraphs) }
 
 // Whether the pair has the current texts of these paragraphs, in this order, apart from those that
@@ -97,7 +99,7 @@ pub fn Notice.apply(edit self, name: Name, event: Event, source: Excerpt? = none
   claim if succeeds { merge_rules.merges_both(old self, self, name, event) }
   claim if succeeds { reuse_rules.makes_a_copy(self, name, event, source) }
 
-  outcome = @change(name, event, source)
+  outcome = @carry_out(name, event, source)
   proof rules.main_rules_follow(old self, self, name, event, outcome)
   if @is_fit() { @publishable = @current_pair() }
   outcome
@@ -164,7 +166,8 @@ fn Notice.current_pair(self) -> Pair {
   pair
 }
 
-fn Notice.change(edit self, name: Name, event: Event, source: Excerpt?) -> Outcome {
+// Does all that an event asks, apart from bringing the pair up to date.
+fn Notice.carry_out(edit self, name: Name, event: Event, source: Excerpt?) -> Outcome {
   claim succeeds
     == (rules.is_valid(old self, name, event) and reuse_rules.has_source(event, source))
   claim if fails { identical(self, old self) }
@@ -174,18 +177,21 @@ fn Notice.change(edit self, name: Name, event: Event, source: Excerpt?) -> Outco
   outcome = match event {
     :added(added) => @add(name, Paragraph.draft(added.language, added.text), added.before)
     :reused(reused) => @reuse(name, reused, source)
-    :split(split) => @split(name, split)
-    :merged(merged) => @merge(name, merged)
     :moved(moved) => @move(name, moved.before)
-    :edited(edited) => @revise(name, edited)
-    :removed(removed) => @remove(name, removed)
+    :edited(done) if done.change == :cosmetic =>
+      @paragraph(name).revise(done.language, done.revision, :cosmetic, done.text)
+    :edited(done) => @change_meaning(name, :edited(done))
+    :removed(done) => @change_meaning(name, :removed(done))
+    :split(done) => @change_meaning(name, :split(done))
+    :merged(done) => @merge(name, done)
     :translated(done) => @paragraph(name).translate(done.from, done.revision, done.text)
     :proofread(done) => @paragraph(name).proofread(done.language, done.revision)
     :reconciled(done) =>
       @paragraph(name).reconcile(done.revisions, Both { cy: done.cy, en: done.en }, done.remove)
   }
 
-  proof if event is :translated(_) | :proofread(_) | :reconciled(_) {
+  proof if event is :translated(_) | :proofread(_) | :reconciled(_)
+      or event is :edited(done) and done.change == :cosmetic {
     cuts.cuts_stay_true(@cuts, old @paragraphs, @paragraphs)
   }
 
@@ -222,35 +228,93 @@ fn Notice.reuse(edit self, name: Name, reused: Reused, source: Excerpt?) -> Outc
   @add(name, Paragraph.reuse(reused.source_notice, reused.source_paragraph, excerpt), reused.before)
 }
 
-fn Notice.revise(edit self, name: Name, edited: Edited) -> Outcome {
-  spec event = Event.edited(edited)
+// One change of meaning to one paragraph. A merge makes two.
+internal type Change =
+  | edited(read Edited)
+  | removed(Removed)
+  | split(read Split)
+  | absorbed(read Merged, into: read Name)  // a merge's first step, which is a removal
+  | merged(read Merged)                     // its second
 
-  claim succeeds == rules.is_valid(old self, name, event)
-  claim if fails { identical(self, old self) }
-  claim if succeeds { rules.is_carried_out(old self, self, name, event, result) }
-
-  pieces = if edited.change == :meaning {
-    @pieces(name, edited.language, edited.revision)
-  } else {
-    Set()
+internal fn Change.language(self) -> Language {
+  match self {
+    :edited(done) => done.language
+    :removed(done) => done.language
+    :split(done) => done.language
+    :absorbed(done, _) | :merged(done) => done.language
   }
-
-  outcome = @paragraph(name).revise(edited.language, edited.revision, edited.change, edited.text)
-  proof cuts.cuts_stay_true(@cuts, old @paragraphs, @paragraphs)
-  @hold_back(pieces, edited.language, edited.text, :unsplit, outcome)
 }
 
-fn Notice.remove(edit self, name: Name, removed: Removed) -> Outcome {
-  spec event = Event.removed(removed)
+// The revision that it started from.
+internal fn Change.base(self) -> Number {
+  match self {
+    :edited(done) => done.revision
+    :removed(done) => done.revision
+    :split(done) => done.revision
+    :absorbed(done, _) => done.absorbs_revision
+    :merged(done) => done.revision
+  }
+}
+
+// The text that it gives to any other paragraph that it reaches, and that text's origin there.
+internal fn Change.passed_on(self) -> (Wording?, Origin) {
+  match self {
+    :edited(done) => (done.text, :unsplit)
+    :merged(done) => (done.text, :unsplit)
+    :removed(_) | :absorbed(_, _) => (none, :unsplit)
+    :split(done) => (done.second, :second_half)
+  }
+}
+
+// Carries out an event that's a single change of meaning.
+fn Notice.change_meaning(edit self, name: Name, change: Change) -> Outcome {
+  spec event = change_rules.event_of(change)
+
+  proved require change is :edited(_) | :removed(_) | :split(_)
+  proved require if change is :edited(done) { done.change == :meaning }
 
   claim succeeds == rules.is_valid(old self, name, event)
   claim if fails { identical(self, old self) }
   claim if succeeds { rules.is_carried_out(old self, self, name, event, result) }
 
-  pieces = @pieces(name, removed.language, removed.revision)
-  outcome = @paragraph(name).remove(removed.language, removed.revision)
-  proof cuts.cuts_stay_true(@cuts, old @paragraphs, @paragraphs)
-  @hold_back(pieces, removed.language, none, :unsplit, outcome)
+  outcome = @make_change(name, change, @recipients(name, change))
+  proof change_rules.change_carries_out(old self, self, name, change, outcome)
+  outcome
+}
+
+// Makes a change to the paragraph `name`. A late one also gives its text to its recipients.
+fn Notice.make_change(edit self, name: Name, change: Change, recipients: Set<Name>) -> Outcome {
+  proved require if change is :edited(done) { done.change == :meaning }
+  proved require if change is :absorbed(done, _) { name == done.absorbs }
+  proved require not recipients.has(name)
+  proved require rules.can_hold_back(recipients, @paragraphs, change.language())
+
+  claim never panics
+  claim succeeds == change_rules.can_make(old self, name, change, recipients)
+  claim if fails { identical(self, old self) }
+  claim if succeeds {
+    change_rules.is_made(old self, self, name, change, recipients, result)
+  }
+
+  outcome = match change {
+    :edited(done) => @paragraph(name).revise(done.language, done.revision, :meaning, done.text)
+    :removed(done) => @paragraph(name).remove(done.language, done.revision)
+    :absorbed(done, into) => @paragraph(name).remove(done.language, done.absorbs_revision, into)
+    :merged(done) => @paragraph(name).absorb(done)
+    // The other language's split has made the new half already.
+    :split(done) if recipients.has(done.into) =>
+      @paragraph(name).split(done.language, done.revision, done.first, done.second).0
+    :split(done) => @cut(name, done)
+  }
+
+  proof if not change_rules.makes_a_paragraph(change, recipients) {
+    cuts.cuts_stay_true(@cuts, old @paragraphs, @paragraphs)
+  }
+
+  if recipients.is_empty() { return outcome }
+
+  (text, origin) = change.passed_on()
+  @hold_back(recipients, change.language(), text, origin, outcome)
 }
 
 fn Notice.merge(edit self, name: Name, merged: Merged) -> Outcome {
@@ -273,52 +337,53 @@ fn Notice.merge(edit self, name: Name, merged: Merged) -> Outcome {
   absorbed_pieces = @pieces(absorbs, language, absorbs_revision)
   own_pieces = @pieces(name, language, revision)
 
-  removal = @remove_absorbed(name, merged, absorbed_pieces)
+  removal = @make_change(absorbs, :absorbed(merged, name), absorbed_pieces)
   spec between = @paragraphs
-  change = @absorb(name, merged, own_pieces)
+  change = @make_change(name, :merged(merged), own_pieces)
   proof merge_rules.steps_make_a_merge(old self, between, self, name, merged, removal, change)
   :merged(absorbs, removal, change)
 }
 
-// The first step of a merge into the paragraph `name`.
-fn Notice.remove_absorbed(edit self, name: Name, merged: Merged, pieces: Set<Name>) -> Outcome {
-  proved require @paragraphs.get(merged.absorbs) is some(absorbed)
-    and absorbed.has_text(merged.language, merged.absorbs_revision)
-  proved require not pieces.has(merged.absorbs)
-    and rules.can_hold_back(pieces, @paragraphs, merged.language)
-
-  claim never panics
-  claim succeeds
-  claim identical(self, Notice { ..old self, paragraphs: @paragraphs })
-  claim if succeeds {
-    merge_rules.is_removal_step(old @paragraphs, @paragraphs, name, merged, pieces, result)
+// The other paragraphs that get a change's text, in the order that they were cut. They're its
+// pieces, and any relative that it names.
+internal fn Notice.recipients(self, name: Name, change: Change) -> Set<Name> {
+  claim if change is :split(split) {
+    every reached: Name {
+      result.has(reached) == rules.reaches(self, name, :split(split), reached)
+    }
+  } else {
+    identical(result, @pieces(name, change.language(), change.base()))
   }
 
-  outcome = @paragraph(merged.absorbs).remove(merged.language, merged.absorbs_revision, into: name)
-  proof cuts.cuts_stay_true(@cuts, old @paragraphs, @paragraphs)
-  @hold_back(pieces, merged.language, none, :unsplit, outcome)
-}
+  claim not result.has(name)
+  claim rules.can_hold_back(result, @paragraphs, change.language())
 
-// The second step.
-fn Notice.absorb(edit self, name: Name, merged: Merged, pieces: Set<Name>) -> Outcome {
-  proved require @paragraphs.get(name) is some(own)
-    and (merged.revision == 0 or own.has_text(merged.language, merged.revision))
-  proved require not pieces.has(name) and rules.can_hold_back(pieces, @paragraphs, merged.language)
+  // A change that has recipients leaves its own paragraph in conflict too.
+  claim result.is_empty()
+    or @paragraphs.get(name) is some(own)
+      and own.misses_other_side(change.language(), change.base())
 
-  claim never panics
-  claim succeeds
-  claim identical(self, Notice { ..old self, paragraphs: @paragraphs })
-  claim if succeeds {
-    merge_rules.is_change_step(old @paragraphs, @paragraphs, name, merged, pieces, result)
+  pieces = @pieces(name, change.language(), change.base())
+  relative = @named_relative(name, change) else return pieces
+
+  var found = Set<Name>()
+  for at, cut in @cuts {
+    invariant every reached: Name {
+      found.has(reached)
+        == ((reached == relative or pieces.has(reached))
+          and any before in @cuts[..at] { before.into == reached })
+    }
+
+    if cut.into == relative or pieces.has(cut.into) { found.add(cut.into) }
   }
 
-  outcome = @paragraph(name).absorb(merged)
-  proof cuts.cuts_stay_true(@cuts, old @paragraphs, @paragraphs)
-  @hold_back(pieces, merged.language, merged.text, :unsplit, outcome)
+  found
 }
 
 // The other paragraphs that a change of meaning to this revision reaches.
 internal fn Notice.pieces(self, name: Name, language: Language, number: Number) -> Set<Name> {
+  claim never panics
+  claim terminates
   claim if @paragraphs.get(name) is some(first) {
     cuts.are_pieces(result, @cuts, name, language, first.side(language), number)
   }
@@ -352,59 +417,24 @@ internal fn Notice.pieces(self, name: Name, language: Language, number: Number) 
   cuts.pieces(@cuts, name, language, named.side(language), number)
 }
 
-fn Notice.split(edit self, name: Name, split: Split) -> Outcome {
-  spec event = Event.split(split)
-
-  claim succeeds == rules.is_valid(old self, name, event)
-  claim if fails { identical(self, old self) }
-  claim if succeeds { rules.is_carried_out(old self, self, name, event, result) } by {
-    // The whole of it at once is too long a search.
-    prove rules.is_in_place(old @order, @order, name, event)
-    prove rules.records_cuts(old self, self, name, event)
-    prove rules.is_handed_on(old self, self, name, event, result)
-    prove rules.holds_back_every_piece(old self, self, name, event)
-    prove rules.leaves_the_rest(old self, self, name, event)
-    prove rules.warns_of_each_write(old self, self, name, event, result)
-  }
-
-  pieces = @reached_by(name, split)
-
-  // If it names one of those, the other language's split has made the paragraph already.
-  outcome = if pieces.has(split.into) {
-    @paragraph(name).split(split.language, split.revision, split.first, split.second).0
+// The paragraph that a split names as its `into`, if a split in the other language has made it
+// already, and this one may write into it.
+fn Notice.named_relative(self, name: Name, change: Change) -> Name? {
+  claim if change is :split(split) and rules.names_a_relative(self, name, split) {
+    result == split.into
   } else {
-    @cut(name, split)
+    result is none
   }
 
-  proof if pieces.has(split.into) { cuts.cuts_stay_true(@cuts, old @paragraphs, @paragraphs) }
-  @hold_back(pieces, split.language, split.second, :second_half, outcome)
-}
+  :split(split) = change else return none
+  if split.into == name or not @paragraphs.has(split.into) { return none }
+  own = try @paragraphs.get(name)
 
-// The paragraphs that exist already and get a split's second half, in the order that they were cut.
-// They're its pieces, and the one that it names, if that's allowed.
-internal fn Notice.reached_by(self, name: Name, split: Split) -> Set<Name> {
-  claim every piece: Name {
-    result.has(piece) == rules.reaches(self, name, :split(split), piece)
-  }
-
-  claim not result.has(name)
-  claim rules.can_hold_back(result, @paragraphs, split.language)
-
-  pieces = @pieces(name, split.language, split.revision)
-  if not @can_split_into(name, split) { return pieces }
-  cuts.with_relative(@cuts, pieces, split.into)
-}
-
-fn Notice.can_split_into(self, name: Name, split: Split) -> Bool {
-  claim result == rules.names_a_relative(self, name, split)
-
-  if split.into == name or not @paragraphs.has(split.into) { return false }
-  own = @paragraphs.get(name) else return false
-
-  own.has_text(split.language, split.revision)
+  is_allowed = own.has_text(split.language, split.revision)
     and own.misses_other_side(split.language, split.revision)
     and @cuts.any(cut => cut.into == split.into and cut.language != split.language)
     and cuts.are_related(@cuts, name, split.into)
+  if is_allowed { split.into } else { none }
 }
 
 // Makes a new paragraph of a split's second half.
@@ -457,53 +487,51 @@ fn Notice.move(edit self, name: Name, next: Name?) -> Outcome {
   :applied
 }
 
-// Gives each piece the text of a change, or a removal, and adds them to its outcome.
+// Gives each recipient the text of a change, or a removal, and adds them to its outcome.
 fn Notice.hold_back(
   edit self,
-  pieces: Set<Name>,
+  recipients: Set<Name>,
   language: Language,
   text: Wording?,
   origin: Origin,
   outcome: Outcome,
 ) -> Outcome {
   proved require origin is :unsplit | :second_half
-  proved require pieces.is_empty() or outcome is :applied | :overwrote(_)
-  proved require rules.can_hold_back(pieces, @paragraphs, language)
+  proved require not recipients.is_empty() and outcome is :applied | :overwrote(_)
+  proved require rules.can_hold_back(recipients, @paragraphs, language)
 
   claim never panics
   claim identical(self, Notice { ..old self, paragraphs: @paragraphs })
   claim every name: Name {
-    pieces.has(name) or @paragraphs.get(name) == (old @paragraphs).get(name)
+    recipients.has(name) or @paragraphs.get(name) == (old @paragraphs).get(name)
   }
 
-  claim every name in pieces {
+  claim every name in recipients {
     @paragraphs.get(name) is some(now)
       and now.has_received((old @paragraphs)[name], language, text, origin)
   }
 
-  claim rules.adds_pieces(outcome, result, pieces, old @paragraphs, language)
-
-  if pieces.is_empty() { return outcome }
+  claim rules.adds_pieces(outcome, result, recipients, old @paragraphs, language)
 
   var reached = List<Piece>()
-  for name in pieces {
+  for name in recipients {
     invariant every each_name: Name {
-      pieces.has(each_name) and not _rest.has(each_name)
+      recipients.has(each_name) and not _rest.has(each_name)
         or @paragraphs.get(each_name) == (old @paragraphs).get(each_name)
     }
 
-    invariant every each_name in pieces {
+    invariant every each_name in recipients {
       _rest.has(each_name)
         or @paragraphs.get(each_name) is some(now)
           and now.has_received((old @paragraphs)[each_name], language, text, origin)
     }
 
-    invariant every each_name in pieces {
+    invariant every each_name in recipients {
       _rest.has(each_name) or any piece in reached { piece.paragraph == each_name }
     }
 
     invariant every piece in reached {
-      pieces.has(piece.paragraph) and rules.is_true_report(piece, old @paragraphs, language)
+      recipients.has(piece.paragraph) and rules.is_true_report(piece, old @paragraphs, language)
     }
 
     replaced = @paragraphs[name].receive(language, text, origin)

@@ -80,7 +80,7 @@ pub spec fn is_removal_step(
   after.has_changed(before, done.language, done.absorbs_revision, none, origin)
     and reports_loss(without_pieces(outcome), before.side(done.language), done.absorbs_revision)
     and adds_pieces(without_pieces(outcome), outcome, pieces, was, done.language)
-    and is_copied_to(pieces, was, now, done.absorbs, done.language, none)
+    and is_copied_to(pieces, was, now, done.absorbs, done.language, none, :unsplit)
 }
 
 pub spec fn is_change_step(
@@ -99,7 +99,7 @@ pub spec fn is_change_step(
   after.has_changed(before, done.language, done.revision, done.text, origin)
     and reports_loss(without_pieces(outcome), before.side(done.language), done.revision)
     and adds_pieces(without_pieces(outcome), outcome, pieces, was, done.language)
-    and is_copied_to(pieces, was, now, name, done.language, done.text)
+    and is_copied_to(pieces, was, now, name, done.language, done.text, :unsplit)
 }
 
 // What an outcome says of the paragraph that was changed.
@@ -110,18 +110,19 @@ spec fn without_pieces(outcome: Outcome) -> Outcome {
 
 // Whether the pieces have been given this text, and no other paragraph has changed but the one
 // that's `named`.
-spec fn is_copied_to(
+pub spec fn is_copied_to(
   pieces: Set<Name>,
   was: Map<Name, Paragraph>,
   now: Map<Name, Paragraph>,
   named: Name,
   language: Language,
   text: Wording?,
+  origin: Origin,
 ) -> Bool {
   every name, before in was {
     now.get(name) is some(after)
       and if pieces.has(name) {
-        after.has_received(before, language, text, :unsplit)
+        after.has_received(before, language, text, origin)
       } else {
         name == named or after == before
       }

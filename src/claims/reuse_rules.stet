@@ -118,23 +118,55 @@ pub proof fn copies_stay_apart(
 
   claim if after_event(was, name, event, excerpt) is some((now, _)) { has_apart(now, made, source) }
 
-  // Only an entry that names the copy changes it.
   claim if after_event(was, name, event, excerpt) is some((now, _)) {
-    now.paragraphs.get(made) == was.paragraphs.get(made) or changes(name, event, made)
+    have_changed_apart(was, now, made, source, name, event)
   }
 
-  // One that does changes the source only by merging the copy with it, or with a paragraph that
-  // it's a piece of.
-  claim if after_event(was, name, event, excerpt) is some((now, _)) and changes(name, event, made) {
-    now.paragraphs.get(source) == was.paragraphs.get(source)
-      or changes(name, event, source)
-      or event is :merged(done)
-        and if name == made {
-          was.pieces(done.absorbs, done.language, done.absorbs_revision).has(source)
-        } else {
-          was.pieces(name, done.language, done.revision).has(source)
-        }
+  if after_event(was, name, event, excerpt) is some((now, _)) {
+    neither_changes_the_other(was, now, made, source, name, event)
   }
+}
+
+// Only an entry that names the copy changes it. One that does changes the source only by merging
+// the copy with it, or with a paragraph that it's a piece of.
+spec fn have_changed_apart(
+  was: Notice,
+  now: Notice,
+  made: Name,
+  source: Name,
+  name: Name,
+  event: Event,
+) -> Bool {
+  opaque
+
+  if not changes(name, event, made) { return now.paragraphs.get(made) == was.paragraphs.get(made) }
+
+  now.paragraphs.get(source) == was.paragraphs.get(source)
+    or changes(name, event, source)
+    or event is :merged(done)
+      and if name == made {
+        was.pieces(done.absorbs, done.language, done.absorbs_revision).has(source)
+      } else {
+        was.pieces(name, done.language, done.revision).has(source)
+      }
+}
+
+// Whether an event on the paragraph `name` is about the paragraph `named`.
+spec fn changes(name: Name, event: Event, named: Name) -> Bool {
+  name == named or event is :merged(done) and done.absorbs == named
+}
+
+proof fn neither_changes_the_other(
+  was: Notice,
+  now: Notice,
+  made: Name,
+  source: Name,
+  name: Name,
+  event: Event,
+) {
+  require has_apart(was, made, source), rules.leaves_the_rest(was, now, name, event)
+
+  claim have_changed_apart(was, now, made, source, name, event)
 
   match event {
     :edited(done) => neither_is_reached(was, made, source, name, done.language, done.revision)
@@ -146,11 +178,6 @@ pub proof fn copies_stay_apart(
     }
     else => {}
   }
-}
-
-// Whether an event on the paragraph `name` is about the paragraph `named`.
-spec fn changes(name: Name, event: Event, named: Name) -> Bool {
-  name == named or event is :merged(done) and done.absorbs == named
 }
 
 // The copy is no paragraph's piece, and the source isn't one of the copy's.

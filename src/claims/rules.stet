@@ -316,7 +316,7 @@ pub spec fn is_handed_on(
     :split(split) => adds_pieces(
       alone.outcome,
       outcome,
-      was.reached_by(name, split),
+      was.recipients(name, :split(split)),
       was.paragraphs,
       split.language,
     ) and (was.paragraphs.has(split.into) or now.paragraphs.get(split.into) == alone.second_half)
@@ -364,7 +364,7 @@ pub spec fn is_true_report(piece: Piece, was: Map<Name, Paragraph>, language: La
 
 pub data Applied { outcome: Outcome, paragraph: Paragraph, second_half: Paragraph? }
 
-// What the event does to a paragraph outside any notice. Keep this apart from `Notice.change`,
+// What the event does to a paragraph outside any notice. Keep this apart from `Notice.carry_out`,
 // which it checks.
 pub fn applied_alone(was: Paragraph, event: Event) -> Applied {
   var paragraph = copy was, second_half: Paragraph? = none
