@@ -9,6 +9,7 @@ import ./src/events
 import ./src/language
 import ./src/mistakes
 import ./src/notice
+import ./src/outcomes
 import ./src/paragraph
 import ./src/register
 import ./src/side
@@ -47,9 +48,9 @@ pub type Proofread = events.Proofread
 pub type Reconciled = events.Reconciled
 
 // What came of an event that was accepted.
-pub type Outcome = paragraph.Outcome
-pub type Piece = paragraph.Piece
-pub type Reason = paragraph.Reason
+pub type Outcome = outcomes.Outcome
+pub type Piece = outcomes.Piece
+pub type Reason = outcomes.Reason
 
 // Why an event was refused.
 pub type BadName = mistakes.BadName

@@ -6,7 +6,7 @@ import system
 import ./events { Name }
 import ./mistakes { BadMerge, BadName, BadRemoval, BadSource, NoSuchRevision }
 import ./notice { Notice, Pair }
-import ./paragraph { Outcome, Piece }
+import ./outcomes { Outcome, Piece }
 import ./register { Register, parse_entry }
 import ./report
 import ./side { Number }

@@ -7,7 +7,8 @@ import ./events {
 import ./language { Both, Language, other }
 import ./mistakes { BadMerge, BadName, BadRemoval, BadSource, Flaw }
 import ./notice { Notice, Passage, Task }
-import ./paragraph { Excerpt, Job, Outcome, Piece, Reason }
+import ./outcomes { Outcome, Piece, Reason }
+import ./paragraph { Excerpt, Job }
 import ./report
 import ./side { Mark }
 

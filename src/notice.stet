@@ -11,7 +11,8 @@ import ./disputes { disputed_part }
 import ./events { Added, Edited, Event, Merged, Moved, Name, Removed, Reused, Split }
 import ./language { Both, Language, other }
 import ./mistakes { BadMerge, BadName, BadRemoval, BadSource, NoSuchRevision }
-import ./paragraph { Excerpt, Job, Outcome, Paragraph, Piece }
+import ./outcomes { Outcome, Piece }
+import ./paragraph { Excerpt, Job, Paragraph }
 import ./side { Number, Origin, Wording }
 
 part changes, recipients

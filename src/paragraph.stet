@@ -5,40 +5,12 @@
 import ./events { Merged, Name }
 import ./language { Both, Language, other }
 import ./mistakes { BadRemoval, NoSuchRevision }
+import ./outcomes { Outcome, Reason }
 import ./side { Mark, Number, Origin, Original, Side, Source, Stamp, Wording }
 
+part claims/paragraph_rules
+
 pub type Standing = in_step | behind(Language) | in_conflict
-
-pub type Outcome =
-  | applied
-  | overwrote(Number)  // applied, over this revision that the editor didn't start from
-  | set_aside(Reason)
-  // Applied, perhaps over such a revision, and also given to paragraphs that had been split off.
-  | reached(pieces: List<Piece>, overwrote: Number?)
-  // What came of each step of a merge: the removal from `absorbed`, and then the change of meaning.
-  | merged(absorbed: Name, removal: Outcome, change: Outcome)
-
-// A paragraph that a late change has put in conflict, and the revision that it replaced there. It's
-// a piece of an earlier split, or else the related paragraph that a late split names.
-pub data Piece { paragraph: Name, replaced: Number? }
-
-pub table Reason  | message: Str {
-  outdated        | "it was made from an outdated revision"
-  in_conflict     | "both sides have changed, and have to be reconciled"
-  would_overwrite | "it would overwrite a newer change"
-  superseded      | "it would replace a translation of a later revision"
-  not_in_conflict | "there's no conflict to reconcile"
-}
-
-// Something that's left to do, with the revisions to do it on.
-pub type Job =
-  | translate(from: Language, source: Number)
-  | proofread(Language, Number)
-  | reconcile(Both<Number>)
-
-// What a copy takes from its source. Only a paragraph that's fit and isn't gone gives one, so its
-// texts match and have been proofread.
-pub type Excerpt { pub readonly revisions: Both<Number>, pub readonly texts: Both<Wording> }
 
 pub type Paragraph {
   pub readonly sides: Both<Side>,
@@ -92,181 +64,6 @@ pub type Paragraph {
     }
   }
 
-// What the stamps on one side can be, given those on the other.
-spec fn is_coherent(this: Side, that: Side) -> Bool {
-  own = this.stamp().own
-  is_alone_ahead = own > that.stamp().reflects and that.stamp().own <= this.stamp().reflects
-
-  (every index, revision in this.history { revision.stamp.own <= min(own, index + 1) })
-    and (every revision in that.history { revision.stamp.reflects <= own })
-    and if is_alone_ahead {
-      this.meaning_since == own and every revision in that.history {
-        revision.is_set_aside or revision.stamp.reflects < own
-      }
-    }
-}
-
-// Whether each translation and cosmetic edit has just the changes of the revision that it names,
-// even if it was set aside. Only a revision that took effect has a translation that does. A change
-// of meaning has no more of the other side's changes than the revision that it names.
-spec fn has_true_sources(this: Side, that: Side) -> Bool {
-  every revision in this.history {
-    match revision.origin {
-      :translated(number) => that.revision(number) is some(source)
-        and (revision.is_set_aside or not source.is_set_aside)
-        and revision.stamp.reflects == source.stamp.own
-        and revision.stamp.own == source.stamp.reflects
-      :edited(:cosmetic, base) => this.revision(base)?.stamp == revision.stamp
-      :edited(:meaning, base) | :removed(base) | :absorbed(base, _) | :merged(base, _) =>
-        revision.stamp.reflects <= this.stamp_at(base).reflects
-      else => true
-    }
-  }
-}
-
-// Whether a removal on this side has seen all of the other, if that side isn't ahead.
-spec fn is_disputed_or_seen(this: Side, that: Side) -> Bool {
-  if this.is_removed() and that.stamp().own <= this.stamp().reflects {
-    removal_has_seen(this, that)
-  }
-}
-
-// Whether this side's removal was made from a revision that had each of the other side's changes,
-// or both sides were removed by a reconciliation. A copy of a removal has seen nothing.
-spec fn removal_has_seen(this: Side, that: Side) -> Bool {
-  match meaning_origin(this) {
-    some(:removed(base)) | some(:absorbed(base, _)) => every later in this.stamp_at(
-      base
-    ).reflects..that.history.size {
-      not that.history[later].is_change()
-    }
-    some(:reconciled(_)) => meaning_origin(that) is some(:reconciled(_)) and that.is_removed()
-    else => false
-  }
-}
-
-// What it takes for two sides to mean the same, without looking at a stamp. Apart from cosmetic
-// edits, one is a translation of the other as it stands, or both are as they were reconciled or
-// reused.
-spec fn are_matched(this: Side, that: Side) -> Bool {
-  is_translation_of(this, that)
-    or is_translation_of(that, this)
-    or meaning_origin(this) is some(:reconciled(_)) and meaning_origin(that) is some(:reconciled(_))
-    or meaning_origin(this) is some(:reused(_)) and meaning_origin(that) is some(:reused(_))
-}
-
-spec fn is_translation_of(this: Side, that: Side) -> Bool {
-  meaning_origin(this) is some(:translated(source)) and that.has_current_meaning(source)
-}
-
-spec fn meaning_origin(this: Side) -> Origin? { this.revision(this.meaning_since)?.origin }
-
-// Whether this side's history has a merge that absorbed the paragraph with this name.
-spec fn has_merge_of(this: Side, name: Name) -> Bool {
-  any revision in this.history {
-    revision.origin is :merged(_, source) and source.paragraph == name
-  }
-}
-
-// Whether the outcome of work on revision `base` names the last work that it overwrote. It names a
-// cosmetic edit only if nothing more was lost. The blank page and a revision that was set aside
-// were never current, so a change to one overwrites whatever is.
-pub spec fn reports_loss(outcome: Outcome, was: Side, base: Number) -> Bool {
-  seen = if was.revision(base) is some(start) and not start.is_set_aside { base } else { 0 }
-  match outcome {
-    :applied => is_untouched_since(was, seen)
-    :overwrote(lost) => seen < lost <= was.history.size
-      and if is_unchanged_since(was, seen) {
-        not was.history[lost - 1].is_set_aside and is_untouched_since(was, lost)
-      } else {
-        was.history[lost - 1].is_rewrite() and is_unchanged_since(was, lost)
-      }
-    :set_aside(_) | :reached(_, _) | :merged(_, _, _) => false
-  }
-}
-
-spec fn is_unchanged_since(this: Side, number: Number) -> Bool {
-  every later in number..this.history.size { not this.history[later].is_rewrite() }
-}
-
-spec fn is_untouched_since(this: Side, number: Number) -> Bool {
-  every later in number..this.history.size { this.history[later].is_set_aside }
-}
-
-// Whether the other side has a change that an editor of revision `base` didn't have.
-internal fn Paragraph.misses_other_side(self, language: Language, base: Number) -> Bool {
-  @is_ahead(other(language))
-    or @side(language).stamp_at(base).reflects < @side(other(language)).stamp().own
-}
-
-// Whether revision `base` has had a change of meaning since `was`, with this text and origin.
-pub spec fn Paragraph.has_changed(
-  self,
-  was: Paragraph,
-  language: Language,
-  base: Number,
-  text: Wording?,
-  origin: Origin,
-) -> Bool {
-  @side(language).has_added(was.side(language), text, origin, false)
-    and @side(language).meaning_since == @side(language).history.size
-    and not @side(language).is_proofread
-    and @side(other(language)) == was.side(other(language))
-    and @is_ahead(language)
-    and (@standing() == :in_conflict) == was.misses_other_side(language, base)
-}
-
-// Whether this revision exists, and isn't a removal.
-pub fn Paragraph.has_text(self, language: Language, number: Number) -> Bool {
-  1 <= number <= @side(language).history.size
-    and @side(language).history[number - 1].text is not none
-}
-
-// Whether all that has changed since `was` is the history.
-spec fn Paragraph.stands_as(self, was: Paragraph) -> Bool {
-  @standing() == was.standing() and every language: Language {
-    @side(language).current == was.side(language).current
-      and @side(language).text() == was.side(language).text()
-      and @side(language).is_proofread == was.side(language).is_proofread
-  }
-}
-
-// Whether each side still has all the revisions and changes that it had in `was`.
-pub spec fn Paragraph.follows(self, was: Paragraph) -> Bool {
-  every language: Language {
-    was.side(language).history.is_prefix_of(@side(language).history)
-      and was.side(language).stamp().own <= @side(language).stamp().own
-  }
-}
-
-// Whether it has been given this text since `was`, and so is in conflict.
-pub spec fn Paragraph.has_received(
-  self,
-  was: Paragraph,
-  language: Language,
-  text: Wording?,
-  origin: Origin,
-) -> Bool {
-  @standing() == :in_conflict
-    and @side(language).has_added(was.side(language), text, origin, false)
-    and @side(language).text() == text
-    and @side(language).meaning_since == @side(language).history.size
-    and not @side(language).is_proofread
-    and @side(other(language)) == was.side(other(language))
-}
-
-// Whether it's a new copy of this excerpt, which needs no work.
-pub spec fn Paragraph.is_made_from(self, notice: Name, paragraph: Name, source: Excerpt) -> Bool {
-  @is_fit() and not @is_gone() and every language: Language {
-    @side(language).history is [only]
-      and only.text == source.texts.at(language)
-      and only.origin is :reused(from)
-      and from.notice == notice
-      and from.paragraph == paragraph
-      and from.revision == source.revisions.at(language)
-  }
-}
-
 pub fn Paragraph.draft(language: Language, take text: Wording) -> Paragraph {
   claim result.standing() == :behind(other(language))
   claim not result.sides.cy.is_proofread and not result.sides.en.is_proofread
@@ -280,27 +77,7 @@ pub fn Paragraph.draft(language: Language, take text: Wording) -> Paragraph {
   Paragraph { sides }
 }
 
-// A copy of the paragraph with these names. Each side has the other's meaning, as after a
-// reconciliation, so neither is the original.
-pub fn Paragraph.reuse(notice: Name, paragraph: Name, source: Excerpt) -> Paragraph {
-  claim result.is_made_from(notice, paragraph, source)
-
-  var sides = Both { cy: Side.blank(), en: Side.blank() }
-  for language in Language.all {
-    from = Original { notice, paragraph, revision: source.revisions.at(language) }
-    edit side = sides.at(language)
-    side.rewrite(source.texts.at(language), :reused(Box.of(from)), Stamp { own: 1, reflects: 1 })
-    side.pass_proofreading()
-  }
-
-  Paragraph { sides }
-}
-
 pub fn Paragraph.side(self, language: Language) -> read Side { @sides.at(language) }
-
-pub fn Paragraph.revision_counts(self) -> Both<Number> {
-  Both { cy: @sides.cy.history.size, en: @sides.en.history.size }
-}
 
 // Whether this side has a change of meaning that the other doesn't reflect.
 pub fn Paragraph.is_ahead(self, language: Language) -> Bool {
@@ -316,6 +93,12 @@ pub fn Paragraph.standing(self) -> Standing {
     (false, true) => :behind(:cy)
     (true, true) => :in_conflict
   }
+}
+
+// Whether the other side has a change that an editor of revision `base` didn't have.
+internal fn Paragraph.misses_other_side(self, language: Language, base: Number) -> Bool {
+  @is_ahead(other(language))
+    or @side(language).stamp_at(base).reflects < @side(other(language)).stamp().own
 }
 
 // Whether it has been removed, and that's not in dispute. The removal may still need proofreading.
@@ -349,21 +132,6 @@ pub fn Paragraph.fit_texts(self) -> Both<Wording>? {
   Both { cy: try @sides.cy.text(), en: try @sides.en.text() }
 }
 
-// What a copy would take, if it's fit to publish and isn't gone. Callers have to ask the notice,
-// which also looks at the paragraphs that this one has absorbed.
-internal fn Paragraph.excerpt(self) -> Excerpt? {
-  claim (result is not none) == (@is_fit() and not @is_gone())
-  claim if result is some(taken) {
-    every language: Language {
-      taken.revisions.at(language) == @side(language).current
-        and @side(language).text() == taken.texts.at(language)
-    }
-  }
-
-  texts = try @fit_texts()
-  Excerpt { revisions: Both { cy: @sides.cy.current, en: @sides.en.current }, texts }
-}
-
 pub fn Paragraph.is_fit(self) -> Bool {
   // Each side has just the changes that the other has, and has been proofread. If the paragraph is
   // gone, that isn't asked of a side that's behind.
@@ -382,6 +150,12 @@ pub fn Paragraph.is_fit(self) -> Bool {
     :in_conflict => false
   }
 }
+
+// Something that's left to do, with the revisions to do it on.
+pub type Job =
+  | translate(from: Language, source: Number)
+  | proofread(Language, Number)
+  | reconcile(Both<Number>)
 
 // What can be done now. A text that's about to be replaced isn't worth proofreading, and a
 // removal needs no translation.
@@ -847,6 +621,51 @@ fn Paragraph.objection_to_reconciliation(self, compared: Both<Number>) -> Reason
   if not @sides.cy.has_current_meaning(compared.cy) { return :outdated }
   if not @sides.en.has_current_meaning(compared.en) { return :outdated }
   none
+}
+
+// What a copy takes from its source. Only a paragraph that's fit and isn't gone gives one, so its
+// texts match and have been proofread.
+pub type Excerpt { pub readonly revisions: Both<Number>, pub readonly texts: Both<Wording> }
+
+// What a copy would take, if it's fit to publish and isn't gone. Callers have to ask the notice,
+// which also looks at the paragraphs that this one has absorbed.
+internal fn Paragraph.excerpt(self) -> Excerpt? {
+  claim (result is not none) == (@is_fit() and not @is_gone())
+  claim if result is some(taken) {
+    every language: Language {
+      taken.revisions.at(language) == @side(language).current
+        and @side(language).text() == taken.texts.at(language)
+    }
+  }
+
+  texts = try @fit_texts()
+  Excerpt { revisions: Both { cy: @sides.cy.current, en: @sides.en.current }, texts }
+}
+
+// A copy of the paragraph with these names. Each side has the other's meaning, as after a
+// reconciliation, so neither is the original.
+pub fn Paragraph.reuse(notice: Name, paragraph: Name, source: Excerpt) -> Paragraph {
+  claim result.is_made_from(notice, paragraph, source)
+
+  var sides = Both { cy: Side.blank(), en: Side.blank() }
+  for language in Language.all {
+    from = Original { notice, paragraph, revision: source.revisions.at(language) }
+    edit side = sides.at(language)
+    side.rewrite(source.texts.at(language), :reused(Box.of(from)), Stamp { own: 1, reflects: 1 })
+    side.pass_proofreading()
+  }
+
+  Paragraph { sides }
+}
+
+pub fn Paragraph.revision_counts(self) -> Both<Number> {
+  Both { cy: @sides.cy.history.size, en: @sides.en.history.size }
+}
+
+// Whether this revision exists, and isn't a removal.
+pub fn Paragraph.has_text(self, language: Language, number: Number) -> Bool {
+  1 <= number <= @side(language).history.size
+    and @side(language).history[number - 1].text is not none
 }
 
 fn Paragraph.check_exists(self, language: Language, number: Number) {

@@ -7,7 +7,8 @@ import ./claims/rules
 import ./events { Event, Name }
 import ./mistakes { BadMerge, BadName, BadRemoval, BadSource, NoSuchRevision }
 import ./notice { Notice }
-import ./paragraph { Excerpt, Outcome }
+import ./outcomes { Outcome }
+import ./paragraph { Excerpt }
 
 pub data Entry { notice: Name, paragraph: Name, event: Flat<Event> }
 

@@ -2,7 +2,8 @@
 // rules for whole events follow from it. None of this is built into the program.
 import ../events { Event, Name }
 import ../notice { Change, Notice }
-import ../paragraph { Outcome, Paragraph }
+import ../outcomes { Outcome }
+import ../paragraph { Paragraph }
 import ./merge_rules
 import ./rules
 

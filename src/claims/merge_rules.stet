@@ -3,7 +3,8 @@
 import ../events { Event, Merged, Name }
 import ../language { Language, other }
 import ../notice { Notice }
-import ../paragraph { Outcome, Paragraph, reports_loss }
+import ../outcomes { Outcome }
+import ../paragraph { Paragraph, reports_loss }
 import ../side { Origin, Source, Wording }
 import ./rules { adds_pieces }
 

@@ -5,7 +5,8 @@ import ../cuts
 import ../events { Event, Name, Split }
 import ../language { Both, Language, other }
 import ../notice { Notice, Passage }
-import ../paragraph { Excerpt, Outcome, Paragraph, Piece }
+import ../outcomes { Outcome, Piece }
+import ../paragraph { Excerpt, Paragraph }
 import ../side { Number, Origin }
 import ./merge_rules
 
