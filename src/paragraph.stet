@@ -1,5 +1,20 @@
 // A paragraph in both languages, and the rules that decide which side is behind.
 //
+// Everything rests on stamps. A revision's stamp numbers the last change of meaning that it has
+// from its `own` side, and the last that it `reflects` from the other. A side is ahead if its `own`
+// is more than the other side `reflects`. If one side is ahead, the other is behind, and if both
+// are, they're in conflict. For example, these are the current stamps, as (own, reflects):
+//
+//     After                   Welsh    English   Standing
+//     the English is drafted  (0, 0)   (1, 0)    Welsh is behind: English's 1 > Welsh's 0
+//     it's translated         (0, 1)   (1, 0)    in step
+//     Welsh 1 is changed      (2, 1)   (1, 0)    English is behind: Welsh's 2 > English's 0
+//     English 1 is changed    (2, 1)   (2, 0)    in conflict, since English's 2 > Welsh's 1 too
+//     they're reconciled      (3, 3)   (3, 3)    in step
+//
+// A translation takes the stamp of the revision that it was made from, turned around, so one of an
+// outdated revision can't clear a newer change. A cosmetic edit keeps the stamp that it found.
+//
 // Each piece of work names the revision that it started from. Work that has been overtaken since is
 // set aside, and only a mistake in the log is a failure.
 import ./events { Merged, Name }

@@ -1,5 +1,25 @@
 // Each test runs both ways round: `first` is the language of the draft.
 
+// The stamps on this side and on the other, as (own, reflects), and the standing.
+fn Paragraph.stamps(self, language: Language) -> ((Int, Int), (Int, Int), Standing) {
+  (one, two) = (@side(language).stamp(), @side(other(language)).stamp())
+  ((one.own, one.reflects), (two.own, two.reflects), @standing())
+}
+
+test "the stamps are as in the example at the top of paragraph.stet" (first: Language) {
+  second = other(first)
+  var paragraph = Paragraph.draft(first, "Monday")
+  expect paragraph.stamps(second) == ((0, 0), (1, 0), :behind(second))
+  _ = paragraph.translate(first, 1, "Llun")
+  expect paragraph.stamps(second) == ((0, 1), (1, 0), :in_step)
+  _ = paragraph.revise(second, 1, :meaning, "Mawrth")
+  expect paragraph.stamps(second) == ((2, 1), (1, 0), :behind(first))
+  _ = paragraph.revise(first, 1, :meaning, "Friday")
+  expect paragraph.stamps(second) == ((2, 1), (2, 0), :in_conflict)
+  _ = paragraph.reconcile(Both { cy: 2, en: 2 }, Both { cy: "Iau", en: "Thursday" })
+  expect paragraph.stamps(second) == ((3, 3), (3, 3), :in_step)
+}
+
 test "a draft leaves the other language behind" (first: Language) {
   expect Paragraph.draft(first, "Monday").standing() == :behind(other(first))
 }
