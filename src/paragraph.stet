@@ -228,15 +228,21 @@ pub fn Paragraph.revise(
     reports_loss(result, (old self).side(language), base)
   }
 
-  claim @side(other(language)) == (old self).side(other(language))
-  claim if succeeds {
-    @side(language)
-      .has_added((old self).side(language), old text, :edited(mark, base), result is :set_aside(_))
+  claim if succeeds and mark == :meaning {
+    @has_changed(old self, language, base, old text, :edited(:meaning, base))
   }
 
-  claim if mark == :cosmetic { @standing() == (old self).standing() }
-  claim if mark == :cosmetic {
-    @side(language).is_proofread == (old self).side(language).is_proofread
+  // A cosmetic edit is recorded, and makes no work and clears none.
+  claim if succeeds and mark == :cosmetic {
+    @side(language).has_added(
+      (old self).side(language),
+      old text,
+      :edited(mark, base),
+      result is :set_aside(_),
+    )
+      and @side(language).is_proofread == (old self).side(language).is_proofread
+      and @side(other(language)) == (old self).side(other(language))
+      and @standing() == (old self).standing()
   }
 
   // A cosmetic edit of an outdated revision leaves the text alone. Any other is used.
@@ -246,21 +252,6 @@ pub fn Paragraph.revise(
     } else {
       result == :set_aside(:outdated) and @side(language).text() == (old self).side(language).text()
     }
-  }
-
-  claim if succeeds and mark == :meaning {
-    @is_ahead(language) and not @side(language).is_proofread and @side(language).text() == old text
-  }
-
-  // A change of meaning outdates every revision before it.
-  claim if succeeds and mark == :meaning {
-    every number: Number {
-      @side(language).has_current_meaning(number) == (number == @side(language).history.size)
-    }
-  }
-
-  claim if succeeds and mark == :meaning {
-    (@standing() == :in_conflict) == (old self).misses_other_side(language, base)
   }
 
   if mark == :cosmetic {
@@ -343,27 +334,18 @@ pub fn Paragraph.split(
   claim succeeds == (old self).has_text(language, base)
   claim if fails { self == old self }
   claim if succeeds { reports_loss(result.0, (old self).side(language), base) }
-  claim if succeeds { @is_ahead(language) and result.1.standing() == @standing() }
-  claim if succeeds { @side(language).stamp().own == @side(language).history.size }
   claim if succeeds {
-    not result.1.sides.cy.is_proofread and not result.1.sides.en.is_proofread
+    @has_changed(old self, language, base, old first, :first_half(base))
   }
 
+  // The second half is recorded as what it is, and needs the same work as the first.
   claim if succeeds {
-    not @side(language).is_proofread and not @side(language).has_current_meaning(base)
-  }
-
-  claim if succeeds {
-    (@standing() == :in_conflict) == (old self).misses_other_side(language, base)
-  }
-
-  // Each half is recorded as what it is, and the other language's text stays with the first.
-  claim @side(other(language)) == (old self).side(other(language))
-  claim if succeeds {
-    @side(language).has_added((old self).side(language), old first, :first_half(base), false)
-      and result.1.side(language).history is [only]
+    result.1.side(language).history is [only]
       and only.text == old second
       and only.origin == :second_half
+      and result.1.standing() == @standing()
+      and not result.1.sides.cy.is_proofread
+      and not result.1.sides.en.is_proofread
   }
 
   claim if succeeds and @standing() == :in_conflict {

@@ -111,6 +111,17 @@ pub spec fn Paragraph.has_changed(
   text: Wording?,
   origin: Origin,
 ) -> Bool {
+  // It follows that the change is current, and outdates every revision before it.
+  claim if result {
+    @side(language).text() == text and every number: Number {
+      @side(language).has_current_meaning(number) == (number == @side(language).history.size)
+    }
+  }
+
+  claim if result and origin is not :translated(_) {
+    @side(language).stamp().own == @side(language).history.size
+  }
+
   @side(language).has_added(was.side(language), text, origin, false)
     and @side(language).meaning_since == @side(language).history.size
     and not @side(language).is_proofread
