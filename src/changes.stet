@@ -52,8 +52,9 @@ fn Notice.change_meaning(edit self, name: Name, change: Change) -> Outcome {
   claim if fails { identical(self, old self) }
   claim if succeeds { rules.is_carried_out(old self, self, name, event, result) }
 
-  outcome = @make_change(name, change, @recipients(name, change))
-  proof change_rules.change_carries_out(old self, self, name, change, outcome)
+  recipients = @recipients(name, change)
+  outcome = @make_change(name, change, recipients)
+  proof change_rules.change_carries_out(old self, self, name, change, recipients, outcome)
   outcome
 }
 
@@ -114,6 +115,22 @@ fn Notice.make_change(edit self, name: Name, change: Change, recipients: Set<Nam
     cuts.cuts_stay_true(@cuts, old @paragraphs, @paragraphs)
   }
 
+  // The whole claim at once is too long a search.
+  spec before = (old @paragraphs)[name]
+  prove outcome is :applied | :overwrote(_)
+  prove (@paragraphs[name].standing() == :in_conflict)
+      == before.misses_other_side(change.language(), change.base()) by {
+    cases change
+  }
+
+  prove every kept, was in old @paragraphs { kept == name or @paragraphs.get(kept) == was }
+  prove rules.can_hold_back(recipients, @paragraphs, change.language())
+  prove if change is :edited(_) | :removed(_) | :split(_) {
+    rules.tried_alone(before, change_rules.event_of(change)) is some(alone)
+      and outcome == alone.outcome
+      and @paragraphs.get(name) == alone.paragraph
+  }
+
   if recipients.is_empty() { return outcome }
 
   (text, origin) = change.passed_on()
@@ -132,6 +149,16 @@ fn Notice.cut(edit self, name: Name, split: Split) -> Outcome {
 
   claim if succeeds { rules.is_in_place(old @order, @order, name, :split(split)) }
   claim if succeeds { rules.records_cuts(old self, self, name, :split(split)) }
+
+  claim if succeeds {
+    @paragraphs[name].has_changed(
+      (old @paragraphs)[name],
+      split.language,
+      split.revision,
+      split.first,
+      :first_half(split.revision),
+    )
+  }
 
   claim if succeeds {
     rules.tried_alone((old @paragraphs)[name], :split(split)) is some(alone)

@@ -86,11 +86,12 @@ pub proof fn change_carries_out(
   now: Notice,
   name: Name,
   change: Change,
+  recipients: Set<Name>,
   outcome: Outcome,
 ) {
   spec event = event_of(change)
-  spec recipients = was.recipients(name, change)
 
+  require identical(recipients, was.recipients(name, change))
   require change is :edited(_) | :removed(_) | :split(_)
   require if change is :edited(done) { done.change == :meaning }
   require can_make(was, name, change, recipients),
