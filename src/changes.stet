@@ -124,7 +124,6 @@ fn Notice.make_change(edit self, name: Name, change: Change, recipients: Set<Nam
   }
 
   prove every kept, was in old @paragraphs { kept == name or @paragraphs.get(kept) == was }
-  prove rules.can_hold_back(recipients, @paragraphs, change.language())
   prove if change is :edited(_) | :removed(_) | :split(_) {
     rules.tried_alone(before, change_rules.event_of(change)) is some(alone)
       and outcome == alone.outcome

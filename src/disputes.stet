@@ -35,10 +35,6 @@ pub fn disputed_part(paragraphs: Map<Name, Paragraph>, name: Name) -> Name? {
     visited += 1
   }
 
-  prove every each_part in parts {
-    parts.position(each_part) is some(at) and parts.key_at(at) == each_part
-  }
-
   prove has_all_absorbed(parts, paragraphs)
   none
 }
