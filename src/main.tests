@@ -7,7 +7,7 @@ const example: Str = embed "../examples/council.jsonl"
 const example_warning =
   "instep: line 13: set aside, since both sides have changed, and have to be reconciled\n"
 
-fn with_tool(scene: fn()) {
+pub fn with_tool(scene: fn()) {
   scenarios.run(main, autostart: false, files: [("log", example)], scene)
 }
 
@@ -358,188 +358,12 @@ test "a cosmetic edit that drops another wins, and is reported" with scenarios {
   })
 }
 
-fn split(paragraph: Str, language: Str, revision: Size, halves: (Str, Str), into: Str) -> Text {
-  bins(
-    paragraph,
-    "\"split\",\"language\":\"{language}\",\"revision\":{revision},"
-      + "\"first\":\"{halves.0}\",\"second\":\"{halves.1}\",\"into\":\"{into}\"",
-  )
-}
-
 fn change_day(language: Str, revision: Size, text: Str) -> Text {
   bins(
     "day",
     "\"edited\",\"language\":\"{language}\",\"revision\":{revision},"
       + "\"change\":\"meaning\",\"text\":\"{text}\"",
   )
-}
-
-// Five lines, after which the second half of the English is "time".
-fn split_day() -> Text {
-  fit_day() + split("day", "en", 1, ("Bins go on Monday.", "Put them out by 7am."), "time")
-}
-
-const at_six = "Cesglir biniau ddydd Llun. Rhowch nhw allan erbyn 6am."
-
-fn held_back(line: Size, piece: Str) -> Text {
-  "instep: line {line}: this also goes into \"{piece}\", "
-    + "which was split off, and has to be reconciled\n"
-}
-
-test "a late change holds back both halves of a split" with scenarios {
-  with_tool(() => {
-    expect run_command("work", input: split_day() + change_day("cy", 1, at_six)) == CommandResult {
-      stdout: "Reconcile\n  bins/day: Welsh 2 and English 2\n  bins/time: Welsh 1 and English 1\n",
-      stderr: held_back(6, "time"),
-    }
-  })
-}
-
-test "a piece that was finished needs a reconciliation of its own" with scenarios {
-  log = split_day()
-    + bins("time", `"translated","from":"en","revision":1,"text":"Rhowch nhw allan erbyn 7am."`)
-    + proofread_both("time", 1)
-    + change_day("cy", 1, at_six)
-    + bins("day", `"reconciled","revisions":{"cy":2,"en":2},"cy":"Cesglir biniau ddydd Llun."`)
-    + proofread_both("day", 3)
-
-  with_tool(() => {
-    expect run_command("work", input: log) == CommandResult {
-      stdout: "Reconcile\n  bins/time: Welsh 2 and English 1\n",
-      stderr: "instep: line 9: this also replaces revision 1 of \"time\", "
-        + "which was split off, and has to be reconciled\n",
-    }
-  })
-}
-
-test "a late change reaches a piece of a piece, wherever it has moved" with scenarios {
-  (day, time, lid) =
-    ("Cesglir biniau ddydd Llun.", "Rhowch nhw allan erbyn 7am.", "Caewch y caead.")
-  english = "Bins go on Monday. Put them out by 7am."
-  log = bins("day", `"added","language":"cy","text":` + "\"{day} {time} {lid}\"")
-    + bins("day", `"translated","from":"cy","revision":1,"text":` + "\"{english} Shut the lid.\"")
-    + split("day", "cy", 1, (day, "{time} {lid}"), "time")
-    + split("time", "cy", 1, (time, lid), "lid")
-    + bins("lid", `"moved","before":"day"`)
-    + change_day("en", 1, "{english} Lock the lid.")
-
-  listed = """
-    lid
-      Welsh 1 (second half of a split, current): {lid}
-      English 1 (copied whole from before a split, current): {english} Lock the lid.
-    day
-      Welsh 1 (drafted): {day} {time} {lid}
-      Welsh 2 (first half of 1, current): {day}
-      English 1 (translation of Welsh 1): {english} Shut the lid.
-      English 2 (change of meaning to 1, current): {english} Lock the lid.
-    time
-      Welsh 1 (second half of a split): {time} {lid}
-      Welsh 2 (first half of 1, current): {time}
-      English 1 (copied whole from before a split, current): {english} Lock the lid.
-
-    """
-  with_tool(() => {
-    expect run_command("history bins", input: log)
-      == CommandResult { stdout: listed, stderr: held_back(6, "time") + held_back(6, "lid") }
-  })
-}
-
-const first_half_translated =
-  `"translated","from":"en","revision":2,"text":"Cesglir biniau ddydd Llun."`
-
-test "a change to a translation of the first half stays there" with scenarios {
-  log = split_day()
-    + bins("day", first_half_translated)
-    + change_day("cy", 2, "Cesglir biniau ddydd Mawrth.")
-
-  listed = """
-    Translate Welsh into English
-      bins/day: Welsh 3
-    Translate English into Welsh
-      bins/time: English 1
-    Proofread
-      bins/day: Welsh 3
-      bins/time: English 1
-
-    """
-  with_tool(() => {
-    expect run_command("work", input: log) == CommandResult { stdout: listed }
-  })
-}
-
-// Six lines, after which both languages have been split into "time".
-fn split_both() -> Text {
-  halves = ("Cesglir biniau ddydd Llun.", "Rhowch nhw allan erbyn 7am.")
-  split_day() + split("day", "cy", 1, halves, "time")
-}
-
-test "splitting both languages gives two paragraphs to reconcile and publish" with scenarios {
-  log = split_both()
-    + bins("day", `"reconciled","revisions":{"cy":2,"en":2}`)
-    + bins("time", `"reconciled","revisions":{"cy":1,"en":1}`)
-    + proofread_both("day", 3)
-    + proofread_both("time", 2)
-
-  pair = """
-    [Welsh]
-    Cesglir biniau ddydd Llun.
-
-    Rhowch nhw allan erbyn 7am.
-
-    [English]
-    Bins go on Monday.
-
-    Put them out by 7am.
-
-    """
-  with_tool(() => {
-    expect run_command("publish bins", input: log)
-      == CommandResult { stdout: pair, stderr: held_back(6, "time") }
-  })
-}
-
-test "after both languages are split, a change to a first half stays there" with scenarios {
-  log = split_both() + change_day("cy", 2, "Cesglir biniau ddydd Mawrth.")
-  listed = """
-    day
-      Welsh 1 (translation of English 1): Cesglir biniau ddydd Llun. Rhowch nhw allan erbyn 7am.
-      Welsh 2 (first half of 1): Cesglir biniau ddydd Llun.
-      Welsh 3 (change of meaning to 2, current): Cesglir biniau ddydd Mawrth.
-      English 1 (drafted): Bins go on Monday. Put them out by 7am.
-      English 2 (first half of 1, current): Bins go on Monday.
-    time
-      Welsh 1 (second half of a split, current): Rhowch nhw allan erbyn 7am.
-      English 1 (second half of a split, current): Put them out by 7am.
-
-    """
-  with_tool(() => {
-    expect run_command("history bins", input: log)
-      == CommandResult { stdout: listed, stderr: held_back(6, "time") }
-  })
-}
-
-test "a split that leaves no conflict can't name a paragraph that exists" with scenarios {
-  log = split_day()
-    + bins("day", first_half_translated)
-    + split("day", "cy", 2, ("Cesglir biniau.", "Dydd Llun yw'r diwrnod."), "time")
-
-  with_tool(() => {
-    expect run_command("work", input: log) == CommandResult {
-      exit_code: 1,
-      stderr: "instep: line 7: there's already a paragraph \"time\"\n",
-    }
-  })
-}
-
-test "a late split is warned of all that it overwrites, here and in the pieces" with scenarios {
-  log = split_day() + change_day("cy", 1, at_six) + split("day", "cy", 1, ("Un.", "Dau."), "time")
-  with_tool(() => {
-    expect run_command("work", input: log).stderr
-      == held_back(6, "time")
-        + "instep: line 7: this overwrites revision 2, which it didn't start from\n"
-        + "instep: line 7: this also replaces revision 1 of \"time\", "
-        + "which was split off, and has to be reconciled\n"
-  })
 }
 
 // Eight lines, after which "day" and "time" are fit to publish.
@@ -600,24 +424,6 @@ test "a change of meaning to a removal brings the paragraph back" with scenarios
     """
   with_tool(() => {
     expect run_command("work", input: log) == CommandResult { stdout: listed }
-  })
-}
-
-test "removing a whole revision copies the removal to each piece" with scenarios {
-  log = bins("day", `"added","language":"en","text":"Bins go on Monday. Put them out by 7am."`)
-    + bins("day", `"translated","from":"en","revision":1,"text":"Dydd Llun. Erbyn 7am."`)
-    + split("day", "en", 1, ("Bins go on Monday.", "Put them out by 7am."), "time")
-    + bins("day", `"removed","language":"cy","revision":1`)
-
-  listed = """
-    Reconcile
-      bins/day: Welsh 2 (removed) and English 2
-      bins/time: Welsh 1 (removed) and English 1
-
-    """
-  with_tool(() => {
-    expect run_command("work", input: log)
-      == CommandResult { stdout: listed, stderr: held_back(4, "time") }
   })
 }
 
@@ -1030,87 +836,6 @@ test "other work on an absorbed paragraph doesn't stop a reuse" with scenarios {
   with_tool(() => {
     expect run_command("publish leaflet", input: log)
       == CommandResult { stdout: "[Welsh]\nLlun, 6yb.\n\n[English]\nMonday, 6am.\n" }
-  })
-}
-
-// Two lines, after which "day" has three sentences in each language.
-fn three_sentences() -> Text {
-  bins("day", `"added","language":"en","text":"Monday. By 7am. At the kerb."`)
-    + translate("day", "en", 1, "Llun. Erbyn 7am. Ar y palmant.")
-}
-
-// Two more, which cut the Welsh into three.
-fn cut_welsh() -> Text {
-  split("day", "cy", 1, ("Llun.", "Erbyn 7am. Ar y palmant."), "time")
-    + split("time", "cy", 1, ("Erbyn 7am.", "Ar y palmant."), "place")
-}
-
-const replaces_place = "instep: line 6: this also replaces revision 1 of \"place\", "
-  + "which was split off, and has to be reconciled\n"
-
-test "cutting both languages into three gives three paragraphs to reconcile" with scenarios {
-  log = three_sentences()
-    + split("day", "en", 1, ("Monday.", "By 7am. At the kerb."), "time")
-    + split("time", "en", 1, ("By 7am.", "At the kerb."), "place")
-    + cut_welsh()
-
-  listed = """
-    Reconcile
-      bins/day: Welsh 2 and English 2
-      bins/time: Welsh 2 and English 2
-      bins/place: Welsh 2 and English 1
-
-    """
-  with_tool(() => {
-    expect run_command("work", input: log) == CommandResult {
-      stdout: listed,
-      stderr: held_back(5, "time") + held_back(5, "place") + replaces_place,
-    }
-  })
-}
-
-test "so does cutting one from the end, and the other from the start" with scenarios {
-  log = three_sentences()
-    + split("day", "en", 1, ("Monday. By 7am.", "At the kerb."), "place")
-    + split("day", "en", 2, ("Monday.", "By 7am."), "time")
-    + cut_welsh()
-
-  listed = """
-    day
-      Welsh 1 (translation of English 1): Llun. Erbyn 7am. Ar y palmant.
-      Welsh 2 (first half of 1, current): Llun.
-      English 1 (drafted): Monday. By 7am. At the kerb.
-      English 2 (first half of 1): Monday. By 7am.
-      English 3 (first half of 2, current): Monday.
-    time
-      Welsh 1 (second half of a split): Erbyn 7am. Ar y palmant.
-      Welsh 2 (first half of 1, current): Erbyn 7am.
-      English 1 (second half of a split, current): By 7am.
-    place
-      Welsh 1 (second half of a split): Erbyn 7am. Ar y palmant.
-      Welsh 2 (second half of a split, current): Ar y palmant.
-      English 1 (second half of a split, current): At the kerb.
-
-    """
-  with_tool(() => {
-    expect run_command("history bins", input: log) == CommandResult {
-      stdout: listed,
-      stderr: held_back(5, "place") + held_back(5, "time") + replaces_place,
-    }
-  })
-}
-
-test "a text that was written from scratch can be split into the other's half" with scenarios {
-  log = bins("day", `"added","language":"en","text":"Monday. 7am."`)
-    + split("day", "en", 1, ("Monday.", "7am."), "time")
-    + change_day("cy", 0, "Llun. 6yb.")
-    + split("day", "cy", 1, ("Llun.", "6yb."), "time")
-
-  with_tool(() => {
-    expect run_command("work", input: log) == CommandResult {
-      stdout: "Reconcile\n  bins/day: Welsh 2 and English 2\n  bins/time: Welsh 1 and English 1\n",
-      stderr: held_back(4, "time"),
-    }
   })
 }
 
