@@ -366,227 +366,7 @@ fn change_day(language: Str, revision: Size, text: Str) -> Text {
   )
 }
 
-// Eight lines, after which "day" and "time" are fit to publish.
-fn fit_bins() -> Text {
-  bins("day", `"added","language":"en","text":"Bins go on Monday."`)
-    + bins("day", `"translated","from":"en","revision":1,"text":"Cesglir biniau ddydd Llun."`)
-    + proofread_both("day", 1)
-    + bins("time", `"added","language":"cy","text":"Rhowch nhw allan erbyn 7am."`)
-    + bins("time", `"translated","from":"cy","revision":1,"text":"Put them out by 7am."`)
-    + proofread_both("time", 1)
-}
-
 const remove_english = `"removed","language":"en","revision":1`
-
-// Ten lines, after which "time" is gone, and its removal has been proofread.
-fn without_time() -> Text {
-  fit_bins()
-    + bins("time", remove_english)
-    + bins("time", `"proofread","language":"en","revision":2`)
-}
-
-test "a removal is proofread but not translated, and holds back the pair" with scenarios {
-  log = fit_bins() + bins("time", remove_english)
-  with_tool(() => {
-    expect run_command("work", input: log)
-      == CommandResult { stdout: "Proofread\n  bins/time: English 2 (removed)\n" }
-    expect run_command("publish bins", input: log).stdout.ends_with("Put them out by 7am.\n")
-    expect run_command("history bins", input: log).stdout
-      .ends_with("\n  English 2 (removal of 1, current)\n")
-  })
-}
-
-test "the pair leaves out a paragraph that's gone, in both languages" with scenarios {
-  with_tool(() => {
-    expect run_command("publish bins", input: without_time()) == CommandResult {
-      stdout: "[Welsh]\nCesglir biniau ddydd Llun.\n\n[English]\nBins go on Monday.\n",
-    }
-
-    expect run_command("publish bins --json", input: without_time()).stdout
-      == `{"is_current":true,"paragraphs":[{"paragraph":"day","texts":`
-        + `{"cy":"Cesglir biniau ddydd Llun.","en":"Bins go on Monday."}}]}`
-        + "\n"
-  })
-}
-
-test "a change of meaning to a removal brings the paragraph back" with scenarios {
-  log = without_time() + bins(
-    "time",
-    `"edited","language":"en","revision":2,"change":"meaning","text":"Put them out by 8am."`,
-  )
-
-  listed = """
-    Translate English into Welsh
-      bins/time: English 3
-    Proofread
-      bins/time: English 3
-
-    """
-  with_tool(() => {
-    expect run_command("work", input: log) == CommandResult { stdout: listed }
-  })
-}
-
-test "a removal has no text, and the blank page can't be removed" with scenarios {
-  no_text = "English revision 2 is a removal, so it has no text to work on"
-  (fields, message) = each(
-    (`"removed","language":"en","revision":2`, no_text),
-    (`"edited","language":"en","revision":2,"change":"cosmetic","text":"."`, no_text),
-    (`"split","language":"en","revision":2,"first":"1","second":"2","into":"lid"`, no_text),
-    (`"translated","from":"en","revision":2,"text":"Dim"`, no_text),
-    (
-      `"reconciled","revisions":{"cy":1,"en":2},"cy":"Dim"`,
-      "English revision 2 is a removal, so it has no text to keep",
-    ),
-    (
-      `"reconciled","revisions":{"cy":1,"en":2},"remove":true,"cy":"Dim"`,
-      "a reconciliation can't both remove the paragraph and give it a text",
-    ),
-    (`"removed","language":"cy","revision":0`, "the paragraph has no Welsh revision 0"),
-  )
-
-  with_tool(() => {
-    expect run_command("work", input: without_time() + bins("time", fields))
-      == CommandResult { exit_code: 1, stderr: "instep: line 11: {message}\n" }
-  })
-}
-
-test "two removals are a conflict, until a reconciliation agrees to remove" with scenarios {
-  disputed = without_time() + bins("time", `"removed","language":"cy","revision":1`)
-  agreed = disputed + bins("time", `"reconciled","revisions":{"cy":2,"en":2},"remove":true`)
-  with_tool(() => {
-    expect run_command("work", input: disputed).stdout
-      == "Reconcile\n  bins/time: Welsh 2 (removed) and English 2 (removed)\n"
-    expect run_command("work", input: agreed).stdout
-      == "Proofread\n  bins/time: Welsh 3 (removed)\n  bins/time: English 3 (removed)\n"
-  })
-}
-
-test "a notice is withdrawn until it's next fit with a paragraph in it" with scenarios {
-  removed = without_time() + bins("day", `"removed","language":"cy","revision":1`)
-  withdrawn = removed + bins("day", `"proofread","language":"cy","revision":2`)
-  begun = withdrawn + bins("new", `"added","language":"en","text":"Bins go on Friday."`)
-  finished = begun
-    + bins("new", `"translated","from":"en","revision":1,"text":"Dydd Gwener."`)
-    + proofread_both("new", 1)
-
-  with_tool(() => {
-    expect run_command("publish bins", input: removed).stdout.ends_with("Bins go on Monday.\n")
-    expect run_command(each("publish bins", "publish bins --json"), input: each(withdrawn, begun))
-      == CommandResult { exit_code: 4, stderr: "instep: the notice has been withdrawn\n" }
-    expect run_command("publish bins", input: finished)
-      == CommandResult { stdout: "[Welsh]\nDydd Gwener.\n\n[English]\nBins go on Friday.\n" }
-  })
-}
-
-fn merge(into: Str, revision: Size, absorbs: Str, absorbs_revision: Size) -> Text {
-  bins(
-    into,
-    `"merged","language":"en","text":"Bins go on Monday. Put them out by 7am.",`
-      + "\"revision\":{revision},\"absorbs\":\"{absorbs}\",\"absorbs_revision\":{absorbs_revision}",
-  )
-}
-
-// Ten lines, after which the Welsh of "time" has changed, though its English has gone into "day".
-fn changed_after_merge() -> Text {
-  fit_bins()
-    + merge("day", 1, "time", 1)
-    + bins(
-      "time",
-      `"edited","language":"cy","revision":1,"change":"meaning",`
-        + `"text":"Rhowch nhw allan erbyn 6am."`,
-    )
-}
-
-test "a late change to an absorbed paragraph is a conflict there, and goes no further"
-    with scenarios {
-  listed = """
-    Translate English into Welsh
-      bins/day: English 2
-    Reconcile
-      bins/time: Welsh 2 and English 2 (merged into day)
-    Proofread
-      bins/day: English 2
-
-    """
-  log = changed_after_merge()
-  keep_both = bins("time", `"reconciled","revisions":{"cy":2,"en":2}`)
-  with_tool(() => {
-    expect run_command("work", input: log) == CommandResult { stdout: listed }
-    expect run_command("work", input: log + keep_both) == CommandResult {
-      exit_code: 1,
-      stderr: "instep: line 11: English revision 2 is a removal, so it has no text to keep\n",
-    }
-  })
-}
-
-test "history shows both steps of a merge, and each kind of removal" with scenarios {
-  log = changed_after_merge()
-    + bins("time", `"reconciled","revisions":{"cy":2,"en":2},"remove":true`)
-    + bins("time", `"proofread","language":"cy","revision":3`)
-    + bins("day", `"removed","language":"en","revision":2`)
-
-  listed = """
-    day
-      Welsh 1 (translation of English 1, current, proofread): Cesglir biniau ddydd Llun.
-      English 1 (drafted): Bins go on Monday.
-      English 2 (merge of 1 and time 1): Bins go on Monday. Put them out by 7am.
-      English 3 (removal of 2, current)
-    time
-      Welsh 1 (drafted): Rhowch nhw allan erbyn 7am.
-      Welsh 2 (change of meaning to 1): Rhowch nhw allan erbyn 6am.
-      Welsh 3 (reconciled with English 2, current, proofread)
-      English 1 (translation of Welsh 1): Put them out by 7am.
-      English 2 (merge of 1 into day)
-      English 3 (reconciled with Welsh 2, current)
-
-    """
-  with_tool(() => {
-    expect run_command("history bins", input: log) == CommandResult { stdout: listed }
-  })
-}
-
-test "a merge's warning or mistake names the absorbed paragraph, if it's about that"
-    with scenarios {
-  // By line 9, the English of "time" has a removal as its revision 2.
-  (entry, exit_code, message) = each(
-    (
-      merge("day", 1, "time", 1),
-      0,
-      `this overwrites revision 2 of "time", which it didn't start from`,
-    ),
-    (merge("time", 1, "day", 1), 0, "this overwrites revision 2, which it didn't start from"),
-    (merge("day", 1, "time", 2), 1, `"time" has no English revision 2 with a text to absorb`),
-    (merge("day", 1, "time", 3), 1, `"time" has no English revision 3 with a text to absorb`),
-    (merge("day", 1, "time", 0), 1, `"time" has no English revision 0 with a text to absorb`),
-    (
-      merge("time", 2, "day", 1),
-      1,
-      "English revision 2 is a removal, so it has no text to work on",
-    ),
-    (merge("day", 2, "time", 1), 1, "the paragraph has no English revision 2"),
-    (merge("day", 1, "day", 1), 1, `"day" can't absorb itself`),
-    (merge("day", 1, "lid", 1), 1, `there's no paragraph "lid"`),
-    (merge("lid", 1, "day", 1), 1, `there's no paragraph "lid"`),
-  )
-
-  with_tool(() => {
-    ended = run_command("work", input: fit_bins() + bins("time", remove_english) + entry)
-    expect ended.exit_code == exit_code and ended.stderr == "instep: line 10: {message}\n"
-  })
-}
-
-test "the names in a merge are safe for a terminal" with scenarios {
-  log = (fit_bins() + merge("day", 1, "time", 1))
-    .replace(`"day"`, `"d\u001b"`)
-    .replace(`"time"`, `"t\n"`)
-  with_tool(() => {
-    expect run_command("work", input: log).stdout.ends_with("English 2 (merged into d\u{fffd})\n")
-    history = run_command("history bins", input: log).stdout
-    expect history.contains("(merge of 1 and t\u{fffd} 1, current): ")
-    expect history.ends_with("(merge of 1 into d\u{fffd}, current)\n")
-  })
-}
 
 fn in_notice(notice: Str, lines: Str) -> Text {
   lines.replace(`{"notice":"bins"`, "\{\"notice\":\"{notice}\"")
@@ -904,40 +684,5 @@ test "a line break in a name is still shown as U+FFFD" with scenarios {
   log = bins(name, `"added","language":"en","text":"Closed"`)
   with_tool(() => {
     expect run_command(each("work", "history bins"), input: log).stdout.contains("a\u{fffd}b")
-  })
-}
-
-const readme: Str = embed "../README.md"
-
-// The README's example of an entry about this paragraph, with this event.
-fn advised(paragraph: Str, event: Str) -> Text {
-  start = bins(paragraph, "\"{event}\"").trim_suffix("}\n")
-  line = readme.lines().first_where(line => line.trim().starts_with(start))
-    else panic("the README has no such example")
-  "{line.trim()}\n"
-}
-
-test "the README's steps carry a late change into a merged paragraph, in conflict or not"
-    with scenarios {
-  translated = translate("day", "en", 3, "Llun, 6yb.")
-  proofread =
-    bins("day", proofread_welsh_2) + bins("day", `"proofread","language":"en","revision":3`)
-  (so_far, event, listed) = each(
-    ("", "edited", translated + proofread),
-    (finish_day(), "edited", translated + proofread_both("day", 3)),
-    (change_day("cy", 1, "Dydd Llun."), "reconciled", proofread_both("day", 3)),
-  )
-
-  log = merged_day()
-    + dispute_time()
-    + so_far
-    + advised("day", event)
-    + advised("time", "reconciled")
-    + listed
-    + proofread_both("time", 3)
-
-  with_tool(() => {
-    expect run_command("publish bins", input: log)
-      == CommandResult { stdout: "[Welsh]\nLlun, 6yb.\n\n[English]\nMonday, 6am.\n" }
   })
 }

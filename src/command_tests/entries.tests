@@ -118,3 +118,13 @@ pub fn fit_bins() -> Text {
   day.fit(:en, "Bins go on Monday.", "Cesglir biniau ddydd Llun.")
     + time.fit(:cy, "Rhowch nhw allan erbyn 7am.", "Put them out by 7am.")
 }
+
+// Ten lines, after which the English of "time" has gone into "day", and its Welsh has then changed.
+pub fn disputed_merge() -> Text {
+  fit_bins()
+    + day.merged(:en, 1, "Bins go on Monday. Put them out by 7am.", "time", 1)
+    + time.changed(:cy, 1, "Rhowch nhw allan erbyn 6am.")
+}
+
+// Three more, which make "day" fit.
+pub fn finish_day() -> Text { day.translated(:en, 2, "Llun, 7yb.") + day.both_proofread(2) }
