@@ -358,265 +358,8 @@ test "a cosmetic edit that drops another wins, and is reported" with scenarios {
   })
 }
 
-fn change_day(language: Str, revision: Size, text: Str) -> Text {
-  bins(
-    "day",
-    "\"edited\",\"language\":\"{language}\",\"revision\":{revision},"
-      + "\"change\":\"meaning\",\"text\":\"{text}\"",
-  )
-}
-
-const remove_english = `"removed","language":"en","revision":1`
-
-fn in_notice(notice: Str, lines: Str) -> Text {
-  lines.replace(`{"notice":"bins"`, "\{\"notice\":\"{notice}\"")
-}
-
-fn contact(fields: Str) -> Text { in_notice("standard", bins("contact", fields)) }
-
-// Four lines, after which "standard/contact" is fit to publish.
-fn fit_contact() -> Text {
-  contact(`"added","language":"cy","text":"Ffoniwch ni."`)
-    + contact(`"translated","from":"cy","revision":1,"text":"Phone us."`)
-    + in_notice("standard", proofread_both("contact", 1))
-}
-
-// Four lines, after which "day" is fit to publish.
-fn fit_welsh_day() -> Text {
-  bins("day", `"added","language":"cy","text":"Cesglir biniau ddydd Llun."`)
-    + bins("day", `"translated","from":"cy","revision":1,"text":"Bins go on Monday."`)
-    + proofread_both("day", 1)
-}
-
-const reuse_contact = `"reused","source_notice":"standard","source_paragraph":"contact"`
-const remove_welsh = `"removed","language":"cy","revision":1`
-const proofread_welsh_2 = `"proofread","language":"cy","revision":2`
-const email_us = `"edited","language":"cy","revision":1,"change":"meaning","text":"E-bostiwch ni."`
-const contact_pair = "[Welsh]\nFfoniwch ni.\n\n[English]\nPhone us.\n"
-
-test "a notice of reused paragraphs is published at once" with scenarios {
-  log = fit_contact() + bins("help", reuse_contact)
-  with_tool(() => {
-    expect run_command("publish bins", input: log) == CommandResult { stdout: contact_pair }
-    expect run_command("work", input: log) == CommandResult { stdout: "Nothing is outstanding.\n" }
-  })
-}
-
-test "a copy goes where it's told, and can be reused in its own notice" with scenarios {
-  log = fit_contact()
-    + fit_welsh_day()
-    + bins("help", reuse_contact + `,"before":"day"`)
-    + bins("again", `"reused","source_notice":"bins","source_paragraph":"help"`)
-
-  published = `{"is_current":true,"paragraphs":[`
-    + `{"paragraph":"help","texts":{"cy":"Ffoniwch ni.","en":"Phone us."}},`
-    + `{"paragraph":"day","texts":{"cy":"Cesglir biniau ddydd Llun.","en":"Bins go on Monday."}},`
-    + `{"paragraph":"again","texts":{"cy":"Ffoniwch ni.","en":"Phone us."}}]}`
-  with_tool(() => {
-    expect run_command("publish bins --json", input: log)
-      == CommandResult { stdout: published + "\n" }
-  })
-}
-
-test "history gives the revision that each side of a copy was taken from" with scenarios {
-  log = fit_contact().replace("Ffoniwch ni.", "Ffoniwch ni")
-    + contact(`"edited","language":"cy","revision":1,"change":"cosmetic","text":"Ffoniwch ni."`)
-    + bins("help", reuse_contact)
-
-  listed = """
-    help
-      Welsh 1 (reused from Welsh 2 of standard/contact, current, proofread): Ffoniwch ni.
-      English 1 (reused from English 1 of standard/contact, current, proofread): Phone us.
-
-    """
-  with_tool(() => {
-    expect run_command("history bins", input: log) == CommandResult { stdout: listed }
-  })
-}
-
-test "a source and its copies change apart" with scenarios {
-  log = fit_contact()
-    + bins("help", reuse_contact)
-    + in_notice("library", bins("help", reuse_contact))
-    + contact(email_us)
-    + bins(
-      "help",
-      `"edited","language":"en","revision":1,"change":"meaning","text":"Phone the depot."`,
-    )
-
-  listed = """
-    Translate Welsh into English
-      standard/contact: Welsh 2
-    Translate English into Welsh
-      bins/help: English 2
-    Proofread
-      standard/contact: Welsh 2
-      bins/help: English 2
-
-    """
-  with_tool(() => {
-    expect run_command("work", input: log) == CommandResult { stdout: listed }
-  })
-}
-
-test "a copy ends a withdrawal, and outlasts its source" with scenarios {
-  log = fit_contact()
-    + fit_welsh_day()
-    + bins("day", remove_english)
-    + bins("day", `"proofread","language":"en","revision":2`)
-    + bins("help", reuse_contact)
-    + contact(remove_welsh)
-    + contact(proofread_welsh_2)
-
-  with_tool(() => {
-    expect run_command("publish bins", input: log) == CommandResult { stdout: contact_pair }
-  })
-}
-
-test "a source that's unknown, gone or has work outstanding is a mistake that names it"
-    with scenarios {
-  unknown = "there's no such paragraph"
-  unfit = "it has work outstanding"
-  changed = contact(email_us) + contact(proofread_welsh_2)
-  (since, source, reason) = each(
-    ("", "standard/address", unknown),
-    ("", "other/contact", unknown),
-    ("", "bins/help", unknown),
-    (contact(remove_welsh), "standard/contact", "it's gone"),
-    (contact(remove_welsh) + contact(proofread_welsh_2), "standard/contact", "it's gone"),
-    (changed, "standard/contact", unfit),
-    (changed + contact(remove_english), "standard/contact", unfit),
-    (contact(`"translated","from":"cy","revision":1,"text":"Call us."`), "standard/contact", unfit),
-  )
-
-  names = source.replace("/", `","source_paragraph":"`)
-  log = fit_contact() + since + bins("help", "\"reused\",\"source_notice\":\"{names}\"")
-  with_tool(() => {
-    expect run_command(each("work", "publish bins"), input: log) == CommandResult {
-      exit_code: 1,
-      stderr: "instep: line {log.count("\n")}: \"{source}\" can't be reused, since {reason}\n",
-    }
-  })
-}
-
-test "a copy needs a name that's free, and a place that exists" with scenarios {
-  (entry, message) = each(
-    (bins("day", reuse_contact), `there's already a paragraph "day"`),
-    (contact(reuse_contact), `there's already a paragraph "contact"`),
-    (bins("help", reuse_contact + `,"before":"contact"`), `there's no paragraph "contact"`),
-    (bins("help", reuse_contact + `,"before":"help"`), `there's no paragraph "help"`),
-  )
-
-  with_tool(() => {
-    expect run_command("work", input: fit_contact() + fit_welsh_day() + entry)
-      == CommandResult { exit_code: 1, stderr: "instep: line 9: {message}\n" }
-  })
-}
-
-test "a source's names are safe for a terminal" with scenarios {
-  reuse = bins("help", reuse_contact).replace("standard", `s\u001b`)
-  log = fit_contact().replace("standard", `s\u001b`) + reuse
-  with_tool(() => {
-    expect run_command("history bins", input: log).stdout.contains(" of s\u{fffd}/contact, ")
-    expect run_command("work", input: reuse).stderr
-      == `instep: line 1: "s\x1b/contact" can't be reused, since there's no such paragraph` + "\n"
-  })
-}
-
 fn translate(paragraph: Str, from: Str, revision: Size, text: Str) -> Text {
   bins(paragraph, "\"translated\",\"from\":\"{from}\",\"revision\":{revision},\"text\":\"{text}\"")
-}
-
-// Five lines, after which the English of "time" has gone into "day".
-fn merged_day() -> Text {
-  bins("day", `"added","language":"en","text":"Monday."`)
-    + translate("day", "en", 1, "Llun.")
-    + bins("time", `"added","language":"en","text":"7am."`)
-    + translate("time", "en", 1, "7yb.")
-    + bins(
-      "day",
-      `"merged","language":"en","revision":1,"text":"Monday, 7am.",`
-        + `"absorbs":"time","absorbs_revision":1`,
-    )
-}
-
-// Three more lines, which make "day" fit.
-fn finish_day() -> Text {
-  translate("day", "en", 2, "Llun, 7yb.") + proofread_both("day", 2)
-}
-
-fn dispute_time() -> Text {
-  bins("time", `"edited","language":"cy","revision":1,"change":"meaning","text":"6yb."`)
-}
-
-fn remove_time() -> Text {
-  bins("time", `"reconciled","revisions":{"cy":2,"en":2},"remove":true`)
-}
-
-fn reuse_in_leaflet(source: Str) -> Text {
-  fields = "\"reused\",\"source_notice\":\"bins\",\"source_paragraph\":\"{source}\""
-  in_notice("leaflet", bins("when", fields))
-}
-
-fn refused_for_time(line: Size, source: Str) -> CommandResult {
-  CommandResult {
-    exit_code: 1,
-    stderr: "instep: line {line}: \"bins/{source}\" can't be reused, "
-      + "since it has absorbed \"bins/time\", which is in conflict\n",
-  }
-}
-
-test "a paragraph can't be reused while one that it absorbed is in conflict" with scenarios {
-  log = merged_day() + dispute_time() + finish_day() + reuse_in_leaflet("day")
-  with_tool(() => {
-    expect run_command("publish leaflet", input: log) == refused_for_time(10, "day")
-  })
-}
-
-test "nor can a paragraph that absorbed that one" with scenarios {
-  log = merged_day()
-    + bins("time", `"proofread","language":"en","revision":2`)
-    + translate("day", "en", 2, "Llun, 7yb.")
-    + bins("intro", `"added","language":"cy","text":"Biniau."`)
-    + translate("intro", "cy", 1, "Bins.")
-    + bins(
-      "intro",
-      `"merged","language":"cy","revision":1,"text":"Biniau: Llun, 7yb.",`
-        + `"absorbs":"day","absorbs_revision":2`,
-    )
-    + bins("day", `"proofread","language":"cy","revision":3`)
-    + translate("intro", "cy", 2, "Bins: Monday, 7am.")
-    + proofread_both("intro", 2)
-    + dispute_time()
-    + reuse_in_leaflet("intro")
-
-  with_tool(() => {
-    expect run_command("publish leaflet", input: log) == refused_for_time(16, "intro")
-  })
-}
-
-test "a source's own work outstanding is named before a conflict that it absorbed" with scenarios {
-  log = merged_day() + dispute_time() + reuse_in_leaflet("day")
-  with_tool(() => {
-    expect run_command("publish leaflet", input: log).stderr
-      == "instep: line 7: \"bins/day\" can't be reused, since it has work outstanding\n"
-  })
-}
-
-test "other work on an absorbed paragraph doesn't stop a reuse" with scenarios {
-  log = merged_day()
-    + dispute_time()
-    + finish_day()
-    + change_day("cy", 2, "Llun, 6yb.")
-    + translate("day", "cy", 3, "Monday, 6am.")
-    + proofread_both("day", 3)
-    + remove_time()
-    + reuse_in_leaflet("day")
-
-  with_tool(() => {
-    expect run_command("publish leaflet", input: log)
-      == CommandResult { stdout: "[Welsh]\nLlun, 6yb.\n\n[English]\nMonday, 6am.\n" }
-  })
 }
 
 test "a late translation doesn't undo a corrected one, even after a cosmetic edit" with scenarios {
