@@ -128,3 +128,10 @@ pub fn disputed_merge() -> Text {
 
 // Three more, which make "day" fit.
 pub fn finish_day() -> Text { day.translated(:en, 2, "Llun, 7yb.") + day.both_proofread(2) }
+
+pub const example: Str = embed "../../examples/council.jsonl"
+
+pub const example_warning =
+  "instep: line 13: set aside, since both sides have changed, and have to be reconciled\n"
+
+pub fn example_lines(count: Size) -> Text { example.lines()[..count].join("\n") + "\n" }
