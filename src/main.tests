@@ -1,7 +1,9 @@
 // These tests run the real main on a simulated machine. The ones here are of each report and of the
 // command line, and src/command_tests/ has the rest, by topic.
 import server/scenarios { CommandResult, run_command, start_command }
-import ./command_tests/entries { day, example, example_lines, example_warning }
+import ./command_tests/entries { day, example, example_lines, example_warning, time }
+
+const overtaken = "instep: the notice has changed since this pair, and has work outstanding\n"
 
 // The example is in the file "log".
 pub fn with_tool(scene: fn()) {
@@ -43,7 +45,6 @@ test "publish prints the latest fit pair, and says if it's been overtaken" with 
     Put them out by 7am.
 
     """
-  overtaken = "instep: the notice has changed since this pair, and has work outstanding\n"
   with_tool(() => {
     expect run_command("publish bins", input: example_lines(9)) == CommandResult { stdout: pair }
     expect run_command("publish bins log")
@@ -52,6 +53,37 @@ test "publish prints the latest fit pair, and says if it's been overtaken" with 
       == CommandResult { exit_code: 4, stderr: "instep: no pair has been fit to publish yet\n" }
     expect run_command("publish bins")
       == CommandResult { exit_code: 2, stderr: "instep: there's no notice \"bins\"\n" }
+  })
+}
+
+test "a pair never mixes paragraphs from different times" with scenarios {
+  log = day.fit(:en, "Monday.", "Llun.")
+    + time.fit(:cy, "7yb.", "7am.")
+    + time.changed(:cy, 1, "6yb.")
+    + day.changed(:en, 1, "Tuesday.")
+    + day.translated(:en, 2, "Mawrth.")
+    + day.both_proofread(2)
+
+  published = `{"is_current":false,"paragraphs":[`
+    + `{"paragraph":"day","texts":{"cy":"Llun.","en":"Monday."}},`
+    + `{"paragraph":"time","texts":{"cy":"7yb.","en":"7am."}}]}`
+  with_tool(() => {
+    expect run_command("publish bins --json", input: log)
+      == CommandResult { stdout: published + "\n", stderr: overtaken }
+  })
+}
+
+test "late work completes no older pair" with scenarios {
+  log = day.added(:en, "Monday.")
+    + day.proofread(:en, 1)
+    + day.changed(:en, 1, "Tuesday.")
+    + day.translated(:en, 1, "Llun.")
+    + day.proofread(:cy, 1)
+    + day.proofread(:en, 2)
+
+  with_tool(() => {
+    expect run_command("publish bins", input: log)
+      == CommandResult { exit_code: 4, stderr: "instep: no pair has been fit to publish yet\n" }
   })
 }
 

@@ -61,6 +61,16 @@ test "each kind of line break is shown as a line feed is, except in JSON" with s
   })
 }
 
+test "blank lines in a text are kept, but a line break at its very end isn't shown" with scenarios {
+  log = bins("day")
+    .fit(:cy, `Llun:\t7yb\r\n\r\nMawrth:\t8yb\u2028`, `Monday:\t7am\n\nTuesday:\t8am\n`)
+  with_tool(() => {
+    expect run_command("publish bins", input: log) == CommandResult {
+      stdout: "[Welsh]\nLlun:\t7yb\n\nMawrth:\t8yb\n\n[English]\nMonday:\t7am\n\nTuesday:\t8am\n",
+    }
+  })
+}
+
 test "names are exact, and safe for a terminal" with scenarios {
   log = Place { notice: `n\u001b`, paragraph: "p" }.added(:en, "Closed")
     + Place { notice: "n", paragraph: `p\nq` }.added(:en, "Closed")

@@ -1,5 +1,6 @@
-// Writes the logs that the command's tests replay. The JSON is spelled out here, and not encoded
-// from the program's own types, so that a test would notice if a field were renamed.
+// Writes the logs that the command's tests replay, and has the beginnings and warnings that several
+// share. The JSON is spelled out here, and not encoded from the program's own types, so that a test
+// would notice if a field were renamed.
 import ../language { Language }
 
 // The paragraph that an entry is about. Each method returns lines of a log. Names and texts are
@@ -96,11 +97,12 @@ pub fn Place.reconciled(
   self,
   compared: (Size, Size),
   cy: Str? = none,
+  en: Str? = none,
   remove: Bool = false,
 ) -> Text {
   var fields: List<Text> = ["\"revisions\":\{\"cy\":{compared.0},\"en\":{compared.1}}"]
   if remove { fields.push(`"remove":true`) }
-  @entry("reconciled", fields + optional("cy", cy))
+  @entry("reconciled", fields + optional("cy", cy) + optional("en", en))
 }
 
 // Two lines, which add a text and translate it.
@@ -135,3 +137,11 @@ pub const example_warning =
   "instep: line 13: set aside, since both sides have changed, and have to be reconciled\n"
 
 pub fn example_lines(count: Size) -> Text { example.lines()[..count].join("\n") + "\n" }
+
+// The warning for a piece that had no text in the change's language, or had the revision
+// `replaced`.
+pub fn held_back(line: Size, piece: Str, replaced: Size? = none) -> Text {
+  effect = if replaced is some(number) { "replaces revision {number} of" } else { "goes into" }
+  "instep: line {line}: this also {effect} \"{piece}\", "
+    + "which was split off, and has to be reconciled\n"
+}

@@ -1,7 +1,7 @@
 // Merging two paragraphs, through the command.
 import server/scenarios { CommandResult, run_command }
 import ../main { with_tool }
-import ./entries { bins, day, disputed_merge, fit_bins, time }
+import ./entries { bins, day, disputed_merge, fit_bins, held_back, time }
 
 test "a late change to an absorbed paragraph is a conflict there, and goes no further"
     with scenarios {
@@ -48,6 +48,51 @@ test "history shows both steps of a merge, and each kind of removal" with scenar
     """
   with_tool(() => {
     expect run_command("history bins", input: log) == CommandResult { stdout: listed }
+  })
+}
+
+test "a merge may start from revision 0 of its own paragraph" with scenarios {
+  log = day.added(:en, "Monday.")
+    + time.added(:cy, "7yb.")
+    + day.merged(:cy, 0, "Llun, 7yb.", "time", 1)
+
+  listed = """
+    day
+      Welsh 1 (merge of 0 and time 1, current): Llun, 7yb.
+      English 1 (drafted, current): Monday.
+    time
+      Welsh 1 (drafted): 7yb.
+      Welsh 2 (merge of 1 into day, current)
+
+    """
+  with_tool(() => {
+    expect run_command("history bins", input: log) == CommandResult { stdout: listed }
+  })
+}
+
+test "a merge's text reaches the paragraph that it absorbs, if that's one of its pieces"
+    with scenarios {
+  log = day.in_step(:en, "Monday. 7am.", "Llun. 7yb.")
+    + day.split(:en, 1, "Monday.", "7am.", "time")
+    + time.translated(:en, 1, "7yb.")
+    + day.merged(:cy, 1, "Llun, 7yb.", "time", 1)
+
+  listed = """
+    day
+      Welsh 1 (translation of English 1): Llun. 7yb.
+      Welsh 2 (merge of 1 and time 1, current): Llun, 7yb.
+      English 1 (drafted): Monday. 7am.
+      English 2 (first half of 1, current): Monday.
+    time
+      Welsh 1 (translation of English 1): 7yb.
+      Welsh 2 (merge of 1 into day)
+      Welsh 3 (copied whole from before a split, current): Llun, 7yb.
+      English 1 (second half of a split, current): 7am.
+
+    """
+  with_tool(() => {
+    expect run_command("history bins", input: log)
+      == CommandResult { stdout: listed, stderr: held_back(5, "time", replaced: 2) }
   })
 }
 

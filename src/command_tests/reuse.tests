@@ -1,7 +1,7 @@
 // Reusing a paragraph, through the command.
 import server/scenarios { CommandResult, run_command }
 import ../main { with_tool }
-import ./entries { Place, bins, day, disputed_merge, finish_day, fit_bins, time }
+import ./entries { Place, bins, day, disputed_merge, finish_day, fit_bins, held_back, time }
 
 const contact = Place { notice: "standard", paragraph: "contact" }
 const help = bins("help")
@@ -89,6 +89,31 @@ test "a source and its copies change apart" with scenarios {
   })
 }
 
+test "a merge of a copy with a third paragraph reaches a source that's one of the third's pieces"
+    with scenarios {
+  log = day.in_step(:en, "Monday. 7am.", "Llun. 7yb.")
+    + day.split(:en, 1, "Monday.", "7am.", "time")
+    + time.translated(:en, 1, "7yb.")
+    + time.both_proofread(1)
+    + bins("again").reused(time)
+    + bins("again").merged(:cy, 1, "7yb. Llun. 7yb.", "day", 1)
+
+  listed = """
+    Translate Welsh into English
+      bins/again: Welsh 2
+    Reconcile
+      bins/day: Welsh 2 (merged into again) and English 2
+      bins/time: Welsh 2 (removed) and English 1
+    Proofread
+      bins/again: Welsh 2
+
+    """
+  with_tool(() => {
+    expect run_command("work", input: log)
+      == CommandResult { stdout: listed, stderr: held_back(8, "time", replaced: 1) }
+  })
+}
+
 test "a copy ends a withdrawal, and outlasts its source" with scenarios {
   log = two_notices()
     + day.removed(:en, 1)
@@ -171,6 +196,30 @@ test "a conflict that's two merges away also stops a reuse" with scenarios {
 
   with_tool(() => {
     expect run_command("publish leaflet", input: log) == refused(log, intro, disputed("time"))
+  })
+}
+
+test "of several conflicts that a source absorbed, the one that's fewest merges away is named"
+    with scenarios {
+  (lid, place) = (bins("lid"), bins("place"))
+  log = day.in_step(:en, "Monday.", "Llun.")
+    + time.in_step(:en, "7am.", "7yb.")
+    + lid.in_step(:en, "Shut the lid.", "Caewch y caead.")
+    + place.in_step(:en, "At the kerb.", "Ar y palmant.")
+    + time.merged(:en, 1, "7am. Shut the lid.", "lid", 1)
+    + day.merged(:en, 1, "Monday. 7am. Shut the lid.", "time", 2)
+    + day.merged(:en, 2, "Monday. 7am. Shut the lid. At the kerb.", "place", 1)
+    + day.translated(:en, 3, "Llun. 7yb. Caewch y caead. Ar y palmant.")
+    + day.proofread(:cy, 2)
+    + day.proofread(:en, 3)
+    + lid.changed(:cy, 1, "Clowch y caead.")
+    + place.changed(:cy, 1, "Wrth y drws.")
+
+  // "time" is as near as "place", and was absorbed first.
+  (since, named) = each(("", "place"), (time.changed(:cy, 1, "6yb."), "time"))
+  whole = log + since + leaflet.reused(day)
+  with_tool(() => {
+    expect run_command("work", input: whole) == refused(whole, day, disputed(named))
   })
 }
 

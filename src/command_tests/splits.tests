@@ -1,7 +1,7 @@
 // Late work on a paragraph that has been split, through the command.
 import server/scenarios { CommandResult, run_command }
 import ../main { with_tool }
-import ./entries { bins, day, time }
+import ./entries { bins, day, held_back, time }
 
 const monday = "Bins go on Monday."
 const by_seven = "Put them out by 7am."
@@ -33,14 +33,6 @@ fn three_sentences() -> Text {
 fn cut_welsh() -> Text {
   day.split(:cy, 1, "Llun.", "Erbyn 7am. Ar y palmant.", "time")
     + time.split(:cy, 1, "Erbyn 7am.", "Ar y palmant.", "place")
-}
-
-// The warning for a piece that had no text in the change's language, or had the revision
-// `replaced`.
-fn held_back(line: Size, piece: Str, replaced: Size? = none) -> Text {
-  effect = if replaced is some(number) { "replaces revision {number} of" } else { "goes into" }
-  "instep: line {line}: this also {effect} \"{piece}\", "
-    + "which was split off, and has to be reconciled\n"
 }
 
 test "a late change holds back both halves of a split" with scenarios {

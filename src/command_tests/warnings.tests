@@ -78,3 +78,18 @@ test "a late translation doesn't undo a corrected one, even after a cosmetic edi
     }
   })
 }
+
+test "a reconciliation that missed a change is set aside" with scenarios {
+  log = day.in_step(:en, "Monday.", "Llun.")
+    + day.changed(:en, 1, "Tuesday.")
+    + day.changed(:cy, 1, "Gwener.")
+    + day.changed(:cy, 2, "Iau.")
+    + day.reconciled((2, 2), en: "Friday.")
+
+  with_tool(() => {
+    expect run_command("work", input: log) == CommandResult {
+      stdout: "Reconcile\n  bins/day: Welsh 3 and English 2\n",
+      stderr: "instep: line 6: set aside, since it was made from an outdated revision\n",
+    }
+  })
+}
