@@ -1,5 +1,44 @@
 // Each test runs both ways round: `first` is the language of the draft.
 
+fn translated(first: Language) -> Paragraph {
+  var paragraph = Paragraph.draft(first, "Monday")
+  expect paragraph.translate(first, 1, "Llun") == :applied
+  paragraph
+}
+
+// Both sides are at revision 2.
+fn conflicted(first: Language) -> Paragraph {
+  var paragraph = translated(first)
+  expect paragraph.revise(first, 1, :meaning, "Tuesday") == :applied
+  expect paragraph.revise(other(first), 1, :meaning, "Gwener") == :applied
+  paragraph
+}
+
+// With both of its current revisions proofread.
+fn passed(take paragraph: Paragraph) -> Paragraph {
+  for language in Language.all {
+    expect paragraph.proofread(language, paragraph.side(language).current) == :applied
+  }
+
+  paragraph
+}
+
+fn fit(first: Language) -> Paragraph { passed(translated(first)) }
+
+// The side `first` has a removal as its revision 2, which has been proofread.
+fn gone(first: Language) -> Paragraph {
+  var paragraph = fit(first)
+  expect paragraph.remove(first, 1) == :applied
+  expect paragraph.is_gone() and paragraph.jobs() == [:proofread(first, 2)]
+  expect paragraph.proofread(first, 2) == :applied
+  expect paragraph.is_fit() and paragraph.fit_texts() is none
+  paragraph
+}
+
+fn copy_of(source: Paragraph) -> Paragraph {
+  Paragraph.reuse("standard", "day", source.excerpt() else panic("the source is fit"))
+}
+
 // The stamps on this side and on the other, as (own, reflects), and the standing.
 fn Paragraph.stamps(self, language: Language) -> ((Int, Int), (Int, Int), Standing) {
   (one, two) = (@side(language).stamp(), @side(other(language)).stamp())
@@ -66,20 +105,6 @@ test "an edit needs a revision that exists" (first: Language, mark: Mark) {
   expect paragraph.revise(first, 2, mark, "x") fails NoSuchRevision { number: 2, .. }
   expect paragraph.revise(other(first), 0, :cosmetic, "x") fails NoSuchRevision { number: 0, .. }
   expect paragraph == Paragraph.draft(first, "Monday")
-}
-
-fn translated(first: Language) -> Paragraph {
-  var paragraph = Paragraph.draft(first, "Monday")
-  expect paragraph.translate(first, 1, "Llun") == :applied
-  paragraph
-}
-
-// Both sides are at revision 2.
-fn conflicted(first: Language) -> Paragraph {
-  var paragraph = translated(first)
-  expect paragraph.revise(first, 1, :meaning, "Tuesday") == :applied
-  expect paragraph.revise(other(first), 1, :meaning, "Gwener") == :applied
-  paragraph
 }
 
 test "a translation can become the original" (first: Language) {
@@ -206,12 +231,6 @@ test "a reconciliation that missed a change settles nothing" (first: Language, c
   expect paragraph.standing() == :in_conflict and paragraph.side(changed).text() == "Sunday"
 }
 
-fn fit(first: Language) -> Paragraph {
-  var paragraph = translated(first)
-  for language in Language.all { expect paragraph.proofread(language, 1) == :applied }
-  paragraph
-}
-
 test "the original and the translation both need proofreading" (first: Language, done: Language) {
   var paragraph = translated(first)
   expect paragraph.proofread(done, 1) == :applied
@@ -287,16 +306,6 @@ test "a reconciliation may name a side whose only revision was set aside" (first
   expect outcome == :set_aside(:not_in_conflict)
 }
 
-// The side `first` has a removal as its revision 2, which has been proofread.
-fn gone(first: Language) -> Paragraph {
-  var paragraph = fit(first)
-  expect paragraph.remove(first, 1) == :applied
-  expect paragraph.is_gone() and paragraph.jobs() == [:proofread(first, 2)]
-  expect paragraph.proofread(first, 2) == :applied
-  expect paragraph.is_fit() and paragraph.fit_texts() is none
-  paragraph
-}
-
 test "a draft can be removed without ever being translated" (first: Language) {
   var paragraph = Paragraph.draft(first, "Oops")
   expect paragraph.remove(first, 1) == :applied
@@ -368,20 +377,8 @@ test "a reconciliation that missed a change removes nothing" (first: Language, c
   expect paragraph.side(changed).text() == "Sunday"
 }
 
-fn passed(take paragraph: Paragraph) -> Paragraph {
-  for language in Language.all {
-    expect paragraph.proofread(language, paragraph.side(language).current) == :applied
-  }
-
-  paragraph
-}
-
-fn copy_of(source: Paragraph) -> Paragraph {
-  Paragraph.reuse("standard", "day", source.excerpt() else panic("the source is fit"))
-}
-
 test "a copy has its source's current texts, and needs no work" (first: Language) {
-  var source = passed(translated(first))
+  var source = fit(first)
   expect source.revise(first, 1, :cosmetic, "Monday.") == :applied
   expect source.revise(first, 1, :cosmetic, "Monday!") == :overwrote(2)
   expect source.translate(other(first), 1, "Monday?") == :applied
@@ -398,7 +395,7 @@ test "a copy has its source's current texts, and needs no work" (first: Language
 }
 
 test "a paragraph that has work outstanding, or is gone, gives nothing to copy" (first: Language) {
-  var half_read = translated(first), behind = passed(translated(first)), gone = copy behind
+  var half_read = translated(first), behind = fit(first), gone = copy behind
   expect half_read.proofread(first, 1) == :applied
   expect behind.revise(first, 1, :meaning, "Tuesday") == :applied
   expect gone.remove(first, 1) == :applied
@@ -408,7 +405,7 @@ test "a paragraph that has work outstanding, or is gone, gives nothing to copy" 
 }
 
 test "neither side of a copy is the original" (first: Language, changed: Language) {
-  var edited = copy_of(passed(translated(first))), corrected = copy edited, redrafted = copy edited
+  var edited = copy_of(fit(first)), corrected = copy edited, redrafted = copy edited
   expect edited.revise(changed, 1, :meaning, "Tuesday") == :applied
   expect edited.jobs() == [:proofread(changed, 2), :translate(changed, 2)]
   expect corrected.translate(changed, 1, "Dydd Llun") == :applied

@@ -117,7 +117,7 @@ test "a change or a removal holds back every paragraph that has one of its sente
   }
 }
 
-test "so does a split into a paragraph that exists, which holds back that one too" (
+test "a split into a paragraph that exists holds back that one, and any with one of its sentences" (
   original: Language,
   steps: List<Step>,
 ) {
