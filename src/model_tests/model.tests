@@ -1,14 +1,15 @@
 // A slow model of a notice, which shares none of the program's rules. It has no stamps. Each
 // revision holds the set of changes that its text has in it, and two texts match if their sets are
 // equal. trial.tests runs it beside a real notice.
-import ../events { Edited, Event, Reconciled, Reused, Split, Translated }
+import ../events { Event, Reconciled, Reused, Split, Translated }
 import ../language { Both, Language, other }
 import ../mistakes { Flaw }
 import ../notice { Passage, Task }
 import ../outcomes { Outcome, Piece, Reason }
 import ../paragraph { Job }
 
-// Each text in a generated log is unique, so it also names the change that it makes.
+// Each change, and each family, is named by the `id` of the entry that made it. A translation's
+// family is named by its text, which is unique in a generated log.
 pub data Version {
   text: Text?,  // none in a removal
   story: Text,  // how the history describes it
@@ -74,32 +75,24 @@ fn Column.warning(self, base: Size) -> Outcome {
   if @family_start() is some(number) { :overwrote(number) } else { :applied }
 }
 
-fn Column.change(edit self, base: Size, text: Str, story: Str) -> Outcome {
+fn Column.change(edit self, base: Size, text: Text?, story: Str, id: Str) -> Outcome {
   seen = copy @version(base).changes
   outcome = @warning(base)
-  @own_changes.add(text)
+  @own_changes.add(id)
   kept = seen.intersection(@now().changes)
-  @put(Version { text, story, changes: kept.union(@own_changes), family: text })
+  @put(Version { text, story, changes: kept.union(@own_changes), family: id })
   outcome
 }
 
-// A change whose text, if it has one, isn't unique.
-fn Column.change_as(edit self, id: Str, base: Size, text: Text?, story: Str) -> Outcome {
-  outcome = @change(base, id, story)
-  @versions[@current - 1].text = text
-  outcome
+// A first draft, or a text from another row, is a change that has seen nothing here.
+fn Column.write_afresh(edit self, text: Text?, story: Str, id: Str) {
+  _ = @change(0, text, story, id)
 }
 
-fn Column.revise(edit self, done: Edited) -> Outcome {
-  if done.change == :meaning {
-    story = if done.revision == 0 { "drafted" } else { "change of meaning to {done.revision}" }
-    return @change(done.revision, done.text, story)
-  }
-
-  story = "cosmetic edit of {done.revision}"
-  version = Version { ..@version(done.revision), text: done.text, story }
-  if not @is_live(done.revision) { return @shelve(version, :outdated) }
-  outcome = @warning(done.revision)
+fn Column.mend(edit self, base: Size, text: Str) -> Outcome {
+  version = Version { ..@version(base), text, story: "cosmetic edit of {base}" }
+  if not @is_live(base) { return @shelve(version, :outdated) }
+  outcome = @warning(base)
   @put(version)
   outcome
 }
@@ -217,7 +210,7 @@ fn Model.ancestors(self, name: Str) -> List<Text> {
 // Whether a split may name a row that exists as its `into`.
 pub fn Model.allows(self, name: Str, split: Split) -> Bool {
   var tried = copy @rows[@at(name)]
-  _ = tried.columns.at(split.language).change(split.revision, split.first, "")
+  _ = tried.columns.at(split.language).change(split.revision, split.first, "", "tried")
 
   tried.is_in_conflict()
     and split.into != name
@@ -225,6 +218,9 @@ pub fn Model.allows(self, name: Str, split: Split) -> Bool {
     and @partings.any(made => made.pieces[0] == split.into and made.language != split.language)
 }
 
+// The next three keep the partings up to date. Each is called just before its revision is logged.
+
+// An edit of a whole revision is whole, whether it's cosmetic or a change of meaning.
 fn Model.follow_edit(edit self, name: Str, language: Language, base: Size) {
   number = @newest(name, language) + 1
   for edit parting in @partings {
@@ -232,50 +228,31 @@ fn Model.follow_edit(edit self, name: Str, language: Language, base: Size) {
   }
 }
 
-// Notes what an event that's about to be applied does to the splits. `change` does so for a removal
-// or a merge.
-fn Model.follow_splits(edit self, name: Str, event: Event) {
-  match event {
-    :edited(done) => @follow_edit(name, done.language, done.revision)
-    :translated(done) => {
-      number = @newest(name, other(done.from)) + 1
-      for edit parting in @partings {
-        if parting.row == name
-            and parting.language == done.from
-            and done.revision <= parting.earlier {
-          parting.whole.add(number)
-        }
-      }
+// So is a translation of a revision from before the split.
+fn Model.follow_translation(edit self, name: Str, done: Translated) {
+  number = @newest(name, other(done.from)) + 1
+  for edit parting in @partings {
+    if parting.row == name and parting.language == done.from and done.revision <= parting.earlier {
+      parting.whole.add(number)
     }
-    :split(split) => {
-      if @has_row(split.into) { return }
-      for edit parting in @partings {
-        if parting.language == split.language and parting.pieces.has(name) {
-          parting.pieces.push(split.into)
-        }
-      }
-
-      @partings.push(Parting {
-        row: name,
-        language: split.language,
-        earlier: @newest(name, split.language),
-        whole: Set.of(List.filled_by(@newest(name, other(split.language)), index => index + 1)),
-        pieces: [split.into],
-      })
-    }
-    :added(_)
-      | :reused(_)
-      | :removed(_)
-      | :merged(_)
-      | :moved(_)
-      | :proofread(_)
-      | :reconciled(_) => {}
   }
 }
 
-// A text from another row is a change of its own, which has seen nothing here.
-fn Column.copy_in(edit self, text: Text?, story: Str, id: Str) {
-  _ = @change_as(id, 0, text, story)
+// A new half is a piece of its own split, and of each in that language that this row is a piece of.
+fn Model.follow_split(edit self, name: Str, split: Split) {
+  for edit parting in @partings {
+    if parting.language == split.language and parting.pieces.has(name) {
+      parting.pieces.push(split.into)
+    }
+  }
+
+  @partings.push(Parting {
+    row: name,
+    language: split.language,
+    earlier: @newest(name, split.language),
+    whole: Set.of(List.filled_by(@newest(name, other(split.language)), index => index + 1)),
+    pieces: [split.into],
+  })
 }
 
 fn Model.copy_to(
@@ -293,15 +270,20 @@ fn Model.copy_to(
       replaced: if column.current > 0 { column.current } else { none },
     }
 
-    column.copy_in(text, story, "{id} {name}")
+    column.write_afresh(text, story, "{id} {name}")
     piece
   })
+}
+
+fn with_pieces(outcome: Outcome, reached: [Piece]) -> Outcome {
+  if reached.is_empty() { return outcome }
+  :reached(reached, if outcome is :overwrote(number) { number } else { none })
 }
 
 const copied_whole = "copied whole from before a split"
 const second_half = "second half of a split"
 
-// A removal, or one step of a merge.
+// A change of meaning, whether it's an edit, a removal or one step of a merge.
 fn Model.change(
   edit self,
   name: Str,
@@ -312,8 +294,32 @@ fn Model.change(
   id: Str,
 ) -> Outcome {
   @follow_edit(name, language, base)
-  outcome = @rows[@at(name)].columns.at(language).change_as(id, base, text, story)
+  outcome = @rows[@at(name)].columns.at(language).change(base, text, story, id)
   with_pieces(outcome, @copy_to(@pieces(name, language, base), language, text, copied_whole, id))
+}
+
+fn Model.split(edit self, name: Str, split: Split, id: Str) -> Outcome {
+  Split { language, revision, first, second, into } = split
+  pieces = @pieces(name, language, revision)
+  given =
+    @partings.map(parting => parting.pieces[0]).filter(made => pieces.has(made) or made == into)
+  is_new = not @has_row(into)
+  if is_new { @follow_split(name, split) }
+
+  at = @at(name)
+  outcome = @rows[at].columns.at(language).change(revision, first, "first half of {revision}", id)
+  if is_new {
+    var row = Row { name: into }
+    row.columns.at(language).write_afresh(second, second_half, "{id} half")
+    if @rows[at].lacks(language) {
+      whole = @rows[at].columns.at(other(language)).now().text
+      row.columns.at(other(language)).write_afresh(whole, copied_whole, "{id} copy")
+    }
+
+    @rows.insert(at + 1, row)
+  }
+
+  with_pieces(outcome, @copy_to(given, language, second, second_half, id))
 }
 
 // The source is one of the model's own rows. Both texts say the same, and count as proofread.
@@ -353,12 +359,10 @@ pub fn Model.disputes(self, name: Str) -> List<Text> {
 
 pub fn Model.apply(edit self, name: Str, event: Event, id: Str) -> Outcome {
   at = @at(name)
-  @follow_splits(name, event)
-  var reached = List<Piece>()
   outcome: Outcome = match event {
     :added(added) => {
       var row = Row { name }
-      _ = row.columns.at(added.language).change(0, added.text, "drafted")
+      row.columns.at(added.language).write_afresh(added.text, "drafted", id)
       @rows.insert(@at(added.before), row)
       :applied
     }
@@ -371,34 +375,15 @@ pub fn Model.apply(edit self, name: Str, event: Event, id: Str) -> Outcome {
       @rows.insert(@at(moved.before), row)
       :applied
     }
-    :edited(edited) => {
-      if edited.change == :meaning {
-        pieces = @pieces(name, edited.language, edited.revision)
-        reached = @copy_to(pieces, edited.language, edited.text, copied_whole, id)
-      }
-
-      @rows[at].columns.at(edited.language).revise(edited)
+    :edited(done) if done.change == :cosmetic => {
+      @follow_edit(name, done.language, done.revision)
+      @rows[at].columns.at(done.language).mend(done.revision, done.text)
     }
-    :split(split) => {
-      of_first_half = @rows[at].columns.at(split.language)
-        .change(split.revision, split.first, "first half of {split.revision}")
-      pieces = @pieces(name, split.language, split.revision)
-      is_made = @has_row(split.into)
-      given = @partings
-        .map(parting => parting.pieces[0])
-        .filter(made => pieces.has(made) or is_made and made == split.into)
-      reached = @copy_to(given, split.language, split.second, second_half, id)
-
-      var row = Row { name: split.into }
-      _ = row.columns.at(split.language).change(0, split.second, second_half)
-      if @rows[at].lacks(split.language) {
-        whole = @rows[at].columns.at(other(split.language)).now().text
-        row.columns.at(other(split.language)).copy_in(whole, copied_whole, "{id} copy")
-      }
-
-      if not is_made { @rows.insert(at + 1, row) }
-      of_first_half
+    :edited(done) => {
+      story = if done.revision == 0 { "drafted" } else { "change of meaning to {done.revision}" }
+      @change(name, done.language, done.revision, done.text, story, id)
     }
+    :split(split) => @split(name, split, id)
     :removed(done) =>
       @change(name, done.language, done.revision, none, "removal of {done.revision}", id)
     :merged(done) => {
@@ -410,7 +395,10 @@ pub fn Model.apply(edit self, name: Str, event: Event, id: Str) -> Outcome {
       change = @change(name, done.language, done.revision, done.text, story, "{id}b")
       :merged(done.absorbs, removal, change)
     }
-    :translated(done) => @rows[at].translate(done)
+    :translated(done) => {
+      @follow_translation(name, done)
+      @rows[at].translate(done)
+    }
     :proofread(done) => {
       column = @rows[at].columns.at(done.language)
       if column.is_live(done.revision) {
@@ -430,12 +418,7 @@ pub fn Model.apply(edit self, name: Str, event: Event, id: Str) -> Outcome {
     })
   }
 
-  with_pieces(outcome, reached)
-}
-
-fn with_pieces(outcome: Outcome, reached: [Piece]) -> Outcome {
-  if reached.is_empty() { return outcome }
-  :reached(reached, if outcome is :overwrote(number) { number } else { none })
+  outcome
 }
 
 pub fn Model.tasks(self) -> List<Task> {
