@@ -174,27 +174,12 @@ pub fn Model.is_removal(self, name: Str, language: Language, number: Size) -> Bo
   @rows[@at(name)].columns.at(language).version(number).text is none
 }
 
-// Whether the event names a removal where it mayn't, or gives one a text.
-pub fn Model.misuses_removal(self, name: Str, event: Event) -> Bool {
-  match event {
-    :added(_) | :reused(_) | :moved(_) | :proofread(_) => false
-    :merged(done) => @is_removal(name, done.language, done.revision)
-    :edited(done) => done.change == :cosmetic and @is_removal(name, done.language, done.revision)
-    :removed(done) => @is_removal(name, done.language, done.revision)
-    :split(done) => @is_removal(name, done.language, done.revision)
-    :translated(done) => @is_removal(name, done.from, done.revision)
-    :reconciled(done) if done.remove => done.cy is not none or done.en is not none
-    :reconciled(done) => done.cy is none and @is_removal(name, :cy, done.revisions.cy)
-      or done.en is none and @is_removal(name, :en, done.revisions.en)
-  }
-}
-
 fn Parting.is_whole(self, name: Str, language: Language, number: Size) -> Bool {
   @row == name and @language != language and @whole.has(number)
 }
 
 // The pieces of each split for which this revision is whole, in the order that they were made.
-pub fn Model.pieces(self, name: Str, language: Language, number: Size) -> List<Text> {
+fn Model.pieces(self, name: Str, language: Language, number: Size) -> List<Text> {
   reached = @partings
     .filter(parting => parting.is_whole(name, language, number))
     .flat_map(parting => parting.pieces)
@@ -208,7 +193,10 @@ fn Model.ancestors(self, name: Str) -> List<Text> {
 }
 
 // Whether a split may name a row that exists as its `into`.
-pub fn Model.allows(self, name: Str, split: Split) -> Bool {
+fn Model.allows(self, name: Str, split: Split) -> Bool {
+  if @pieces(name, split.language, split.revision).has(split.into) { return true }
+  if @is_removal(name, split.language, split.revision) { return false }
+
   var tried = copy @rows[@at(name)]
   _ = tried.columns.at(split.language).change(split.revision, split.first, "", "tried")
 
@@ -216,6 +204,35 @@ pub fn Model.allows(self, name: Str, split: Split) -> Bool {
     and split.into != name
     and @ancestors(name).any(common => @ancestors(split.into).has(common))
     and @partings.any(made => made.pieces[0] == split.into and made.language != split.language)
+}
+
+// Whether the event names a removal where it mayn't, or gives one a text.
+fn Model.misuses_removal(self, name: Str, event: Event) -> Bool {
+  match event {
+    :added(_) | :reused(_) | :moved(_) | :proofread(_) => false
+    :merged(done) => @is_removal(name, done.language, done.revision)
+    :edited(done) => done.change == :cosmetic and @is_removal(name, done.language, done.revision)
+    :removed(done) => @is_removal(name, done.language, done.revision)
+    :split(done) => @is_removal(name, done.language, done.revision)
+    :translated(done) => @is_removal(name, done.from, done.revision)
+    :reconciled(done) if done.remove => done.cy is not none or done.en is not none
+    :reconciled(done) => done.cy is none and @is_removal(name, :cy, done.revisions.cy)
+      or done.en is none and @is_removal(name, :en, done.revisions.en)
+  }
+}
+
+// The mistakes that a trial's steps can make.
+pub type Mistake = bad_merge | name_taken(Text) | bad_removal
+
+pub fn Model.mistake(self, name: Str, event: Event) -> Mistake? {
+  match event {
+    :merged(done)
+      if done.absorbs == name
+        or done.absorbs_revision == 0
+        or @is_removal(done.absorbs, done.language, done.absorbs_revision) => :bad_merge
+    :split(split) if @has_row(split.into) and not @allows(name, split) => :name_taken(split.into)
+    else => if @misuses_removal(name, event) { :bad_removal } else { none }
+  }
 }
 
 // The next three keep the partings up to date. Each is called just before its revision is logged.

@@ -10,7 +10,7 @@ import ../notice { Notice, Passage, Task }
 import ../paragraph { Excerpt }
 import ../report
 import ../side { Mark }
-import ./model { Model, Row }
+import ./model { Mistake, Model, Row }
 
 // How many revisions before the newest.
 pub type Age = Int where 0 <= it <= 3
@@ -58,12 +58,7 @@ pub fn Trial.new(first: Language) -> Trial {
 }
 
 pub fn Trial.log(edit self, name: Str, event: Event) {
-  if @model.misuses_removal(name, event) {
-    was = copy @notice
-    expect @notice.apply(name, event) fails BadRemoval(_)
-    expect @notice == was
-    return
-  }
+  if @model.mistake(name, event) is some(mistake) { return @expect_refused(name, event, mistake) }
 
   outcome = @model.apply(name, event, "#{@count}")
   expect @notice.apply(name, event, @notice.own_source(event)) == outcome
@@ -85,6 +80,34 @@ pub fn Trial.log(edit self, name: Str, event: Event) {
   }
 }
 
+fn Trial.expect_refused(edit self, name: Str, event: Event, mistake: Mistake) {
+  was = copy @notice
+  match mistake {
+    :bad_merge => expect @notice.apply(name, event) fails BadMerge(_)
+    :name_taken(taken) => expect @notice.apply(name, event) fails BadName.taken(taken)
+    :bad_removal => expect @notice.apply(name, event) fails BadRemoval(_)
+  }
+
+  expect @notice == was
+}
+
+fn Trial.reuse(edit self, source: Str, before: Text?) {
+  reused = Reused { source_notice: "n", source_paragraph: source, before }
+  if @model.flaw(source) is some(flaw) {
+    expect @notice.excerpt(reused) fails BadSource { notice: "n", paragraph: source, flaw }
+    return
+  }
+
+  disputes = @model.disputes(source)
+  if disputes.is_empty() { return @log("p{@count}", :reused(reused)) }
+
+  // Any of them will do here. The command's tests of reuse check which one is named.
+  expect @notice.refusal(reused) is some(message)
+    and message.contains("\"n/{source}\"")
+    and disputes.any(name => message.contains("\"n/{name}\""))
+  expect @mirror.refusal(reused) == @notice.refusal(reused)
+}
+
 pub fn Trial.do_task(edit self, task: Task) {
   @log(task.paragraph, match task.job {
     :translate(from, revision) => :translated(Translated { from, revision, text: "t{@count}" })
@@ -104,34 +127,12 @@ pub fn Trial.catch_up(edit self) {
 }
 
 pub fn Trial.take_step(edit self, step: Step) {
-  row = copy @model.rows[Int(step.paragraph) % @model.rows.size]
+  row = @row(step.paragraph)
   text = "t{@count}"
   event: Event = match step.action {
     :add(language, before) =>
       return @log("p{@count}", :added(Added { language, text, before: @name_or_end(before) }))
-    :reuse(before) => {
-      reused = Reused {
-        source_notice: "n",
-        source_paragraph: row.name,
-        before: @name_or_end(before),
-      }
-
-      if @model.flaw(row.name) is some(flaw) {
-        expect @notice.excerpt(reused) fails BadSource { notice: "n", paragraph: row.name, flaw }
-        return
-      }
-
-      disputes = @model.disputes(row.name)
-      if not disputes.is_empty() {
-        expect @notice.refusal(reused) is some(message)
-          and message.contains("\"n/{row.name}\"")
-          and disputes.any(name => message.contains("\"n/{name}\""))
-        expect @mirror.refusal(reused) == @notice.refusal(reused)
-        return
-      }
-
-      return @log("p{@count}", :reused(reused))
-    }
+    :reuse(before) => return @reuse(row.name, @name_or_end(before))
     :move(before) => {
       if @name_or_end(before) == row.name { return }
       :moved(Moved { before: @name_or_end(before) })
@@ -148,26 +149,14 @@ pub fn Trial.take_step(edit self, step: Step) {
     :remove(language, age) =>
       :removed(Removed { language, revision: row.written(language, age) else return })
     :merge(language, age, choice, absorbs_age) => {
-      absorbed = copy @model.rows[Int(choice) % @model.rows.size]
-      absorbs_revision = absorbed.aged(language, absorbs_age)
-      merge = Event.merged(Merged {
+      absorbed = @row(choice)
+      :merged(Merged {
         language,
         revision: row.aged(language, age),
         text,
         absorbs: absorbed.name,
-        absorbs_revision,
+        absorbs_revision: absorbed.aged(language, absorbs_age),
       })
-
-      if absorbed.name == row.name
-          or absorbs_revision == 0
-          or @model.is_removal(absorbed.name, language, absorbs_revision) {
-        was = copy @notice
-        expect @notice.apply(row.name, merge) fails BadMerge(_)
-        expect @notice == was
-        return
-      }
-
-      merge
     }
     :split(language, age) => {
       revision = row.written(language, age) else return
@@ -175,18 +164,13 @@ pub fn Trial.take_step(edit self, step: Step) {
     }
     :split_into(language, age, existing) => {
       revision = row.written(language, age) else return
-      into = copy @model.rows[Int(existing) % @model.rows.size].name
-      split = Split { language, revision, first: text, second: "{text}b", into }
-      is_allowed = @model.pieces(row.name, language, revision).has(into)
-        or not @model.is_removal(row.name, language, revision) and @model.allows(row.name, split)
-      if not is_allowed {
-        was = copy @notice
-        expect @notice.apply(row.name, :split(split)) fails BadName.taken(into)
-        expect @notice == was
-        return
-      }
-
-      :split(split)
+      :split(Split {
+        language,
+        revision,
+        first: text,
+        second: "{text}b",
+        into: @row(existing).name,
+      })
     }
     :translate(from, age) =>
       :translated(Translated { from, revision: row.written(from, age) else return, text })
@@ -209,6 +193,8 @@ pub fn Trial.take_step(edit self, step: Step) {
 
   @log(row.name, event)
 }
+
+fn Trial.row(self, choice: u8) -> Row { @model.rows[Int(choice) % @model.rows.size] }
 
 fn Trial.name_or_end(self, choice: u8) -> Text? {
   @model.rows.get(Int(choice) % (@model.rows.size + 1))?.name
