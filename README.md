@@ -1,27 +1,103 @@
 # Two Languages in Step
 
-Replays a translation unit's log of work on Welsh and English notices, paragraph by paragraph. It says which side is behind, which paragraphs changed on both sides, and what the latest pair fit to publish is. Either language can be the original, and that can change from one edit to the next.
+A Welsh council publishes each notice in Welsh and in English, and its officers may write in either. This program keeps the two in step, paragraph by paragraph. It reads the translation unit's log of work, and tells you what still needs translating or proofreading, and where both languages have changed and someone has to reconcile them. It also gives you the latest *pair* that's fit to publish, which is the whole notice in both languages. It's a library, with a small command.
+
+## From a draft to a published pair
+
+Run these commands in this folder. They build the program, log a Welsh draft, and ask what's left to do.
+
+```sh
+stet build
+cat > pool.log <<'END'
+{"notice":"pool","paragraph":"closed","event":"added","language":"cy","text":"Mae'r pwll ar gau."}
+END
+tmp/main work pool.log
+```
+```text
+Translate Welsh into English
+  pool/closed: Welsh 1
+Proofread
+  pool/closed: Welsh 1
+```
+
+"Welsh 1" is the first revision of the paragraph's Welsh. Log its translation, and the proofreading of both languages, and the notice can be published.
+
+```sh
+cat >> pool.log <<'END'
+{"notice":"pool","paragraph":"closed","event":"translated","from":"cy","revision":1,"text":"The pool is closed."}
+{"notice":"pool","paragraph":"closed","event":"proofread","language":"cy","revision":1}
+{"notice":"pool","paragraph":"closed","event":"proofread","language":"en","revision":1}
+END
+tmp/main publish pool pool.log
+```
+```text
+[Welsh]
+Mae'r pwll ar gau.
+
+[English]
+The pool is closed.
+```
+
+If someone now changes the meaning of either language, the other is *behind*. This pair stays on offer, with a warning, until the change has been translated and both sides proofread.
+
+## What's proved
+
+The compiler proves these rules for every possible entry. The reference ends with [the others that it proves](#the-other-proved-rules).
+
+- The pair is replaced just when every paragraph is *fit*. That means that its two languages match and both have been proofread, or that it's been removed without dispute and the removal has been proofread.
+- Translating an outdated revision never clears a newer change.
+- A change that didn't have the other language's last change leaves a *conflict*. Only a reconciliation that has seen the latest meaning on both sides ends it.
+- A notice lists just the jobs that its paragraphs need, each with the current revisions. The list is empty just when the notice is fit to publish, or has no paragraphs.
+- An entry that's refused changes nothing, and no entry makes the library panic, as long as memory lasts.
+
+All of the proofs share three limits:
+- The program can't read either language. "Meaning" is what the log says, so it trusts each translation and reconciliation, and each edit that's marked as cosmetic.
+- The two languages are matched a paragraph at a time. After late work on a split or a merge, a notice that's fit can still lack a sentence, or have both its old and its new wording.
+- The proofs start at an entry that has been read, and stop at the values that the library returns.
+
+## What's only tested
+
+Example tests cover reading the log, stopping at a mistake, the printed reports and warnings, the exit codes and this page's examples. They also cover which paragraph a refused reuse names, if its source absorbed several that are in conflict. Generated characters test that a printed text keeps its line breaks, and loses only what could harm a terminal.
+
+Generated logs are compared with a slow model after every event, and with the same log with its languages swapped. That checks:
+- that a whole notice treats the two languages alike, which is proved only for one paragraph
+- whether a translation that's outdated or done again is used, where no proved rule decides
+- which reason is given for setting aside a translation or a reconciliation, or for refusing a reuse
+- the order of the jobs and of the paragraphs that a late change reaches, and that none is listed twice
+- that doing the jobs makes a notice fit
+- every line that `history` prints
+
+Other generated logs check that a late change or removal holds back just the paragraphs that have any of its sentences. Cutting both languages into four is tried in every order, and always gives four paragraphs to reconcile.
+
+That names and texts aren't blank, and that revisions aren't negative, is checked as each entry is read.
+
+# Reference
 
 ## The command
 
-    stet build    # writes tmp/main
-    tmp/main work examples/council.jsonl            # the work that's outstanding
-    tmp/main publish bins examples/council.jsonl    # the latest fit pair; --json gives its exact texts
-    tmp/main history bins examples/council.jsonl    # each revision, and which one it reflects
+    tmp/main work [LOG]              # the work that's outstanding
+    tmp/main publish NOTICE [LOG]    # the latest fit pair; --json gives its exact texts
+    tmp/main history NOTICE [LOG]    # each revision, and which one it reflects
 
-With no file, it reads standard input. The first of those prints this, where the numbers are revisions:
+With no log, it reads standard input. Warnings go to standard error, as the first line here does:
 
-    Translate Welsh into English
-      bins/day: Welsh 2
-    Translate English into Welsh
-      library/reopens: English 1
-    Reconcile
-      bins/time: Welsh 2 and English 3
-    Proofread
-      bins/day: Welsh 2
-      library/closed: Welsh 1
-      library/closed: English 2
-      library/reopens: English 1
+```sh
+tmp/main work examples/council.jsonl
+```
+```text
+instep: line 13: set aside, since both sides have changed, and have to be reconciled
+Translate Welsh into English
+  bins/day: Welsh 2
+Translate English into Welsh
+  library/reopens: English 1
+Reconcile
+  bins/time: Welsh 2 and English 3
+Proofread
+  bins/day: Welsh 2
+  library/closed: Welsh 1
+  library/closed: English 2
+  library/reopens: English 1
+```
 
 `publish` shows a line break in a text as a new line, and `history` as a space. A line break is a line feed, a carriage return, CRLF, U+000B, U+000C, U+0085, U+2028 or U+2029.
 
@@ -30,8 +106,6 @@ It exits with 1 for a mistake in the log, 2 for a wrong argument, an unknown not
 ## The log
 
 Each line is a JSON object with a `notice`, a `paragraph` and an `event`. You choose the names. A language is `cy` or `en`.
-
-    {"notice":"bins","paragraph":"day","event":"added","language":"cy","text":"Dydd Llun."}
 
 | `event` | Its other fields | |
 |-|-|-|
@@ -46,7 +120,7 @@ Each line is a JSON object with a `notice`, a `paragraph` and an `event`. You ch
 | `proofread` | `language`, `revision` | That revision passed. |
 | `reconciled` | `revisions`, `cy`?, `en`?, `remove`? | `revisions` are the two that were compared, as in `{"cy":2,"en":3}`. A side with no new text keeps its own. `"remove":true` gives both sides a removal instead, and can't go with a text. |
 
-Each side of a paragraph numbers its revisions from 1. Every text or removal that's logged for it takes the next number, and a reconciliation takes one on both sides. If a split leaves a conflict, the new half starts with a revision 1 on both sides. `revision` is the one that the work started from, which is how late work is noticed.
+Each side of a paragraph numbers its revisions from 1. Every text or removal that's logged for it takes the next number, and a reconciliation takes one on both sides. If a split leaves a conflict, the new half starts with a revision 1 on both sides. `revision` is the one that the work started from, which is how late work is noticed. A revision is *outdated* if it was set aside, or something other than a cosmetic edit has since taken effect on its side.
 
 Work that has been overtaken, such as a translation that would overwrite a newer change, is *set aside*. It's reported on standard error and keeps its number in the history, and the replay goes on. A mistake, such as a paragraph that doesn't exist, stops the replay.
 
@@ -117,11 +191,9 @@ So the source has to be fit to publish at that point in the log. It's a mistake 
 
 If none of those applies, it's still a mistake while any paragraph that the source has ever absorbed is in conflict, or any that those have absorbed, and so on. The message names the source and one such paragraph. Other work on them, or on the rest of the source's notice, doesn't stop a reuse.
 
-From then on the copy is an ordinary paragraph. It isn't one of its source's pieces, and starts with none of its own. A correction to the source isn't carried into its copies, so make it in each.
+From then on the copy is an ordinary paragraph. It isn't one of its source's pieces, and starts with none of its own.
 
-### Other limits
-
-These are as intended, but can catch you out.
+### Limits that can catch you out
 
 **Marks and translations**
 - A change of meaning that's marked `cosmetic` needs no translation or proofreading, so it's published at once beside the other language's old text.
@@ -139,7 +211,7 @@ These are as intended, but can catch you out.
 **Reuse**
 - A notice that begins with a reuse is fit at once, so it can be published as nothing but that paragraph. Log its own text first.
 - One reuse of a source that isn't ready stops the replay, so no notice can be listed or published until the log is mended.
-- After a source is corrected, its copies are still published as current, and `work` doesn't list them. Only each notice's `history` shows that it has a copy.
+- A correction to the source isn't carried into its copies, so make it in each. Until then they're still published as current, and `work` doesn't list them. Only each notice's `history` shows that it has a copy.
 - A conflict in an absorbed paragraph doesn't hold back a copy that was made earlier, or stop the reuse of a half that was split off the merged paragraph.
 - A merge of a copy with a third paragraph can change the source, with a warning, if the source is one of that paragraph's pieces.
 - A reuse into a misspelled notice begins a new notice with no work, so `work` never shows it, and the real one is published without the paragraph.
@@ -149,43 +221,42 @@ These are as intended, but can catch you out.
 
 ## The library
 
-Another Stet project adds this folder with `stet add DIR council/instep`, and can use the names in instep.stet. To read the code, start with src/notice.stet, and the events in src/events.stet. src/register.stet reads entries and keeps many notices, src/paragraph.stet has the rules, and src/cuts.stet finds a split's pieces. None of them does any input or output.
+Another Stet project adds this folder with `stet add DIR council/instep`, and can use the names in instep.stet. The library does no input or output.
 
-    import council/instep { Added, Notice, Proofread, Task, Translated }
+    import council/instep { Added, Notice, Proofread, Reused, Task, Translated }
 
-    var bins = Notice.new()
-    _ = bins.apply("day", :added(Added { language: :cy, text: "Dydd Llun." }))
-    _ = bins.apply("day", :translated(Translated { from: :cy, revision: 1, text: "Monday." }))
-    _ = bins.apply("day", :proofread(Proofread { language: :cy, revision: 1 }))
-    expect bins.tasks() == [Task { paragraph: "day", job: :proofread(:en, 1) }]
-    expect bins.publishable is none
+    var standard = Notice.new()
+    _ = standard.apply("contact", :added(Added { language: :cy, text: "Ffoniwch." }))
+    _ = standard.apply("contact", :translated(Translated { from: :cy, revision: 1, text: "Call." }))
+    _ = standard.apply("contact", :proofread(Proofread { language: :cy, revision: 1 }))
+    expect standard.tasks() == [Task { paragraph: "contact", job: :proofread(:en, 1) }]
+    expect standard.publishable is none
 
 `apply` returns whether the event was applied or set aside, what it overwrote and which pieces it reached. For a merge, it returns that for each step. It fails for a mistake. A removal's `text` is none. While a notice `is_withdrawn()`, its `publishable` is a pair with no paragraphs.
 
-`Register.apply` finds a reuse's source by itself. A `Notice` knows no other, nor its own name, so give it an excerpt from the source's notice. That call fails with `BadSource` if the source can't be reused, and so does `apply` if it's given no excerpt.
+`Register.apply` finds a reuse's source by itself. A `Notice` knows no other, nor its own name, so give it an excerpt from the source's notice. That call fails with `BadSource` if the source can't be reused, and so does `apply` if it's given no excerpt. This goes on from the example above:
 
+    _ = standard.apply("contact", :proofread(Proofread { language: :en, revision: 1 }))
+    var bins = Notice.new()
     reused = Reused { source_notice: "standard", source_paragraph: "contact" }
     _ = bins.apply("help", :reused(reused), standard.excerpt(reused))
+    expect bins.publishable is some([only]) and only.texts.en == "Call."
 
 A million entries about notices of 20 paragraphs replay in about 2 seconds. Each entry takes time in proportion to its notice's length, so 8,000 entries on one notice of 1,000 paragraphs take under a second, but 80,000 on one of 10,000 take one to three minutes. A reuse also looks at each paragraph that its source has absorbed.
 
-## What's proved
+## The other proved rules
 
-The rules below hold for every event that's given to `Register.apply`, which the command calls, or to `Notice.apply`. Their claims are mainly in src/paragraph.stet, src/notice.stet and src/claims/. They share three limits:
-- The program can't read either language. "Meaning" is what the log says: it trusts each mark, translation and reconciliation.
-- The two languages are matched a paragraph at a time. After late work on a split or a merge, a notice that's fit can still lack a sentence, or have both its old and its new wording (see above).
-- The proofs start at an entry that has been read, and stop at the values that the library returns. They don't cover the JSON that comes in, the text and warnings that are printed, or the exit codes.
+Like those [above](#whats-proved), these hold for every event that's given to `Register.apply`, which the command calls, or to `Notice.apply`.
 
 **Publishing**
 - A paragraph is *fit* just when its two sides match and both are proofread, or it's gone and each side that isn't behind is proofread.
-- A notice's pair is replaced just when all of its paragraphs are fit. The new pair has their current texts, in order, without those that are gone. The notice is withdrawn just if that leaves none.
+- A new pair has the paragraphs' current texts, in order, without those that are gone. The notice is withdrawn just if that leaves none.
 - Two sides match just when, apart from cosmetic edits, one is a translation of the other as it stands, or both are as they were reconciled or reused.
 - A change of meaning, a removal, a merge, a split, a translation or a reconciliation that takes effect leaves what it wrote unproofread, and only proofreading that meaning passes it.
-- A notice lists just the jobs that its paragraphs need, each with the current revisions. The list is empty just when the notice is fit to publish, or has no paragraphs.
 
 **Late work**
-- A revision is outdated just when it was set aside, or something other than a cosmetic edit has since taken effect on its side.
-- Translating an outdated revision never clears a newer change. No translation overwrites an untranslated change, or takes its side back to an older meaning. An up-to-date translation does bring a side that's behind into step, unless the paragraph is gone.
+- A revision counts as outdated just when its side's history shows that it is.
+- No translation overwrites an untranslated change, or takes its side back to an older meaning. An up-to-date translation does bring a side that's behind into step, unless the paragraph is gone.
 - A translation never replaces the translation of a later revision, even one that has since had cosmetic edits. It's set aside, and its outcome says so.
 - A cosmetic edit of an outdated revision leaves the text alone. No cosmetic edit changes which side is behind or what's proofread.
 - An edit, a removal, a split or a step of a merge that overwrites work it didn't start from always says so in its outcome. It names the last work that was lost, passing over cosmetic edits unless they were all that was lost.
@@ -193,7 +264,7 @@ The rules below hold for every event that's given to `Register.apply`, which the
 - Work that's reported as set aside changes no current text, conflict or proofreading.
 
 **Conflicts and splits**
-- A change of meaning, a removal, a split or a step of a merge leaves a conflict just when it didn't have the other side's last change, or there was one already. Only a reconciliation that has seen the latest meaning on both sides ends it.
+- A change of meaning, a removal, a split or a step of a merge leaves a conflict just when it didn't have the other side's last change, or there was one already.
 - After a split, both halves need translating, or else both need reconciling, and the pair stays as it was.
 - A change of meaning to a whole revision, or a split of one, gives its text or its second half to just the pieces that are described above, and to any related paragraph that the split names. They and the paragraph that it names are then in conflict, and the pair stays as it was. Its outcome names each piece, and the revision that was current there.
 - A split that writes into a paragraph that exists always names it in its outcome, and leaves both paragraphs in conflict.
@@ -217,27 +288,25 @@ The rules below hold for every event that's given to `Register.apply`, which the
 **Everything else**
 - A new, reused, split or moved paragraph goes where the event says, and the rest keep their order. A split into a paragraph that exists makes no other, and a move changes none.
 - No event changes another notice, or a paragraph that it doesn't name, apart from the pieces that a late change reaches.
-- An event that's refused changes nothing. It's refused just when it:
+- An event is refused just when it:
   - names a paragraph or a revision that doesn't exist
   - takes a name that's in use. Only a split that leaves its own paragraph in conflict may do that, by naming one of its pieces, or another related paragraph that a split in the other language made.
   - moves a paragraph before itself, or merges it with itself
   - names a removal where that isn't allowed, or both removes a paragraph and gives it a text
   - reuses a paragraph that's gone, isn't fit, or has absorbed one that's in conflict
-- No event makes the register panic, as long as memory lasts.
-- Neither language is a paragraph's default. Swap Welsh and English in its events, and its revisions, jobs and fit texts swap too, as do its copies, and the same work is set aside or overwritten (src/claims/symmetry.stet). For merges, and for late changes that reach pieces, that's only tested.
+- Neither language is a paragraph's default. Swap Welsh and English in its events, and its revisions, jobs and fit texts swap too, as do its copies, and the same work is set aside or overwritten. For merges, and for late changes that reach pieces, that's only tested.
 
-## What's only tested
+## The code
 
-Generated logs are compared with a slow model after every event, and with the same log with its languages swapped. That covers:
-- whether any other translation that's outdated or done again is used, and which reason is given for setting aside a translation or a reconciliation
-- which reason is given for refusing a source, and which absorbed paragraph is named
-- the order of the jobs, that none is listed twice, and that doing them makes a notice fit
-- the order of the pieces in an outcome, and that none is named twice
-- that a whole notice treats the languages alike
-- every line that `history` prints
+| Where | What |
+|-|-|
+| src/paragraph.stet | Start here. It decides which side is behind, and opens with an example. |
+| src/events.stet, outcomes.stet, mistakes.stet | What can be logged, and what may come of it. |
+| src/notice.stet, register.stet | One notice, and a whole log of them. |
+| src/changes.stet, recipients.stet, cuts.stet | Changes of meaning, and how far a late one reaches. |
+| src/main.stet, report.stet | The command. |
+| src/claims/ | The terms and proofs that the claims use. |
+| src/command_tests/, model_tests/ | The command's tests by topic, and the slow model. |
+| test/ | Scripts that run the built program, mostly on large logs. |
 
-Other generated logs check a late change or removal by the sentences in the texts: it holds back the other paragraphs that have any of them, and leaves the rest alone. Both languages are cut into four in every order, which always gives four paragraphs to reconcile.
-
-Example tests cover reading the log, stopping at a mistake, printing the warnings, the reports of `work` and `publish`, the exit codes, the steps for carrying a late change into a merged paragraph, and importing the library by its name. Generated characters test that a printed text keeps its line breaks, and loses only what could harm a terminal.
-
-That names and texts aren't blank, and that revisions aren't negative, is checked at run time, as each entry is read.
+A change has to pass `stet prove --thorough` and `stet test --thorough --scripts`. NOTES.md has the rules that must always hold, and some finer points.

@@ -5,13 +5,19 @@ import instep {
 }
 import json
 
-test "the example in the README" {
+test "the examples in the README" {
+  var standard = Notice.new()
+  _ = standard.apply("contact", :added(Added { language: :cy, text: "Ffoniwch." }))
+  _ = standard.apply("contact", :translated(Translated { from: :cy, revision: 1, text: "Call." }))
+  _ = standard.apply("contact", :proofread(Proofread { language: :cy, revision: 1 }))
+  expect standard.tasks() == [Task { paragraph: "contact", job: :proofread(:en, 1) }]
+  expect standard.publishable is none
+
+  _ = standard.apply("contact", :proofread(Proofread { language: :en, revision: 1 }))
   var bins = Notice.new()
-  _ = bins.apply("day", :added(Added { language: :cy, text: "Dydd Llun." }))
-  _ = bins.apply("day", :translated(Translated { from: :cy, revision: 1, text: "Monday." }))
-  _ = bins.apply("day", :proofread(Proofread { language: :cy, revision: 1 }))
-  expect bins.tasks() == [Task { paragraph: "day", job: :proofread(:en, 1) }]
-  expect bins.publishable is none
+  reused = Reused { source_notice: "standard", source_paragraph: "contact" }
+  _ = bins.apply("help", :reused(reused), standard.excerpt(reused))
+  expect bins.publishable is some([only]) and only.texts.en == "Call."
 }
 
 test "a caller can replay a log, and tell its mistakes apart" {
