@@ -46,9 +46,9 @@ The compiler proves these rules for every possible entry. The reference ends wit
 
 - The pair is replaced just when every paragraph is *fit*. That means that its two languages match and both have been proofread, or that it's been removed without dispute and the removal has been proofread.
 - Translating an outdated revision never clears a newer change.
-- A change that didn't have the other language's last change leaves a *conflict*. Only a reconciliation that has seen the latest meaning on both sides ends it.
+- A change of meaning that didn't have the other language's last change leaves a *conflict*. Only a reconciliation that has seen the latest meaning on both sides ends it.
 - A notice lists just the jobs that its paragraphs need, each with the current revisions. The list is empty just when the notice is fit to publish, or has no paragraphs.
-- An entry that's refused changes nothing, and no entry makes the library panic, as long as memory lasts.
+- An entry that's refused changes nothing, and applying an entry never panics, as long as memory lasts.
 
 All of the proofs share three limits:
 - The program can't read either language. "Meaning" is what the log says, so it trusts each translation and reconciliation, and each edit that's marked as cosmetic.
@@ -255,7 +255,7 @@ Like those [above](#whats-proved), these hold for every event that's given to `R
 - A change of meaning, a removal, a merge, a split, a translation or a reconciliation that takes effect leaves what it wrote unproofread, and only proofreading that meaning passes it.
 
 **Late work**
-- A revision counts as outdated just when its side's history shows that it is.
+- The program takes a revision for outdated just when it is, as that's defined above.
 - No translation overwrites an untranslated change, or takes its side back to an older meaning. An up-to-date translation does bring a side that's behind into step, unless the paragraph is gone.
 - A translation never replaces the translation of a later revision, even one that has since had cosmetic edits. It's set aside, and its outcome says so.
 - A cosmetic edit of an outdated revision leaves the text alone. No cosmetic edit changes which side is behind or what's proofread.

@@ -37,7 +37,7 @@ internal fn Notice.recipients(self, name: Name, change: Change) -> Set<Name> {
   found
 }
 
-// The other paragraphs that a change of meaning to this revision reaches.
+// The pieces of each split for which this revision is whole, which a change to it reaches.
 internal fn Notice.pieces(self, name: Name, language: Language, number: Number) -> Set<Name> {
   claim never panics
   claim terminates

@@ -13,7 +13,8 @@ function added(n, p, language, text) {
 }
 
 function reused(n, p, source_n, source_p) {
-  entry(n, p, "reused", field("source_notice", "n" source_n) field("source_paragraph", "p" source_p))
+  entry(n, p, "reused", field("source_notice", "n" source_n) \
+    field("source_paragraph", "p" source_p))
 }
 
 function edited(n, p, language, r, change, text) {

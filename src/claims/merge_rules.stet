@@ -1,5 +1,5 @@
-// What a merge may do to a notice, for the claims in rules.stet. None of this is built into the
-// program.
+// What a merge may do to a notice, for the claims of `Notice.apply`. None of this is built into the
+// program, whose code for a merge is in src/changes.stet.
 import ../events { Event, Merged, Name }
 import ../language { Language, other }
 import ../notice { Notice }
@@ -109,10 +109,10 @@ spec fn without_pieces(outcome: Outcome) -> Outcome {
   if lost is some(number) { :overwrote(number) } else { :applied }
 }
 
-// Whether the pieces have been given this text, and no other paragraph has changed but the one
+// Whether the recipients have been given this text, and no other paragraph has changed but the one
 // that's `named`.
 pub spec fn is_copied_to(
-  pieces: Set<Name>,
+  recipients: Set<Name>,
   was: Map<Name, Paragraph>,
   now: Map<Name, Paragraph>,
   named: Name,
@@ -122,7 +122,7 @@ pub spec fn is_copied_to(
 ) -> Bool {
   every name, before in was {
     now.get(name) is some(after)
-      and if pieces.has(name) {
+      and if recipients.has(name) {
         after.has_received(before, language, text, origin)
       } else {
         name == named or after == before

@@ -1,5 +1,5 @@
 // What a reuse may do, for the claims of `Notice.apply` and `Register.apply`. None of this is built
-// into the program.
+// into the program, whose code for a reuse is `Notice.excerpt` and `Notice.reuse`.
 import ../cuts { Cut }
 import ../events { Event, Name, Reused }
 import ../language { Language }

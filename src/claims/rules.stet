@@ -56,17 +56,17 @@ pub spec fn lacks_only_removals(
   }
 }
 
-// Whether an event reaches this piece. Only a change of meaning, a removal, a split or a merge
-// reaches any. A relative that a split names is treated as one of its pieces.
-pub spec fn reaches(was: Notice, name: Name, event: Event, piece: Name) -> Bool {
+// Whether an event reaches the paragraph `reached`, as one of its pieces, or as the relative that a
+// split names. Only a change of meaning, a removal, a split or a merge reaches any.
+pub spec fn reaches(was: Notice, name: Name, event: Event, reached: Name) -> Bool {
   match event {
     :edited(done) =>
-      done.change == :meaning and was.pieces(name, done.language, done.revision).has(piece)
-    :removed(done) => was.pieces(name, done.language, done.revision).has(piece)
-    :split(split) => was.pieces(name, split.language, split.revision).has(piece)
-      or piece == split.into and names_a_relative(was, name, split)
-    :merged(done) => was.pieces(done.absorbs, done.language, done.absorbs_revision).has(piece)
-      or was.pieces(name, done.language, done.revision).has(piece)
+      done.change == :meaning and was.pieces(name, done.language, done.revision).has(reached)
+    :removed(done) => was.pieces(name, done.language, done.revision).has(reached)
+    :split(split) => was.pieces(name, split.language, split.revision).has(reached)
+      or reached == split.into and names_a_relative(was, name, split)
+    :merged(done) => was.pieces(done.absorbs, done.language, done.absorbs_revision).has(reached)
+      or was.pieces(name, done.language, done.revision).has(reached)
     else => false
   }
 }
@@ -325,33 +325,33 @@ pub spec fn is_handed_on(
   }
 }
 
-// Whether an outcome says all that the paragraph's `own` does, and names just these pieces.
+// Whether an outcome says all that the paragraph's `own` does, and names just these recipients.
 pub spec fn adds_pieces(
   own: Outcome,
   outcome: Outcome,
-  pieces: Set<Name>,
+  recipients: Set<Name>,
   was: Map<Name, Paragraph>,
   language: Language,
 ) -> Bool {
-  if pieces.is_empty() { return outcome == own }
+  if recipients.is_empty() { return outcome == own }
   :reached(named, lost) = outcome else return false
 
   (if lost is some(number) { own == :overwrote(number) } else { own == :applied })
-    and (every name in pieces {
+    and (every name in recipients {
       any piece in named { piece.paragraph == name }
     })
     and every piece in named {
-      pieces.has(piece.paragraph) and is_true_report(piece, was, language)
+      recipients.has(piece.paragraph) and is_true_report(piece, was, language)
     }
 }
 
-// Whether each piece exists, and has a change for one in this language to conflict with.
+// Whether each recipient exists, and has a change for one in this language to conflict with.
 pub spec fn can_hold_back(
-  pieces: Set<Name>,
+  recipients: Set<Name>,
   paragraphs: Map<Name, Paragraph>,
   language: Language,
 ) -> Bool {
-  every name in pieces {
+  every name in recipients {
     paragraphs.get(name) is some(piece) and piece.side(other(language)).stamp().own > 0
   }
 }

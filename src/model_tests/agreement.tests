@@ -70,7 +70,7 @@ test "the model agrees on every log of three steps on the two halves of a split"
 }
 
 // Each language has made paragraphs of its own, and one paragraph is related to none of them.
-test "the model agrees on every split into a paragraph that exists, after any step among several pieces" {
+test "the model agrees on every split into a paragraph that exists, among several pieces" {
   set_time_limit(120s)
   var trial = Trial(:en), steps = List<Step>(), splits = List<Step>()
   trial.log("apart", :added(Added { language: :en, text: "apart" }))
