@@ -127,9 +127,13 @@ pub fn are_related(cuts: [Cut], this: Name, that: Name) -> Bool {
   prove every common: Name {
     if comes_from(cuts, this, common) and comes_from(cuts, that, common) { one == two }
   } by {
-    // An ancestor of both comes from each one's first, and so those two come from each other.
+    // An ancestor of both comes from the first ancestor of this one.
     ancestors_share_the_first(cuts, this, common, one)
+
+    // It comes from that one's too.
     ancestors_share_the_first(cuts, that, common, two)
+
+    // So those two come from each other.
     ancestors_share_the_first(cuts, common, one, two)
   }
 
