@@ -33,6 +33,19 @@ pub proof fn events_keep_the_mirror(this: Paragraph, that: Paragraph, event: Eve
         two.second_half is some(twin) and are_mirrored(half, twin)
       }
   }
+
+  // The whole claim at once is too long a search.
+  prove if applied_alone(this, event) returns one {
+    applied_alone(that, mirrored(event)) returns two and one.outcome == two.outcome
+  } by {
+    cases event
+  }
+
+  prove if applied_alone(this, event) returns one {
+    applied_alone(that, mirrored(event)) returns two and are_mirrored(one.paragraph, two.paragraph)
+  } by {
+    cases event
+  }
 }
 
 pub proof fn answers_are_mirrored(this: Paragraph, that: Paragraph, job: Job) {
